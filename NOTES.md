@@ -1,0 +1,18 @@
+# Notes
+
+## Open questions about the spec
+SPEC.md is a brief, so these were decided without the owner.
+
+- **Should a replacement also have to raise its bid per unit of size?** The spec puts the margin on the bid, so only the bid is compared. A larger replacement can therefore have a lower score than the item it replaces.
+- **What happens to the items after one that expires?** They stay, and wait behind the gap until it's filled or they expire too. The spec forbids gaps only for eviction.
+- **Can a high bid behind a gap push out a low bid that's ready?** No. It may never be served, so a sender could otherwise empty the pool without paying anything.
+- **Should one sender's share of the pool be limited?** The spec gives no such limit, so there's none.
+
+## Rules that must always hold
+1. A batch is never larger than the size I asked for.
+2. My items are served in order: none of my numbers is skipped, and none is served twice.
+3. My item is replaced only by one that raises its bid by the required margin.
+4. Eviction takes my last item first, so it never leaves me with a gap.
+5. The pool never holds more than its capacity.
+6. The run that pays most per unit of size is served first, and a valuable item lifts the ones before it.
+7. No item vanishes: each one that leaves is handed back, and an item that's refused changes nothing.

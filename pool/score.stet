@@ -1,0 +1,58 @@
+// A bid per unit of size, as a key that can be sorted.
+
+const base: i128 = 1 << 63
+
+// A quotient, written out to two places in base 2^63. Two different quotients whose divisors are
+// Ints are more than 2^-126 apart, so scores compare exactly as the quotients do.
+pub type Score { whole: i128, first_place: Place, second_place: Place }
+
+type Place = Int where it >= 0
+
+Score is Ordered
+
+pub fn Score.of(bid: i128, size: Int) -> Score {
+  require bid >= 0, size > 0
+
+  claim is_rounded_down(result.scaled(), bid, size)
+
+  first = bid % size * base
+  second = first % size * base
+  Score { whole: bid / size, first_place: Int(first / size), second_place: Int(second / size) }
+}
+
+// No rounding ever decides which of two bids is the better one.
+pub proof fn scores_are_exact(bid: i128, size: Int, other_bid: i128, other_size: Int) {
+  require bid >= 0, size > 0, other_bid >= 0, other_size > 0
+
+  claim (Score.of(bid, size) < Score.of(other_bid, other_size))
+    == (bid * other_size < other_bid * size)
+
+  rounding_keeps_order(
+    Score.of(bid, size).scaled(),
+    bid,
+    size,
+    Score.of(other_bid, other_size).scaled(),
+    other_bid,
+    other_size,
+  )
+}
+
+// The score without its point, which is 2^126 times as large.
+spec fn Score.scaled(self) -> Int { (@whole * base + @first_place) * base + @second_place }
+
+spec fn is_rounded_down(scaled: Int, bid: Int, size: Int) -> Bool {
+  scaled * size <= bid * base * base < (scaled + 1) * size
+}
+
+proof fn rounding_keeps_order(a: Int, a_bid: Int, a_size: Int, b: Int, b_bid: Int, b_size: Int) {
+  require 0 < a_size < base, is_rounded_down(a, a_bid, a_size)
+  require 0 < b_size < base, is_rounded_down(b, b_bid, b_size)
+
+  claim (a < b) == (a_bid * b_size < b_bid * a_size)
+
+  spec both = a_size * b_size
+  prove 0 < both < base * base
+  prove a * both <= a_bid * b_size * base * base < (a + 1) * both
+  prove b * both <= b_bid * a_size * base * base < (b + 1) * both
+  prove if a < b { (a + 1) * both <= b * both } else { b * both <= a * both }
+}

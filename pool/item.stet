@@ -1,0 +1,19 @@
+// What a pool holds.
+
+// The largest Int is left out, so that every number has a next one.
+pub type Number = Int where 0 <= it < Int.max_value()
+
+pub type ItemSize = Size where it > 0
+pub type Bid = Int where it >= 0
+
+// The bid is for the whole item. The pool never looks at the payload.
+pub data Item<Sender: Owned, Payload: Owned> {
+  sender: Sender,
+  number: Number,
+  size: ItemSize,
+  bid: Bid,
+  payload: Payload,
+}
+
+// An item, and its place in the order that items arrived in, which settles ties.
+pub data Entry<Sender: Owned, Payload: Owned> { item: Item<Sender, Payload>, arrival: Int }

@@ -2,3 +2,73 @@
 // by bid per unit of size.
 
 pub module
+
+import ./pool/contents { Contents }
+import ./pool/item as items { Entry }
+
+// One submission. Its fields are `sender`, `number`, `size`, `bid` and `payload`.
+pub type Item<Sender: Owned, Payload: Owned> = items.Item<Sender, Payload>
+
+// An item's place in its sender's sequence, from 0 up.
+pub type Number = items.Number
+
+// An item's size, from 1 up, in the unit that the capacity is in.
+pub type ItemSize = items.ItemSize
+
+// What's offered for a whole item, from 0 up.
+pub type Bid = items.Bid
+
+// Why an item wasn't added.
+pub type Refusal =
+  | too_large(capacity: Size)  // It wouldn't fit in an empty pool.
+  | duplicate                  // The pool holds an item with its number.
+  | full                       // There's no room for it.
+
+Refusal is Shown {
+  fn text(self) -> Text {
+    match self {
+      :too_large(capacity) => "the item is larger than the pool's capacity of {capacity}"
+      :duplicate => "the pool already holds an item with that number"
+      :full => "the pool is full"
+    }
+  }
+}
+
+pub type Pool<Sender: Key + Copy + Owned, Payload: Owned> {
+  pub readonly capacity: Size,
+  contents: Contents<Sender, Payload>,
+  arrivals: Int,
+}
+
+// Returns an empty pool. The sizes of its items will never add up to more than `capacity`.
+pub fn Pool.new(capacity: Size) -> Pool<Sender, Payload> {
+  Pool { capacity, contents: Contents.new(), arrivals: 0 }
+}
+
+// The number of items in the pool, whether they're ready or behind a gap.
+pub fn Pool.count(self) -> Int { @contents.count }
+
+// The total size of those items.
+pub fn Pool.used(self) -> Int { @contents.used }
+
+// The number that a sender has to be served next. It starts at 0.
+pub fn Pool.next_number(self, sender: Sender) -> Int { @contents.next_number(sender) }
+
+pub fn Pool.get(self, sender: Sender, number: Int) -> read Item<Sender, Payload>? {
+  (try @contents.get(sender, number)).item
+}
+
+// Whether the pool holds this item, and every one that has to be served before it.
+pub fn Pool.is_ready(self, sender: Sender, number: Int) -> Bool {
+  @contents.is_ready(sender, number)
+}
+
+// Adds an item. If an earlier number is missing, it's held until that gap is filled. A refusal
+// changes nothing.
+pub fn Pool.add(edit self, take item: Item<Sender, Payload>) fails Refusal {
+  if item.size > @capacity { fail :too_large(@capacity) }
+  if @get(item.sender, item.number) is not none { fail :duplicate }
+  if @used() + item.size > @capacity { fail :full }
+  @contents.insert(Entry { item, arrival: @arrivals })
+  @arrivals += 1
+}

@@ -1,0 +1,14 @@
+import bidpool { Bid, Item, ItemSize, Number, Pool }
+
+pub type TestPool = Pool<Text, ()>
+pub type TestItem = Item<Text, ()>
+
+pub fn item(sender: Str, number: Number, size: ItemSize = 1, bid: Bid = 1) -> TestItem {
+  TestItem { sender, number, size, bid, payload: () }
+}
+
+pub fn pool_of(capacity: Size, items: [TestItem]) -> TestPool {
+  var pool = TestPool.new(capacity)
+  for each_item in items { pool.add(each_item) }
+  pool
+}

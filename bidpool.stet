@@ -21,6 +21,7 @@ pub type Bid = items.Bid
 // Why an item wasn't added.
 pub type Refusal =
   | too_large(capacity: Size)  // It wouldn't fit in an empty pool.
+  | stale(next_number: Int)    // Its sender is already past its number.
   | duplicate                  // The pool holds an item with its number.
   | full                       // There's no room for it.
 
@@ -28,6 +29,7 @@ Refusal is Shown {
   fn text(self) -> Text {
     match self {
       :too_large(capacity) => "the item is larger than the pool's capacity of {capacity}"
+      :stale(next_number) => "the sender has already moved on to number {next_number}"
       :duplicate => "the pool already holds an item with that number"
       :full => "the pool is full"
     }
@@ -67,8 +69,17 @@ pub fn Pool.is_ready(self, sender: Sender, number: Int) -> Bool {
 // changes nothing.
 pub fn Pool.add(edit self, take item: Item<Sender, Payload>) fails Refusal {
   if item.size > @capacity { fail :too_large(@capacity) }
+  next_number = @next_number(item.sender)
+  if item.number < next_number { fail :stale(next_number) }
   if @get(item.sender, item.number) is not none { fail :duplicate }
   if @used() + item.size > @capacity { fail :full }
   @contents.insert(Entry { item, arrival: @arrivals })
   @arrivals += 1
+}
+
+// Removes a batch whose sizes add up to at most `limit`, and moves each sender's next number past
+// what it was served. Each step takes the run with the highest bid per unit of size, of all those
+// that start at a sender's next number and fit in the room that's left.
+pub fn Pool.take_batch(edit self, limit: Size) -> List<Item<Sender, Payload>> {
+  @contents.take_batch(limit)
 }

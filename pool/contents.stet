@@ -1,15 +1,21 @@
-// Every sender's queue. All changes go through here, so that the totals stay in step with them.
+// Every sender's queue. All changes go through here, so that the totals and the ranking stay in
+// step with them.
 
-import ./item { Entry, Number }
+import ./auction { Auction }
+import ./item { Entry, Item }
 import ./queue { Queue }
+import ./ranking { Ranking }
 
 pub type Contents<Sender: Key + Copy + Owned, Payload: Owned> {
   queues: Map<Sender, Queue<Sender, Payload>>,
   pub readonly count: Int,
   pub readonly used: Int,
+  ranking: Ranking<Sender>,
 }
 
-pub fn Contents.new() -> Contents<Sender, Payload> { Contents { queues: Map(), count: 0, used: 0 } }
+pub fn Contents.new() -> Contents<Sender, Payload> {
+  Contents { queues: Map(), count: 0, used: 0, ranking: Ranking.new() }
+}
 
 pub fn Contents.next_number(self, sender: Sender) -> Int { @queues.get(sender)?.next else 0 }
 
@@ -26,6 +32,37 @@ pub fn Contents.is_ready(self, sender: Sender, number: Int) -> Bool {
 pub fn Contents.insert(edit self, take entry: Entry<Sender, Payload>) {
   @count += 1
   @used += entry.item.size
-  edit queue = @queues.get_or_insert_by(entry.item.sender, () => Queue.new())
+  sender = entry.item.sender
+  edit queue = @queues.get_or_insert_by(sender, () => Queue.new())
+  at = queue.position(entry.item.number)
   queue.insert(entry)
+  @ranking.update(sender, queue, at)
+}
+
+// Removes the best runs that fit in `limit`, and returns their items in the order they were chosen.
+pub fn Contents.take_batch(edit self, limit: Size) -> List<Item<Sender, Payload>> {
+  var batch = List<Item<Sender, Payload>>(), served = Set<Sender>(), room = limit
+  var auction = Auction.open(@ranking)
+  while room > 0 and auction.take_best(room) is some(offer) {
+    edit queue = @queues[offer.sender]
+    count = queue.count_servable(offer.count(), room)
+    if count < offer.count() {
+      auction.shorten(offer, count)
+      continue
+    }
+
+    for _ in 0..count {
+      entry = queue.serve() else panic("the run's items were just found to be ready")
+      room -= entry.item.size
+      @count -= 1
+      @used -= entry.item.size
+      batch.push(entry.item)
+    }
+
+    served.add(offer.sender)
+    auction.move_past(offer)
+  }
+
+  for sender in served { @ranking.update(sender, @queues[sender], 0) }
+  batch
 }

@@ -31,6 +31,17 @@ pub fn Queue.is_ready(self, at: Size) -> Bool {
   at < @entries.size and @entries[at].item.number - at == @next
 }
 
+// Returns how many of the first `most` entries could be served in this much room.
+pub fn Queue.count_servable(self, most: Size, room: Size) -> Size {
+  var count = 0, left = room
+  while count < most and @is_ready(count) and @entries[count].item.size <= left {
+    left -= @entries[count].item.size
+    count += 1
+  }
+
+  count
+}
+
 // Adds an entry whose number is free.
 pub fn Queue.insert(edit self, take entry: Entry<Sender, Payload>) {
   @entries.insert(@position(entry.item.number), entry)

@@ -12,3 +12,10 @@ pub fn pool_of(capacity: Size, items: [TestItem]) -> TestPool {
   for each_item in items { pool.add(each_item) }
   pool
 }
+
+// Names each item by its sender and number, as in "ann0 bob0 ann1".
+pub fn names(items: [TestItem]) -> Text {
+  items.map(each_item => "{each_item.sender}{each_item.number}").join(" ")
+}
+
+pub fn batch(edit pool: TestPool, limit: Size) -> Text { names(pool.take_batch(limit)) }

@@ -1,0 +1,44 @@
+// Keeps the senders in order of what they offer. It only advises: the queues decide which item is
+// next, so a mistake here could serve the wrong sender but couldn't skip a number.
+
+import sorted { SortedMap }
+import ./queue { Queue }
+import ./runs { Rank, Runs }
+
+pub type Ranking<Sender: Key + Copy + Owned> {
+  standings: Map<Sender, Standing>,                            // For the senders that have items.
+  pub readonly by_first_run: SortedMap<Rank, Bidder<Sender>>,  // For those that have ready items.
+}
+
+type Standing { runs: Runs }
+
+// The size of the sender's next item lets a batch that's nearly full pass over it without a lookup.
+pub data Bidder<Sender: Owned> { sender: Sender, next_size: Size }
+
+pub fn Ranking.new() -> Ranking<Sender> {
+  Ranking { standings: Map(), by_first_run: SortedMap.new() }
+}
+
+pub fn Ranking.runs_of(self, sender: Sender) -> read Runs { @standings[sender].runs }
+
+// Catches up with a sender's queue, whose first `unchanged` entries are as they were at the last
+// call.
+pub fn Ranking.update<Sender: Key + Copy + Owned, Payload: Owned>(
+  edit self,
+  sender: Sender,
+  queue: Queue<Sender, Payload>,
+  unchanged: Size,
+) {
+  edit standing = @standings.get_or_insert_by(sender, () => Standing { runs: Runs.new() })
+  if standing.runs.first() is some(run) { _ = @by_first_run.remove(run.rank) }
+
+  if queue.entries.is_empty() {
+    _ = @standings.swap_remove(sender)
+    return
+  }
+
+  standing.runs.update(queue, unchanged)
+  if standing.runs.first() is some(run) {
+    _ = @by_first_run.put(run.rank, Bidder { sender, next_size: queue.entries[0].item.size })
+  }
+}

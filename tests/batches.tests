@@ -1,0 +1,74 @@
+import ./helpers { batch, item, pool_of }
+
+test "senders compete by bid per unit of size" {
+  var pool = pool_of(99, [item("ann", 0, size: 10, bid: 50), item("bob", 0, size: 2, bid: 12)])
+  expect batch(edit pool, 99) == "bob0 ann0"
+  expect pool.count() == 0 and pool.used() == 0
+  expect batch(edit pool, 99) == ""
+}
+
+test "a valuable item lifts the ones before it, but not the ones after it" {
+  var pool = pool_of(99, [
+    item("bob", 0, bid: 10),
+    item("ann", 0, bid: 1),
+    item("ann", 1, bid: 30),
+    item("ann", 2, bid: 2),
+  ])
+
+  expect batch(edit pool, 99) == "ann0 ann1 bob0 ann2"
+}
+
+test "an item that doesn't fit lifts nothing" {
+  var pool = pool_of(99, [
+    item("ann", 0, bid: 1),
+    item("ann", 1, size: 9, bid: 999),
+    item("bob", 0, bid: 10),
+  ])
+
+  expect batch(edit pool, 1) == "bob0"
+  expect batch(edit pool, 1) == "ann0"
+}
+
+test "smaller items fill the room that a better one can't use" {
+  var pool = pool_of(99, [
+    item("ann", 0, size: 6, bid: 60),
+    item("bob", 0, size: 5, bid: 45),
+    item("bob", 1, size: 1, bid: 8),
+    item("cy", 0, size: 4, bid: 4),
+  ])
+
+  expect batch(edit pool, 0) == ""
+  expect batch(edit pool, 10) == "ann0 cy0"
+  expect batch(edit pool, 10) == "bob0 bob1"
+}
+
+test "a batch stops at a gap, whatever is bid behind it" {
+  var pool = pool_of(99, [item("ann", 0), item("ann", 2, bid: 999)])
+  expect batch(edit pool, 99) == "ann0"
+  pool.add(item("ann", 1))
+  expect batch(edit pool, 99) == "ann1 ann2"
+}
+
+test "equal scores are served in the order that they arrived" {
+  var pool = pool_of(99, [item("bob", 0), item("ann", 0, size: 2, bid: 2), item("bob", 1)])
+  expect batch(edit pool, 99) == "bob0 ann0 bob1"
+}
+
+test "a number that was served can't be added again" {
+  var pool = pool_of(99, [item("ann", 0)])
+  expect batch(edit pool, 99) == "ann0"
+  expect pool.next_number("ann") == 1
+  expect pool.add(item("ann", 0, bid: 999)) fails :stale(1)
+}
+
+test "the largest bids are added up and compared exactly" {
+  most = Int.max_value()
+  var pool = pool_of(99, [
+    item("ann", 0, bid: most - 2),
+    item("ann", 1, bid: most),
+    item("bob", 0, bid: most - 1),
+    item("bob", 1, bid: most),
+  ])
+
+  expect batch(edit pool, 99) == "bob0 bob1 ann0 ann1"
+}

@@ -22,7 +22,7 @@ pub type Bid = items.Bid
 pub type Refusal =
   | too_large(capacity: Size)  // It wouldn't fit in an empty pool.
   | stale(next_number: Int)    // Its sender is already past its number.
-  | duplicate                  // The pool holds an item with its number.
+  | underbid(least_bid: i128)  // It bids too little to replace the item that has its number.
   | full                       // There's no room for it.
 
 Refusal is Shown {
@@ -30,21 +30,26 @@ Refusal is Shown {
     match self {
       :too_large(capacity) => "the item is larger than the pool's capacity of {capacity}"
       :stale(next_number) => "the sender has already moved on to number {next_number}"
-      :duplicate => "the pool already holds an item with that number"
+      :underbid(least_bid) => "a replacement has to bid at least {least_bid}"
       :full => "the pool is full"
     }
   }
 }
 
+// What left the pool when an item was added.
+pub data Displaced<Sender: Owned, Payload: Owned> { replaced: Item<Sender, Payload>? }
+
 pub type Pool<Sender: Key + Copy + Owned, Payload: Owned> {
   pub readonly capacity: Size,
+  pub readonly margin_percent: Size,
   contents: Contents<Sender, Payload>,
   arrivals: Int,
 }
 
-// Returns an empty pool. The sizes of its items will never add up to more than `capacity`.
-pub fn Pool.new(capacity: Size) -> Pool<Sender, Payload> {
-  Pool { capacity, contents: Contents.new(), arrivals: 0 }
+// Returns an empty pool. The sizes of its items will never add up to more than `capacity`, and a
+// replacement has to raise the bid by at least `margin_percent`.
+pub fn Pool.new(capacity: Size, margin_percent: Size = 10) -> Pool<Sender, Payload> {
+  Pool { capacity, margin_percent, contents: Contents.new(), arrivals: 0 }
 }
 
 // The number of items in the pool, whether they're ready or behind a gap.
@@ -65,16 +70,33 @@ pub fn Pool.is_ready(self, sender: Sender, number: Int) -> Bool {
   @contents.is_ready(sender, number)
 }
 
-// Adds an item. If an earlier number is missing, it's held until that gap is filled. A refusal
-// changes nothing.
-pub fn Pool.add(edit self, take item: Item<Sender, Payload>) fails Refusal {
+// The least that an item has to bid to replace one that bids `bid`. It's always more than `bid`, so
+// that nobody can keep replacing an item for nothing. It may be more than any Bid.
+pub fn Pool.least_replacement_bid(self, bid: Bid) -> i128 {
+  raise = (i128(bid) * @margin_percent + 99) / 100
+  bid + max(raise, 1)
+}
+
+// Adds an item. If an earlier number is missing, it's held until that gap is filled. If the pool
+// has an item with the same sender and number, this one has to outbid it by the margin, and then
+// replaces it. A refusal changes nothing.
+pub fn Pool.add(edit self, take item: Item<Sender, Payload>) -> Displaced<Sender, Payload>
+    fails Refusal {
   if item.size > @capacity { fail :too_large(@capacity) }
   next_number = @next_number(item.sender)
   if item.number < next_number { fail :stale(next_number) }
-  if @get(item.sender, item.number) is not none { fail :duplicate }
-  if @used() + item.size > @capacity { fail :full }
+  if @get(item.sender, item.number) is some(held) {
+    least_bid = @least_replacement_bid(held.bid)
+    if item.bid < least_bid { fail :underbid(least_bid) }
+  }
+
+  freed = @get(item.sender, item.number)?.size else 0
+  if @used() - freed + item.size > @capacity { fail :full }
+
+  replaced = @contents.remove(item.sender, item.number)
   @contents.insert(Entry { item, arrival: @arrivals })
   @arrivals += 1
+  Displaced { replaced: if take replaced is some(entry) { entry.item } else { none } }
 }
 
 // Removes a batch whose sizes add up to at most `limit`, and moves each sender's next number past

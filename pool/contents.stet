@@ -2,7 +2,7 @@
 // step with them.
 
 import ./auction { Auction }
-import ./item { Entry, Item }
+import ./item { Entry, Item, Number }
 import ./queue { Queue }
 import ./ranking { Ranking }
 
@@ -37,6 +37,19 @@ pub fn Contents.insert(edit self, take entry: Entry<Sender, Payload>) {
   at = queue.position(entry.item.number)
   queue.insert(entry)
   @ranking.update(sender, queue, at)
+}
+
+// Removes an entry without serving it, so its number is free again.
+pub fn Contents.remove(edit self, sender: Sender, number: Number) -> Entry<Sender, Payload>? {
+  edit queue = try @queues.get(sender)
+  entry = try queue.remove(number)
+  @count -= 1
+  @used -= entry.item.size
+  @ranking.update(sender, queue, queue.position(number))
+
+  // It's the same as a sender that was never seen, and anyone could leave such queues behind.
+  if queue.entries.is_empty() and queue.next == 0 { _ = @queues.swap_remove(sender) }
+  entry
 }
 
 // Removes the best runs that fit in `limit`, and returns their items in the order they were chosen.

@@ -6,7 +6,7 @@ test "an item is held behind a gap until the gap is filled" {
   expect pool.get("ann", 2) == item("ann", 2, size: 3)
   expect pool.is_ready("ann", 0) and not pool.is_ready("ann", 1) and not pool.is_ready("ann", 2)
 
-  pool.add(item("ann", 1))
+  _ = pool.add(item("ann", 1))
   expect pool.is_ready("ann", 2)
 }
 
@@ -20,12 +20,12 @@ test "each sender has its own sequence" {
 test "an item may fill the pool, but not exceed it" {
   var pool = pool_of(10, [])
   expect pool.add(item("ann", 0, size: 11)) fails :too_large(10)
-  pool.add(item("ann", 0, size: 10))
+  _ = pool.add(item("ann", 0, size: 10))
   expect pool.add(item("bob", 0, bid: 0)) fails :full
   expect pool.count() == 1 and pool.used() == 10
 }
 
 test "a number can't be held twice" {
   var pool = pool_of(10, [item("ann", 0)])
-  expect pool.add(item("ann", 0)) fails :duplicate
+  expect pool.add(item("ann", 0)) fails :underbid(2)
 }

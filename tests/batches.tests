@@ -45,7 +45,7 @@ test "smaller items fill the room that a better one can't use" {
 test "a batch stops at a gap, whatever is bid behind it" {
   var pool = pool_of(99, [item("ann", 0), item("ann", 2, bid: 999)])
   expect batch(edit pool, 99) == "ann0"
-  pool.add(item("ann", 1))
+  _ = pool.add(item("ann", 1))
   expect batch(edit pool, 99) == "ann1 ann2"
 }
 

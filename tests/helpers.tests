@@ -9,7 +9,7 @@ pub fn item(sender: Str, number: Number, size: ItemSize = 1, bid: Bid = 1) -> Te
 
 pub fn pool_of(capacity: Size, items: [TestItem]) -> TestPool {
   var pool = TestPool.new(capacity)
-  for each_item in items { pool.add(each_item) }
+  for each_item in items { _ = pool.add(each_item) }
   pool
 }
 

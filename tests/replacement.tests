@@ -1,0 +1,33 @@
+import ./helpers { TestPool, batch, item, pool_of }
+
+test "a replacement has to raise the bid by the margin" {
+  var pool = pool_of(10, [item("ann", 0, size: 2, bid: 100)])
+  expect pool.add(item("ann", 0, bid: each(0, 100, 109))) fails :underbid(110)
+  expect pool.get("ann", 0)?.bid == 100
+
+  expect pool.add(item("ann", 0, size: 3, bid: 110)).replaced == item("ann", 0, size: 2, bid: 100)
+  expect pool.get("ann", 0)?.bid == 110
+  expect pool.count() == 1 and pool.used() == 3
+}
+
+expect TestPool.new(1).least_replacement_bid(101) == 112
+expect TestPool.new(1).least_replacement_bid(0) == 1
+expect TestPool.new(1, margin_percent: 0).least_replacement_bid(100) == 101
+expect TestPool.new(1, margin_percent: 250).least_replacement_bid(100) == 350
+
+test "the largest bid can't be replaced" {
+  highest = item("ann", 0, bid: Int.max_value())
+  var pool = pool_of(10, [highest])
+  expect pool.add(highest) fails :underbid(_)
+}
+
+test "a replacement may use the space of the item that it replaces" {
+  var pool = pool_of(10, [item("ann", 0, size: 10)])
+  expect pool.add(item("ann", 0, size: 10, bid: 2)).replaced is not none
+}
+
+test "a replacement lifts the items before it" {
+  var pool = pool_of(10, [item("ann", 0), item("ann", 1), item("ann", 2), item("bob", 0, bid: 10)])
+  _ = pool.add(item("ann", 1, bid: 30))
+  expect batch(edit pool, 10) == "ann0 ann1 bob0 ann2"
+}

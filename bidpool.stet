@@ -23,7 +23,7 @@ pub type Refusal =
   | too_large(capacity: Size)  // It wouldn't fit in an empty pool.
   | stale(next_number: Int)    // Its sender is already past its number.
   | underbid(least_bid: i128)  // It bids too little to replace the item that has its number.
-  | full                       // There's no room for it.
+  | full                       // There's no room, and it would itself be evicted to make some.
 
 Refusal is Shown {
   fn text(self) -> Text {
@@ -31,13 +31,16 @@ Refusal is Shown {
       :too_large(capacity) => "the item is larger than the pool's capacity of {capacity}"
       :stale(next_number) => "the sender has already moved on to number {next_number}"
       :underbid(least_bid) => "a replacement has to bid at least {least_bid}"
-      :full => "the pool is full"
+      :full => "the pool is too full for an item with that bid and number"
     }
   }
 }
 
 // What left the pool when an item was added.
-pub data Displaced<Sender: Owned, Payload: Owned> { replaced: Item<Sender, Payload>? }
+pub data Displaced<Sender: Owned, Payload: Owned> {
+  replaced: Item<Sender, Payload>?,
+  evicted: List<Item<Sender, Payload>>,  // In the order that they were evicted.
+}
 
 pub type Pool<Sender: Key + Copy + Owned, Payload: Owned> {
   pub readonly capacity: Size,
@@ -79,24 +82,49 @@ pub fn Pool.least_replacement_bid(self, bid: Bid) -> i128 {
 
 // Adds an item. If an earlier number is missing, it's held until that gap is filled. If the pool
 // has an item with the same sender and number, this one has to outbid it by the margin, and then
-// replaces it. A refusal changes nothing.
+// replaces it.
+//
+// If the pool is then too full, senders' last items are evicted until it isn't: first those behind
+// a gap, and then those whose runs score lowest. If that would evict the new item, it's refused
+// instead. A refusal changes nothing.
 pub fn Pool.add(edit self, take item: Item<Sender, Payload>) -> Displaced<Sender, Payload>
     fails Refusal {
-  if item.size > @capacity { fail :too_large(@capacity) }
-  next_number = @next_number(item.sender)
-  if item.number < next_number { fail :stale(next_number) }
-  if @get(item.sender, item.number) is some(held) {
-    least_bid = @least_replacement_bid(held.bid)
-    if item.bid < least_bid { fail :underbid(least_bid) }
+  if @refusal(item) is some(reason) { fail reason }
+
+  // The item competes from inside the pool, since it may lift its sender's others or fill a gap.
+  sender = item.sender
+  number = item.number
+  replaced = @contents.remove(sender, number)
+  @contents.insert(Entry { item, arrival: @arrivals })
+
+  var evicted = List<Entry<Sender, Payload>>()
+  while @contents.used > @capacity {
+    entry = @contents.evict()
+    if entry.item.sender == sender and entry.item.number == number {
+      if take replaced is some(original) { @contents.insert(original) }
+      while evicted.pop() is some(other) { @contents.insert(other) }
+      fail :full
+    }
+
+    evicted.push(entry)
   }
 
-  freed = @get(item.sender, item.number)?.size else 0
-  if @used() - freed + item.size > @capacity { fail :full }
-
-  replaced = @contents.remove(item.sender, item.number)
-  @contents.insert(Entry { item, arrival: @arrivals })
   @arrivals += 1
-  Displaced { replaced: if take replaced is some(entry) { entry.item } else { none } }
+  var displaced = Displaced<Sender, Payload> { replaced: none, evicted: [] }
+  if take replaced is some(original) { displaced.replaced = original.item }
+  for entry in take evicted { displaced.evicted.push(entry.item) }
+  displaced
+}
+
+// Says why an item can't be added however much room there is.
+fn Pool.refusal(self, item: Item<Sender, Payload>) -> Refusal? {
+  if item.size > @capacity { return :too_large(@capacity) }
+  next_number = @next_number(item.sender)
+  if item.number < next_number { return :stale(next_number) }
+
+  held = try @get(item.sender, item.number)
+  least_bid = @least_replacement_bid(held.bid)
+  if item.bid < least_bid { :underbid(least_bid) } else { none }
 }
 
 // Removes a batch whose sizes add up to at most `limit`, and moves each sender's next number past

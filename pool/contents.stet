@@ -52,6 +52,13 @@ pub fn Contents.remove(edit self, sender: Sender, number: Number) -> Entry<Sende
   entry
 }
 
+// Removes the last entry of the weakest sender. There has to be an entry.
+pub fn Contents.evict(edit self) -> Entry<Sender, Payload> {
+  sender = @ranking.weakest() else panic("every sender with items is ranked")
+  last = @queues[sender].entries.last() else panic("every ranked sender has items")
+  @remove(sender, last.item.number) else never
+}
+
 // Removes the best runs that fit in `limit`, and returns their items in the order they were chosen.
 pub fn Contents.take_batch(edit self, limit: Size) -> List<Item<Sender, Payload>> {
   var batch = List<Item<Sender, Payload>>(), served = Set<Sender>(), room = limit

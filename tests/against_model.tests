@@ -1,0 +1,65 @@
+import bidpool { Pool }
+import random
+import ./model { Answer, Model, ModelItem, total_size }
+
+const sender_count = 4
+
+type Sender = Int where 0 <= it < sender_count
+type Small = Int where 0 <= it <= 12
+type SmallSize = Int where 1 <= it <= 4
+
+// An item's number is `ahead` of the one that its sender was last served, so that it's often ready.
+type Step = add(sender: Sender, ahead: Small, size: SmallSize, bid: u8) | take_batch(limit: Small)
+
+fn answer_of(edit pool: Pool<Int, Int>, item: ModelItem) -> Answer {
+  displaced = pool.add(item) catch refusal { return :refused(refusal.name) }
+  :added(displaced.replaced, displaced.evicted)
+}
+
+fn compare(capacity: Size, margin_percent: Size, steps: [Step]) {
+  var pool = Pool<Int, Int>.new(capacity, margin_percent)
+  var model = Model { capacity, margin_percent }
+  for payload, step in steps {
+    match step {
+      :add(sender, ahead, size, bid) => {
+        number = max(model.next_number(sender) - 1, 0) + ahead
+        item = ModelItem { sender, number, size, bid, payload }
+        expect answer_of(edit pool, item) == model.add(item)
+      }
+      :take_batch(limit) => expect pool.take_batch(limit) == model.take_batch(limit)
+    }
+
+    expect_same_contents(pool, model)
+  }
+}
+
+fn expect_same_contents(pool: Pool<Int, Int>, model: Model) {
+  expect pool.count() == model.items.size and pool.used() == total_size(model.items)
+  for sender in 0..sender_count { expect pool.next_number(sender) == model.next_number(sender) }
+  for item in model.items {
+    expect pool.get(item.sender, item.number) == item
+    expect pool.is_ready(item.sender, item.number) == model.ready(item.sender).has(item)
+  }
+}
+
+test "the pool agrees with the model" (capacity: Small, margin_percent: u8, steps: List<Step>) {
+  compare(capacity, margin_percent, steps)
+}
+
+// Generated lists are short, so they seldom build long runs in a pool that's full. A low `top_bid`
+// makes many ties.
+test "the pool agrees with the model over long, busy histories" {
+  var rng = random.new(each(0..10))
+  capacity = each(6, 25, 60)
+  top_bid = each(4, 200)
+  compare(capacity, 10, List.filled_by(600, _ => busy_step(edit rng, top_bid)))
+}
+
+fn busy_step(edit rng: random.Rng, top_bid: Int) -> Step {
+  sender = rng.below(sender_count)
+  ahead = rng.below(2 + rng.below(12))
+  match rng.below(100) {
+    0..=7 => :take_batch(rng.below(13))
+    else => :add(sender, ahead, 1 + rng.below(4), u8(rng.below(top_bid)))
+  }
+}

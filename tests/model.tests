@@ -1,0 +1,113 @@
+// A slow, plain pool, written from the rules. It has no runs and no indexes: for each decision it
+// tries every stretch of every sender's items. It calls none of the package's code.
+
+import bidpool { Item }
+
+pub type ModelItem = Item<Int, Int>
+
+pub data Model {
+  capacity: Int,
+  margin_percent: Int,
+  items: List<ModelItem> = [],  // In the order that they arrived.
+  next_numbers: Map<Int, Int> = Map(),
+}
+
+pub type Answer = refused(Text) | added(replaced: ModelItem?, evicted: List<ModelItem>)
+
+pub fn Model.next_number(self, sender: Int) -> Int { @next_numbers.get(sender) else 0 }
+
+pub fn Model.get(self, sender: Int, number: Int) -> ModelItem? {
+  try @items.first_where(item => item.sender == sender and item.number == number)
+}
+
+// The sender's items from its next number up to the first gap.
+pub fn Model.ready(self, sender: Int) -> List<ModelItem> {
+  var ready = List<ModelItem>()
+  while @get(sender, @next_number(sender) + ready.size) is some(item) { ready.push(item) }
+  ready
+}
+
+pub fn total_size(items: [ModelItem]) -> Int { items.sum(item => item.size) }
+
+fn pays_more(a: [ModelItem], b: [ModelItem]) -> Bool {
+  a.sum(item => item.bid) * total_size(b) > b.sum(item => item.bid) * total_size(a)
+}
+
+pub fn Model.add(edit self, item: ModelItem) -> Answer {
+  if item.size > @capacity { return :refused("too_large") }
+  if item.number < @next_number(item.sender) { return :refused("stale") }
+
+  replaced = @get(item.sender, item.number)
+  if replaced is some(held) {
+    is_enough = item.bid > held.bid and (item.bid - held.bid) * 100 >= held.bid * @margin_percent
+    if not is_enough { return :refused("underbid") }
+  }
+
+  var after = copy self, evicted = List<ModelItem>()
+  after.items.retain(other => other != replaced)
+  after.items.push(item)
+  while total_size(after.items) > @capacity {
+    victim = after.victim()
+    if victim == item { return :refused("full") }
+    after.items.retain(other => other != victim)
+    evicted.push(victim)
+  }
+
+  self = after
+  :added(replaced, evicted)
+}
+
+// A last item that's behind a gap stands alone. A ready one stands with whichever of the items just
+// before it make it look worst. The newest loses a tie.
+fn Model.victim(self) -> ModelItem {
+  lasts = @items.filter(item => {
+    @items.all(other => other.sender != item.sender or other.number <= item.number)
+  })
+
+  var stretches = List<List<ModelItem>>()
+  for last in lasts {
+    if not @ready(last.sender).has(last) { stretches.push([last]) }
+  }
+
+  if stretches.is_empty() {
+    for last in lasts {
+      ready = @ready(last.sender)
+      for start in 0..ready.size { stretches.push(ready[start..]) }
+    }
+  }
+
+  var worst = stretches[0]
+  for stretch in stretches {
+    if not pays_more(stretch, worst) { worst = stretch }
+  }
+
+  worst[worst.size - 1]
+}
+
+pub fn Model.take_batch(edit self, limit: Int) -> List<ModelItem> {
+  var batch = List<ModelItem>()
+  while @best_stretch(limit - total_size(batch)) is some(best) {
+    @items.retain(item => not best.has(item))
+    @next_numbers[best[0].sender] = best[0].number + best.size
+    batch.extend(best)
+  }
+
+  batch
+}
+
+// Each sender offers its best stretch that fits, and the shortest if several tie. Between senders,
+// a tie goes to the one whose last item is oldest.
+fn Model.best_stretch(self, room: Int) -> List<ModelItem>? {
+  var best: List<ModelItem>? = none
+  for last in @items {
+    ready = @ready(last.sender)
+    at = ready.find(last) else continue
+    stretch = ready[..at + 1]
+    if total_size(stretch) > room { continue }
+    if any end in 1..=at { not pays_more(stretch, ready[..end]) } { continue }
+    if best is some(other) and not pays_more(stretch, other) { continue }
+    best = stretch
+  }
+
+  best
+}

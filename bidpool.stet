@@ -6,7 +6,8 @@ pub module
 import ./pool/contents { Contents }
 import ./pool/item as items { Entry }
 
-// One submission. Its fields are `sender`, `number`, `size`, `bid` and `payload`.
+// One submission. Its fields are `sender`, `number`, `size`, `bid` and `payload`, and optionally
+// `expires`, the Moment from which it may no longer be served.
 pub type Item<Sender: Owned, Payload: Owned> = items.Item<Sender, Payload>
 
 // An item's place in its sender's sequence, from 0 up.
@@ -40,6 +41,11 @@ Refusal is Shown {
 pub data Displaced<Sender: Owned, Payload: Owned> {
   replaced: Item<Sender, Payload>?,
   evicted: List<Item<Sender, Payload>>,  // In the order that they were evicted.
+}
+
+pub data Batch<Sender: Owned, Payload: Owned> {
+  items: List<Item<Sender, Payload>>,    // In the order to serve them.
+  expired: List<Item<Sender, Payload>>,  // Dropped before the batch was chosen.
 }
 
 pub type Pool<Sender: Key + Copy + Owned, Payload: Owned> {
@@ -127,9 +133,19 @@ fn Pool.refusal(self, item: Item<Sender, Payload>) -> Refusal? {
   if item.bid < least_bid { :underbid(least_bid) } else { none }
 }
 
-// Removes a batch whose sizes add up to at most `limit`, and moves each sender's next number past
-// what it was served. Each step takes the run with the highest bid per unit of size, of all those
-// that start at a sender's next number and fit in the room that's left.
-pub fn Pool.take_batch(edit self, limit: Size) -> List<Item<Sender, Payload>> {
-  @contents.take_batch(limit)
+// Removes the items that have expired by `now`, and returns them soonest first. Their senders'
+// later items stay, behind a gap.
+//
+// An expired item keeps its place until this or `take_batch` is called. It's quick when nothing is
+// due, so if batches are rare, call it before `add`.
+pub fn Pool.expire(edit self, now: Moment) -> List<Item<Sender, Payload>> { @contents.expire(now) }
+
+// Drops what has expired by `now`. Then removes a batch whose sizes add up to at most `limit`, and
+// moves each sender's next number past what it was served.
+//
+// Each step takes the run with the highest bid per unit of size, of all those that start at a
+// sender's next number and fit in the room that's left.
+pub fn Pool.take_batch(edit self, limit: Size, now: Moment) -> Batch<Sender, Payload> {
+  expired = @expire(now)
+  Batch { items: @contents.take_batch(limit), expired }
 }

@@ -1,7 +1,8 @@
-// Every sender's queue. All changes go through here, so that the totals and the ranking stay in
-// step with them.
+// Every sender's queue. All changes go through here, so that the totals and the indexes stay in
+// step with the queues.
 
 import ./auction { Auction }
+import ./deadlines { Deadlines }
 import ./item { Entry, Item, Number }
 import ./queue { Queue }
 import ./ranking { Ranking }
@@ -11,10 +12,11 @@ pub type Contents<Sender: Key + Copy + Owned, Payload: Owned> {
   pub readonly count: Int,
   pub readonly used: Int,
   ranking: Ranking<Sender>,
+  deadlines: Deadlines<Sender>,
 }
 
 pub fn Contents.new() -> Contents<Sender, Payload> {
-  Contents { queues: Map(), count: 0, used: 0, ranking: Ranking.new() }
+  Contents { queues: Map(), count: 0, used: 0, ranking: Ranking.new(), deadlines: Deadlines.new() }
 }
 
 pub fn Contents.next_number(self, sender: Sender) -> Int { @queues.get(sender)?.next else 0 }
@@ -32,6 +34,7 @@ pub fn Contents.is_ready(self, sender: Sender, number: Int) -> Bool {
 pub fn Contents.insert(edit self, take entry: Entry<Sender, Payload>) {
   @count += 1
   @used += entry.item.size
+  @deadlines.add(entry)
   sender = entry.item.sender
   edit queue = @queues.get_or_insert_by(sender, () => Queue.new())
   at = queue.position(entry.item.number)
@@ -45,6 +48,7 @@ pub fn Contents.remove(edit self, sender: Sender, number: Number) -> Entry<Sende
   entry = try queue.remove(number)
   @count -= 1
   @used -= entry.item.size
+  @deadlines.remove(entry)
   @ranking.update(sender, queue, queue.position(number))
 
   // It's the same as a sender that was never seen, and anyone could leave such queues behind.
@@ -57,6 +61,17 @@ pub fn Contents.evict(edit self) -> Entry<Sender, Payload> {
   sender = @ranking.weakest() else panic("every sender with items is ranked")
   last = @queues[sender].entries.last() else panic("every ranked sender has items")
   @remove(sender, last.item.number) else never
+}
+
+// Removes the items that have expired by `now`, and returns them soonest first.
+pub fn Contents.expire(edit self, now: Moment) -> List<Item<Sender, Payload>> {
+  var expired = List<Item<Sender, Payload>>()
+  while @deadlines.first_due(now) is some((sender, number)) {
+    entry = @remove(sender, number) else panic("a deadline is removed along with its entry")
+    expired.push(entry.item)
+  }
+
+  expired
 }
 
 // Removes the best runs that fit in `limit`, and returns their items in the order they were chosen.
@@ -76,6 +91,7 @@ pub fn Contents.take_batch(edit self, limit: Size) -> List<Item<Sender, Payload>
       room -= entry.item.size
       @count -= 1
       @used -= entry.item.size
+      @deadlines.remove(entry)
       batch.push(entry.item)
     }
 

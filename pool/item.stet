@@ -13,6 +13,7 @@ pub data Item<Sender: Owned, Payload: Owned> {
   size: ItemSize,
   bid: Bid,
   payload: Payload,
+  expires: Moment? = none,
 }
 
 // An item, and its place in the order that items arrived in, which settles ties.

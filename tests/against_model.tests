@@ -9,7 +9,11 @@ type Small = Int where 0 <= it <= 12
 type SmallSize = Int where 1 <= it <= 4
 
 // An item's number is `ahead` of the one that its sender was last served, so that it's often ready.
-type Step = add(sender: Sender, ahead: Small, size: SmallSize, bid: u8) | take_batch(limit: Small)
+// Each step takes a second.
+type Step =
+  | add(sender: Sender, ahead: Small, size: SmallSize, bid: u8, lifetime: u8?)
+  | take_batch(limit: Small)
+  | expire
 
 fn answer_of(edit pool: Pool<Int, Int>, item: ModelItem) -> Answer {
   displaced = pool.add(item) catch refusal { return :refused(refusal.name) }
@@ -19,14 +23,21 @@ fn answer_of(edit pool: Pool<Int, Int>, item: ModelItem) -> Answer {
 fn compare(capacity: Size, margin_percent: Size, steps: [Step]) {
   var pool = Pool<Int, Int>.new(capacity, margin_percent)
   var model = Model { capacity, margin_percent }
-  for payload, step in steps {
+  for at, step in steps {
+    now = Moment.from_seconds(at)
     match step {
-      :add(sender, ahead, size, bid) => {
+      :add(sender, ahead, size, bid, lifetime) => {
         number = max(model.next_number(sender) - 1, 0) + ahead
-        item = ModelItem { sender, number, size, bid, payload }
+        expires = lifetime.map(seconds => now + Duration.from_seconds(seconds))
+        item = ModelItem { sender, number, size, bid, payload: at, expires }
         expect answer_of(edit pool, item) == model.add(item)
       }
-      :take_batch(limit) => expect pool.take_batch(limit) == model.take_batch(limit)
+      :take_batch(limit) => {
+        batch = pool.take_batch(limit, now)
+        expect batch.expired == model.expire(now)
+        expect batch.items == model.take_batch(limit)
+      }
+      :expire => expect pool.expire(now) == model.expire(now)
     }
 
     expect_same_contents(pool, model)
@@ -58,8 +69,10 @@ test "the pool agrees with the model over long, busy histories" {
 fn busy_step(edit rng: random.Rng, top_bid: Int) -> Step {
   sender = rng.below(sender_count)
   ahead = rng.below(2 + rng.below(12))
+  lifetime = if rng.below(3) == 0 { some(u8(rng.below(100))) } else { none }
   match rng.below(100) {
     0..=7 => :take_batch(rng.below(13))
-    else => :add(sender, ahead, 1 + rng.below(4), u8(rng.below(top_bid)))
+    8..=11 => :expire
+    else => :add(sender, ahead, 1 + rng.below(4), u8(rng.below(top_bid)), lifetime)
   }
 }

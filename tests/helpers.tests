@@ -18,4 +18,6 @@ pub fn names(items: [TestItem]) -> Text {
   items.map(each_item => "{each_item.sender}{each_item.number}").join(" ")
 }
 
-pub fn batch(edit pool: TestPool, limit: Size) -> Text { names(pool.take_batch(limit)) }
+pub fn batch(edit pool: TestPool, limit: Size) -> Text {
+  names(pool.take_batch(limit, Moment.epoch()).items)
+}

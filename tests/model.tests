@@ -84,6 +84,12 @@ fn Model.victim(self) -> ModelItem {
   worst[worst.size - 1]
 }
 
+pub fn Model.expire(edit self, now: Moment) -> List<ModelItem> {
+  expired = @items.filter(item => item.expires is some(time) and time <= now)
+  @items.retain(item => not expired.has(item))
+  expired.sorted_by(item => item.expires else never)
+}
+
 pub fn Model.take_batch(edit self, limit: Int) -> List<ModelItem> {
   var batch = List<ModelItem>()
   while @best_stretch(limit - total_size(batch)) is some(best) {

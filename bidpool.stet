@@ -149,3 +149,19 @@ pub fn Pool.take_batch(edit self, limit: Size, now: Moment) -> Batch<Sender, Pay
   expired = @expire(now)
   Batch { items: @contents.take_batch(limit), expired }
 }
+
+// Says that a sender's numbers below `next_number` have been dealt with elsewhere, and returns the
+// items that had them. Use it too for a sender that doesn't start at 0. It never moves a sender
+// back, so a late or repeated call does nothing.
+pub fn Pool.advance(edit self, sender: Sender, next_number: Int) -> List<Item<Sender, Payload>> {
+  @contents.advance(sender, next_number)
+}
+
+// Removes a sender's items, returns them in order, and starts its sequence again at 0.
+//
+// The pool remembers the next number of every sender that it has served or advanced, even with no
+// items, so that it can refuse a repeat. This frees that memory. If the sender comes back, call
+// `advance` before adding its items, or its old numbers could be served again.
+pub fn Pool.forget(edit self, sender: Sender) -> List<Item<Sender, Payload>> {
+  @contents.forget(sender)
+}

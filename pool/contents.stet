@@ -30,6 +30,10 @@ pub fn Contents.is_ready(self, sender: Sender, number: Int) -> Bool {
   queue.get(number) is not none and queue.is_ready(queue.position(number))
 }
 
+fn Contents.first_number(self, sender: Sender) -> Number? {
+  (try @queues.get(sender)).entries.first()?.item.number
+}
+
 // Adds an entry whose number is free.
 pub fn Contents.insert(edit self, take entry: Entry<Sender, Payload>) {
   @count += 1
@@ -72,6 +76,27 @@ pub fn Contents.expire(edit self, now: Moment) -> List<Item<Sender, Payload>> {
   }
 
   expired
+}
+
+// Moves a sender on to a later number, and returns the items that it passes.
+pub fn Contents.advance(edit self, sender: Sender, next: Int) -> List<Item<Sender, Payload>> {
+  var passed = List<Item<Sender, Payload>>()
+  if next <= @next_number(sender) { return passed }
+  while @first_number(sender) is some(number) and number < next {
+    passed.push((@remove(sender, number) else never).item)
+  }
+
+  edit queue = @queues.get_or_insert_by(sender, () => Queue.new())
+  queue.skip_to(next)
+  @ranking.update(sender, queue, 0)
+  passed
+}
+
+// Removes a sender's items and its next number, and returns the items.
+pub fn Contents.forget(edit self, sender: Sender) -> List<Item<Sender, Payload>> {
+  dropped = @advance(sender, Int.max_value())
+  _ = @queues.swap_remove(sender)
+  dropped
 }
 
 // Removes the best runs that fit in `limit`, and returns their items in the order they were chosen.

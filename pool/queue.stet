@@ -61,6 +61,9 @@ pub fn Queue.serve(edit self) -> Entry<Sender, Payload>? {
   entry
 }
 
+// Moves on to a later number. No entry may be left before it.
+pub fn Queue.skip_to(edit self, number: Int) { @next = number }
+
 fn Queue.remove_at(edit self, at: Size) -> Entry<Sender, Payload> {
   entry = @entries.remove(at)
 

@@ -14,6 +14,8 @@ type Step =
   | add(sender: Sender, ahead: Small, size: SmallSize, bid: u8, lifetime: u8?)
   | take_batch(limit: Small)
   | expire
+  | advance(sender: Sender, ahead: Small)
+  | forget(sender: Sender)
 
 fn answer_of(edit pool: Pool<Int, Int>, item: ModelItem) -> Answer {
   displaced = pool.add(item) catch refusal { return :refused(refusal.name) }
@@ -38,6 +40,11 @@ fn compare(capacity: Size, margin_percent: Size, steps: [Step]) {
         expect batch.items == model.take_batch(limit)
       }
       :expire => expect pool.expire(now) == model.expire(now)
+      :advance(sender, ahead) => {
+        number = model.next_number(sender) - 2 + ahead
+        expect pool.advance(sender, number) == model.advance(sender, number)
+      }
+      :forget(sender) => expect pool.forget(sender) == model.forget(sender)
     }
 
     expect_same_contents(pool, model)
@@ -73,6 +80,8 @@ fn busy_step(edit rng: random.Rng, top_bid: Int) -> Step {
   match rng.below(100) {
     0..=7 => :take_batch(rng.below(13))
     8..=11 => :expire
+    12..=14 => :advance(sender, rng.below(6))
+    15 => :forget(sender)
     else => :add(sender, ahead, 1 + rng.below(4), u8(rng.below(top_bid)), lifetime)
   }
 }

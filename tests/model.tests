@@ -117,3 +117,18 @@ fn Model.best_stretch(self, room: Int) -> List<ModelItem>? {
 
   best
 }
+
+pub fn Model.advance(edit self, sender: Int, next_number: Int) -> List<ModelItem> {
+  @next_numbers[sender] = max(@next_number(sender), next_number)
+  @drop(@items.filter(item => item.sender == sender and item.number < next_number))
+}
+
+pub fn Model.forget(edit self, sender: Int) -> List<ModelItem> {
+  @next_numbers[sender] = 0
+  @drop(@items.filter(item => item.sender == sender))
+}
+
+fn Model.drop(edit self, dropped: [ModelItem]) -> List<ModelItem> {
+  @items.retain(item => not dropped.has(item))
+  dropped.sorted_by(item => item.number)
+}

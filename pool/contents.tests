@@ -1,0 +1,15 @@
+fn entry(sender: Int) -> Entry<Int, ()> {
+  Entry { item: Item<Int, ()> { sender, number: 0, size: 1, bid: 1, payload: () }, arrival: sender }
+}
+
+test "only a sender that was served is remembered, until it's forgotten" {
+  var contents = Contents<Int, ()>.new()
+  for sender in 0..100 { contents.insert(entry(sender)) }
+  for _ in 0..99 { _ = contents.evict() }
+  expect contents.take_batch(1).size == 1
+  expect contents.queues.keys() == [0]
+
+  _ = contents.forget(0)
+  _ = contents.forget(500)
+  expect contents.queues.is_empty() and contents.ranking.weakest() is none
+}

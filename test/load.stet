@@ -1,0 +1,113 @@
+// Times a pool of 100,000 items, or the number it's given, under ordinary loads and awkward ones.
+// It panics if a load doesn't end as it should.
+
+import bidpool { Bid, Item, ItemSize, Number, Pool }
+import random
+
+type LoadPool = Pool<Int, ()>
+
+type Count = Size where it >= 10
+
+const default_count = 100_000
+const batch_items = 1000
+
+// Returns whether the item was accepted.
+fn offer(edit pool: LoadPool, sender: Int, number: Number, size: ItemSize, bid: Bid) -> Bool {
+  item = Item<Int, ()> { sender, number, size, bid, payload: (), expires: Moment.from_seconds(1) }
+  _ = pool.add(item) catch _ { return false }
+  true
+}
+
+fn drain(edit pool: LoadPool, limit: Size) {
+  while pool.count() > 0 {
+    if pool.take_batch(limit, Moment.epoch()).items.is_empty() { panic("a ready item was left") }
+  }
+}
+
+fn timed(name: Str, work: fn()) {
+  start = Clock.monotonic()
+  work()
+  Console.print("{name.pad_end(50)} {(Clock.monotonic() - start).ms()} ms")
+}
+
+// Each sender sends about ten items, whose sizes average 100.
+fn many_senders(count: Size) {
+  var rng = random.new(1), pool = LoadPool.new(count * 100), numbers = List.filled(count / 5, 0)
+  timed("many senders: add twice what fits", () => {
+    for _ in 0..count * 2 {
+      sender = rng.below(numbers.size)
+
+      // Its later items may have been evicted.
+      while numbers[sender] > 0 and not pool.is_ready(sender, numbers[sender] - 1) {
+        numbers[sender] -= 1
+      }
+
+      if offer(edit pool, sender, numbers[sender], 50 + rng.below(101), rng.below(1_000_000)) {
+        numbers[sender] += 1
+      }
+    }
+  })
+
+  timed("many senders: drain", () => drain(edit pool, batch_items * 100))
+}
+
+// Rising bids make the whole queue one run, which is the most work to score.
+fn one_run(count: Size) -> LoadPool {
+  var pool = LoadPool.new(count)
+  for number in 0..count { _ = offer(edit pool, 0, number, 1, number) }
+  if pool.count() != count { panic("an item that fits was refused") }
+  pool
+}
+
+fn one_sender(count: Size) {
+  timed("one run: add, and evict an item at a time", () => {
+    var pool = one_run(count)
+    for sender in 1..=count { _ = offer(edit pool, sender, 0, 1, count) }
+    if pool.is_ready(0, 0) { panic("the run wasn't evicted") }
+  })
+
+  timed("one run: add, and expire", () => {
+    var pool = one_run(count)
+    if pool.expire(Moment.from_seconds(1)).size != count { panic("an item didn't expire") }
+  })
+
+  timed("one run: add, and drain", () => {
+    var pool = one_run(count)
+    drain(edit pool, batch_items)
+  })
+
+  timed("one run: add, and replace its first item 100 times", () => {
+    var pool = one_run(count), bid = 0
+    for _ in 0..100 {
+      bid = Int(pool.least_replacement_bid(bid))
+      if not offer(edit pool, 0, 0, 1, bid) { panic("a replacement was refused") }
+    }
+  })
+
+  timed("one sender: add last number first", () => {
+    var pool = LoadPool.new(count)
+    for number in reverse 0..count { _ = offer(edit pool, 0, number, 1, number) }
+    if not pool.is_ready(0, count - 1) { panic("a gap was left") }
+  })
+
+  timed("one sender: add a tenth as many, shuffled", () => {
+    var pool = LoadPool.new(count)
+    var numbers = List.filled_by(count / 10, i => i)
+    var rng = random.new(1)
+    rng.shuffle(edit numbers)
+    for number in numbers { _ = offer(edit pool, 0, number, 1, number) }
+    if not pool.is_ready(0, numbers.size - 1) { panic("a gap was left") }
+  })
+}
+
+fn main() -> u8 {
+  requested = if Env.args().first() is some(word) { word.to_int() else 0 } else { default_count }
+  count = Count.of(requested) else {
+    Log.line("the number of items has to be at least 10")
+    return 2
+  }
+
+  many_senders(count)
+  one_sender(count)
+  0
+}

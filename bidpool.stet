@@ -3,6 +3,7 @@
 
 pub module
 
+import ./pool/admission { admit }
 import ./pool/contents { Contents }
 import ./pool/item as items { Entry }
 
@@ -37,11 +38,9 @@ Refusal is Shown {
   }
 }
 
-// What left the pool when an item was added.
-pub data Displaced<Sender: Owned, Payload: Owned> {
-  replaced: Item<Sender, Payload>?,
-  evicted: List<Item<Sender, Payload>>,  // In the order that they were evicted.
-}
+// What left the pool when an item was added. `replaced` is the item that had the same number, if
+// there was one, and `evicted` lists the items that made room, in the order that they went.
+pub type Displaced<Sender: Owned, Payload: Owned> = admission.Displaced<Sender, Payload>
 
 pub data Batch<Sender: Owned, Payload: Owned> {
   items: List<Item<Sender, Payload>>,    // In the order to serve them.
@@ -97,28 +96,8 @@ pub fn Pool.add(edit self, take item: Item<Sender, Payload>) -> Displaced<Sender
     fails Refusal {
   if @refusal(item) is some(reason) { fail reason }
 
-  // The item competes from inside the pool, since it may lift its sender's others or fill a gap.
-  sender = item.sender
-  number = item.number
-  replaced = @contents.remove(sender, number)
-  @contents.insert(Entry { item, arrival: @arrivals })
-
-  var evicted = List<Entry<Sender, Payload>>()
-  while @contents.used > @capacity {
-    entry = @contents.evict()
-    if entry.item.sender == sender and entry.item.number == number {
-      if take replaced is some(original) { @contents.insert(original) }
-      while evicted.pop() is some(other) { @contents.insert(other) }
-      fail :full
-    }
-
-    evicted.push(entry)
-  }
-
+  displaced = admit(edit @contents, Entry { item, arrival: @arrivals }, @capacity) else fail :full
   @arrivals += 1
-  var displaced = Displaced<Sender, Payload> { replaced: none, evicted: [] }
-  if take replaced is some(original) { displaced.replaced = original.item }
-  for entry in take evicted { displaced.evicted.push(entry.item) }
   displaced
 }
 

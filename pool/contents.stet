@@ -14,14 +14,24 @@ pub type Contents<Sender: Key + Copy + Owned, Payload: Owned> {
   ranking: Ranking<Sender>,
   deadlines: Deadlines<Sender>,
 }
+  claim @used == @queues.entry_list().sum(each => each.value.total_size())
+  claim every sender, queue in @queues {
+    every entry in queue.entries.items() { entry.item.sender == sender }
+  }
 
 pub fn Contents.new() -> Contents<Sender, Payload> {
+  claim result.used == 0
+
   Contents { queues: Map(), count: 0, used: 0, ranking: Ranking.new(), deadlines: Deadlines.new() }
 }
 
 pub fn Contents.next_number(self, sender: Sender) -> Int { @queues.get(sender)?.next else 0 }
 
 pub fn Contents.get(self, sender: Sender, number: Int) -> read Entry<Sender, Payload>? {
+  claim if result is some(entry) {
+    entry.item.sender == sender and entry.item.number == number and number >= @next_number(sender)
+  }
+
   (try @queues.get(sender)).get(number)
 }
 
@@ -36,6 +46,15 @@ fn Contents.first_number(self, sender: Sender) -> Number? {
 
 // Adds an entry whose number is free.
 pub fn Contents.insert(edit self, take entry: Entry<Sender, Payload>) {
+  proved require entry.item.number >= @next_number(entry.item.sender)
+  proved require @get(entry.item.sender, entry.item.number) is none
+
+  spec item = (old entry).item
+
+  claim identical(@get(item.sender, item.number), some(old entry))
+  claim @keeps_all_but(old self, item.sender, item.number) and @keeps_next_numbers(old self)
+  claim @used == old @used + item.size
+
   @count += 1
   @used += entry.item.size
   @deadlines.add(entry)
@@ -48,6 +67,10 @@ pub fn Contents.insert(edit self, take entry: Entry<Sender, Payload>) {
 
 // Removes an entry without serving it, so its number is free again.
 pub fn Contents.remove(edit self, sender: Sender, number: Number) -> Entry<Sender, Payload>? {
+  claim identical(result, (old self).get(sender, number)) and @get(sender, number) is none
+  claim @keeps_all_but(old self, sender, number) and @keeps_next_numbers(old self)
+  claim @used == old @used - (result?.item.size else 0)
+
   edit queue = try @queues.get(sender)
   entry = try queue.remove(number)
   @count -= 1
@@ -62,6 +85,14 @@ pub fn Contents.remove(edit self, sender: Sender, number: Number) -> Entry<Sende
 
 // Removes the last entry of the weakest sender. There has to be an entry.
 pub fn Contents.evict(edit self) -> Entry<Sender, Payload> {
+  claim identical(some(result), (old self).get(result.item.sender, result.item.number))
+  claim every later: Int {
+    later < result.item.number or @get(result.item.sender, later) is none
+  }
+
+  claim @keeps_all_but(old self, result.item.sender, result.item.number)
+  claim @keeps_next_numbers(old self) and @used == old @used - result.item.size
+
   sender = @ranking.weakest() else panic("every sender with items is ranked")
   last = @queues[sender].entries.last() else panic("every ranked sender has items")
   @remove(sender, last.item.number) else never
@@ -69,6 +100,8 @@ pub fn Contents.evict(edit self) -> Entry<Sender, Payload> {
 
 // Removes the items that have expired by `now`, and returns them soonest first.
 pub fn Contents.expire(edit self, now: Moment) -> List<Item<Sender, Payload>> {
+  claim @used <= old @used and @keeps_next_numbers(old self)
+
   var expired = List<Item<Sender, Payload>>()
   while @deadlines.first_due(now) is some((sender, number)) {
     entry = @remove(sender, number) else panic("a deadline is removed along with its entry")
@@ -80,6 +113,12 @@ pub fn Contents.expire(edit self, now: Moment) -> List<Item<Sender, Payload>> {
 
 // Moves a sender on to a later number, and returns the items that it passes.
 pub fn Contents.advance(edit self, sender: Sender, next: Int) -> List<Item<Sender, Payload>> {
+  claim @used <= old @used
+  claim @next_number(sender) == max((old self).next_number(sender), next)
+  claim every other: Sender {
+    other == sender or @next_number(other) == (old self).next_number(other)
+  }
+
   var passed = List<Item<Sender, Payload>>()
   if next <= @next_number(sender) { return passed }
   while @first_number(sender) is some(number) and number < next {
@@ -94,6 +133,11 @@ pub fn Contents.advance(edit self, sender: Sender, next: Int) -> List<Item<Sende
 
 // Removes a sender's items and its next number, and returns the items.
 pub fn Contents.forget(edit self, sender: Sender) -> List<Item<Sender, Payload>> {
+  claim @used <= old @used
+  claim every other: Sender {
+    other == sender or @next_number(other) == (old self).next_number(other)
+  }
+
   dropped = @advance(sender, Int.max_value())
   _ = @queues.swap_remove(sender)
   dropped
@@ -101,9 +145,18 @@ pub fn Contents.forget(edit self, sender: Sender) -> List<Item<Sender, Payload>>
 
 // Removes the best runs that fit in `limit`, and returns their items in the order they were chosen.
 pub fn Contents.take_batch(edit self, limit: Size) -> List<Item<Sender, Payload>> {
+  claim result.sum(item => item.size) <= limit
+  claim @used == old @used - result.sum(item => item.size)
+  claim (old self).is_in_sequence(result)
+  claim @has_moved_past(old self, result)
+
   var batch = List<Item<Sender, Payload>>(), served = Set<Sender>(), room = limit
   var auction = Auction.open(@ranking)
   while room > 0 and auction.take_best(room) is some(offer) {
+    invariant batch.sum(item => item.size) == limit - room and room >= 0
+    invariant @used == old @used - (limit - room)
+    invariant (old self).is_in_sequence(batch) and @has_moved_past(old self, batch)
+
     edit queue = @queues[offer.sender]
     count = queue.count_servable(offer.count(), room)
     if count < offer.count() {
@@ -126,4 +179,39 @@ pub fn Contents.take_batch(edit self, limit: Size) -> List<Item<Sender, Payload>
 
   for sender in served { @ranking.update(sender, @queues[sender], 0) }
   batch
+}
+
+pub spec fn Contents.keeps_all_but(
+  self,
+  before: Contents<Sender, Payload>,
+  sender: Sender,
+  number: Int,
+) -> Bool {
+  every other: Sender {
+    every n: Int {
+      (other == sender and n == number) or identical(@get(other, n), before.get(other, n))
+    }
+  }
+}
+
+pub spec fn Contents.keeps_next_numbers(self, before: Contents<Sender, Payload>) -> Bool {
+  every sender: Sender { @next_number(sender) == before.next_number(sender) }
+}
+
+// Each sender's items in the batch have its next number, and then the numbers that follow.
+pub spec fn Contents.is_in_sequence(self, batch: [Item<Sender, Payload>]) -> Bool {
+  every at, item in batch {
+    item.number
+      == @next_number(item.sender) + batch[..at].count(earlier => earlier.sender == item.sender)
+  }
+}
+
+pub spec fn Contents.has_moved_past(
+  self,
+  before: Contents<Sender, Payload>,
+  batch: [Item<Sender, Payload>],
+) -> Bool {
+  every sender: Sender {
+    @next_number(sender) == before.next_number(sender) + batch.count(item => item.sender == sender)
+  }
 }

@@ -7,13 +7,32 @@ pub type Queue<Sender: Owned, Payload: Owned> {
   pub readonly entries: Deque<Entry<Sender, Payload>>,
   peak: Size,  // The most entries that it has held since it last gave memory back.
 }
+  claim @next >= 0 and every entry in @entries.items() { entry.item.number >= @next }
+  claim every j in 0..@entries.size {
+    every i in 0..j {
+      @entries.items()[i].item.number < @entries.items()[j].item.number
+    }
+  }
 
-pub fn Queue.new() -> Queue<Sender, Payload> { Queue { next: 0, entries: Deque(), peak: 0 } }
+pub spec fn Queue.total_size(self) -> Int { @entries.items().sum(entry => entry.item.size) }
+
+pub fn Queue.new() -> Queue<Sender, Payload> {
+  claim result.next == 0 and result.entries.size == 0
+
+  Queue { next: 0, entries: Deque(), peak: 0 }
+}
 
 // Returns how many entries have a lower number, which is where this one is or would go.
 pub fn Queue.position(self, number: Int) -> Size {
+  claim result <= @entries.size
+  claim every at, entry in @entries.items() { (at < result) == (entry.item.number < number) }
+
   var low = 0, high = @entries.size
   while low < high {
+    invariant 0 <= low <= high <= @entries.size
+    invariant every at in 0..low { @entries.items()[at].item.number < number }
+    invariant every at in high..@entries.size { @entries.items()[at].item.number >= number }
+
     middle = (low + high) / 2
     if @entries[middle].item.number < number { low = middle + 1 } else { high = middle }
   }
@@ -22,6 +41,14 @@ pub fn Queue.position(self, number: Int) -> Size {
 }
 
 pub fn Queue.get(self, number: Int) -> read Entry<Sender, Payload>? {
+  claim if result is some(found) {
+    found.item.number == number and any entry in @entries.items() { identical(entry, found) }
+  }
+
+  claim every entry in @entries.items() {
+    if entry.item.number == number { identical(result, some(entry)) }
+  }
+
   entry = try @entries.get(@position(number))
   if entry.item.number == number { entry } else { none }
 }
@@ -33,8 +60,14 @@ pub fn Queue.is_ready(self, at: Size) -> Bool {
 
 // Returns how many of the first `most` entries could be served in this much room.
 pub fn Queue.count_servable(self, most: Size, room: Size) -> Size {
+  claim result <= @entries.size
+  claim @entries.items()[..result].sum(entry => entry.item.size) <= room
+
   var count = 0, left = room
   while count < most and @is_ready(count) and @entries[count].item.size <= left {
+    invariant 0 <= count <= @entries.size and left >= 0
+    invariant @entries.items()[..count].sum(entry => entry.item.size) == room - left
+
     left -= @entries[count].item.size
     count += 1
   }
@@ -44,17 +77,36 @@ pub fn Queue.count_servable(self, most: Size, room: Size) -> Size {
 
 // Adds an entry whose number is free.
 pub fn Queue.insert(edit self, take entry: Entry<Sender, Payload>) {
+  proved require entry.item.number >= @next and @get(entry.item.number) is none
+
+  claim identical(@get((old entry).item.number), some(old entry))
+  claim @keeps_all_but(old self, (old entry).item.number) and @next == old @next
+  claim @total_size() == (old self).total_size() + (old entry).item.size
+
   @entries.insert(@position(entry.item.number), entry)
   @peak = max(@peak, @entries.size)
 }
 
 pub fn Queue.remove(edit self, number: Number) -> Entry<Sender, Payload>? {
+  claim identical(result, (old self).get(number)) and @get(number) is none
+  claim @keeps_all_but(old self, number) and @next == old @next
+  claim @total_size() == (old self).total_size() - (result?.item.size else 0)
+
   if @get(number) is none { return none }
   @remove_at(@position(number))
 }
 
 // Removes the entry that has the next number, if it's here, and moves on to the number after it.
 pub fn Queue.serve(edit self) -> Entry<Sender, Payload>? {
+  claim identical(result, (old self).get(old @next)) and @get(old @next) is none
+  claim @keeps_all_but(old self, old @next)
+  claim @total_size() == (old self).total_size() - (result?.item.size else 0)
+  claim if result is some(entry) {
+    @next == old @next + 1 and identical([entry] + @entries.items(), old @entries.items())
+  } else {
+    identical(self, old self)
+  }
+
   if not @is_ready(0) { return none }
   entry = @remove_at(0)
   @next += 1
@@ -62,9 +114,22 @@ pub fn Queue.serve(edit self) -> Entry<Sender, Payload>? {
 }
 
 // Moves on to a later number. No entry may be left before it.
-pub fn Queue.skip_to(edit self, number: Int) { @next = number }
+pub fn Queue.skip_to(edit self, number: Int) {
+  proved require number >= @next
+  proved require every entry in @entries.items() { entry.item.number >= number }
+
+  claim @next == number and identical(@entries, old @entries)
+
+  @next = number
+}
 
 fn Queue.remove_at(edit self, at: Size) -> Entry<Sender, Payload> {
+  require at < @entries.size
+
+  claim identical(result, (old @entries.items())[at])
+  claim identical(@entries.items(), (old @entries.items()).without(at)) and @next == old @next
+  claim @keeps_all_but(old self, result.item.number) and @get(result.item.number) is none
+
   entry = @entries.remove(at)
 
   // Otherwise senders could fill the pool in turn, and each keep a whole pool's worth of memory.
@@ -74,4 +139,8 @@ fn Queue.remove_at(edit self, at: Size) -> Entry<Sender, Payload> {
   }
 
   entry
+}
+
+pub spec fn Queue.keeps_all_but(self, before: Queue<Sender, Payload>, number: Int) -> Bool {
+  every other: Int { other == number or identical(@get(other), before.get(other)) }
 }

@@ -1,0 +1,126 @@
+// Puts an entry in, and evicts until everything fits, or else puts everything back.
+
+import ./contents { Contents }
+import ./item { Entry, Item }
+
+pub data Displaced<Sender: Owned, Payload: Owned> {
+  replaced: Item<Sender, Payload>?,
+  evicted: List<Item<Sender, Payload>>,
+}
+
+// Returns none if the newcomer would itself be evicted. It competes from inside the pool, since it
+// may lift its sender's other items or fill a gap.
+pub fn admit<Sender: Key + Copy + Owned, Payload: Owned>(
+  edit contents: Contents<Sender, Payload>,
+  take newcomer: Entry<Sender, Payload>,
+  capacity: Size,
+) -> Displaced<Sender, Payload>? {
+  proved require newcomer.item.number >= contents.next_number(newcomer.item.sender)
+
+  spec item = (old newcomer).item
+  spec before = old contents
+
+  claim contents.keeps_next_numbers(before)
+  claim if result is some(displaced) {
+    contents.used <= capacity
+      and identical(contents.get(item.sender, item.number), some(old newcomer))
+      and identical(displaced.replaced, before.get(item.sender, item.number)?.item)
+  } else {
+    contents.used == before.used
+      and before.used - (before.get(item.sender, item.number)?.item.size else 0) + item.size
+        > capacity
+  }
+
+  claim if result is none {
+    every sender: Sender {
+      every number: Int {
+        identical(contents.get(sender, number), before.get(sender, number))
+      }
+    }
+  }
+
+  claim if result is some(displaced) {
+    every gone in displaced.evicted { has_none_from(contents, gone.sender, gone.number) }
+  }
+
+  claim if result is some(displaced) {
+    every sender: Sender {
+      every number: Int {
+        (sender == item.sender and number == item.number)
+          or identical(contents.get(sender, number), before.get(sender, number))
+          or any gone in displaced.evicted {
+            gone.sender == sender
+              and gone.number == number
+              and identical(some(gone), before.get(sender, number)?.item)
+          }
+      }
+    }
+  }
+
+  sender = newcomer.item.sender
+  number = newcomer.item.number
+  replaced = contents.remove(sender, number)
+  contents.insert(newcomer)
+
+  spec crowded = contents
+  var evicted = List<Entry<Sender, Payload>>()
+  while contents.used > capacity {
+    invariant lacks_just(contents, crowded, evicted)
+    invariant identical(contents.get(sender, number), some(old newcomer))
+    invariant every entry in evicted {
+      has_none_from(contents, entry.item.sender, entry.item.number)
+    }
+
+    entry = contents.evict()
+    if entry.item.sender == sender and entry.item.number == number {
+      if take replaced is some(original) { contents.insert(original) }
+      while not evicted.is_empty() {
+        invariant lacks_just(contents, before, evicted)
+
+        contents.insert(evicted.pop() else never)
+      }
+
+      return none
+    }
+
+    evicted.push(entry)
+  }
+
+  var displaced = Displaced<Sender, Payload> { replaced: none, evicted: [] }
+  if take replaced is some(original) { displaced.replaced = original.item }
+  for entry in take evicted { displaced.evicted.push(entry.item) }
+  displaced
+}
+
+spec fn has_none_from<Sender: Key + Copy + Owned, Payload: Owned>(
+  contents: Contents<Sender, Payload>,
+  sender: Sender,
+  number: Int,
+) -> Bool {
+  every later: Int { later < number or contents.get(sender, later) is none }
+}
+
+// Whether `after` is `before` with these entries taken out.
+spec fn lacks_just<Sender: Key + Copy + Owned, Payload: Owned>(
+  after: Contents<Sender, Payload>,
+  before: Contents<Sender, Payload>,
+  gone: [Entry<Sender, Payload>],
+) -> Bool {
+  after.keeps_next_numbers(before)
+    and after.used == before.used - gone.sum(entry => entry.item.size)
+    and (every entry in gone {
+      identical(some(entry), before.get(entry.item.sender, entry.item.number))
+        and after.get(entry.item.sender, entry.item.number) is none
+    })
+    and (every j in 0..gone.size {
+      every i in 0..j {
+        gone[i].item.sender != gone[j].item.sender or gone[i].item.number != gone[j].item.number
+      }
+    })
+    and every sender: Sender {
+      every number: Int {
+        identical(after.get(sender, number), before.get(sender, number))
+          or any entry in gone { entry.item.sender == sender and entry.item.number == number }
+      }
+    }
+}

@@ -53,6 +53,7 @@ pub type Pool<Sender: Key + Copy + Owned, Payload: Owned> {
   contents: Contents<Sender, Payload>,
   arrivals: Int,
 }
+  claim @contents.used <= @capacity
 
 // Returns an empty pool. The sizes of its items will never add up to more than `capacity`, and a
 // replacement has to raise the bid by at least `margin_percent`.
@@ -94,6 +95,51 @@ pub fn Pool.least_replacement_bid(self, bid: Bid) -> i128 {
 // instead. A refusal changes nothing.
 pub fn Pool.add(edit self, take item: Item<Sender, Payload>) -> Displaced<Sender, Payload>
     fails Refusal {
+  spec offered = old item
+  spec before = old self
+  spec held = before.get(offered.sender, offered.number)
+
+  // A replacement is accepted only if it raises the bid by the margin.
+  claim if succeeds and held is some(original) {
+    outbids(offered.bid, original.bid, @margin_percent)
+  }
+
+  // Eviction takes a sender's last item first, so no item that stays loses one of those before it.
+  claim if succeeds {
+    every gone in result.evicted { @holds_none_from(gone.sender, gone.number) }
+  }
+
+  claim every sender: Sender {
+    every number: Int {
+      if before.get(sender, number) is not none and @get(sender, number) is none {
+        @holds_none_from(sender, number)
+      }
+    }
+  }
+
+  // The item goes in, whatever comes out is handed back, and a refusal changes nothing.
+  claim if succeeds {
+    identical(@get(offered.sender, offered.number), some(offered))
+      and identical(result.replaced, held)
+  }
+
+  claim every sender: Sender {
+    @next_number(sender) == before.next_number(sender) and every number: Int {
+      identical(@get(sender, number), before.get(sender, number))
+        or (succeeds and sender == offered.sender and number == offered.number)
+        or (succeeds
+          and any gone in result.evicted { identical(some(gone), before.get(sender, number)) })
+    }
+  }
+
+  // An item that's allowed, and has room, is never refused and evicts nothing.
+  claim if offered.number >= before.next_number(offered.sender)
+      and before.used() - (held?.size else 0) + offered.size <= @capacity
+      and (held is none
+        or (held is some(original) and outbids(offered.bid, original.bid, @margin_percent))) {
+    succeeds and result.evicted.is_empty()
+  }
+
   if @refusal(item) is some(reason) { fail reason }
 
   displaced = admit(edit @contents, Entry { item, arrival: @arrivals }, @capacity) else fail :full
@@ -125,6 +171,18 @@ pub fn Pool.expire(edit self, now: Moment) -> List<Item<Sender, Payload>> { @con
 // Each step takes the run with the highest bid per unit of size, of all those that start at a
 // sender's next number and fit in the room that's left.
 pub fn Pool.take_batch(edit self, limit: Size, now: Moment) -> Batch<Sender, Payload> {
+  // A batch never exceeds its size.
+  claim result.items.sum(item => item.size) <= limit
+
+  // It never skips or repeats a number, and the next batch starts where this one ends.
+  claim every at, item in result.items {
+    item.number == (old self).next_number(item.sender) + count_from(item.sender, result.items[..at])
+  }
+
+  claim every sender: Sender {
+    @next_number(sender) == (old self).next_number(sender) + count_from(sender, result.items)
+  }
+
   expired = @expire(now)
   Batch { items: @contents.take_batch(limit), expired }
 }
@@ -143,4 +201,21 @@ pub fn Pool.advance(edit self, sender: Sender, next_number: Int) -> List<Item<Se
 // `advance` before adding its items, or its old numbers could be served again.
 pub fn Pool.forget(edit self, sender: Sender) -> List<Item<Sender, Payload>> {
   @contents.forget(sender)
+}
+
+// The claims above use these definitions, which are never compiled.
+
+pub spec fn outbids(bid: Int, original: Int, margin_percent: Int) -> Bool {
+  bid > original and (bid - original) * 100 >= original * margin_percent
+}
+
+pub spec fn Pool.holds_none_from(self, sender: Sender, number: Int) -> Bool {
+  every later: Int { later < number or @get(sender, later) is none }
+}
+
+pub spec fn count_from<Sender: Key + Copy + Owned, Payload: Owned>(
+  sender: Sender,
+  batch: [Item<Sender, Payload>],
+) -> Int {
+  batch.count(item => item.sender == sender)
 }

@@ -19,16 +19,17 @@ pub fn admit<Sender: Key + Copy + Owned, Payload: Owned>(
 
   spec item = (old newcomer).item
   spec before = old contents
+  spec held = before.get(item.sender, item.number)?.item
+  spec is_crowded = before.used - (held?.size else 0) + item.size > capacity
 
   claim contents.keeps_next_numbers(before)
   claim if result is some(displaced) {
     contents.used <= capacity
       and identical(contents.get(item.sender, item.number), some(old newcomer))
-      and identical(displaced.replaced, before.get(item.sender, item.number)?.item)
+      and identical(displaced.replaced, held)
+      and (is_crowded or displaced.evicted.is_empty())
   } else {
-    contents.used == before.used
-      and before.used - (before.get(item.sender, item.number)?.item.size else 0) + item.size
-        > capacity
+    is_crowded and contents.used == before.used
   }
 
   claim if result is none {

@@ -163,7 +163,12 @@ fn Pool.refusal(self, item: Item<Sender, Payload>) -> Refusal? {
 //
 // An expired item keeps its place until this or `take_batch` is called. It's quick when nothing is
 // due, so if batches are rare, call it before `add`.
-pub fn Pool.expire(edit self, now: Moment) -> List<Item<Sender, Payload>> { @contents.expire(now) }
+pub fn Pool.expire(edit self, now: Moment) -> List<Item<Sender, Payload>> {
+  claim @has_handed_back(old self, result)
+  claim every sender: Sender { @next_number(sender) == (old self).next_number(sender) }
+
+  @contents.expire(now)
+}
 
 // Drops what has expired by `now`. Then removes a batch whose sizes add up to at most `limit`, and
 // moves each sender's next number past what it was served.
@@ -183,6 +188,8 @@ pub fn Pool.take_batch(edit self, limit: Size, now: Moment) -> Batch<Sender, Pay
     @next_number(sender) == (old self).next_number(sender) + count_from(sender, result.items)
   }
 
+  claim @has_handed_back(old self, result.expired + result.items)
+
   expired = @expire(now)
   Batch { items: @contents.take_batch(limit), expired }
 }
@@ -191,6 +198,12 @@ pub fn Pool.take_batch(edit self, limit: Size, now: Moment) -> Batch<Sender, Pay
 // items that had them. Use it too for a sender that doesn't start at 0. It never moves a sender
 // back, so a late or repeated call does nothing.
 pub fn Pool.advance(edit self, sender: Sender, next_number: Int) -> List<Item<Sender, Payload>> {
+  claim @has_handed_back(old self, result)
+  claim @next_number(sender) == max((old self).next_number(sender), next_number)
+  claim every other: Sender {
+    other == sender or @next_number(other) == (old self).next_number(other)
+  }
+
   @contents.advance(sender, next_number)
 }
 
@@ -200,6 +213,11 @@ pub fn Pool.advance(edit self, sender: Sender, next_number: Int) -> List<Item<Se
 // items, so that it can refuse a repeat. This frees that memory. If the sender comes back, call
 // `advance` before adding its items, or its old numbers could be served again.
 pub fn Pool.forget(edit self, sender: Sender) -> List<Item<Sender, Payload>> {
+  claim @has_handed_back(old self, result)
+  claim every other: Sender {
+    other == sender or @next_number(other) == (old self).next_number(other)
+  }
+
   @contents.forget(sender)
 }
 
@@ -218,4 +236,22 @@ pub spec fn count_from<Sender: Key + Copy + Owned, Payload: Owned>(
   batch: [Item<Sender, Payload>],
 ) -> Int {
   batch.count(item => item.sender == sender)
+}
+
+// These items were in the pool before and are gone now, and it holds everything else that it did.
+pub spec fn Pool.has_handed_back(
+  self,
+  before: Pool<Sender, Payload>,
+  items: [Item<Sender, Payload>],
+) -> Bool {
+  (every item in items {
+    identical(some(item), before.get(item.sender, item.number))
+      and @get(item.sender, item.number) is none
+  })
+    and every sender: Sender {
+      every number: Int {
+        identical(@get(sender, number), before.get(sender, number))
+          or any item in items { item.sender == sender and item.number == number }
+      }
+    }
 }

@@ -100,10 +100,13 @@ pub fn Contents.evict(edit self) -> Entry<Sender, Payload> {
 
 // Removes the items that have expired by `now`, and returns them soonest first.
 pub fn Contents.expire(edit self, now: Moment) -> List<Item<Sender, Payload>> {
+  claim @has_handed_back(old self, result)
   claim @used <= old @used and @keeps_next_numbers(old self)
 
   var expired = List<Item<Sender, Payload>>()
   while @deadlines.first_due(now) is some((sender, number)) {
+    invariant @has_handed_back(old self, expired)
+
     entry = @remove(sender, number) else panic("a deadline is removed along with its entry")
     expired.push(entry.item)
   }
@@ -113,6 +116,7 @@ pub fn Contents.expire(edit self, now: Moment) -> List<Item<Sender, Payload>> {
 
 // Moves a sender on to a later number, and returns the items that it passes.
 pub fn Contents.advance(edit self, sender: Sender, next: Int) -> List<Item<Sender, Payload>> {
+  claim @has_handed_back(old self, result)
   claim @used <= old @used
   claim @next_number(sender) == max((old self).next_number(sender), next)
   claim every other: Sender {
@@ -122,6 +126,8 @@ pub fn Contents.advance(edit self, sender: Sender, next: Int) -> List<Item<Sende
   var passed = List<Item<Sender, Payload>>()
   if next <= @next_number(sender) { return passed }
   while @first_number(sender) is some(number) and number < next {
+    invariant @has_handed_back(old self, passed)
+
     passed.push((@remove(sender, number) else never).item)
   }
 
@@ -133,6 +139,7 @@ pub fn Contents.advance(edit self, sender: Sender, next: Int) -> List<Item<Sende
 
 // Removes a sender's items and its next number, and returns the items.
 pub fn Contents.forget(edit self, sender: Sender) -> List<Item<Sender, Payload>> {
+  claim @has_handed_back(old self, result)
   claim @used <= old @used
   claim every other: Sender {
     other == sender or @next_number(other) == (old self).next_number(other)
@@ -145,6 +152,7 @@ pub fn Contents.forget(edit self, sender: Sender) -> List<Item<Sender, Payload>>
 
 // Removes the best runs that fit in `limit`, and returns their items in the order they were chosen.
 pub fn Contents.take_batch(edit self, limit: Size) -> List<Item<Sender, Payload>> {
+  claim @has_handed_back(old self, result)
   claim result.sum(item => item.size) <= limit
   claim @used == old @used - result.sum(item => item.size)
   claim (old self).is_in_sequence(result)
@@ -153,6 +161,7 @@ pub fn Contents.take_batch(edit self, limit: Size) -> List<Item<Sender, Payload>
   var batch = List<Item<Sender, Payload>>(), served = Set<Sender>(), room = limit
   var auction = Auction.open(@ranking)
   while room > 0 and auction.take_best(room) is some(offer) {
+    invariant @has_handed_back(old self, batch)
     invariant batch.sum(item => item.size) == limit - room and room >= 0
     invariant @used == old @used - (limit - room)
     invariant (old self).is_in_sequence(batch) and @has_moved_past(old self, batch)
@@ -214,4 +223,22 @@ pub spec fn Contents.has_moved_past(
   every sender: Sender {
     @next_number(sender) == before.next_number(sender) + batch.count(item => item.sender == sender)
   }
+}
+
+// These items were here before and are gone now, and everything else is as it was.
+pub spec fn Contents.has_handed_back(
+  self,
+  before: Contents<Sender, Payload>,
+  items: [Item<Sender, Payload>],
+) -> Bool {
+  (every item in items {
+    identical(some(item), before.get(item.sender, item.number)?.item)
+      and @get(item.sender, item.number) is none
+  })
+    and every sender: Sender {
+      every number: Int {
+        identical(@get(sender, number), before.get(sender, number))
+          or any item in items { item.sender == sender and item.number == number }
+      }
+    }
 }

@@ -22,7 +22,7 @@ pub type Bid = items.Bid
 
 // Why an item wasn't added.
 pub type Refusal =
-  | too_large(capacity: Size)  // It wouldn't fit in an empty pool.
+  | too_large(max_size: Size)  // It's over the pool's capacity or its max_item_size.
   | stale(next_number: Int)    // Its sender is already past its number.
   | underbid(least_bid: i128)  // It bids too little to replace the item that has its number.
   | full                       // There's no room, and it would itself be evicted to make some.
@@ -30,7 +30,7 @@ pub type Refusal =
 Refusal is Shown {
   fn text(self) -> Text {
     match self {
-      :too_large(capacity) => "the item is larger than the pool's capacity of {capacity}"
+      :too_large(max_size) => "the pool's capacity or max_item_size limits an item to {max_size}"
       :stale(next_number) => "the sender has already moved on to number {next_number}"
       :underbid(least_bid) => "a replacement has to bid at least {least_bid}"
       :full => "the pool is too full for an item with that bid and number"
@@ -50,15 +50,33 @@ pub data Batch<Sender: Owned, Payload: Owned> {
 pub type Pool<Sender: Key + Copy + Owned, Payload: Owned> {
   pub readonly capacity: Size,
   pub readonly margin_percent: Size,
+  pub readonly max_item_size: Size,
   contents: Contents<Sender, Payload>,
   arrivals: Int,
 }
   claim @contents.used <= @capacity
+  claim every pub method {
+    @capacity == old @capacity
+      and @margin_percent == old @margin_percent
+      and @max_item_size == old @max_item_size
+  }
 
 // Returns an empty pool. The sizes of its items will never add up to more than `capacity`, and a
 // replacement has to raise the bid by at least `margin_percent`.
-pub fn Pool.new(capacity: Size, margin_percent: Size = 10) -> Pool<Sender, Payload> {
-  Pool { capacity, margin_percent, contents: Contents.new(), arrivals: 0 }
+//
+// If your batches are always smaller than the pool, pass their limit as `max_item_size`. A larger
+// item could never be served, so it could bid anything, and evict others for free.
+pub fn Pool.new(
+  capacity: Size,
+  margin_percent: Size = 10,
+  max_item_size: Size? = none,
+) -> Pool<Sender, Payload> {
+  claim result.capacity == capacity and result.margin_percent == margin_percent
+  claim result.max_item_size == min(max_item_size else capacity, capacity)
+  claim result.used() == 0
+
+  max_size = min(max_item_size else capacity, capacity)
+  Pool { capacity, margin_percent, max_item_size: max_size, contents: Contents.new(), arrivals: 0 }
 }
 
 // The number of items in the pool, whether they're ready or behind a gap.
@@ -134,6 +152,7 @@ pub fn Pool.add(edit self, take item: Item<Sender, Payload>) -> Displaced<Sender
 
   // An item that's allowed, and has room, is never refused and evicts nothing.
   claim if offered.number >= before.next_number(offered.sender)
+      and offered.size <= @max_item_size
       and before.used() - (held?.size else 0) + offered.size <= @capacity
       and (held is none
         or (held is some(original) and outbids(offered.bid, original.bid, @margin_percent))) {
@@ -149,7 +168,7 @@ pub fn Pool.add(edit self, take item: Item<Sender, Payload>) -> Displaced<Sender
 
 // Says why an item can't be added however much room there is.
 fn Pool.refusal(self, item: Item<Sender, Payload>) -> Refusal? {
-  if item.size > @capacity { return :too_large(@capacity) }
+  if item.size > @max_item_size { return :too_large(@max_item_size) }
   next_number = @next_number(item.sender)
   if item.number < next_number { return :stale(next_number) }
 

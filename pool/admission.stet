@@ -87,10 +87,20 @@ pub fn admit<Sender: Key + Copy + Owned, Payload: Owned>(
     evicted.push(entry)
   }
 
-  var displaced = Displaced<Sender, Payload> { replaced: none, evicted: [] }
+  var displaced = Displaced<Sender, Payload> { replaced: none, evicted: items_of(evicted) }
   if take replaced is some(original) { displaced.replaced = original.item }
-  for entry in take evicted { displaced.evicted.push(entry.item) }
   displaced
+}
+
+fn items_of<Sender: Owned, Payload: Owned>(
+  take entries: List<Entry<Sender, Payload>>,
+) -> List<Item<Sender, Payload>> {
+  claim result.size == (old entries).size
+  claim every at, entry in old entries { identical(result[at], entry.item) }
+
+  var items = List<Item<Sender, Payload>>()
+  for entry in take entries { items.push(entry.item) }
+  items
 }
 
 spec fn has_none_from<Sender: Key + Copy + Owned, Payload: Owned>(

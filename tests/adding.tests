@@ -1,4 +1,4 @@
-import ./helpers { item, pool_of }
+import ./helpers { TestPool, item, pool_of }
 
 test "an item is held behind a gap until the gap is filled" {
   var pool = pool_of(10, [item("ann", 0, size: 2), item("ann", 2, size: 3)])
@@ -28,4 +28,11 @@ test "an item may fill the pool, but not exceed it" {
 test "a number can't be held twice" {
   var pool = pool_of(10, [item("ann", 0)])
   expect pool.add(item("ann", 0)) fails :underbid(2)
+}
+
+test "an item that's too large for any batch can be kept out" {
+  var pool = TestPool.new(10, max_item_size: 4)
+  _ = pool.add(item("ann", 0, size: 4))
+  expect pool.add(item(each("ann", "bob"), 0, size: 5, bid: 999)) fails :too_large(4)
+  expect TestPool.new(10, max_item_size: 50).max_item_size == 10
 }

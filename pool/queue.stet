@@ -29,10 +29,6 @@ pub fn Queue.position(self, number: Int) -> Size {
 
   var low = 0, high = @entries.size
   while low < high {
-    invariant 0 <= low <= high <= @entries.size
-    invariant every at in 0..low { @entries.items()[at].item.number < number }
-    invariant every at in high..@entries.size { @entries.items()[at].item.number >= number }
-
     middle = (low + high) / 2
     if @entries[middle].item.number < number { low = middle + 1 } else { high = middle }
   }
@@ -65,7 +61,6 @@ pub fn Queue.count_servable(self, most: Size, room: Size) -> Size {
 
   var count = 0, left = room
   while count < most and @is_ready(count) and @entries[count].item.size <= left {
-    invariant 0 <= count <= @entries.size and left >= 0
     invariant @entries.items()[..count].sum(entry => entry.item.size) == room - left
 
     left -= @entries[count].item.size

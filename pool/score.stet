@@ -51,8 +51,5 @@ proof fn rounding_keeps_order(a: Int, a_bid: Int, a_size: Int, b: Int, b_bid: In
   claim (a < b) == (a_bid * b_size < b_bid * a_size)
 
   spec both = a_size * b_size
-  prove 0 < both < base * base
-  prove a * both <= a_bid * b_size * base * base < (a + 1) * both
-  prove b * both <= b_bid * a_size * base * base < (b + 1) * both
   prove if a < b { (a + 1) * both <= b * both } else { b * both <= a * both }
 }

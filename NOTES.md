@@ -16,3 +16,12 @@ SPEC.md is a brief, so these were decided without the owner.
 5. The pool never holds more than its capacity.
 6. The run that pays most per unit of size is served first, and a valuable item lifts the ones before it.
 7. No item vanishes: each one that leaves is handed back, and an item that's refused changes nothing.
+
+## Other rules
+- Of one sender's runs that have the same score, a batch takes the shortest. Between senders, it takes the run whose last item arrived first.
+- Of two last items that are equally weak, the newer is evicted. So a newcomer has to beat a score, and not just match it.
+- A replacement counts as a new arrival, and has its own deadline.
+- The margin is rounded up, and a replacement has to bid at least 1 more even if the bid or the margin is 0.
+- An item has expired from the moment in its `expires` on. One without it never expires.
+- An expired item's number is free again, and any bid can take it.
+- `advance` never moves a sender back. A call that would does nothing.

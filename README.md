@@ -76,7 +76,7 @@ These are from test/load.stet, on one core. It takes the number of items as its 
 
 | Load | 100,000 items | 1,000,000 items |
 |-|-|-|
-| Adding an item, with many senders and twice what fits | 2 µs | 4 µs |
-| A batch of 1,000 items, from many senders | 0.6 ms | 2 ms |
-| A batch of 1,000, if one sender has the whole pool | 1.5 ms | 15 ms |
-| Replacing that sender's first item | 3 ms | 50 ms |
+| Adding an item, with many senders and twice what fits | 2.5 µs | 5 µs |
+| A batch of 1,000 items, from many senders | 1 ms | 3 ms |
+| A batch of 1,000, if one sender has the whole pool | 2 ms | 17 ms |
+| Replacing that sender's first item | 4 ms | 50 ms |

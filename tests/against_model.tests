@@ -1,4 +1,4 @@
-import bidpool { Pool }
+import bidpool { Bid, ItemSize, Pool }
 import random
 import ./model { Answer, Model, ModelItem, total_size }
 
@@ -6,25 +6,35 @@ const sender_count = 4
 
 type Sender = Int where 0 <= it < sender_count
 type Small = Int where 0 <= it <= 12
-type SmallSize = Int where 1 <= it <= 4
 
 // An item's number is `ahead` of the one that its sender was last served, so that it's often ready.
 // Each step takes a second.
 type Step =
-  | add(sender: Sender, ahead: Small, size: SmallSize, bid: u8, lifetime: u8?)
-  | take_batch(limit: Small)
+  | add(sender: Sender, ahead: Small, size: ItemSize, bid: Bid, lifetime: u8?)
+  | take_batch(limit: Size)
   | expire
   | advance(sender: Sender, ahead: Small)
   | forget(sender: Sender)
 
+// Brings a step's amounts down, so that a small pool takes its item, and bids often tie.
+fn made_small(step: Step) -> Step {
+  match step {
+    :add(sender, ahead, size, bid, lifetime) => {
+      :add(sender, ahead, 1 + (size - 1) % 4, bid % 256, lifetime)
+    }
+    :take_batch(limit) => :take_batch(limit % 13)
+    else => step
+  }
+}
+
 fn answer_of(edit pool: Pool<Int, Int>, item: ModelItem) -> Answer {
-  displaced = pool.add(item) catch refusal { return :refused(refusal.name) }
+  displaced = pool.add(item) catch refusal { return :refused(refusal) }
   :added(displaced.replaced, displaced.evicted)
 }
 
-fn compare(capacity: Size, margin_percent: Size, steps: [Step]) {
-  var pool = Pool<Int, Int>.new(capacity, margin_percent)
-  var model = Model { capacity, margin_percent }
+fn compare(capacity: Size, margin_percent: Size, max_item_size: Size?, steps: [Step]) {
+  var pool = Pool<Int, Int>.new(capacity, margin_percent, max_item_size)
+  var model = Model { capacity, margin_percent, max_item_size }
   for at, step in steps {
     now = Moment.from_seconds(at)
     match step {
@@ -60,8 +70,22 @@ fn expect_same_contents(pool: Pool<Int, Int>, model: Model) {
   }
 }
 
-test "the pool agrees with the model" (capacity: Small, margin_percent: u8, steps: List<Step>) {
-  compare(capacity, margin_percent, steps)
+test "the pool agrees with the model" (
+  capacity: Small,
+  margin_percent: u8,
+  max_item_size: Small?,
+  steps: List<Step>,
+) {
+  compare(capacity, margin_percent, max_item_size, steps.map(made_small))
+}
+
+test "the pool agrees with the model, whatever the sizes and bids" (
+  capacity: Size,
+  margin_percent: Size,
+  max_item_size: Size?,
+  steps: List<Step>,
+) {
+  compare(capacity, margin_percent, max_item_size, steps)
 }
 
 // Generated lists are short, so they seldom build long runs in a pool that's full. A low `top_bid`
@@ -70,7 +94,26 @@ test "the pool agrees with the model over long, busy histories" {
   var rng = random.new(each(0..10))
   capacity = each(6, 25, 60)
   top_bid = each(4, 200)
-  compare(capacity, 10, List.filled_by(600, _ => busy_step(edit rng, top_bid)))
+  compare(capacity, 10, none, List.filled_by(600, _ => busy_step(edit rng, top_bid)))
+}
+
+// The largest pool and the largest bids. Each size and bid is just off a round number, so scores
+// that would have tied differ only in their last places, and runs' bids add up to more than an Int.
+test "the pool agrees with the model over busy histories of huge sizes and bids" {
+  var rng = random.new(each(0..6))
+  size_unit = each(1 << 51, 1000)
+  bid_unit = Int.max_value() / 4
+  max_item_size = each(3, 4) * size_unit
+  steps = List.filled_by(600, _ => match busy_step(edit rng, 4) {
+    :add(sender, ahead, size, bid, lifetime) => {
+      huge_bid = (bid + 1) * bid_unit - rng.below(3)
+      Step.add(sender, ahead, size * size_unit + 1 - rng.below(3), huge_bid, lifetime)
+    }
+    :take_batch(limit) => :take_batch(limit * size_unit)
+    step => step
+  })
+
+  compare(32 * size_unit, 10, max_item_size, steps)
 }
 
 fn busy_step(edit rng: random.Rng, top_bid: Int) -> Step {
@@ -82,6 +125,6 @@ fn busy_step(edit rng: random.Rng, top_bid: Int) -> Step {
     8..=11 => :expire
     12..=14 => :advance(sender, rng.below(6))
     15 => :forget(sender)
-    else => :add(sender, ahead, 1 + rng.below(4), u8(rng.below(top_bid)), lifetime)
+    else => :add(sender, ahead, 1 + rng.below(4), rng.below(top_bid), lifetime)
   }
 }

@@ -1,18 +1,19 @@
 // A slow, plain pool, written from the rules. It has no runs and no indexes: for each decision it
 // tries every stretch of every sender's items. It calls none of the package's code.
 
-import bidpool { Item }
+import bidpool { Item, Refusal }
 
 pub type ModelItem = Item<Int, Int>
 
 pub data Model {
   capacity: Int,
   margin_percent: Int,
+  max_item_size: Int?,
   items: List<ModelItem> = [],  // In the order that they arrived.
   next_numbers: Map<Int, Int> = Map(),
 }
 
-pub type Answer = refused(Text) | added(replaced: ModelItem?, evicted: List<ModelItem>)
+pub type Answer = refused(Refusal) | added(replaced: ModelItem?, evicted: List<ModelItem>)
 
 pub fn Model.next_number(self, sender: Int) -> Int { @next_numbers.get(sender) else 0 }
 
@@ -29,18 +30,36 @@ pub fn Model.ready(self, sender: Int) -> List<ModelItem> {
 
 pub fn total_size(items: [ModelItem]) -> Int { items.sum(item => item.size) }
 
+fn total_bid(items: [ModelItem]) -> i128 {
+  var total: i128 = 0
+  for item in items { total += item.bid }
+  total
+}
+
 fn pays_more(a: [ModelItem], b: [ModelItem]) -> Bool {
-  a.sum(item => item.bid) * total_size(b) > b.sum(item => item.bid) * total_size(a)
+  total_bid(a) * total_size(b) > total_bid(b) * total_size(a)
+}
+
+// Searches for the lowest bid that's enough, so as not to share a formula with the package.
+fn Model.least_bid_over(self, held: i128) -> i128 {
+  var too_low = held, enough: i128 = 1 << 119
+  while enough - too_low > 1 {
+    bid = (too_low + enough) / 2
+    if (bid - held) * 100 >= held * @margin_percent { enough = bid } else { too_low = bid }
+  }
+
+  enough
 }
 
 pub fn Model.add(edit self, item: ModelItem) -> Answer {
-  if item.size > @capacity { return :refused("too_large") }
-  if item.number < @next_number(item.sender) { return :refused("stale") }
+  max_size = if @max_item_size is some(most) and most < @capacity { most } else { @capacity }
+  if item.size > max_size { return :refused(:too_large(max_size)) }
+  if item.number < @next_number(item.sender) { return :refused(:stale(@next_number(item.sender))) }
 
   replaced = @get(item.sender, item.number)
   if replaced is some(held) {
-    is_enough = item.bid > held.bid and (item.bid - held.bid) * 100 >= held.bid * @margin_percent
-    if not is_enough { return :refused("underbid") }
+    least_bid = @least_bid_over(held.bid)
+    if item.bid < least_bid { return :refused(:underbid(least_bid)) }
   }
 
   var after = copy self, evicted = List<ModelItem>()
@@ -48,7 +67,7 @@ pub fn Model.add(edit self, item: ModelItem) -> Answer {
   after.items.push(item)
   while total_size(after.items) > @capacity {
     victim = after.victim()
-    if victim == item { return :refused("full") }
+    if victim == item { return :refused(:full) }
     after.items.retain(other => other != victim)
     evicted.push(victim)
   }

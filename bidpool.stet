@@ -5,7 +5,7 @@ pub module
 
 import ./pool/admission { admit }
 import ./pool/contents { Contents }
-import ./pool/item as items { Entry }
+import ./pool/item as items { Entry, are_distinct }
 
 // One submission. Its fields are `sender`, `number`, `size`, `bid` and `payload`, and optionally
 // `expires`, the Moment from which it may no longer be served.
@@ -100,6 +100,8 @@ pub fn Pool.is_ready(self, sender: Sender, number: Int) -> Bool {
 // The least that an item has to bid to replace one that bids `bid`. It's always more than `bid`, so
 // that nobody can keep replacing an item for nothing. It may be more than any Bid.
 pub fn Pool.least_replacement_bid(self, bid: Bid) -> i128 {
+  claim outbids(result, bid, @margin_percent) and not outbids(result - 1, bid, @margin_percent)
+
   raise = (i128(bid) * @margin_percent + 99) / 100
   bid + max(raise, 1)
 }
@@ -116,6 +118,7 @@ pub fn Pool.add(edit self, take item: Item<Sender, Payload>) -> Displaced<Sender
   spec offered = old item
   spec before = old self
   spec held = before.get(offered.sender, offered.number)
+  spec needed = before.used() - (held?.size else 0) + offered.size
 
   // A replacement is accepted only if it raises the bid by the margin.
   claim if succeeds and held is some(original) {
@@ -150,10 +153,34 @@ pub fn Pool.add(edit self, take item: Item<Sender, Payload>) -> Displaced<Sender
     }
   }
 
+  // Each evicted item was in the pool, and is handed back only once.
+  claim if succeeds {
+    are_distinct(result.evicted) and every gone in result.evicted {
+      identical(some(gone), before.get(gone.sender, gone.number))
+    }
+  }
+
+  // Eviction stops as soon as everything fits.
+  claim if succeeds {
+    @used() == needed - result.evicted.sum(gone => gone.size)
+      and if result.evicted.last() is some(last) { @used() + last.size > @capacity }
+  }
+
+  // An item that isn't allowed is refused, with the first reason that applies.
+  claim if offered.size > @max_item_size {
+    fails :too_large(max_size) and max_size == @max_item_size
+  } else if offered.number < before.next_number(offered.sender) {
+    fails :stale(next_number) and next_number == before.next_number(offered.sender)
+  } else if held is some(original) and not outbids(offered.bid, original.bid, @margin_percent) {
+    fails :underbid(least_bid) and least_bid == @least_replacement_bid(original.bid)
+  } else {
+    succeeds or (fails :full and needed > @capacity)
+  }
+
   // An item that's allowed, and has room, is never refused and evicts nothing.
   claim if offered.number >= before.next_number(offered.sender)
       and offered.size <= @max_item_size
-      and before.used() - (held?.size else 0) + offered.size <= @capacity
+      and needed <= @capacity
       and (held is none
         or (held is some(original) and outbids(offered.bid, original.bid, @margin_percent))) {
     succeeds and result.evicted.is_empty()

@@ -1,7 +1,7 @@
 // Puts an entry in, and evicts until everything fits, or else puts everything back.
 
 import ./contents { Contents }
-import ./item { Entry, Item }
+import ./item { Entry, Item, are_distinct }
 
 pub data Displaced<Sender: Owned, Payload: Owned> {
   replaced: Item<Sender, Payload>?,
@@ -20,7 +20,8 @@ pub fn admit<Sender: Key + Copy + Owned, Payload: Owned>(
   spec item = (old newcomer).item
   spec before = old contents
   spec held = before.get(item.sender, item.number)?.item
-  spec is_crowded = before.used - (held?.size else 0) + item.size > capacity
+  spec needed = before.used - (held?.size else 0) + item.size
+  spec is_crowded = needed > capacity
 
   claim contents.keeps_next_numbers(before)
   claim if result is some(displaced) {
@@ -42,6 +43,17 @@ pub fn admit<Sender: Key + Copy + Owned, Payload: Owned>(
 
   claim if result is some(displaced) {
     every gone in displaced.evicted { has_none_from(contents, gone.sender, gone.number) }
+  }
+
+  claim if result is some(displaced) {
+    are_distinct(displaced.evicted) and every gone in displaced.evicted {
+      identical(some(gone), before.get(gone.sender, gone.number)?.item)
+    }
+  }
+
+  claim if result is some(displaced) {
+    contents.used == needed - displaced.evicted.sum(gone => gone.size)
+      and if displaced.evicted.last() is some(last) { contents.used + last.size > capacity }
   }
 
   claim if result is some(displaced) {
@@ -68,6 +80,7 @@ pub fn admit<Sender: Key + Copy + Owned, Payload: Owned>(
   while contents.used > capacity {
     invariant lacks_just(contents, crowded, evicted)
     invariant identical(contents.get(sender, number), some(old newcomer))
+    invariant if evicted.last() is some(last) { contents.used + last.item.size > capacity }
     invariant every entry in evicted {
       has_none_from(contents, entry.item.sender, entry.item.number)
     }
@@ -97,6 +110,7 @@ fn items_of<Sender: Owned, Payload: Owned>(
 ) -> List<Item<Sender, Payload>> {
   claim result.size == (old entries).size
   claim every at, entry in old entries { identical(result[at], entry.item) }
+  claim result.sum(item => item.size) == (old entries).sum(entry => entry.item.size)
 
   var items = List<Item<Sender, Payload>>()
   for entry in take entries { items.push(entry.item) }

@@ -18,3 +18,14 @@ pub data Item<Sender: Owned, Payload: Owned> {
 
 // An item, and its place in the order that items arrived in, which settles ties.
 pub data Entry<Sender: Owned, Payload: Owned> { item: Item<Sender, Payload>, arrival: Int }
+
+// No two of these items have the same sender and number.
+pub spec fn are_distinct<Sender: Key + Owned, Payload: Owned>(
+  items: [Item<Sender, Payload>],
+) -> Bool {
+  every j in 0..items.size {
+    every i in 0..j {
+      items[i].sender != items[j].sender or items[i].number != items[j].number
+    }
+  }
+}

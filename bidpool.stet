@@ -5,7 +5,7 @@ pub module
 
 import ./pool/admission { admit }
 import ./pool/contents { Contents }
-import ./pool/item as items { Entry, are_distinct }
+import ./pool/item as items { Entry, are_distinct, are_in_order }
 
 // One submission. Its fields are `sender`, `number`, `size`, `bid` and `payload`, and optionally
 // `expires`, the Moment from which it may no longer be served.
@@ -74,6 +74,9 @@ pub fn Pool.new(
   claim result.capacity == capacity and result.margin_percent == margin_percent
   claim result.max_item_size == min(max_item_size else capacity, capacity)
   claim result.used() == 0
+  claim every sender: Sender {
+    result.next_number(sender) == 0 and result.holds_none_from(sender, 0)
+  }
 
   max_size = min(max_item_size else capacity, capacity)
   Pool { capacity, margin_percent, max_item_size: max_size, contents: Contents.new(), arrivals: 0 }
@@ -245,6 +248,12 @@ pub fn Pool.take_batch(edit self, limit: Size, now: Moment) -> Batch<Sender, Pay
 // back, so a late or repeated call does nothing.
 pub fn Pool.advance(edit self, sender: Sender, next_number: Int) -> List<Item<Sender, Payload>> {
   claim @has_handed_back(old self, result)
+
+  // It drops just this sender's items below the number, in order.
+  claim are_in_order(result)
+  claim every item in result { item.sender == sender and item.number < next_number }
+  claim every number: Int { number >= next_number or @get(sender, number) is none }
+
   claim @next_number(sender) == max((old self).next_number(sender), next_number)
   claim every other: Sender {
     other == sender or @next_number(other) == (old self).next_number(other)
@@ -260,6 +269,13 @@ pub fn Pool.advance(edit self, sender: Sender, next_number: Int) -> List<Item<Se
 // `advance` before adding its items, or its old numbers could be served again.
 pub fn Pool.forget(edit self, sender: Sender) -> List<Item<Sender, Payload>> {
   claim @has_handed_back(old self, result)
+
+  // It drops just this sender's items, in order.
+  claim are_in_order(result)
+  claim every item in result { item.sender == sender }
+  claim every number: Int { @get(sender, number) is none }
+
+  claim @next_number(sender) == 0
   claim every other: Sender {
     other == sender or @next_number(other) == (old self).next_number(other)
   }
@@ -285,15 +301,17 @@ pub spec fn count_from<Sender: Key + Copy + Owned, Payload: Owned>(
 }
 
 // These items were in the pool before and are gone now, and it holds everything else that it did.
+// None is listed twice.
 pub spec fn Pool.has_handed_back(
   self,
   before: Pool<Sender, Payload>,
   items: [Item<Sender, Payload>],
 ) -> Bool {
-  (every item in items {
-    identical(some(item), before.get(item.sender, item.number))
-      and @get(item.sender, item.number) is none
-  })
+  are_distinct(items)
+    and (every item in items {
+      identical(some(item), before.get(item.sender, item.number))
+        and @get(item.sender, item.number) is none
+    })
     and every sender: Sender {
       every number: Int {
         identical(@get(sender, number), before.get(sender, number))

@@ -3,7 +3,7 @@
 
 import ./auction { Auction }
 import ./deadlines { Deadlines }
-import ./item { Entry, Item, Number }
+import ./item { Entry, Item, Number, are_distinct, are_in_order }
 import ./queue { Queue }
 import ./ranking { Ranking }
 
@@ -117,6 +117,8 @@ pub fn Contents.expire(edit self, now: Moment) -> List<Item<Sender, Payload>> {
 // Moves a sender on to a later number, and returns the items that it passes.
 pub fn Contents.advance(edit self, sender: Sender, next: Int) -> List<Item<Sender, Payload>> {
   claim @has_handed_back(old self, result)
+  claim are_in_order(result)
+    and every item in result { item.sender == sender and item.number < next }
   claim @used <= old @used
   claim @next_number(sender) == max((old self).next_number(sender), next)
   claim every other: Sender {
@@ -126,7 +128,11 @@ pub fn Contents.advance(edit self, sender: Sender, next: Int) -> List<Item<Sende
   var passed = List<Item<Sender, Payload>>()
   if next <= @next_number(sender) { return passed }
   while @first_number(sender) is some(number) and number < next {
-    invariant @has_handed_back(old self, passed)
+    invariant @has_handed_back(old self, passed) and are_in_order(passed)
+    invariant every item in passed { item.sender == sender and item.number < next }
+    invariant every item in passed {
+      every earlier: Int { earlier > item.number or @get(sender, earlier) is none }
+    }
 
     passed.push((@remove(sender, number) else never).item)
   }
@@ -140,6 +146,8 @@ pub fn Contents.advance(edit self, sender: Sender, next: Int) -> List<Item<Sende
 // Removes a sender's items and its next number, and returns the items.
 pub fn Contents.forget(edit self, sender: Sender) -> List<Item<Sender, Payload>> {
   claim @has_handed_back(old self, result)
+  claim are_in_order(result) and every item in result { item.sender == sender }
+  claim @next_number(sender) == 0 and every number: Int { @get(sender, number) is none }
   claim @used <= old @used
   claim every other: Sender {
     other == sender or @next_number(other) == (old self).next_number(other)
@@ -225,16 +233,18 @@ pub spec fn Contents.has_moved_past(
   }
 }
 
-// These items were here before and are gone now, and everything else is as it was.
+// These items were here before and are gone now, and everything else is as it was. None is listed
+// twice.
 pub spec fn Contents.has_handed_back(
   self,
   before: Contents<Sender, Payload>,
   items: [Item<Sender, Payload>],
 ) -> Bool {
-  (every item in items {
-    identical(some(item), before.get(item.sender, item.number)?.item)
-      and @get(item.sender, item.number) is none
-  })
+  are_distinct(items)
+    and (every item in items {
+      identical(some(item), before.get(item.sender, item.number)?.item)
+        and @get(item.sender, item.number) is none
+    })
     and every sender: Sender {
       every number: Int {
         identical(@get(sender, number), before.get(sender, number))

@@ -29,3 +29,9 @@ pub spec fn are_distinct<Sender: Key + Owned, Payload: Owned>(
     }
   }
 }
+
+pub spec fn are_in_order<Sender: Owned, Payload: Owned>(items: [Item<Sender, Payload>]) -> Bool {
+  every j in 0..items.size {
+    every i in 0..j { items[i].number < items[j].number }
+  }
+}

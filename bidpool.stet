@@ -54,7 +54,7 @@ pub type Pool<Sender: Key + Copy + Owned, Payload: Owned> {
   contents: Contents<Sender, Payload>,
   arrivals: Int,
 }
-  claim @contents.used <= @capacity
+  claim @contents.store.used <= @capacity
   claim every pub method {
     @capacity == old @capacity
       and @margin_percent == old @margin_percent
@@ -83,21 +83,21 @@ pub fn Pool.new(
 }
 
 // The number of items in the pool, whether they're ready or behind a gap.
-pub fn Pool.count(self) -> Int { @contents.count }
+pub fn Pool.count(self) -> Int { @contents.store.count }
 
 // The total size of those items.
-pub fn Pool.used(self) -> Int { @contents.used }
+pub fn Pool.used(self) -> Int { @contents.store.used }
 
 // The number that a sender has to be served next. It starts at 0.
-pub fn Pool.next_number(self, sender: Sender) -> Int { @contents.next_number(sender) }
+pub fn Pool.next_number(self, sender: Sender) -> Int { @contents.store.next_number(sender) }
 
 pub fn Pool.get(self, sender: Sender, number: Int) -> read Item<Sender, Payload>? {
-  (try @contents.get(sender, number)).item
+  (try @contents.store.get(sender, number)).item
 }
 
 // Whether the pool holds this item, and every one that has to be served before it.
 pub fn Pool.is_ready(self, sender: Sender, number: Int) -> Bool {
-  @contents.is_ready(sender, number)
+  @contents.store.is_ready(sender, number)
 }
 
 // The least that an item has to bid to replace one that bids `bid`. It's always more than `bid`, so

@@ -2,6 +2,7 @@
 
 import ./contents { Contents }
 import ./item { Entry, Item, are_distinct }
+import ./store { Store }
 
 pub data Displaced<Sender: Owned, Payload: Owned> {
   replaced: Item<Sender, Payload>?,
@@ -15,34 +16,34 @@ pub fn admit<Sender: Key + Copy + Owned, Payload: Owned>(
   take newcomer: Entry<Sender, Payload>,
   capacity: Size,
 ) -> Displaced<Sender, Payload>? {
-  proved require newcomer.item.number >= contents.next_number(newcomer.item.sender)
+  proved require newcomer.item.number >= contents.store.next_number(newcomer.item.sender)
 
   spec item = (old newcomer).item
-  spec before = old contents
+  spec before = old contents.store
   spec held = before.get(item.sender, item.number)?.item
   spec needed = before.used - (held?.size else 0) + item.size
   spec is_crowded = needed > capacity
 
-  claim contents.keeps_next_numbers(before)
+  claim contents.store.keeps_next_numbers(before)
   claim if result is some(displaced) {
-    contents.used <= capacity
-      and identical(contents.get(item.sender, item.number), some(old newcomer))
+    contents.store.used <= capacity
+      and identical(contents.store.get(item.sender, item.number), some(old newcomer))
       and identical(displaced.replaced, held)
       and (is_crowded or displaced.evicted.is_empty())
   } else {
-    is_crowded and contents.used == before.used
+    is_crowded and contents.store.used == before.used
   }
 
   claim if result is none {
     every sender: Sender {
       every number: Int {
-        identical(contents.get(sender, number), before.get(sender, number))
+        identical(contents.store.get(sender, number), before.get(sender, number))
       }
     }
   }
 
   claim if result is some(displaced) {
-    every gone in displaced.evicted { has_none_from(contents, gone.sender, gone.number) }
+    every gone in displaced.evicted { has_none_from(contents.store, gone.sender, gone.number) }
   }
 
   claim if result is some(displaced) {
@@ -52,15 +53,15 @@ pub fn admit<Sender: Key + Copy + Owned, Payload: Owned>(
   }
 
   claim if result is some(displaced) {
-    contents.used == needed - displaced.evicted.sum(gone => gone.size)
-      and if displaced.evicted.last() is some(last) { contents.used + last.size > capacity }
+    contents.store.used == needed - displaced.evicted.sum(gone => gone.size)
+      and if displaced.evicted.last() is some(last) { contents.store.used + last.size > capacity }
   }
 
   claim if result is some(displaced) {
     every sender: Sender {
       every number: Int {
         (sender == item.sender and number == item.number)
-          or identical(contents.get(sender, number), before.get(sender, number))
+          or identical(contents.store.get(sender, number), before.get(sender, number))
           or any gone in displaced.evicted {
             gone.sender == sender
               and gone.number == number
@@ -75,21 +76,21 @@ pub fn admit<Sender: Key + Copy + Owned, Payload: Owned>(
   replaced = contents.remove(sender, number)
   contents.insert(newcomer)
 
-  spec crowded = contents
+  spec crowded = contents.store
   var evicted = List<Entry<Sender, Payload>>()
-  while contents.used > capacity {
-    invariant lacks_just(contents, crowded, evicted)
-    invariant identical(contents.get(sender, number), some(old newcomer))
-    invariant if evicted.last() is some(last) { contents.used + last.item.size > capacity }
+  while contents.store.used > capacity {
+    invariant lacks_just(contents.store, crowded, evicted)
+    invariant identical(contents.store.get(sender, number), some(old newcomer))
+    invariant if evicted.last() is some(last) { contents.store.used + last.item.size > capacity }
     invariant every entry in evicted {
-      has_none_from(contents, entry.item.sender, entry.item.number)
+      has_none_from(contents.store, entry.item.sender, entry.item.number)
     }
 
     entry = contents.evict()
     if entry.item.sender == sender and entry.item.number == number {
       if take replaced is some(original) { contents.insert(original) }
       while not evicted.is_empty() {
-        invariant lacks_just(contents, before, evicted)
+        invariant lacks_just(contents.store, before, evicted)
 
         contents.insert(evicted.pop() else never)
       }
@@ -118,17 +119,17 @@ fn items_of<Sender: Owned, Payload: Owned>(
 }
 
 spec fn has_none_from<Sender: Key + Copy + Owned, Payload: Owned>(
-  contents: Contents<Sender, Payload>,
+  store: Store<Sender, Payload>,
   sender: Sender,
   number: Int,
 ) -> Bool {
-  every later: Int { later < number or contents.get(sender, later) is none }
+  every later: Int { later < number or store.get(sender, later) is none }
 }
 
 // Whether `after` is `before` with these entries taken out.
 spec fn lacks_just<Sender: Key + Copy + Owned, Payload: Owned>(
-  after: Contents<Sender, Payload>,
-  before: Contents<Sender, Payload>,
+  after: Store<Sender, Payload>,
+  before: Store<Sender, Payload>,
   gone: [Entry<Sender, Payload>],
 ) -> Bool {
   after.keeps_next_numbers(before)

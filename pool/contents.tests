@@ -7,9 +7,11 @@ test "only a sender that was served is remembered, until it's forgotten" {
   for sender in 0..100 { contents.insert(entry(sender)) }
   for _ in 0..99 { _ = contents.evict() }
   expect contents.take_batch(1).size == 1
-  expect contents.queues.keys() == [0]
+  for sender in 0..100 {
+    expect (contents.store.queue(sender) is not none) == (sender == 0)
+  }
 
   _ = contents.forget(0)
   _ = contents.forget(500)
-  expect contents.queues.is_empty() and contents.ranking.weakest() is none
+  expect contents.store.queue(each(0, 500)) is none and contents.ranking.weakest() is none
 }

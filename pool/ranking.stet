@@ -2,6 +2,7 @@
 // next, so a mistake here could serve the wrong sender but couldn't skip a number.
 
 import sorted { SortedMap }
+import ./item { Number }
 import ./queue { Queue }
 import ./runs { Rank, Run, Runs }
 
@@ -31,32 +32,31 @@ pub fn Ranking.runs_of(self, sender: Sender) -> read Runs { @standings[sender].r
 // Returns the sender whose last item should be evicted first.
 pub fn Ranking.weakest(self) -> Sender? { (try @by_tail.first()).value }
 
-// Catches up with a sender's queue, whose first `unchanged` entries are as they were at the last
-// call.
+// Catches up with a sender's queue, whose entries below the number `changed` are as they were at
+// the last call. If its next number has moved, that has to be 0.
 pub fn Ranking.update<Sender: Key + Copy + Owned, Payload: Owned>(
   edit self,
   sender: Sender,
-  queue: Queue<Sender, Payload>,
-  unchanged: Size,
+  held: read Queue<Sender, Payload>?,
+  changed: Number,
 ) {
   edit standing =
     @standings.get_or_insert_by(sender, () => Standing { runs: Runs.new(), tail: none })
   if standing.runs.first() is some(run) { _ = @by_first_run.remove(run.rank) }
   if standing.tail is some(tail) { _ = @by_tail.remove(tail) }
 
-  last = queue.entries.last() else {
+  if held is some(queue) and queue.entries.last() is some(last) {
+    standing.runs.update(queue, max(changed - queue.next, 0))
+    if standing.runs.first() is some(run) {
+      _ = @by_first_run.put(run.rank, Bidder { sender, next_size: queue.entries[0].item.size })
+    }
+
+    is_ready = standing.runs.ready_count() == queue.entries.size
+    last_run = if is_ready { standing.runs.ending_at(queue.entries.size) } else { Run.of(last) }
+    tail = Tail { is_ready, rank: last_run.rank }
+    standing.tail = tail
+    _ = @by_tail.put(tail, sender)
+  } else {
     _ = @standings.swap_remove(sender)
-    return
   }
-
-  standing.runs.update(queue, unchanged)
-  if standing.runs.first() is some(run) {
-    _ = @by_first_run.put(run.rank, Bidder { sender, next_size: queue.entries[0].item.size })
-  }
-
-  is_ready = standing.runs.ready_count() == queue.entries.size
-  last_run = if is_ready { standing.runs.ending_at(queue.entries.size) } else { Run.of(last) }
-  tail = Tail { is_ready, rank: last_run.rank }
-  standing.tail = tail
-  _ = @by_tail.put(tail, sender)
 }

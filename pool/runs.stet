@@ -3,7 +3,7 @@
 // the run before it for as long as it has the higher score. So scores never rise from one run to
 // the next.
 
-import ./item { Entry }
+import ./item { Entry, Number }
 import ./queue { Queue }
 import ./score { Score }
 
@@ -63,7 +63,7 @@ pub fn Runs.ends_between(self, start: Size, end: Size) -> List<Size> {
 pub fn Runs.update<Sender: Owned, Payload: Owned>(
   edit self,
   queue: Queue<Sender, Payload>,
-  unchanged: Size,
+  unchanged: Number,
 ) {
   @prefixes.truncate(unchanged)
   while queue.is_ready(@prefixes.size) { @push(Run.of(queue.entries[@prefixes.size])) }

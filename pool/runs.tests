@@ -1,4 +1,4 @@
-import ./item { Bid, Item, Number }
+import ./item { Bid, Item }
 
 fn entry(number: Number, bid: Bid) -> Entry<Text, ()> {
   Entry {

@@ -1,0 +1,189 @@
+// Every sender's queue, with the totals and the deadlines of the items in them.
+
+import ./deadlines { Deadlines }
+import ./item { Entry, Item, Number, are_distinct }
+import ./queue { Queue }
+
+pub type Store<Sender: Key + Copy + Owned, Payload: Owned> {
+  queues: Map<Sender, Queue<Sender, Payload>>,
+  pub readonly count: Int,
+  pub readonly used: Int,
+  deadlines: Deadlines<Sender>,
+}
+  claim @used == @queues.entry_list().sum(each => each.value.total_size())
+  claim every sender, queue in @queues {
+    every entry in queue.entries.items() { entry.item.sender == sender }
+  }
+
+pub fn Store.new() -> Store<Sender, Payload> {
+  claim result.used == 0 and every sender: Sender { result.queue(sender) is none }
+
+  Store { queues: Map(), count: 0, used: 0, deadlines: Deadlines.new() }
+}
+
+pub fn Store.queue(self, sender: Sender) -> read Queue<Sender, Payload>? { @queues.get(sender) }
+
+pub fn Store.next_number(self, sender: Sender) -> Int { @queue(sender)?.next else 0 }
+
+pub fn Store.get(self, sender: Sender, number: Int) -> read Entry<Sender, Payload>? {
+  claim if result is some(entry) {
+    entry.item.sender == sender and entry.item.number == number and number >= @next_number(sender)
+  }
+
+  (try @queue(sender)).get(number)
+}
+
+pub fn Store.is_ready(self, sender: Sender, number: Int) -> Bool {
+  queue = @queue(sender) else return false
+  queue.get(number) is not none and queue.is_ready(queue.position(number))
+}
+
+pub fn Store.first_number(self, sender: Sender) -> Number? {
+  (try @queue(sender)).entries.first()?.item.number
+}
+
+pub fn Store.last_number(self, sender: Sender) -> Number? {
+  (try @queue(sender)).entries.last()?.item.number
+}
+
+// Returns the sender and number of the entry that expires first, if it has by `now`.
+pub fn Store.first_due(self, now: Moment) -> (Sender, Number)? { @deadlines.first_due(now) }
+
+// Adds an entry whose number is free.
+pub fn Store.insert(edit self, take entry: Entry<Sender, Payload>) {
+  proved require entry.item.number >= @next_number(entry.item.sender)
+  proved require @get(entry.item.sender, entry.item.number) is none
+
+  spec item = (old entry).item
+
+  claim identical(@get(item.sender, item.number), some(old entry))
+  claim @keeps_all_but(old self, item.sender, item.number) and @keeps_next_numbers(old self)
+  claim @used == old @used + item.size
+
+  @count += 1
+  @used += entry.item.size
+  @deadlines.add(entry)
+  sender = entry.item.sender
+  @queues.get_or_insert_by(sender, () => Queue.new()).insert(entry)
+}
+
+// Removes an entry without serving it, so its number is free again.
+pub fn Store.remove(edit self, sender: Sender, number: Number) -> Entry<Sender, Payload>? {
+  claim identical(result, (old self).get(sender, number)) and @get(sender, number) is none
+  claim @keeps_all_but(old self, sender, number) and @keeps_next_numbers(old self)
+  claim @used == old @used - (result?.item.size else 0)
+
+  edit queue = try @queues.get(sender)
+  entry = try queue.remove(number)
+  @count -= 1
+  @used -= entry.item.size
+  @deadlines.remove(entry)
+
+  // It's the same as a sender that was never seen, and anyone could leave such queues behind.
+  if queue.entries.is_empty() and queue.next == 0 { _ = @queues.swap_remove(sender) }
+  entry
+}
+
+// Removes a sender's next item, if it's here, and moves on to the number after it.
+pub fn Store.serve(edit self, sender: Sender) -> Item<Sender, Payload>? {
+  spec next = (old self).next_number(sender)
+
+  claim identical(result, (old self).get(sender, next)?.item) and @get(sender, next) is none
+  claim @keeps_all_but(old self, sender, next) and @keeps_other_queues(old self, sender)
+  claim @next_number(sender) == if result is none { next } else { next + 1 }
+  claim @used == old @used - (result?.size else 0)
+
+  edit queue = try @queues.get(sender)
+  entry = try queue.serve()
+  @count -= 1
+  @used -= entry.item.size
+  @deadlines.remove(entry)
+  entry.item
+}
+
+// Moves a sender on to a later number. No entry may be left before it.
+pub fn Store.skip_to(edit self, sender: Sender, next: Int) {
+  proved require next >= @next_number(sender) and (@first_number(sender) else next) >= next
+
+  claim @next_number(sender) == next and @keeps_other_queues(old self, sender)
+  claim @keeps_entries(old self)
+
+  @queues.get_or_insert_by(sender, () => Queue.new()).skip_to(next)
+}
+
+// Frees the queue of a sender that has no entries, so that it starts again at 0.
+pub fn Store.forget(edit self, sender: Sender) {
+  proved require @first_number(sender) is none
+
+  claim @queue(sender) is none and @keeps_other_queues(old self, sender)
+  claim @keeps_entries(old self)
+
+  _ = @queues.swap_remove(sender)
+}
+
+pub spec fn Store.keeps_other_queues(self, before: Store<Sender, Payload>, sender: Sender) -> Bool {
+  every other: Sender {
+    other == sender or identical(@queue(other), before.queue(other))
+  }
+}
+
+pub spec fn Store.keeps_entries(self, before: Store<Sender, Payload>) -> Bool {
+  @used == before.used and every sender: Sender {
+    every number: Int { identical(@get(sender, number), before.get(sender, number)) }
+  }
+}
+
+pub spec fn Store.keeps_all_but(
+  self,
+  before: Store<Sender, Payload>,
+  sender: Sender,
+  number: Int,
+) -> Bool {
+  every other: Sender {
+    every n: Int {
+      (other == sender and n == number) or identical(@get(other, n), before.get(other, n))
+    }
+  }
+}
+
+pub spec fn Store.keeps_next_numbers(self, before: Store<Sender, Payload>) -> Bool {
+  every sender: Sender { @next_number(sender) == before.next_number(sender) }
+}
+
+// Each sender's items in the batch have its next number, and then the numbers that follow.
+pub spec fn Store.is_in_sequence(self, batch: [Item<Sender, Payload>]) -> Bool {
+  every at, item in batch {
+    item.number
+      == @next_number(item.sender) + batch[..at].count(earlier => earlier.sender == item.sender)
+  }
+}
+
+pub spec fn Store.has_moved_past(
+  self,
+  before: Store<Sender, Payload>,
+  batch: [Item<Sender, Payload>],
+) -> Bool {
+  every sender: Sender {
+    @next_number(sender) == before.next_number(sender) + batch.count(item => item.sender == sender)
+  }
+}
+
+// These items were here before and are gone now, and everything else is as it was. None is listed
+// twice.
+pub spec fn Store.has_handed_back(
+  self,
+  before: Store<Sender, Payload>,
+  items: [Item<Sender, Payload>],
+) -> Bool {
+  are_distinct(items)
+    and (every item in items {
+      identical(some(item), before.get(item.sender, item.number)?.item)
+        and @get(item.sender, item.number) is none
+    })
+    and every sender: Sender {
+      every number: Int {
+        identical(@get(sender, number), before.get(sender, number))
+          or any item in items { item.sender == sender and item.number == number }
+      }
+    }
+}

@@ -5,7 +5,7 @@ pub module
 
 import ./pool/admission { admit }
 import ./pool/contents { Contents }
-import ./pool/item as items { Entry, are_distinct, are_in_order }
+import ./pool/item as items { are_distinct, are_in_order, are_soonest_first, has_expired }
 
 // One submission. Its fields are `sender`, `number`, `size`, `bid` and `payload`, and optionally
 // `expires`, the Moment from which it may no longer be served.
@@ -52,7 +52,6 @@ pub type Pool<Sender: Key + Copy + Owned, Payload: Owned> {
   pub readonly margin_percent: Size,
   pub readonly max_item_size: Size,
   contents: Contents<Sender, Payload>,
-  arrivals: Int,
 }
   claim @contents.store.used <= @capacity
   claim every pub method {
@@ -79,7 +78,7 @@ pub fn Pool.new(
   }
 
   max_size = min(max_item_size else capacity, capacity)
-  Pool { capacity, margin_percent, max_item_size: max_size, contents: Contents.new(), arrivals: 0 }
+  Pool { capacity, margin_percent, max_item_size: max_size, contents: Contents.new() }
 }
 
 // The number of items in the pool, whether they're ready or behind a gap.
@@ -191,9 +190,8 @@ pub fn Pool.add(edit self, take item: Item<Sender, Payload>) -> Displaced<Sender
 
   if @refusal(item) is some(reason) { fail reason }
 
-  displaced = admit(edit @contents, Entry { item, arrival: @arrivals }, @capacity) else fail :full
-  @arrivals += 1
-  displaced
+  entry = @contents.stamp(item)
+  admit(edit @contents, entry, @capacity) else fail :full
 }
 
 // Says why an item can't be added however much room there is.
@@ -214,6 +212,11 @@ fn Pool.refusal(self, item: Item<Sender, Payload>) -> Refusal? {
 // due, so if batches are rare, call it before `add`.
 pub fn Pool.expire(edit self, now: Moment) -> List<Item<Sender, Payload>> {
   claim @has_handed_back(old self, result)
+
+  // It drops just the items that are due, soonest first.
+  claim are_soonest_first(result) and every item in result { has_expired(item, now) }
+  claim @holds_none_expired(now)
+
   claim every sender: Sender { @next_number(sender) == (old self).next_number(sender) }
 
   @contents.expire(now)
@@ -236,6 +239,11 @@ pub fn Pool.take_batch(edit self, limit: Size, now: Moment) -> Batch<Sender, Pay
   claim every sender: Sender {
     @next_number(sender) == (old self).next_number(sender) + count_from(sender, result.items)
   }
+
+  // An item that has expired is never served or kept, and no other item is dropped.
+  claim every item in result.items { not has_expired(item, now) }
+  claim every item in result.expired { has_expired(item, now) }
+  claim are_soonest_first(result.expired) and @holds_none_expired(now)
 
   claim @has_handed_back(old self, result.expired + result.items)
 
@@ -291,6 +299,14 @@ pub spec fn outbids(bid: Int, original: Int, margin_percent: Int) -> Bool {
 
 pub spec fn Pool.holds_none_from(self, sender: Sender, number: Int) -> Bool {
   every later: Int { later < number or @get(sender, later) is none }
+}
+
+pub spec fn Pool.holds_none_expired(self, now: Moment) -> Bool {
+  every sender: Sender {
+    every number: Int {
+      if @get(sender, number) is some(item) { not has_expired(item, now) }
+    }
+  }
 }
 
 pub spec fn count_from<Sender: Key + Copy + Owned, Payload: Owned>(

@@ -2,7 +2,7 @@
 
 import ./contents { Contents }
 import ./item { Entry, Item, are_distinct }
-import ./store { Store }
+import ./store { Store, is_in_history }
 
 pub data Displaced<Sender: Owned, Payload: Owned> {
   replaced: Item<Sender, Payload>?,
@@ -17,6 +17,7 @@ pub fn admit<Sender: Key + Copy + Owned, Payload: Owned>(
   capacity: Size,
 ) -> Displaced<Sender, Payload>? {
   proved require newcomer.item.number >= contents.store.next_number(newcomer.item.sender)
+  proved require is_in_history(newcomer, contents.store.history)
 
   spec item = (old newcomer).item
   spec before = old contents.store

@@ -2,9 +2,9 @@
 // two stay in step.
 
 import ./auction { Auction }
-import ./item { Entry, Item, Number, are_in_order }
+import ./item { Entry, Item, Number, are_in_order, are_soonest_first, has_expired }
 import ./ranking { Ranking }
-import ./store { Store }
+import ./store { Store, is_in_history }
 
 pub type Contents<Sender: Key + Copy + Owned, Payload: Owned> {
   pub readonly store: Store<Sender, Payload>,
@@ -17,10 +17,19 @@ pub fn Contents.new() -> Contents<Sender, Payload> {
   Contents { store: Store.new(), ranking: Ranking.new() }
 }
 
+// Gives an item its place in the order of arrival. It isn't added yet.
+pub fn Contents.stamp(edit self, take item: Item<Sender, Payload>) -> Entry<Sender, Payload> {
+  claim identical(result.item, old item) and is_in_history(result, @store.history)
+  claim @store.keeps_entries(old @store) and @store.keeps_next_numbers(old @store)
+
+  @store.stamp(item)
+}
+
 // Adds an entry whose number is free.
 pub fn Contents.insert(edit self, take entry: Entry<Sender, Payload>) {
   proved require entry.item.number >= @store.next_number(entry.item.sender)
   proved require @store.get(entry.item.sender, entry.item.number) is none
+  proved require is_in_history(entry, @store.history)
 
   spec item = (old entry).item
 
@@ -63,14 +72,18 @@ pub fn Contents.evict(edit self) -> Entry<Sender, Payload> {
 // Removes the items that have expired by `now`, and returns them soonest first.
 pub fn Contents.expire(edit self, now: Moment) -> List<Item<Sender, Payload>> {
   claim @store.has_handed_back(old @store, result)
+  claim are_soonest_first(result) and every item in result { has_expired(item, now) }
+  claim @store.has_none_due_by(now)
   claim @store.used <= old @store.used and @store.keeps_next_numbers(old @store)
 
   var expired = List<Item<Sender, Payload>>()
   while @store.first_due(now) is some((sender, number)) {
-    invariant @store.has_handed_back(old @store, expired)
+    invariant @store.has_handed_back(old @store, expired) and are_soonest_first(expired)
+    invariant every item in expired {
+      item.expires is some(time) and time <= now and @store.has_none_due_before(time)
+    }
 
-    entry = @remove(sender, number) else panic("a deadline is removed along with its entry")
-    expired.push(entry.item)
+    expired.push((@remove(sender, number) else never).item)
   }
 
   expired

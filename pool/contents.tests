@@ -1,10 +1,10 @@
-fn entry(sender: Int) -> Entry<Int, ()> {
-  Entry { item: Item<Int, ()> { sender, number: 0, size: 1, bid: 1, payload: () }, arrival: sender }
-}
-
 test "only a sender that was served is remembered, until it's forgotten" {
   var contents = Contents<Int, ()>.new()
-  for sender in 0..100 { contents.insert(entry(sender)) }
+  for sender in 0..100 {
+    entry = contents.stamp(Item<Int, ()> { sender, number: 0, size: 1, bid: 1, payload: () })
+    contents.insert(entry)
+  }
+
   for _ in 0..99 { _ = contents.evict() }
   expect contents.take_batch(1).size == 1
   for sender in 0..100 {

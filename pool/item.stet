@@ -5,6 +5,7 @@ pub type Number = Int where 0 <= it < Int.max_value()
 
 pub type ItemSize = Size where it > 0
 pub type Bid = Int where it >= 0
+pub type Arrival = Int where it >= 0
 
 // The bid is for the whole item. The pool never looks at the payload.
 pub data Item<Sender: Owned, Payload: Owned> {
@@ -17,7 +18,7 @@ pub data Item<Sender: Owned, Payload: Owned> {
 }
 
 // An item, and its place in the order that items arrived in, which settles ties.
-pub data Entry<Sender: Owned, Payload: Owned> { item: Item<Sender, Payload>, arrival: Int }
+pub data Entry<Sender: Owned, Payload: Owned> { item: Item<Sender, Payload>, arrival: Arrival }
 
 // No two of these items have the same sender and number.
 pub spec fn are_distinct<Sender: Key + Owned, Payload: Owned>(
@@ -33,5 +34,22 @@ pub spec fn are_distinct<Sender: Key + Owned, Payload: Owned>(
 pub spec fn are_in_order<Sender: Owned, Payload: Owned>(items: [Item<Sender, Payload>]) -> Bool {
   every j in 0..items.size {
     every i in 0..j { items[i].number < items[j].number }
+  }
+}
+
+pub spec fn has_expired<Sender: Owned, Payload: Owned>(
+  item: Item<Sender, Payload>,
+  now: Moment,
+) -> Bool {
+  item.expires is some(time) and time <= now
+}
+
+pub spec fn are_soonest_first<Sender: Owned, Payload: Owned>(
+  items: [Item<Sender, Payload>],
+) -> Bool {
+  every j in 0..items.size {
+    every i in 0..j {
+      items[j].expires is some(time) and has_expired(items[i], time)
+    }
   }
 }

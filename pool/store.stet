@@ -1,7 +1,7 @@
 // Every sender's queue, with the totals and the deadlines of the items in them.
 
-import ./deadlines { Deadlines }
-import ./item { Entry, Item, Number, are_distinct }
+import ./deadlines { Deadlines, is_key_of }
+import ./item { Arrival, Entry, Item, Number, are_distinct, has_expired }
 import ./queue { Queue }
 
 pub type Store<Sender: Key + Copy + Owned, Payload: Owned> {
@@ -9,16 +9,44 @@ pub type Store<Sender: Key + Copy + Owned, Payload: Owned> {
   pub readonly count: Int,
   pub readonly used: Int,
   deadlines: Deadlines<Sender>,
+  arrivals: Arrival,
+
+  // The sender and number of every item that has ever arrived, by its arrival. The indexes tell
+  // entries apart by their arrivals, and this shows that no two have the same one.
+  pub readonly history: ProofOnly<SpecMap<Int, (Sender, Number)>>,
 }
   claim @used == @queues.entry_list().sum(each => each.value.total_size())
   claim every sender, queue in @queues {
     every entry in queue.entries.items() { entry.item.sender == sender }
   }
+  claim every arrival: Int { arrival < @arrivals or not @history.has(arrival) }
+  claim every sender: Sender {
+    every number: Int {
+      if entry_in(@queues, sender, number) is some(entry) {
+        is_in_history(entry, @history)
+          and if entry.item.expires is some(time) {
+            identical(@deadlines.get((time, entry.arrival)), some((sender, entry.item.number)))
+          }
+      }
+    }
+  }
+  claim every key: (Moment, Int) {
+    if @deadlines.get(key) is some((sender, number)) {
+      entry_in(@queues, sender, number) is some(entry) and is_key_of(key, entry)
+    }
+  }
 
 pub fn Store.new() -> Store<Sender, Payload> {
   claim result.used == 0 and every sender: Sender { result.queue(sender) is none }
 
-  Store { queues: Map(), count: 0, used: 0, deadlines: Deadlines.new() }
+  Store {
+    queues: Map(),
+    count: 0,
+    used: 0,
+    deadlines: Deadlines.new(),
+    arrivals: 0,
+    history: proof_only(SpecMap<Int, (Sender, Number)>()),
+  }
 }
 
 pub fn Store.queue(self, sender: Sender) -> read Queue<Sender, Payload>? { @queues.get(sender) }
@@ -27,7 +55,10 @@ pub fn Store.next_number(self, sender: Sender) -> Int { @queue(sender)?.next els
 
 pub fn Store.get(self, sender: Sender, number: Int) -> read Entry<Sender, Payload>? {
   claim if result is some(entry) {
-    entry.item.sender == sender and entry.item.number == number and number >= @next_number(sender)
+    entry.item.sender == sender
+      and entry.item.number == number
+      and number >= @next_number(sender)
+      and is_in_history(entry, @history)
   }
 
   (try @queue(sender)).get(number)
@@ -47,12 +78,38 @@ pub fn Store.last_number(self, sender: Sender) -> Number? {
 }
 
 // Returns the sender and number of the entry that expires first, if it has by `now`.
-pub fn Store.first_due(self, now: Moment) -> (Sender, Number)? { @deadlines.first_due(now) }
+pub fn Store.first_due(self, now: Moment) -> (Sender, Number)? {
+  claim if result is some((sender, number)) {
+    @get(sender, number)?.item.expires is some(time) and time <= now and @has_none_due_before(time)
+  } else {
+    @has_none_due_by(now)
+  }
+
+  @deadlines.first_due(now)
+}
+
+// Gives an item its place in the order of arrival. It isn't added yet.
+pub fn Store.stamp(edit self, take item: Item<Sender, Payload>) -> Entry<Sender, Payload> {
+  claim identical(result.item, old item) and is_in_history(result, @history)
+  claim every arrival: Int {
+    if (old @history).has(arrival) {
+      identical(@history.get(arrival), (old @history).get(arrival))
+    }
+  }
+
+  claim every sender: Sender { identical(@queue(sender), (old self).queue(sender)) }
+  claim @used == old @used
+
+  @history = proof_only(@history.with_entry(@arrivals, (item.sender, item.number)))
+  @arrivals += 1
+  Entry { item, arrival: @arrivals - 1 }
+}
 
 // Adds an entry whose number is free.
 pub fn Store.insert(edit self, take entry: Entry<Sender, Payload>) {
   proved require entry.item.number >= @next_number(entry.item.sender)
   proved require @get(entry.item.sender, entry.item.number) is none
+  proved require is_in_history(entry, @history)
 
   spec item = (old entry).item
 
@@ -119,6 +176,39 @@ pub fn Store.forget(edit self, sender: Sender) {
   claim @keeps_entries(old self)
 
   _ = @queues.swap_remove(sender)
+}
+
+spec fn entry_in<Sender: Key + Copy + Owned, Payload: Owned>(
+  queues: Map<Sender, Queue<Sender, Payload>>,
+  sender: Sender,
+  number: Int,
+) -> Entry<Sender, Payload>? {
+  (try queues.get(sender)).get(number)
+}
+
+pub spec fn is_in_history<Sender: Key + Copy + Owned, Payload: Owned>(
+  entry: Entry<Sender, Payload>,
+  history: SpecMap<Int, (Sender, Number)>,
+) -> Bool {
+  history.get(entry.arrival) is some((sender, number))
+    and sender == entry.item.sender
+    and number == entry.item.number
+}
+
+pub spec fn Store.has_none_due_by(self, now: Moment) -> Bool {
+  every sender: Sender {
+    every number: Int {
+      if @get(sender, number) is some(entry) { not has_expired(entry.item, now) }
+    }
+  }
+}
+
+pub spec fn Store.has_none_due_before(self, time: Moment) -> Bool {
+  every sender: Sender {
+    every number: Int {
+      if @get(sender, number)?.item.expires is some(other) { other >= time }
+    }
+  }
 }
 
 pub spec fn Store.keeps_other_queues(self, before: Store<Sender, Payload>, sender: Sender) -> Bool {

@@ -7,6 +7,10 @@ pub type ItemSize = Size where it > 0
 pub type Bid = Int where it >= 0
 pub type Arrival = Int where it >= 0
 
+// The most that a pool ever holds: its capacity, and a newcomer that it's making room for.
+pub const max_total_size = 1 << 57
+pub type TotalSize = Int where 0 <= it <= max_total_size
+
 // The bid is for the whole item. The pool never looks at the payload.
 pub data Item<Sender: Owned, Payload: Owned> {
   sender: Sender,

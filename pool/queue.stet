@@ -54,6 +54,20 @@ pub fn Queue.is_ready(self, at: Size) -> Bool {
   at < @entries.size and @entries[at].item.number - at == @next
 }
 
+// The entries that are ready are those whose numbers are all here, from the next one on.
+pub proof fn Queue.ready_by_numbers(self, count: Int) {
+  require 0 <= count <= Int.max_value() - @next
+  require every number in @next..@next + count { @get(number) is not none }
+
+  claim count <= @entries.size
+  claim every at in 0..count { @entries.items()[at].item.number == @next + at }
+  claim (@get(@next + count) is not none) == @is_ready(count)
+
+  decreases count
+
+  if count > 0 { @ready_by_numbers(count - 1) }
+}
+
 // Returns how many of the first `most` entries could be served in this much room.
 pub fn Queue.count_servable(self, most: Size, room: Size) -> Size {
   claim result <= @entries.size

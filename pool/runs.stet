@@ -3,24 +3,51 @@
 // the run before it for as long as it has the higher score. So scores never rise from one run to
 // the next.
 
-import ./item { Entry, Number }
+import ./amount {
+  Amount, order_is_total, order_is_transitive, pays_at_most, sum_is_between, sum_keeps_bound,
+  whole_lifts_most,
+}
+import ./item { Entry, Number, TotalSize, max_total_size }
 import ./queue { Queue }
-import ./score { Score }
+import ./score { Score, scores_keep_order }
 
 // Higher is better. Of two equal scores, the one whose last item arrived first is better.
-pub type Rank { score: Score, seniority: Int }
+pub type Rank { pub readonly score: Score, pub readonly seniority: Int }
 
 Rank is Ordered
 
-pub data Run { count: Size, size: Int, bid: i128, rank: Rank }
+pub type Run {
+  pub readonly count: Size,
+  pub readonly size: TotalSize,
+  pub readonly bid: i128,
+  pub readonly rank: Rank,
+}
+  claim 0 < @count <= @size and 0 <= @bid <= @count * Int.max_value()
+  claim @rank.score.is_for(@bid, @size)
+
+pub spec fn Run.amount(self) -> Amount { Amount { bid: @bid, size: @size } }
+
+pub proof fn scores_follow_amounts(a: Run, b: Run) {
+  claim (a.rank.score <= b.rank.score) == pays_at_most(a.amount(), b.amount())
+
+  scores_keep_order(b.rank.score, b.bid, b.size, a.rank.score, a.bid, a.size)
+}
 
 // Returns the run that's just this entry.
 pub fn Run.of<Sender: Owned, Payload: Owned>(entry: Entry<Sender, Payload>) -> Run {
+  claim result.count == 1 and result.size == entry.item.size and result.bid == entry.item.bid
+  claim result.rank.seniority == -entry.arrival
+
   rank = Rank { score: Score.of(entry.item.bid, entry.item.size), seniority: -entry.arrival }
   Run { count: 1, size: entry.item.size, bid: entry.item.bid, rank }
 }
 
 fn Run.absorb(edit self, earlier: Run) {
+  proved require @count + earlier.count <= 1 << 56 and @size + earlier.size <= max_total_size
+
+  claim @count == old @count + earlier.count and @rank.seniority == old @rank.seniority
+  claim @size == old @size + earlier.size and @bid == old @bid + earlier.bid
+
   @count += earlier.count
   @size += earlier.size
   @bid += earlier.bid
@@ -33,16 +60,56 @@ pub type Runs {
   prefixes: List<Prefix>,  // One for each ready item, which is the prefix's last.
   peak: Size,              // The most prefixes that it has held since it last gave memory back.
 }
+  claim every end in 1..=@prefixes.size {
+    every at in 0..end { total(@prefixes, at).size < total(@prefixes, end).size }
+  }
+  claim every end in 1..=@prefixes.size { is_run(@prefixes, end) }
+
+  // No first part of a run pays more than the whole of it, and no run pays more than the one
+  // before.
+  claim every end in 1..=@prefixes.size {
+    every at in start_of(@prefixes, end) + 1..=end {
+      pays_at_most(between(@prefixes, start_of(@prefixes, end), at), run_amount(@prefixes, end))
+    }
+  }
+  claim every end in 1..=@prefixes.size {
+    start_of(@prefixes, end) <= 0
+      or pays_at_most(run_amount(@prefixes, end), run_amount(@prefixes, start_of(@prefixes, end)))
+  }
+
+  // A run only ever absorbs whole runs.
+  claim every end in 1..=@prefixes.size { splits(@prefixes, start_of(@prefixes, end), end) }
+  claim every at, prefix in @prefixes {
+    0 < prefix.first_run_count <= at + 1
+      and start_of(@prefixes, prefix.first_run_count) == 0
+      and splits(@prefixes, prefix.first_run_count, at + 1)
+  }
 
 // The run before `last_run` is the last run of a shorter prefix, and so on back to the first.
-type Prefix { last_run: Run, first_run_count: Size }
+type Prefix { last_run: Run, first_run_count: Size, size: TotalSize, total: ProofOnly<Amount> }
+  claim @size == @total.size
 
-pub fn Runs.new() -> Runs { Runs { prefixes: [], peak: 0 } }
+pub fn Runs.new() -> Runs {
+  claim result.ready_count() == 0
+
+  Runs { prefixes: [], peak: 0 }
+}
 
 pub fn Runs.ready_count(self) -> Size { @prefixes.size }
 
+// Returns the total size of the first `end` items.
+pub fn Runs.size_to(self, end: Size) -> TotalSize {
+  require end <= @ready_count()
+
+  if end == 0 { 0 } else { @prefixes[end - 1].size }
+}
+
 // Returns the last run of the first `end` items.
-pub fn Runs.ending_at(self, end: Size) -> read Run { @prefixes[end - 1].last_run }
+pub fn Runs.ending_at(self, end: Size) -> read Run {
+  require 0 < end <= @ready_count()
+
+  @prefixes[end - 1].last_run
+}
 
 // Returns the first run, which is the best.
 pub fn Runs.first(self) -> read Run? { @ending_at((try @prefixes.last()).first_run_count) }
@@ -50,8 +117,15 @@ pub fn Runs.first(self) -> read Run? { @ending_at((try @prefixes.last()).first_r
 // Returns where each run ends, last run first, if the items from `end` on are left out. It stops at
 // `start`, which has to be where one of those runs starts.
 pub fn Runs.ends_between(self, start: Size, end: Size) -> List<Size> {
+  proved require start <= end <= @ready_count() and @splits(start, end)
+
+  claim @are_ends(result, start, end)
+
   var ends = List<Size>(), at = end
   while at > start {
+    decreases at
+    invariant start <= at <= end and @splits(at, end) and @are_ends(ends, at, end)
+
     ends.push(at)
     at -= @ending_at(at).count
   }
@@ -65,9 +139,23 @@ pub fn Runs.update<Sender: Owned, Payload: Owned>(
   queue: Queue<Sender, Payload>,
   unchanged: Number,
 ) {
-  @prefixes.truncate(unchanged)
-  while queue.is_ready(@prefixes.size) { @push(Run.of(queue.entries[@prefixes.size])) }
+  proved require @matches(queue, min(unchanged, @ready_count()))
+  proved require queue.total_size() <= max_total_size
 
+  claim @describes(queue)
+
+  @prefixes.truncate(unchanged)
+  proof queue.ready_by_numbers(@prefixes.size)
+  while queue.is_ready(@prefixes.size) {
+    decreases queue.entries.size - @prefixes.size
+    invariant @matches(queue, @prefixes.size)
+
+    proof @size_is_sum(queue, @prefixes.size)
+    proof queue.ready_by_numbers(@prefixes.size)
+    @push(Run.of(queue.entries[@prefixes.size]))
+  }
+
+  proof queue.ready_by_numbers(@prefixes.size)
   @peak = max(@peak, @prefixes.size)
   if @prefixes.size * 4 < @peak {
     @prefixes.shrink_to_fit()
@@ -76,13 +164,179 @@ pub fn Runs.update<Sender: Owned, Payload: Owned>(
 }
 
 fn Runs.push(edit self, single: Run) {
+  proved require single.count == 1 and @size_to(@prefixes.size) + single.size <= max_total_size
+
+  spec count = old @prefixes.size
+
+  claim @prefixes.size == count + 1 and identical(@prefixes[..count], old @prefixes)
+  claim between(@prefixes, count, count + 1) == single.amount()
+  claim @prefixes[count].last_run.rank.seniority == single.rank.seniority
+
+  spec whole = total(@prefixes, count).plus(single.amount())
   var run = single, start = @prefixes.size
+  proof order_is_total(single.amount(), single.amount())
   while start > 0 and run.rank.score > @ending_at(start).rank.score {
+    decreases start
+    invariant 0 <= start <= count and run.count == count + 1 - start
+    invariant run.rank.seniority == single.rank.seniority
+    invariant total(@prefixes, start).plus(run.amount()) == whole
+    invariant splits(@prefixes, start, count)
+    invariant every at in start + 1..=count {
+      pays_at_most(between(@prefixes, start, at), run.amount())
+    }
+
     earlier = @ending_at(start)
+    proof scores_follow_amounts(run, earlier)
+    proof order_is_total(run.amount(), earlier.amount())
+    proof @absorbing_keeps_whole_best(start, run.amount())
     run.absorb(earlier)
     start -= earlier.count
   }
 
+  proof order_is_total(run.amount(), run.amount())
+  prove start == 0 or pays_at_most(run.amount(), run_amount(@prefixes, start)) by {
+    if start > 0 { scores_follow_amounts(run, @ending_at(start)) }
+  }
+
   first_run_count = if start == 0 { run.count } else { @prefixes[start - 1].first_run_count }
-  @prefixes.push(Prefix { last_run: run, first_run_count })
+  size = @size_to(@prefixes.size) + single.size
+  @prefixes.push(Prefix { last_run: run, first_run_count, size, total: proof_only(whole) })
+}
+
+proof fn Runs.size_is_sum<Sender: Owned, Payload: Owned>(
+  self,
+  queue: Queue<Sender, Payload>,
+  count: Int,
+) {
+  require 0 <= count <= @ready_count(), @matches(queue, count)
+
+  claim count <= queue.entries.size
+  claim total(@prefixes, count).size == queue.entries.items()[..count].sum(entry => entry.item.size)
+
+  decreases count
+
+  queue.ready_by_numbers(count)
+  if count > 0 { @size_is_sum(queue, count - 1) }
+}
+
+// `later` is a run that starts at `start`, and takes in all the items from there and one more.
+proof fn Runs.absorbing_keeps_whole_best(self, start: Int, later: Amount) {
+  require 0 < start <= @prefixes.size, between(@prefixes, start, @prefixes.size).size < later.size
+  require pays_at_most(run_amount(@prefixes, start), later)
+  require every at in start + 1..=@prefixes.size {
+    pays_at_most(between(@prefixes, start, at), later)
+  }
+
+  spec from = start_of(@prefixes, start)
+  spec earlier = run_amount(@prefixes, start)
+
+  claim every at in from + 1..=@prefixes.size {
+    pays_at_most(between(@prefixes, from, at), earlier.plus(later))
+  } by {
+    if at <= start {
+      sum_is_between(earlier, later)
+      order_is_transitive(between(@prefixes, from, at), earlier, earlier.plus(later))
+    } else {
+      whole_lifts_most(earlier, between(@prefixes, start, at), later)
+    }
+  }
+}
+
+// The run that ends at `end` is the best way to start there, if no later run up to `stop` absorbs
+// it.
+pub proof fn Runs.run_is_best(self, end: Int, stop: Int) {
+  require 0 < end <= stop <= @prefixes.size, splits(@prefixes, end, stop)
+
+  spec start = start_of(@prefixes, end)
+  spec best = run_amount(@prefixes, end)
+
+  claim pays_at_most(between(@prefixes, start, stop), best)
+  claim pays_at_most(run_amount(@prefixes, stop), best)
+
+  decreases stop
+
+  if stop > end {
+    spec middle = start_of(@prefixes, stop)
+    @run_is_best(end, middle)
+    order_is_transitive(run_amount(@prefixes, stop), run_amount(@prefixes, middle), best)
+    sum_keeps_bound(between(@prefixes, start, middle), run_amount(@prefixes, stop), best)
+  }
+}
+
+// What the items from `start` up to `end` come to.
+pub spec fn Runs.between(self, start: Int, end: Int) -> Amount { between(@prefixes, start, end) }
+
+pub spec fn Runs.start_of(self, end: Int) -> Int { start_of(@prefixes, end) }
+
+pub spec fn Runs.splits(self, at: Int, stop: Int) -> Bool { splits(@prefixes, at, stop) }
+
+// Whether these are where the runs from `start` up to `stop` end, last run first.
+pub spec fn Runs.are_ends(self, ends: [Size], start: Int, stop: Int) -> Bool {
+  (ends.first() else start) == stop and every at, end in ends {
+    0 < end <= stop and @splits(end, stop) and @start_of(end) == (ends.get(at + 1) else start)
+  }
+}
+
+// Whether the first `count` items are the queue's first, with no gap.
+pub spec fn Runs.matches<Sender: Owned, Payload: Owned>(
+  self,
+  queue: Queue<Sender, Payload>,
+  count: Int,
+) -> Bool {
+  queue.next + count <= Int.max_value() and every number in queue.next..queue.next + count {
+    queue.get(number) is some(entry) and @stands_for(number - queue.next, entry)
+  }
+}
+
+pub spec fn Runs.stands_for<Sender: Owned, Payload: Owned>(
+  self,
+  at: Int,
+  entry: Entry<Sender, Payload>,
+) -> Bool {
+  0 <= at < @prefixes.size
+    and @between(at, at + 1) == Amount { bid: entry.item.bid, size: entry.item.size }
+    and @prefixes[at].last_run.rank.seniority == -entry.arrival
+}
+
+// Whether these are the runs of all of the queue's ready items.
+pub spec fn Runs.describes<Sender: Owned, Payload: Owned>(
+  self,
+  queue: Queue<Sender, Payload>,
+) -> Bool {
+  @matches(queue, @ready_count()) and queue.get(queue.next + @ready_count()) is none
+}
+
+// What the first `end` items come to.
+spec fn total(prefixes: [Prefix], end: Int) -> Amount {
+  if 0 < end <= prefixes.size { prefixes[end - 1].total } else { Amount { bid: 0, size: 0 } }
+}
+
+spec fn between(prefixes: [Prefix], start: Int, end: Int) -> Amount {
+  Amount {
+    bid: total(prefixes, end).bid - total(prefixes, start).bid,
+    size: total(prefixes, end).size - total(prefixes, start).size,
+  }
+}
+
+// Where the last run of the first `end` items starts.
+spec fn start_of(prefixes: [Prefix], end: Int) -> Int {
+  if 0 < end <= prefixes.size { end - prefixes[end - 1].last_run.count } else { 0 }
+}
+
+spec fn run_amount(prefixes: [Prefix], end: Int) -> Amount {
+  if 0 < end <= prefixes.size {
+    prefixes[end - 1].last_run.amount()
+  } else {
+    Amount { bid: 0, size: 0 }
+  }
+}
+
+spec fn is_run(prefixes: [Prefix], end: Int) -> Bool {
+  start_of(prefixes, end) >= 0
+    and run_amount(prefixes, end) == between(prefixes, start_of(prefixes, end), end)
+}
+
+// Whether no run of the first `stop` items reaches back across `at`.
+spec fn splits(prefixes: [Prefix], at: Int, stop: Int) -> Bool {
+  every end in at + 1..=stop { start_of(prefixes, end) >= at }
 }

@@ -13,7 +13,7 @@ Score is Ordered
 pub fn Score.of(bid: i128, size: Int) -> Score {
   require bid >= 0, size > 0
 
-  claim is_rounded_down(result.scaled(), bid, size)
+  claim result.is_for(bid, size)
 
   first = bid % size * base
   second = first % size * base
@@ -27,14 +27,34 @@ pub proof fn scores_are_exact(bid: i128, size: Int, other_bid: i128, other_size:
   claim (Score.of(bid, size) < Score.of(other_bid, other_size))
     == (bid * other_size < other_bid * size)
 
-  rounding_keeps_order(
-    Score.of(bid, size).scaled(),
+  scores_keep_order(
+    Score.of(bid, size),
     bid,
     size,
-    Score.of(other_bid, other_size).scaled(),
+    Score.of(other_bid, other_size),
     other_bid,
     other_size,
   )
+}
+
+pub spec fn Score.is_for(self, bid: Int, size: Int) -> Bool {
+  opaque
+  0 < size < base and is_rounded_down(@scaled(), bid, size)
+}
+
+pub proof fn scores_keep_order(
+  a: Score,
+  a_bid: Int,
+  a_size: Int,
+  b: Score,
+  b_bid: Int,
+  b_size: Int,
+) {
+  require a.is_for(a_bid, a_size), b.is_for(b_bid, b_size)
+
+  claim (a < b) == (a_bid * b_size < b_bid * a_size)
+
+  rounding_keeps_order(a.scaled(), a_bid, a_size, b.scaled(), b_bid, b_size)
 }
 
 // The score without its point, which is 2^126 times as large.

@@ -1,0 +1,55 @@
+// The arithmetic of bids per unit of size, for proofs. None of it is compiled.
+
+// What some items bid, and how large they are, all together.
+pub spec data Amount { bid: Int, size: Int }
+
+pub spec fn Amount.plus(self, other: Amount) -> Amount {
+  Amount { bid: @bid + other.bid, size: @size + other.size }
+}
+
+// Whether `a` bids no more per unit of size than `b` does.
+pub spec fn pays_at_most(a: Amount, b: Amount) -> Bool {
+  opaque
+  a.bid * b.size <= b.bid * a.size
+}
+
+pub proof fn order_is_total(a: Amount, b: Amount) { claim pays_at_most(a, b) or pays_at_most(b, a) }
+
+pub proof fn order_is_transitive(a: Amount, b: Amount, c: Amount) {
+  require a.size >= 0, b.size > 0, c.size >= 0
+  require pays_at_most(a, b), pays_at_most(b, c)
+
+  claim pays_at_most(a, c)
+
+  prove a.bid * b.size * c.size <= b.bid * a.size * c.size
+  prove b.bid * c.size * a.size <= c.bid * b.size * a.size
+}
+
+// Two amounts together pay something between what each of them does.
+pub proof fn sum_is_between(a: Amount, b: Amount) {
+  claim pays_at_most(a, b) == pays_at_most(a, a.plus(b))
+  claim pays_at_most(a, b) == pays_at_most(a.plus(b), b)
+}
+
+pub proof fn sum_keeps_bound(a: Amount, b: Amount, bound: Amount) {
+  require pays_at_most(a, bound), pays_at_most(b, bound)
+
+  claim pays_at_most(a.plus(b), bound)
+}
+
+// If `later` lifts `earlier`, then the whole of it lifts at least as much as a first part that pays
+// no more than it does.
+pub proof fn whole_lifts_most(earlier: Amount, part: Amount, later: Amount) {
+  require earlier.size > 0, 0 < part.size <= later.size
+  require pays_at_most(earlier, later), pays_at_most(part, later)
+
+  claim pays_at_most(earlier.plus(part), earlier.plus(later))
+
+  spec rest = Amount { bid: later.bid - part.bid, size: later.size - part.size }
+  spec whole = earlier.plus(later)
+  sum_is_between(earlier, later)
+  prove whole.bid * later.size <= later.bid * whole.size
+  prove later.bid * rest.size <= rest.bid * later.size
+  order_is_transitive(whole, later, rest)
+  prove whole.bid * rest.size <= rest.bid * whole.size
+}

@@ -18,6 +18,7 @@ pub fn admit<Sender: Key + Copy + Owned, Payload: Owned>(
 ) -> Displaced<Sender, Payload>? {
   proved require newcomer.item.number >= contents.store.next_number(newcomer.item.sender)
   proved require is_in_history(newcomer, contents.store.history)
+  proved require contents.store.used <= capacity
 
   spec item = (old newcomer).item
   spec before = old contents.store

@@ -2,14 +2,16 @@
 // two stay in step.
 
 import ./auction { Auction }
-import ./item { Entry, Item, Number, are_in_order, are_soonest_first, has_expired }
-import ./ranking { Ranking }
+import ./item { Entry, Item, Number, are_in_order, are_soonest_first, has_expired, max_total_size }
+import ./ranking { Ranking, follows }
 import ./store { Store, is_in_history }
 
 pub type Contents<Sender: Key + Copy + Owned, Payload: Owned> {
   pub readonly store: Store<Sender, Payload>,
   ranking: Ranking<Sender>,
 }
+  claim @ranking.agrees_with(@store.history)
+  claim every sender: Sender { follows(@ranking.runs(sender), @store.queue(sender)) }
 
 pub fn Contents.new() -> Contents<Sender, Payload> {
   claim result.store.used == 0 and every sender: Sender { result.store.queue(sender) is none }
@@ -30,6 +32,7 @@ pub fn Contents.insert(edit self, take entry: Entry<Sender, Payload>) {
   proved require entry.item.number >= @store.next_number(entry.item.sender)
   proved require @store.get(entry.item.sender, entry.item.number) is none
   proved require is_in_history(entry, @store.history)
+  proved require @store.used + entry.item.size <= max_total_size
 
   spec item = (old entry).item
 
@@ -40,7 +43,7 @@ pub fn Contents.insert(edit self, take entry: Entry<Sender, Payload>) {
   sender = entry.item.sender
   number = entry.item.number
   @store.insert(entry)
-  @ranking.update(sender, @store.queue(sender), number)
+  @ranking.update(@store, sender, number)
 }
 
 // Removes an entry without serving it, so its number is free again.
@@ -50,12 +53,14 @@ pub fn Contents.remove(edit self, sender: Sender, number: Number) -> Entry<Sende
   claim @store.used == old @store.used - (result?.item.size else 0)
 
   entry = try @store.remove(sender, number)
-  @ranking.update(sender, @store.queue(sender), number)
+  @ranking.update(@store, sender, number)
   entry
 }
 
-// Removes the last entry of the weakest sender. There has to be an entry.
+// Removes the last entry of the weakest sender.
 pub fn Contents.evict(edit self) -> Entry<Sender, Payload> {
+  proved require @store.used > 0
+
   claim identical(some(result), (old @store).get(result.item.sender, result.item.number))
   claim every later: Int {
     later < result.item.number or @store.get(result.item.sender, later) is none
@@ -64,8 +69,12 @@ pub fn Contents.evict(edit self) -> Entry<Sender, Payload> {
   claim @store.keeps_all_but(old @store, result.item.sender, result.item.number)
   claim @store.keeps_next_numbers(old @store) and @store.used == old @store.used - result.item.size
 
-  sender = @ranking.weakest() else panic("every sender with items is ranked")
-  last = @store.last_number(sender) else panic("every ranked sender has items")
+  prove @ranking.weakest() is not none by {
+    if @ranking.weakest() is none { @store.has_items_if_used() }
+  }
+
+  sender = @ranking.weakest() else never
+  last = @store.last_number(sender) else never
   @remove(sender, last) else never
 }
 
@@ -112,7 +121,7 @@ pub fn Contents.advance(edit self, sender: Sender, next: Int) -> List<Item<Sende
   }
 
   @store.skip_to(sender, next)
-  @ranking.update(sender, @store.queue(sender), 0)
+  @ranking.update(@store, sender, 0)
   passed
 }
 
@@ -145,6 +154,9 @@ pub fn Contents.take_batch(edit self, limit: Size) -> List<Item<Sender, Payload>
     invariant batch.sum(item => item.size) == limit - room and room >= 0
     invariant @store.used == old @store.used - (limit - room)
     invariant (old @store).is_in_sequence(batch) and @store.has_moved_past(old @store, batch)
+    invariant every sender: Sender {
+      served.has(sender) or identical(@store.queue(sender), (old @store).queue(sender))
+    }
 
     count = @store.queue(offer.sender)?.count_servable(offer.count(), room) else 0
     if count < offer.count() {
@@ -152,7 +164,14 @@ pub fn Contents.take_batch(edit self, limit: Size) -> List<Item<Sender, Payload>
       continue
     }
 
+    spec before = @store
     for _ in 0..count {
+      invariant @store.keeps_other_queues(before, offer.sender)
+      invariant @store.has_handed_back(old @store, batch)
+      invariant batch.sum(item => item.size) == limit - room and room >= 0
+      invariant @store.used == old @store.used - (limit - room)
+      invariant (old @store).is_in_sequence(batch) and @store.has_moved_past(old @store, batch)
+
       item = @store.serve(offer.sender) else panic("the run's items were just found to be ready")
       room -= item.size
       batch.push(item)
@@ -162,6 +181,14 @@ pub fn Contents.take_batch(edit self, limit: Size) -> List<Item<Sender, Payload>
     auction.move_past(offer)
   }
 
-  for sender in served { @ranking.update(sender, @store.queue(sender), 0) }
+  for sender in served {
+    invariant @ranking.agrees_with(@store.history)
+    invariant every other: Sender {
+      _rest.has(other) or follows(@ranking.runs(other), @store.queue(other))
+    }
+
+    @ranking.update(@store, sender, 0)
+  }
+
   batch
 }

@@ -1,16 +1,37 @@
-// Keeps the senders in order of what they offer. It only advises: the queues decide which item is
-// next, so a mistake here could serve the wrong sender but couldn't skip a number.
+// Keeps the senders in order of what they offer.
 
 import sorted { SortedMap }
 import ./item { Number }
 import ./queue { Queue }
 import ./runs { Rank, Run, Runs }
+import ./store { Store }
 
 pub type Ranking<Sender: Key + Copy + Owned> {
   standings: Map<Sender, Standing>,                            // For the senders that have items.
   pub readonly by_first_run: SortedMap<Rank, Bidder<Sender>>,  // For those that have ready items.
   by_tail: SortedMap<Tail, Sender>,
 }
+  claim @by_first_run.is_valid() and @by_tail.is_valid()
+
+  // Each standing is in the two indexes, and nothing else is.
+  claim every sender, standing in @standings {
+    standing.tail is some(tail) and identical(@by_tail.value_of(tail), some(sender))
+  }
+  claim every tail: Tail {
+    if @by_tail.value_of(tail) is some(sender) { @standings.get(sender)?.tail == tail }
+  }
+  claim every sender, standing in @standings {
+    if standing.runs.first_rank() is some(rank) {
+      @by_first_run.value_of(rank) is some(bidder)
+        and bidder.sender == sender
+        and bidder.next_size == standing.runs.between(0, 1).size
+    }
+  }
+  claim every rank: Rank {
+    if @by_first_run.value_of(rank) is some(bidder) {
+      @standings.get(bidder.sender)?.runs.first_rank() == rank
+    }
+  }
 
 type Standing { runs: Runs, tail: Tail? }
 
@@ -24,39 +45,105 @@ Tail is Ordered
 pub data Bidder<Sender: Owned> { sender: Sender, next_size: Size }
 
 pub fn Ranking.new() -> Ranking<Sender> {
+  claim every sender: Sender { result.runs(sender) is none }
+
   Ranking { standings: Map(), by_first_run: SortedMap.new(), by_tail: SortedMap.new() }
 }
+
+// Returns a sender's runs, or none if it has no items.
+pub fn Ranking.runs(self, sender: Sender) -> read Runs? { @standings.get(sender)?.runs }
 
 pub fn Ranking.runs_of(self, sender: Sender) -> read Runs { @standings[sender].runs }
 
 // Returns the sender whose last item should be evicted first.
-pub fn Ranking.weakest(self) -> Sender? { (try @by_tail.first()).value }
+pub fn Ranking.weakest(self) -> Sender? {
+  claim if result is some(sender) {
+    @runs(sender) is not none
+  } else {
+    every sender: Sender { @runs(sender) is none }
+  }
+
+  (try @by_tail.first()).value
+}
 
 // Catches up with a sender's queue, whose entries below the number `changed` are as they were at
 // the last call. If its next number has moved, that has to be 0.
 pub fn Ranking.update<Sender: Key + Copy + Owned, Payload: Owned>(
   edit self,
+  store: Store<Sender, Payload>,
   sender: Sender,
-  held: read Queue<Sender, Payload>?,
   changed: Number,
 ) {
+  proved require @agrees_with(store.history)
+  proved require if @runs(sender) is some(runs) and store.queue(sender) is some(queue) {
+    runs.matches(queue, min(max(changed - queue.next, 0), runs.ready_count()))
+  }
+
+  claim @agrees_with(store.history) and follows(@runs(sender), store.queue(sender))
+  claim every other: Sender {
+    other == sender or identical(@runs(other), (old self).runs(other))
+  }
+
   edit standing =
     @standings.get_or_insert_by(sender, () => Standing { runs: Runs.new(), tail: none })
   if standing.runs.first() is some(run) { _ = @by_first_run.remove(run.rank) }
   if standing.tail is some(tail) { _ = @by_tail.remove(tail) }
 
-  if held is some(queue) and queue.entries.last() is some(last) {
+  if store.queue(sender) is some(queue) and queue.entries.last() is some(last) {
+    proof store.queue_fits(sender)
     standing.runs.update(queue, max(changed - queue.next, 0))
+    proof queue.ready_by_numbers(standing.runs.ready_count())
     if standing.runs.first() is some(run) {
+      prove store.get(sender, queue.next + run.count - 1) is some(entry)
+        and run.rank.seniority == -entry.arrival
+      prove is_senders(run.rank, sender, store.history)
+      prove @by_first_run.value_of(run.rank) is none
       _ = @by_first_run.put(run.rank, Bidder { sender, next_size: queue.entries[0].item.size })
     }
 
     is_ready = standing.runs.ready_count() == queue.entries.size
     last_run = if is_ready { standing.runs.ending_at(queue.entries.size) } else { Run.of(last) }
     tail = Tail { is_ready, rank: last_run.rank }
+    prove identical(store.get(sender, last.item.number), some(last))
+    prove tail.rank.seniority == -last.arrival
+    prove is_senders(tail.rank, sender, store.history)
+    prove @by_tail.value_of(tail) is none
     standing.tail = tail
     _ = @by_tail.put(tail, sender)
   } else {
     _ = @standings.swap_remove(sender)
   }
+}
+
+// Whether a sender's runs are up to date with its queue.
+pub spec fn follows<Sender: Owned, Payload: Owned>(
+  runs: Runs?,
+  queue: Queue<Sender, Payload>?,
+) -> Bool {
+  opaque
+  if queue is some(held) and held.entries.size > 0 {
+    runs is some(known) and known.describes(held)
+  } else {
+    runs is none
+  }
+}
+
+// Each rank in the indexes comes from an item of its own sender's, so no two senders share one.
+pub spec fn Ranking.agrees_with(self, history: SpecMap<Int, (Sender, Number)>) -> Bool {
+  (every tail: Tail {
+    if @by_tail.value_of(tail) is some(sender) { is_senders(tail.rank, sender, history) }
+  })
+    and every rank: Rank {
+      if @by_first_run.value_of(rank) is some(bidder) { is_senders(rank, bidder.sender, history) }
+    }
+}
+
+spec fn is_senders<Sender: Key + Copy + Owned>(
+  rank: Rank,
+  sender: Sender,
+  history: SpecMap<Int, (Sender, Number)>,
+) -> Bool {
+  rank.seniority > Int.min_value()
+    and history.get(-rank.seniority) is some((owner, _))
+    and owner == sender
 }

@@ -114,6 +114,8 @@ pub fn Runs.ending_at(self, end: Size) -> read Run {
 // Returns the first run, which is the best.
 pub fn Runs.first(self) -> read Run? { @ending_at((try @prefixes.last()).first_run_count) }
 
+pub spec fn Runs.first_rank(self) -> Rank? { @first()?.rank }
+
 // Returns where each run ends, last run first, if the items from `end` on are left out. It stops at
 // `start`, which has to be where one of those runs starts.
 pub fn Runs.ends_between(self, start: Size, end: Size) -> List<Size> {

@@ -1,13 +1,13 @@
 // Every sender's queue, with the totals and the deadlines of the items in them.
 
 import ./deadlines { Deadlines, is_key_of }
-import ./item { Arrival, Entry, Item, Number, are_distinct, has_expired }
+import ./item { Arrival, Entry, Item, Number, are_distinct, has_expired, TotalSize, max_total_size }
 import ./queue { Queue }
 
 pub type Store<Sender: Key + Copy + Owned, Payload: Owned> {
   queues: Map<Sender, Queue<Sender, Payload>>,
-  pub readonly count: Int,
-  pub readonly used: Int,
+  pub readonly count: TotalSize,
+  pub readonly used: TotalSize,
   deadlines: Deadlines<Sender>,
   arrivals: Arrival,
 
@@ -16,6 +16,7 @@ pub type Store<Sender: Key + Copy + Owned, Payload: Owned> {
   pub readonly history: ProofOnly<SpecMap<Int, (Sender, Number)>>,
 }
   claim @used == @queues.entry_list().sum(each => each.value.total_size())
+  claim @count == @queues.entry_list().sum(each => each.value.entries.size)
   claim every sender, queue in @queues {
     every entry in queue.entries.items() { entry.item.sender == sender }
   }
@@ -110,12 +111,14 @@ pub fn Store.insert(edit self, take entry: Entry<Sender, Payload>) {
   proved require entry.item.number >= @next_number(entry.item.sender)
   proved require @get(entry.item.sender, entry.item.number) is none
   proved require is_in_history(entry, @history)
+  proved require @used + entry.item.size <= max_total_size
 
   spec item = (old entry).item
 
   claim identical(@get(item.sender, item.number), some(old entry))
   claim @keeps_all_but(old self, item.sender, item.number) and @keeps_next_numbers(old self)
-  claim @used == old @used + item.size
+  claim @used == old @used + item.size and @count == old @count + 1
+  claim @keeps_other_queues(old self, item.sender)
 
   @count += 1
   @used += entry.item.size
@@ -129,6 +132,8 @@ pub fn Store.remove(edit self, sender: Sender, number: Number) -> Entry<Sender, 
   claim identical(result, (old self).get(sender, number)) and @get(sender, number) is none
   claim @keeps_all_but(old self, sender, number) and @keeps_next_numbers(old self)
   claim @used == old @used - (result?.item.size else 0)
+  claim @keeps_other_queues(old self, sender)
+  claim if result is none { identical(@queue(sender), (old self).queue(sender)) }
 
   edit queue = try @queues.get(sender)
   entry = try queue.remove(number)
@@ -176,6 +181,20 @@ pub fn Store.forget(edit self, sender: Sender) {
   claim @keeps_entries(old self)
 
   _ = @queues.swap_remove(sender)
+}
+
+pub proof fn Store.queue_fits(self, sender: Sender) {
+  claim if @queue(sender) is some(queue) { queue.total_size() <= @used }
+}
+
+pub proof fn Store.has_items_if_used(self) {
+  require every sender: Sender { (@queue(sender)?.entries.size else 0) == 0 }
+
+  claim @used == 0
+
+  prove every sender, queue in @queues {
+    identical(@queue(sender), some(queue)) and queue.total_size() == 0
+  }
 }
 
 spec fn entry_in<Sender: Key + Copy + Owned, Payload: Owned>(

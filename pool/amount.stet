@@ -1,10 +1,16 @@
 // The arithmetic of bids per unit of size, for proofs. None of it is compiled.
 
+import ./item { Item }
+
 // What some items bid, and how large they are, all together.
 pub spec data Amount { bid: Int, size: Int }
 
 pub spec fn Amount.plus(self, other: Amount) -> Amount {
   Amount { bid: @bid + other.bid, size: @size + other.size }
+}
+
+pub spec fn amount_of<Sender: Owned, Payload: Owned>(items: [Item<Sender, Payload>]) -> Amount {
+  Amount { bid: items.sum(item => item.bid), size: items.sum(item => item.size) }
 }
 
 // Whether `a` bids no more per unit of size than `b` does.

@@ -2,67 +2,307 @@
 //
 // A sender's best run can only get worse as the room runs out. So a sender stays in the ranking,
 // unread, until its first run would beat all the offers that are already in play.
+//
+// Positions count from where a sender's queue began when the auction opened.
 
-import sorted
-import ./ranking { Bidder, Ranking }
-import ./runs { Rank }
+import ./amount { Amount, pays_at_most }
+import ./ranking { Ranking }
+import ./runs { Rank, Run, Runs }
+import ./waiting { Waiting }
 
 pub type Auction<Sender: Key + Copy + Owned> {
-  ranking: read Ranking<Sender>,
-  waiting: sorted.Iter<Rank, Bidder<Sender>>,
-  first_waiting: read sorted.Entry<Rank, Bidder<Sender>>?,
+  pub readonly ranking: read Ranking<Sender>,
+  pub readonly room: Size,
+  waiting: Waiting<Sender>,
   in_play: Heap<Offer<Sender>>,
+  won: ProofOnly<SpecMap<Sender, Size>>,  // How many of each sender's items are in the batch.
 }
+  claim identical(@waiting.index, @ranking.by_first_run) and is_heap(@in_play.items(), is_better)
+  claim every offer in @in_play.items() {
+    @ranking.runs(offer.sender) is some(runs)
+      and offer.is_sound(runs, @room)
+      and offer.start == (@won.get(offer.sender) else 0)
+      and not is_waiting(runs, @waiting)
+  }
+  claim every sender: Sender { offers_from(sender, @in_play.items()) <= 1 }
 
-// A sender's next run. Positions count from where its queue began when the auction opened.
-pub type Offer<Sender: Owned> {
-  pub readonly sender: Sender,
+  // Nobody is overlooked. A sender is waiting, or has an offer in play, or has nothing that fits.
+  claim every sender: Sender {
+    if @ranking.runs(sender) is some(runs) {
+      if is_waiting(runs, @waiting) {
+        (@won.get(sender) else 0) == 0
+      } else {
+        offers_from(sender, @in_play.items()) == 1 or is_stuck(runs, @won.get(sender) else 0, @room)
+      }
+    }
+  }
+
+// A sender's next run.
+type Offer<Sender: Owned> {
+  sender: Sender,
   rank: Rank,
+  size: Int,
   start: Size,
   end: Size,
   later_ends: List<Size>,  // Where the runs after this one end, last run first.
 }
 
-// How many items the run has.
-pub fn Offer.count(self) -> Size { @end - @start }
+// A sender's next `count` items go in the batch.
+pub data Award<Sender: Owned> { sender: Sender, count: Size }
 
-pub fn Auction.open(ranking: Ranking<Sender>) -> Auction<Sender> {
-  var waiting = ranking.by_first_run.iter().descending()
-  first_waiting = waiting.next()
-  Auction { ranking, waiting, first_waiting, in_play: Heap() }
+pub fn Auction.open(ranking: Ranking<Sender>, room: Size) -> Auction<Sender> {
+  claim identical(result.ranking, ranking) and result.room == room
+  claim every sender: Sender { result.position(sender) == 0 }
+
+  waiting = Waiting.all(ranking.by_first_run)
+  Auction { ranking, room, waiting, in_play: Heap(), won: proof_only(SpecMap<Sender, Size>()) }
 }
 
-// Returns the best run that's left, which may not fit in the room. Its sender is out of the auction
-// until the offer is passed to `move_past` or `shorten`.
-pub fn Auction.take_best(edit self, room: Size) -> Offer<Sender>? {
-  while @first_waiting is some(bidder) {
-    if @in_play.peek() is some(best) and best.rank > bidder.key { break }
-    @first_waiting = @waiting.next()
-    if bidder.value.next_size <= room {
-      runs = @ranking.runs_of(bidder.value.sender)
-      @enter(bidder.value.sender, 0, runs.ends_between(0, runs.ready_count()))
+// Awards room to the best run that fits, or returns none if no item does.
+pub fn Auction.next_award(edit self) -> Award<Sender>? {
+  claim identical(@ranking, old @ranking)
+  claim if result is some(award) {
+    @has_awarded(old self, award) and (old self).is_best(award)
+  } else {
+    @room == old @room and identical(@won, old @won) and @is_over()
+  }
+
+  while @room > 0 {
+    decreases (@waiting.count(), @in_play.items().count(offer => offer.size > @room))
+    invariant identical(@ranking, old @ranking) and @room == old @room and identical(@won, old @won)
+
+    if @waiting.first is some(bidder)
+        and not (@in_play.peek() is some(best) and best.rank > bidder.key) {
+      @call_first_waiting()
+    } else if (try @in_play.peek()).size > @room {
+      @shorten_best()
+    } else {
+      proof @best_offer_is_best()
+      return @award_best()
     }
   }
 
-  @in_play.pop(is_better)
+  none
 }
 
-// The run was served, so its sender offers the next one.
-pub fn Auction.move_past(edit self, take offer: Offer<Sender>) {
-  @enter(offer.sender, offer.end, offer.later_ends)
+fn Auction.call_first_waiting(edit self) {
+  proved require @waiting.first is not none
+
+  claim identical(@ranking, old @ranking) and @room == old @room and identical(@won, old @won)
+  claim @waiting.count() < (old @waiting).count()
+
+  bidder = (@waiting.first else never).value
+  @waiting.drop_first()
+  prove offers_from(bidder.sender, @in_play.items()) == 0
+  if bidder.next_size <= @room {
+    runs = @ranking.runs(bidder.sender) else never
+    enter(edit @in_play, runs, bidder.sender, 0, runs.ends_between(0, runs.ready_count()))
+  }
 }
 
-// Only the run's first `count` items fit. They compete again on their own bids, since the item that
+// Only some of the best run's items fit. They compete again on their own bids, since the item that
 // lifted them won't be in this batch.
-pub fn Auction.shorten(edit self, take offer: Offer<Sender>, count: Size) {
-  ends = @ranking.runs_of(offer.sender).ends_between(offer.start, offer.start + count)
-  @enter(offer.sender, offer.start, ends)
+fn Auction.shorten_best(edit self) {
+  proved require @in_play.peek() is some(best) and best.size > @room
+
+  claim identical(@ranking, old @ranking) and @room == old @room and identical(@won, old @won)
+  claim identical(@waiting, old @waiting)
+  claim @in_play.items().count(offer => offer.size > @room)
+    < (old @in_play).items().count(offer => offer.size > @room)
+
+  offer = take_best(edit @in_play)
+  runs = @ranking.runs(offer.sender) else never
+  end = runs.fit(offer.start, offer.end, @room)
+  enter(edit @in_play, runs, offer.sender, offer.start, runs.ends_between(offer.start, end))
 }
 
-fn Auction.enter(edit self, take sender: Sender, start: Size, take ends: List<Size>) {
+// The best run goes in the batch, and its sender offers the next one.
+fn Auction.award_best(edit self) -> Award<Sender> {
+  proved require @in_play.peek() is some(best) and best.size <= @room
+
+  claim identical(@ranking, old @ranking) and @has_awarded(old self, result)
+  claim (old @in_play).peek() is some(best)
+    and result.sender == best.sender
+    and result.count == best.end - best.start
+
+  offer = take_best(edit @in_play)
+  runs = @ranking.runs(offer.sender) else never
+  prove offers_from(offer.sender, @in_play.items()) == 0
+  prove every other in @in_play.items() { other.sender != offer.sender }
+  @room -= offer.size
+  @won = proof_only(@won.with_entry(offer.sender, offer.end))
+  enter(edit @in_play, runs, offer.sender, offer.end, offer.later_ends)
+  Award { sender: offer.sender, count: offer.end - offer.start }
+}
+
+fn take_best<Sender: Key + Copy + Owned>(edit offers: Heap<Offer<Sender>>) -> Offer<Sender> {
+  proved require offers.size > 0 and is_heap(offers.items(), is_better)
+
+  spec before = (old offers).items()
+
+  claim is_heap(offers.items(), is_better) and identical(result, before[0])
+  claim every offer in offers.items() {
+    any earlier in before { identical(earlier, offer) }
+  }
+
+  claim is_permutation(offers.items() + [result], before)
+  claim every sender: Sender {
+    offers_from(sender, offers.items())
+      == offers_from(sender, before) - if sender == result.sender { 1 } else { 0 }
+  }
+
+  offers.pop(is_better) else never
+}
+
+// Puts the first of these runs in play, if there is one.
+fn enter<Sender: Key + Copy + Owned>(
+  edit offers: Heap<Offer<Sender>>,
+  runs: Runs,
+  take sender: Sender,
+  start: Size,
+  take ends: List<Size>,
+) {
+  spec stop = (old ends).first() else start
+  spec before = (old offers).items()
+
+  proved require is_heap(offers.items(), is_better)
+  proved require runs.are_ends(ends, start, ends.first() else start)
+    and (ends.first() else start) <= runs.ready_count()
+
+  claim is_heap(offers.items(), is_better)
+  claim if (old ends).is_empty() { identical(offers, old offers) } else { start < stop }
+  claim every offer in offers.items() {
+    (any earlier in before { identical(earlier, offer) })
+      or (offer.sender == old sender
+        and offer.start == start
+        and offer.stop() == stop
+        and offer.is_run_of(runs))
+  }
+
+  claim every other: Sender {
+    offers_from(other, offers.items())
+      == offers_from(other, before) + if other == old sender and start < stop { 1 } else { 0 }
+  }
+
+  claim every room: Size {
+    if runs.between(start, stop).size <= room {
+      offers.items().count(offer => offer.size > room) == before.count(offer => offer.size > room)
+    }
+  }
+
   end = ends.pop() else return
-  rank = @ranking.runs_of(sender).ending_at(end).rank
-  @in_play.push(Offer { sender, rank, start, end, later_ends: ends }, is_better)
+  run = runs.ending_at(end)
+  offers.push(
+    Offer { sender, rank: run.rank, size: run.size, start, end, later_ends: ends },
+    is_better,
+  )
 }
 
 fn is_better<Sender: Owned>(a: Offer<Sender>, b: Offer<Sender>) -> Bool { a.rank > b.rank }
+
+proof fn Auction.best_offer_is_best(self) {
+  require @in_play.size > 0
+  require if @waiting.first is some(bidder) { @in_play.items()[0].rank > bidder.key }
+
+  spec best = @in_play.items()[0]
+
+  claim @is_best(Award { sender: best.sender, count: best.end - best.start })
+
+  heap_root_is_minimum(@in_play.items(), is_better)
+  if @ranking.runs(best.sender) is some(best_runs) {
+    spec run = best_runs.ending_at(best.end)
+    prove every sender: Sender { @offers_at_most(sender, run.amount()) } by {
+      @sender_is_beaten(sender, run)
+    }
+  }
+}
+
+proof fn Auction.sender_is_beaten(self, sender: Sender, bound: Run) {
+  require every offer in @in_play.items() { offer.rank <= bound.rank }
+  require if @waiting.first is some(bidder) { bidder.key <= bound.rank }
+
+  claim @offers_at_most(sender, bound.amount())
+
+  if @ranking.runs(sender) is some(runs) {
+    spec start = @position(sender)
+    prove every end in start + 1..=runs.ready_count() {
+      if runs.between(start, end).size <= @room {
+        pays_at_most(runs.between(start, end), bound.amount())
+      }
+    } by {
+      if is_waiting(runs, @waiting) {
+        runs.first_run_beats(end, bound)
+      } else if @in_play.items().first_where(offer => offer.sender == sender) is some(offer) {
+        runs.run_beats(offer.end, offer.stop(), end, bound)
+      }
+    }
+  }
+}
+
+// How many of a sender's items are in the batch.
+pub spec fn Auction.position(self, sender: Sender) -> Int { @won.get(sender) else 0 }
+
+pub spec fn Auction.has_awarded(self, before: Auction<Sender>, award: Award<Sender>) -> Bool {
+  start = before.position(award.sender)
+  before.ranking.runs(award.sender) is some(runs)
+    and start < start + award.count <= runs.ready_count()
+    and @room == before.room - runs.between(start, start + award.count).size
+    and @room < before.room
+    and @position(award.sender) == start + award.count
+    and every other: Sender {
+      other == award.sender or @position(other) == before.position(other)
+    }
+}
+
+// Whether nothing that fits pays more than these items do.
+pub spec fn Auction.is_best(self, award: Award<Sender>) -> Bool {
+  start = @position(award.sender)
+  @ranking.runs(award.sender) is some(runs) and every sender: Sender {
+    @offers_at_most(sender, runs.between(start, start + award.count))
+  }
+}
+
+pub spec fn Auction.offers_at_most(self, sender: Sender, bound: Amount) -> Bool {
+  start = @position(sender)
+  runs = @ranking.runs(sender) else return true
+  every end in start + 1..=runs.ready_count() {
+    if runs.between(start, end).size <= @room { pays_at_most(runs.between(start, end), bound) }
+  }
+}
+
+pub spec fn Auction.is_over(self) -> Bool {
+  every sender: Sender {
+    if @ranking.runs(sender) is some(runs) { is_stuck(runs, @position(sender), @room) }
+  }
+}
+
+// Whether the item at this position isn't ready, or doesn't fit.
+pub spec fn is_stuck(runs: Runs, at: Int, room: Int) -> Bool {
+  at >= runs.ready_count() or runs.between(at, at + 1).size > room
+}
+
+spec fn is_waiting<Sender: Key + Copy + Owned>(runs: Runs, waiting: Waiting<Sender>) -> Bool {
+  runs.first_rank() is some(rank) and waiting.has(rank)
+}
+
+spec fn offers_from<Sender: Key + Copy + Owned>(sender: Sender, offers: [Offer<Sender>]) -> Int {
+  offers.count(offer => offer.sender == sender)
+}
+
+// Where the last of the runs that are still on offer ends.
+spec fn Offer.stop(self) -> Int { @later_ends.first() else @end }
+
+spec fn Offer.is_run_of(self, runs: Runs) -> Bool {
+  @start < @end <= @stop() <= runs.ready_count()
+    and runs.start_of(@end) == @start
+    and @rank == runs.ending_at(@end).rank
+    and @size == runs.between(@start, @end).size
+    and runs.splits(@end, @stop())
+    and runs.are_ends(@later_ends, @end, @stop())
+}
+
+// An offer only leaves out items that can't fit.
+spec fn Offer.is_sound(self, runs: Runs, room: Int) -> Bool {
+  @is_run_of(runs)
+    and (@stop() == runs.ready_count() or runs.between(@start, @stop() + 1).size > room)
+}

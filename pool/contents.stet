@@ -1,6 +1,7 @@
 // The store of items, and the ranking of their senders. All changes go through here, so that the
 // two stay in step.
 
+import ./amount { amount_of }
 import ./auction { Auction }
 import ./item { Entry, Item, Number, are_in_order, are_soonest_first, has_expired, max_total_size }
 import ./ranking { Ranking, follows }
@@ -141,44 +142,33 @@ pub fn Contents.forget(edit self, sender: Sender) -> List<Item<Sender, Payload>>
 
 // Removes the best runs that fit in `limit`, and returns their items in the order they were chosen.
 pub fn Contents.take_batch(edit self, limit: Size) -> List<Item<Sender, Payload>> {
-  claim @store.has_handed_back(old @store, result)
+  claim @store.has_served(old @store, result)
   claim result.sum(item => item.size) <= limit
-  claim @store.used == old @store.used - result.sum(item => item.size)
-  claim (old @store).is_in_sequence(result)
-  claim @store.has_moved_past(old @store, result)
 
-  var batch = List<Item<Sender, Payload>>(), served = Set<Sender>(), room = limit
-  var auction = Auction.open(@ranking)
-  while room > 0 and auction.take_best(room) is some(offer) {
-    invariant @store.has_handed_back(old @store, batch)
-    invariant batch.sum(item => item.size) == limit - room and room >= 0
-    invariant @store.used == old @store.used - (limit - room)
-    invariant (old @store).is_in_sequence(batch) and @store.has_moved_past(old @store, batch)
+  spec before = old self
+  var batch = List<Item<Sender, Payload>>(), served = Set<Sender>()
+  var auction = Auction.open(@ranking, limit)
+  loop {
+    decreases auction.room
+    invariant @store.has_served(before.store, batch)
+      and identical(@store.history, before.store.history)
+    invariant identical(auction.ranking, before.ranking)
+    invariant auction.room == limit - batch.sum(item => item.size)
     invariant every sender: Sender {
-      served.has(sender) or identical(@store.queue(sender), (old @store).queue(sender))
+      @store.next_number(sender) == before.store.next_number(sender) + auction.position(sender)
     }
 
-    count = @store.queue(offer.sender)?.count_servable(offer.count(), room) else 0
-    if count < offer.count() {
-      auction.shorten(offer, count)
-      continue
+    invariant every sender: Sender {
+      served.has(sender) or identical(@store.queue(sender), before.store.queue(sender))
     }
 
-    spec before = @store
-    for _ in 0..count {
-      invariant @store.keeps_other_queues(before, offer.sender)
-      invariant @store.has_handed_back(old @store, batch)
-      invariant batch.sum(item => item.size) == limit - room and room >= 0
-      invariant @store.used == old @store.used - (limit - room)
-      invariant (old @store).is_in_sequence(batch) and @store.has_moved_past(old @store, batch)
-
-      item = @store.serve(offer.sender) else panic("the run's items were just found to be ready")
-      room -= item.size
-      batch.push(item)
-    }
-
-    served.add(offer.sender)
-    auction.move_past(offer)
+    spec earlier = auction
+    spec start = batch.size
+    award = auction.next_award() else break
+    proof before.holds_ready(award.sender)
+    @store.serve_run(award.sender, award.count, edit batch, proof_only(before.store))
+    proof before.has_total_of(award.sender, earlier.position(award.sender), batch[start..])
+    served.add(award.sender)
   }
 
   for sender in served {
@@ -191,4 +181,32 @@ pub fn Contents.take_batch(edit self, limit: Size) -> List<Item<Sender, Payload>
   }
 
   batch
+}
+
+proof fn Contents.holds_ready(self, sender: Sender) {
+  spec next = @store.next_number(sender)
+
+  claim every number: Int {
+    if next <= number < next + (@ranking.runs(sender)?.ready_count() else 0) {
+      @store.get(sender, number) is not none
+    }
+  }
+}
+
+proof fn Contents.has_total_of(self, sender: Sender, start: Int, run: [Item<Sender, Payload>]) {
+  require run.size > 0, 0 <= start <= (@ranking.runs(sender)?.ready_count() else 0)
+  require every at, item in run {
+    item.number == @store.next_number(sender) + start + at
+      and identical(@store.get(sender, item.number)?.item, some(item))
+  }
+
+  claim @ranking.runs(sender) is some(runs)
+    and start + run.size <= runs.ready_count()
+    and runs.between(start, start + run.size) == amount_of(run)
+
+  prove @store.get(sender, run[0].number) is not none
+
+  if @ranking.runs(sender) is some(runs) and @store.queue(sender) is some(queue) {
+    runs.has_total_of(queue, start, run)
+  }
 }

@@ -68,22 +68,6 @@ pub proof fn Queue.ready_by_numbers(self, count: Int) {
   if count > 0 { @ready_by_numbers(count - 1) }
 }
 
-// Returns how many of the first `most` entries could be served in this much room.
-pub fn Queue.count_servable(self, most: Size, room: Size) -> Size {
-  claim result <= @entries.size
-  claim @entries.items()[..result].sum(entry => entry.item.size) <= room
-
-  var count = 0, left = room
-  while count < most and @is_ready(count) and @entries[count].item.size <= left {
-    invariant @entries.items()[..count].sum(entry => entry.item.size) == room - left
-
-    left -= @entries[count].item.size
-    count += 1
-  }
-
-  count
-}
-
 // Adds an entry whose number is free.
 pub fn Queue.insert(edit self, take entry: Entry<Sender, Payload>) {
   proved require entry.item.number >= @next and @get(entry.item.number) is none

@@ -53,8 +53,6 @@ pub fn Ranking.new() -> Ranking<Sender> {
 // Returns a sender's runs, or none if it has no items.
 pub fn Ranking.runs(self, sender: Sender) -> read Runs? { @standings.get(sender)?.runs }
 
-pub fn Ranking.runs_of(self, sender: Sender) -> read Runs { @standings[sender].runs }
-
 // Returns the sender whose last item should be evicted first.
 pub fn Ranking.weakest(self) -> Sender? {
   claim if result is some(sender) {

@@ -4,10 +4,10 @@
 // the next.
 
 import ./amount {
-  Amount, order_is_total, order_is_transitive, pays_at_most, sum_is_between, sum_keeps_bound,
-  whole_lifts_most,
+  Amount, amount_of, order_is_total, order_is_transitive, pays_at_most, sum_is_between,
+  sum_keeps_bound, whole_lifts_most,
 }
-import ./item { Entry, Number, TotalSize, max_total_size }
+import ./item { Entry, Item, Number, TotalSize, max_total_size }
 import ./queue { Queue }
 import ./score { Score, scores_keep_order }
 
@@ -98,10 +98,22 @@ pub fn Runs.new() -> Runs {
 pub fn Runs.ready_count(self) -> Size { @prefixes.size }
 
 // Returns the total size of the first `end` items.
-pub fn Runs.size_to(self, end: Size) -> TotalSize {
+fn Runs.size_to(self, end: Size) -> TotalSize {
   require end <= @ready_count()
 
   if end == 0 { 0 } else { @prefixes[end - 1].size }
+}
+
+// Returns how far the items from `start` go, up to `end`, before one doesn't fit in the room.
+pub fn Runs.fit(self, start: Size, end: Size, room: Size) -> Size {
+  proved require start <= end <= @ready_count()
+
+  claim start <= result <= end and @between(start, result).size <= room
+  claim result == end or @between(start, result + 1).size > room
+
+  var at = start
+  while at < end and @size_to(at + 1) - @size_to(start) <= room { at += 1 }
+  at
 }
 
 // Returns the last run of the first `end` items.
@@ -221,6 +233,27 @@ proof fn Runs.size_is_sum<Sender: Owned, Payload: Owned>(
   if count > 0 { @size_is_sum(queue, count - 1) }
 }
 
+// Items that the queue holds in a row, from a ready position on, are all ready, and these runs have
+// their total.
+pub proof fn Runs.has_total_of<Sender: Owned, Payload: Owned>(
+  self,
+  queue: Queue<Sender, Payload>,
+  start: Int,
+  items: [Item<Sender, Payload>],
+) {
+  require @describes(queue), 0 <= start <= @ready_count()
+  require every at, item in items {
+    item.number == queue.next + start + at and identical(queue.get(item.number)?.item, some(item))
+  }
+
+  claim start + items.size <= @ready_count()
+  claim @between(start, start + items.size) == amount_of(items)
+
+  decreases items.size
+
+  if items.size > 0 { @has_total_of(queue, start, items[..items.size - 1]) }
+}
+
 // `later` is a run that starts at `start`, and takes in all the items from there and one more.
 proof fn Runs.absorbing_keeps_whole_best(self, start: Int, later: Amount) {
   require 0 < start <= @prefixes.size, between(@prefixes, start, @prefixes.size).size < later.size
@@ -246,7 +279,7 @@ proof fn Runs.absorbing_keeps_whole_best(self, start: Int, later: Amount) {
 
 // The run that ends at `end` is the best way to start there, if no later run up to `stop` absorbs
 // it.
-pub proof fn Runs.run_is_best(self, end: Int, stop: Int) {
+proof fn Runs.run_is_best(self, end: Int, stop: Int) {
   require 0 < end <= stop <= @prefixes.size, splits(@prefixes, end, stop)
 
   spec start = start_of(@prefixes, end)
@@ -263,6 +296,26 @@ pub proof fn Runs.run_is_best(self, end: Int, stop: Int) {
     order_is_transitive(run_amount(@prefixes, stop), run_amount(@prefixes, middle), best)
     sum_keeps_bound(between(@prefixes, start, middle), run_amount(@prefixes, stop), best)
   }
+}
+
+// No stretch that starts where this run does, and ends by `stop`, pays more than it.
+pub proof fn Runs.run_beats(self, end: Size, stop: Int, other_end: Int, bound: Run) {
+  require 0 < end <= stop <= @ready_count(), @splits(end, stop), @start_of(end) < other_end <= stop
+  require @ending_at(end).rank <= bound.rank
+
+  claim pays_at_most(@between(@start_of(end), other_end), bound.amount())
+
+  if other_end > end { @run_is_best(end, other_end) }
+  scores_follow_amounts(@ending_at(end), bound)
+  order_is_transitive(@between(@start_of(end), other_end), @ending_at(end).amount(), bound.amount())
+}
+
+pub proof fn Runs.first_run_beats(self, end: Int, bound: Run) {
+  require 0 < end <= @ready_count(), @first_rank() is some(rank) and rank <= bound.rank
+
+  claim pays_at_most(@between(0, end), bound.amount())
+
+  @run_beats(@prefixes[@prefixes.size - 1].first_run_count, @prefixes.size, end, bound)
 }
 
 // What the items from `start` up to `end` come to.

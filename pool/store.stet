@@ -147,7 +147,7 @@ pub fn Store.remove(edit self, sender: Sender, number: Number) -> Entry<Sender, 
 }
 
 // Removes a sender's next item, if it's here, and moves on to the number after it.
-pub fn Store.serve(edit self, sender: Sender) -> Item<Sender, Payload>? {
+fn Store.serve(edit self, sender: Sender) -> Item<Sender, Payload>? {
   spec next = (old self).next_number(sender)
 
   claim identical(result, (old self).get(sender, next)?.item) and @get(sender, next) is none
@@ -161,6 +161,41 @@ pub fn Store.serve(edit self, sender: Sender) -> Item<Sender, Payload>? {
   @used -= entry.item.size
   @deadlines.remove(entry)
   entry.item
+}
+
+// Adds a sender's next `count` items to a batch that's being taken from the store `before`.
+pub fn Store.serve_run(
+  edit self,
+  sender: Sender,
+  count: Size,
+  edit batch: List<Item<Sender, Payload>>,
+  before: ProofOnly<Store<Sender, Payload>>,
+) {
+  spec next = (old self).next_number(sender)
+  spec start = (old batch).size
+
+  proved require @has_served(before, batch)
+  proved require every number: Int {
+    if @next_number(sender) <= number < @next_number(sender) + count {
+      before.get(sender, number) is not none
+    }
+  }
+
+  claim @has_served(before, batch) and @keeps_other_queues(old self, sender)
+  claim @next_number(sender) == next + count and identical(@history, old @history)
+  claim batch.size == start + count and identical(batch[..start], old batch)
+  claim every at, item in batch[start..] { item.sender == sender and item.number == next + at }
+
+  for done in 0..count {
+    invariant @has_served(before, batch) and @keeps_other_queues(old self, sender)
+    invariant @next_number(sender) == next + done
+    invariant batch.size == start + done and identical(batch[..start], old batch)
+    invariant every at, item in batch[start..] {
+      item.sender == sender and item.number == next + at
+    }
+
+    batch.push(@serve(sender) else never)
+  }
 }
 
 // Moves a sender on to a later number. No entry may be left before it.
@@ -257,6 +292,18 @@ pub spec fn Store.keeps_all_but(
 
 pub spec fn Store.keeps_next_numbers(self, before: Store<Sender, Payload>) -> Bool {
   every sender: Sender { @next_number(sender) == before.next_number(sender) }
+}
+
+// Whether this is what's left of `before` once the batch has been served.
+pub spec fn Store.has_served(
+  self,
+  before: Store<Sender, Payload>,
+  batch: [Item<Sender, Payload>],
+) -> Bool {
+  @has_handed_back(before, batch)
+    and before.is_in_sequence(batch)
+    and @has_moved_past(before, batch)
+    and @used == before.used - batch.sum(item => item.size)
 }
 
 // Each sender's items in the batch have its next number, and then the numbers that follow.

@@ -240,6 +240,16 @@ pub fn Pool.take_batch(edit self, limit: Size, now: Moment) -> Batch<Sender, Pay
     @next_number(sender) == (old self).next_number(sender) + count_from(sender, result.items)
   }
 
+  // Each run in it pays at least as much per unit of size as any other that could have gone there.
+  claim (old self).is_best_first(result.items, limit, now)
+
+  // It only ends when no sender's next item would fit.
+  claim every sender: Sender {
+    if @get(sender, @next_number(sender)) is some(left) {
+      result.items.sum(item => item.size) + left.size > limit
+    }
+  }
+
   // An item that has expired is never served or kept, and no other item is dropped.
   claim every item in result.items { not has_expired(item, now) }
   claim every item in result.expired { has_expired(item, now) }
@@ -247,8 +257,12 @@ pub fn Pool.take_batch(edit self, limit: Size, now: Moment) -> Batch<Sender, Pay
 
   claim @has_handed_back(old self, result.expired + result.items)
 
+  spec before = self
   expired = @expire(now)
-  Batch { items: @contents.take_batch(limit), expired }
+  spec unexpired = self
+  chosen = @contents.take_batch(limit)
+  proof before.greedy_is_best_first(unexpired, chosen, limit, now)
+  Batch { items: chosen, expired }
 }
 
 // Says that a sender's numbers below `next_number` have been dealt with elsewhere, and returns the
@@ -316,6 +330,62 @@ pub spec fn count_from<Sender: Key + Copy + Owned, Payload: Owned>(
   batch.count(item => item.sender == sender)
 }
 
+// Whether the batch divides into runs that were each the best when their turn came.
+pub spec fn Pool.is_best_first(
+  self,
+  batch: [Item<Sender, Payload>],
+  limit: Int,
+  now: Moment,
+) -> Bool {
+  opaque
+
+  decreases batch.size
+
+  batch.is_empty() or any start in 0..batch.size {
+    @is_best_first(batch[..start], limit, now)
+      and @is_best_run(batch[..start], batch[start..], limit, now)
+  }
+}
+
+// Whether `run` can follow `served`, and nothing else that can, and that fits, pays more.
+pub spec fn Pool.is_best_run(
+  self,
+  served: [Item<Sender, Payload>],
+  run: [Item<Sender, Payload>],
+  limit: Int,
+  now: Moment,
+) -> Bool {
+  opaque
+  @can_follow(served, run, now) and every other: List<Item<Sender, Payload>> {
+    if @can_follow(served, other, now) and size_of(served) + size_of(other) <= limit {
+      bid_of(other) * size_of(run) <= bid_of(run) * size_of(other)
+    }
+  }
+}
+
+// Whether `run` is one sender's next items once `served` has gone, none of which has expired.
+pub spec fn Pool.can_follow(
+  self,
+  served: [Item<Sender, Payload>],
+  run: [Item<Sender, Payload>],
+  now: Moment,
+) -> Bool {
+  run.size > 0 and every at, item in run {
+    item.sender == run[0].sender
+      and item.number == @next_number(item.sender) + count_from(item.sender, served) + at
+      and identical(@get(item.sender, item.number), some(item))
+      and not has_expired(item, now)
+  }
+}
+
+pub spec fn size_of<Sender: Owned, Payload: Owned>(run: [Item<Sender, Payload>]) -> Int {
+  run.sum(item => item.size)
+}
+
+pub spec fn bid_of<Sender: Owned, Payload: Owned>(run: [Item<Sender, Payload>]) -> Int {
+  run.sum(item => item.bid)
+}
+
 // These items were in the pool before and are gone now, and it holds everything else that it did.
 // None is listed twice.
 pub spec fn Pool.has_handed_back(
@@ -334,4 +404,61 @@ pub spec fn Pool.has_handed_back(
           or any item in items { item.sender == sender and item.number == number }
       }
     }
+}
+
+spec fn Pool.is_expired_from(self, before: Pool<Sender, Payload>, now: Moment) -> Bool {
+  every sender: Sender {
+    @next_number(sender) == before.next_number(sender) and every number: Int {
+      if before.get(sender, number) is some(item) and not has_expired(item, now) {
+        identical(@get(sender, number), some(item))
+      } else {
+        @get(sender, number) is none
+      }
+    }
+  }
+}
+
+proof fn Pool.greedy_is_best_first(
+  self,
+  unexpired: Pool<Sender, Payload>,
+  batch: [Item<Sender, Payload>],
+  limit: Int,
+  now: Moment,
+) {
+  require unexpired.is_expired_from(self, now), unexpired.contents.store.is_greedy(batch, limit)
+
+  spec store = unexpired.contents.store
+
+  claim @is_best_first(batch, limit, now)
+
+  decreases batch.size
+
+  prove every start in 0..batch.size {
+    if store.is_greedy(batch[..start], limit)
+        and store.is_best_run(batch[..start], batch[start..], limit) {
+      @is_best_first(batch[..start], limit, now)
+        and @is_best_run(batch[..start], batch[start..], limit, now)
+    }
+  } by {
+    @greedy_is_best_first(unexpired, batch[..start], limit, now)
+    @expiry_keeps_best_run(unexpired, batch[..start], batch[start..], limit, now)
+  }
+}
+
+proof fn Pool.expiry_keeps_best_run(
+  self,
+  unexpired: Pool<Sender, Payload>,
+  served: [Item<Sender, Payload>],
+  run: [Item<Sender, Payload>],
+  limit: Int,
+  now: Moment,
+) {
+  require unexpired.is_expired_from(self, now),
+    unexpired.contents.store.is_best_run(served, run, limit)
+
+  claim @is_best_run(served, run, limit, now)
+
+  prove every other: List<Item<Sender, Payload>> {
+    if @can_follow(served, other, now) { unexpired.contents.store.is_next_run(served, other) }
+  }
 }

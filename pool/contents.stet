@@ -1,8 +1,8 @@
 // The store of items, and the ranking of their senders. All changes go through here, so that the
 // two stay in step.
 
-import ./amount { amount_of }
-import ./auction { Auction }
+import ./amount { amount_of, pays_at_most }
+import ./auction { Auction, Award }
 import ./item { Entry, Item, Number, are_in_order, are_soonest_first, has_expired, max_total_size }
 import ./ranking { Ranking, follows }
 import ./store { Store, is_in_history }
@@ -144,6 +144,8 @@ pub fn Contents.forget(edit self, sender: Sender) -> List<Item<Sender, Payload>>
 pub fn Contents.take_batch(edit self, limit: Size) -> List<Item<Sender, Payload>> {
   claim @store.has_served(old @store, result)
   claim result.sum(item => item.size) <= limit
+  claim (old @store).is_greedy(result, limit)
+  claim @store.has_nothing_for(limit - result.sum(item => item.size))
 
   spec before = old self
   var batch = List<Item<Sender, Payload>>(), served = Set<Sender>()
@@ -152,10 +154,15 @@ pub fn Contents.take_batch(edit self, limit: Size) -> List<Item<Sender, Payload>
     decreases auction.room
     invariant @store.has_served(before.store, batch)
       and identical(@store.history, before.store.history)
+    invariant before.store.is_greedy(batch, limit)
     invariant identical(auction.ranking, before.ranking)
     invariant auction.room == limit - batch.sum(item => item.size)
     invariant every sender: Sender {
       @store.next_number(sender) == before.store.next_number(sender) + auction.position(sender)
+    }
+
+    invariant every sender: Sender {
+      auction.position(sender) <= (before.ranking.runs(sender)?.ready_count() else 0)
     }
 
     invariant every sender: Sender {
@@ -168,7 +175,19 @@ pub fn Contents.take_batch(edit self, limit: Size) -> List<Item<Sender, Payload>
     proof before.holds_ready(award.sender)
     @store.serve_run(award.sender, award.count, edit batch, proof_only(before.store))
     proof before.has_total_of(award.sender, earlier.position(award.sender), batch[start..])
+    proof before.award_is_best_run(earlier, award, batch[..start], batch[start..], limit)
+    prove before.store.is_greedy(batch, limit) by { unfold before.store.is_greedy(batch, limit) 1 }
     served.add(award.sender)
+  }
+
+  prove every sender: Sender {
+    if @store.get(sender, @store.next_number(sender)) is some(entry) {
+      entry.item.size > auction.room
+    }
+  } by {
+    if @store.get(sender, @store.next_number(sender)) is some(entry) {
+      before.has_total_of(sender, auction.position(sender), [entry.item])
+    }
   }
 
   for sender in served {
@@ -208,5 +227,35 @@ proof fn Contents.has_total_of(self, sender: Sender, start: Int, run: [Item<Send
 
   if @ranking.runs(sender) is some(runs) and @store.queue(sender) is some(queue) {
     runs.has_total_of(queue, start, run)
+  }
+}
+
+proof fn Contents.award_is_best_run(
+  self,
+  auction: Auction<Sender>,
+  award: Award<Sender>,
+  served: [Item<Sender, Payload>],
+  run: [Item<Sender, Payload>],
+  limit: Int,
+) {
+  require identical(auction.ranking, @ranking), auction.room == limit - amount_of(served).size
+  require every sender: Sender {
+    auction.position(sender) == served.count(item => item.sender == sender)
+      and auction.position(sender) <= (@ranking.runs(sender)?.ready_count() else 0)
+  }
+
+  require auction.is_best(award), @store.is_next_run(served, run)
+  require run.size == award.count, run[0].sender == award.sender
+
+  claim @store.is_best_run(served, run, limit)
+
+  @has_total_of(award.sender, auction.position(award.sender), run)
+  prove every other: List<Item<Sender, Payload>> {
+    if @store.is_next_run(served, other) and amount_of(other).size <= auction.room {
+      pays_at_most(amount_of(other), amount_of(run))
+    }
+  } by {
+    @has_total_of(other[0].sender, auction.position(other[0].sender), other)
+    prove auction.offers_at_most(other[0].sender, amount_of(run))
   }
 }

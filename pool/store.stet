@@ -1,5 +1,6 @@
 // Every sender's queue, with the totals and the deadlines of the items in them.
 
+import ./amount { amount_of, pays_at_most }
 import ./deadlines { Deadlines, is_key_of }
 import ./item { Arrival, Entry, Item, Number, are_distinct, has_expired, TotalSize, max_total_size }
 import ./queue { Queue }
@@ -304,6 +305,52 @@ pub spec fn Store.has_served(
     and before.is_in_sequence(batch)
     and @has_moved_past(before, batch)
     and @used == before.used - batch.sum(item => item.size)
+}
+
+// Whether these items are one sender's, and are next in its sequence once `served` has gone.
+pub spec fn Store.is_next_run(
+  self,
+  served: [Item<Sender, Payload>],
+  run: [Item<Sender, Payload>],
+) -> Bool {
+  run.size > 0 and every at, item in run {
+    item.sender == run[0].sender
+      and item.number
+        == @next_number(item.sender) + served.count(earlier => earlier.sender == item.sender) + at
+      and identical(@get(item.sender, item.number)?.item, some(item))
+  }
+}
+
+pub spec fn Store.is_best_run(
+  self,
+  served: [Item<Sender, Payload>],
+  run: [Item<Sender, Payload>],
+  limit: Int,
+) -> Bool {
+  opaque
+  @is_next_run(served, run) and every other: List<Item<Sender, Payload>> {
+    if @is_next_run(served, other) and amount_of(served).size + amount_of(other).size <= limit {
+      pays_at_most(amount_of(other), amount_of(run))
+    }
+  }
+}
+
+// Whether the batch is made of runs that were each the best when they were taken.
+pub spec fn Store.is_greedy(self, batch: [Item<Sender, Payload>], limit: Int) -> Bool {
+  opaque
+
+  decreases batch.size
+
+  batch.is_empty() or any start in 0..batch.size {
+    @is_greedy(batch[..start], limit) and @is_best_run(batch[..start], batch[start..], limit)
+  }
+}
+
+// Whether no sender's next item would fit in this much room.
+pub spec fn Store.has_nothing_for(self, room: Int) -> Bool {
+  every sender: Sender {
+    if @get(sender, @next_number(sender)) is some(entry) { entry.item.size > room }
+  }
 }
 
 // Each sender's items in the batch have its next number, and then the numbers that follow.

@@ -3,6 +3,10 @@
 
 pub module
 
+// Items come from senders that nobody trusts.
+must only panic explicitly
+must terminate
+
 import ./pool/admission { admit }
 import ./pool/contents { Contents }
 import ./pool/item as items { are_distinct, are_in_order, are_soonest_first, has_expired }

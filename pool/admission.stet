@@ -81,6 +81,7 @@ pub fn admit<Sender: Key + Copy + Owned, Payload: Owned>(
   spec crowded = contents.store
   var evicted = List<Entry<Sender, Payload>>()
   while contents.store.used > capacity {
+    decreases contents.store.used
     invariant lacks_just(contents.store, crowded, evicted)
     invariant identical(contents.store.get(sender, number), some(old newcomer))
     invariant if evicted.last() is some(last) { contents.store.used + last.item.size > capacity }

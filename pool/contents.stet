@@ -88,6 +88,7 @@ pub fn Contents.expire(edit self, now: Moment) -> List<Item<Sender, Payload>> {
 
   var expired = List<Item<Sender, Payload>>()
   while @store.first_due(now) is some((sender, number)) {
+    decreases @store.used
     invariant @store.has_handed_back(old @store, expired) and are_soonest_first(expired)
     invariant every item in expired {
       item.expires is some(time) and time <= now and @store.has_none_due_before(time)
@@ -112,6 +113,7 @@ pub fn Contents.advance(edit self, sender: Sender, next: Int) -> List<Item<Sende
   var passed = List<Item<Sender, Payload>>()
   if next <= @store.next_number(sender) { return passed }
   while @store.first_number(sender) is some(number) and number < next {
+    decreases @store.used
     invariant @store.has_handed_back(old @store, passed) and are_in_order(passed)
     invariant every item in passed { item.sender == sender and item.number < next }
     invariant every item in passed {

@@ -2,7 +2,7 @@
 
 import ./amount { amount_of, pays_at_most }
 import ./deadlines { Deadlines, is_key_of }
-import ./item { Arrival, Entry, Item, Number, are_distinct, has_expired, TotalSize, max_total_size }
+import ./item { Entry, Item, Number, are_distinct, has_expired, TotalSize, max_total_size }
 import ./queue { Queue }
 
 pub type Store<Sender: Key + Copy + Owned, Payload: Owned> {
@@ -10,7 +10,7 @@ pub type Store<Sender: Key + Copy + Owned, Payload: Owned> {
   pub readonly count: TotalSize,
   pub readonly used: TotalSize,
   deadlines: Deadlines<Sender>,
-  arrivals: Arrival,
+  arrivals: Int,
 
   // The sender and number of every item that has ever arrived, by its arrival. The indexes tell
   // entries apart by their arrivals, and this shows that no two have the same one.
@@ -21,7 +21,7 @@ pub type Store<Sender: Key + Copy + Owned, Payload: Owned> {
   claim every sender, queue in @queues {
     every entry in queue.entries.items() { entry.item.sender == sender }
   }
-  claim every arrival: Int { arrival < @arrivals or not @history.has(arrival) }
+  claim @arrivals >= 0 and every arrival: Int { arrival < @arrivals or not @history.has(arrival) }
   claim every sender: Sender {
     every number: Int {
       if entry_in(@queues, sender, number) is some(entry) {
@@ -121,6 +121,11 @@ pub fn Store.insert(edit self, take entry: Entry<Sender, Payload>) {
   claim @used == old @used + item.size and @count == old @count + 1
   claim @keeps_other_queues(old self, item.sender)
 
+  proof sum_le(
+    @queues.entry_list(),
+    each => each.value.entries.size,
+    each => each.value.total_size(),
+  )
   @count += 1
   @used += entry.item.size
   @deadlines.add(entry)
@@ -305,6 +310,11 @@ pub spec fn Store.has_served(
     and before.is_in_sequence(batch)
     and @has_moved_past(before, batch)
     and @used == before.used - batch.sum(item => item.size)
+    and every sender: Sender {
+      every number: Int {
+        number < @next_number(sender) or identical(@get(sender, number), before.get(sender, number))
+      }
+    }
 }
 
 // Whether these items are one sender's, and are next in its sequence once `served` has gone.

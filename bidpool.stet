@@ -3,10 +3,6 @@
 
 pub module
 
-// Items come from senders that nobody trusts.
-must only panic explicitly
-must terminate
-
 import ./pool/admission { admit }
 import ./pool/contents { Contents }
 import ./pool/item as items { are_distinct, are_in_order, are_soonest_first, has_expired }
@@ -194,8 +190,7 @@ pub fn Pool.add(edit self, take item: Item<Sender, Payload>) -> Displaced<Sender
 
   if @refusal(item) is some(reason) { fail reason }
 
-  entry = @contents.stamp(item)
-  admit(edit @contents, entry, @capacity) else fail :full
+  admit(edit @contents, item, @capacity) else fail :full
 }
 
 // Says why an item can't be added however much room there is.

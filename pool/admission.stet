@@ -2,7 +2,7 @@
 
 import ./contents { Contents }
 import ./item { Entry, Item, are_distinct }
-import ./store { Store, is_in_history }
+import ./store { Store }
 
 pub data Displaced<Sender: Owned, Payload: Owned> {
   replaced: Item<Sender, Payload>?,
@@ -13,14 +13,13 @@ pub data Displaced<Sender: Owned, Payload: Owned> {
 // may lift its sender's other items or fill a gap.
 pub fn admit<Sender: Key + Copy + Owned, Payload: Owned>(
   edit contents: Contents<Sender, Payload>,
-  take newcomer: Entry<Sender, Payload>,
+  take offered: Item<Sender, Payload>,
   capacity: Size,
 ) -> Displaced<Sender, Payload>? {
-  proved require newcomer.item.number >= contents.store.next_number(newcomer.item.sender)
-  proved require is_in_history(newcomer, contents.store.history)
-  proved require contents.store.used <= capacity
+  require offered.number >= contents.store.next_number(offered.sender)
+  require contents.store.used <= capacity
 
-  spec item = (old newcomer).item
+  spec item = old offered
   spec before = old contents.store
   spec held = before.get(item.sender, item.number)?.item
   spec needed = before.used - (held?.size else 0) + item.size
@@ -29,7 +28,7 @@ pub fn admit<Sender: Key + Copy + Owned, Payload: Owned>(
   claim contents.store.keeps_next_numbers(before)
   claim if result is some(displaced) {
     contents.store.used <= capacity
-      and identical(contents.store.get(item.sender, item.number), some(old newcomer))
+      and identical(contents.store.get(item.sender, item.number)?.item, some(item))
       and identical(displaced.replaced, held)
       and (is_crowded or displaced.evicted.is_empty())
   } else {
@@ -73,8 +72,9 @@ pub fn admit<Sender: Key + Copy + Owned, Payload: Owned>(
     }
   }
 
-  sender = newcomer.item.sender
-  number = newcomer.item.number
+  sender = offered.sender
+  number = offered.number
+  newcomer = contents.stamp(offered)
   replaced = contents.remove(sender, number)
   contents.insert(newcomer)
 
@@ -83,7 +83,7 @@ pub fn admit<Sender: Key + Copy + Owned, Payload: Owned>(
   while contents.store.used > capacity {
     decreases contents.store.used
     invariant lacks_just(contents.store, crowded, evicted)
-    invariant identical(contents.store.get(sender, number), some(old newcomer))
+    invariant identical(contents.store.get(sender, number)?.item, some(item))
     invariant if evicted.last() is some(last) { contents.store.used + last.item.size > capacity }
     invariant every entry in evicted {
       has_none_from(contents.store, entry.item.sender, entry.item.number)

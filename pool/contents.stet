@@ -29,7 +29,7 @@ pub fn Contents.stamp(edit self, take item: Item<Sender, Payload>) -> Entry<Send
 }
 
 // Adds an entry whose number is free.
-pub fn Contents.insert(edit self, take entry: Entry<Sender, Payload>) {
+internal fn Contents.insert(edit self, take entry: Entry<Sender, Payload>) {
   proved require entry.item.number >= @store.next_number(entry.item.sender)
   proved require @store.get(entry.item.sender, entry.item.number) is none
   proved require is_in_history(entry, @store.history)
@@ -59,7 +59,7 @@ pub fn Contents.remove(edit self, sender: Sender, number: Number) -> Entry<Sende
 }
 
 // Removes the last entry of the weakest sender.
-pub fn Contents.evict(edit self) -> Entry<Sender, Payload> {
+internal fn Contents.evict(edit self) -> Entry<Sender, Payload> {
   proved require @store.used > 0
 
   claim identical(some(result), (old @store).get(result.item.sender, result.item.number))

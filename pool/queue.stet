@@ -69,7 +69,7 @@ pub proof fn Queue.ready_by_numbers(self, count: Int) {
 }
 
 // Adds an entry whose number is free.
-pub fn Queue.insert(edit self, take entry: Entry<Sender, Payload>) {
+internal fn Queue.insert(edit self, take entry: Entry<Sender, Payload>) {
   proved require entry.item.number >= @next and @get(entry.item.number) is none
 
   claim identical(@get((old entry).item.number), some(old entry))
@@ -107,7 +107,7 @@ pub fn Queue.serve(edit self) -> Entry<Sender, Payload>? {
 }
 
 // Moves on to a later number. No entry may be left before it.
-pub fn Queue.skip_to(edit self, number: Int) {
+internal fn Queue.skip_to(edit self, number: Int) {
   proved require number >= @next
   proved require every entry in @entries.items() { entry.item.number >= number }
 

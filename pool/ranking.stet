@@ -66,7 +66,7 @@ pub fn Ranking.weakest(self) -> Sender? {
 
 // Catches up with a sender's queue, whose entries below the number `changed` are as they were at
 // the last call. If its next number has moved, that has to be 0.
-pub fn Ranking.update<Sender: Key + Copy + Owned, Payload: Owned>(
+internal fn Ranking.update<Sender: Key + Copy + Owned, Payload: Owned>(
   edit self,
   store: Store<Sender, Payload>,
   sender: Sender,

@@ -3,6 +3,9 @@
 // the run before it for as long as it has the higher score. So scores never rise from one run to
 // the next.
 
+// A program that adds the package is told of every guard that isn't under such a line.
+must only panic explicitly
+
 import ./amount {
   Amount, amount_of, order_is_total, order_is_transitive, pays_at_most, sum_is_between,
   sum_keeps_bound, whole_lifts_most,
@@ -105,7 +108,7 @@ fn Runs.size_to(self, end: Size) -> TotalSize {
 }
 
 // Returns how far the items from `start` go, up to `end`, before one doesn't fit in the room.
-pub fn Runs.fit(self, start: Size, end: Size, room: Size) -> Size {
+internal fn Runs.fit(self, start: Size, end: Size, room: Size) -> Size {
   proved require start <= end <= @ready_count()
 
   claim start <= result <= end and @between(start, result).size <= room
@@ -130,7 +133,7 @@ pub spec fn Runs.first_rank(self) -> Rank? { @first()?.rank }
 
 // Returns where each run ends, last run first, if the items from `end` on are left out. It stops at
 // `start`, which has to be where one of those runs starts.
-pub fn Runs.ends_between(self, start: Size, end: Size) -> List<Size> {
+internal fn Runs.ends_between(self, start: Size, end: Size) -> List<Size> {
   proved require start <= end <= @ready_count() and @splits(start, end)
 
   claim @are_ends(result, start, end)
@@ -148,7 +151,7 @@ pub fn Runs.ends_between(self, start: Size, end: Size) -> List<Size> {
 }
 
 // Catches up with a queue whose first `unchanged` entries are as they were at the last call.
-pub fn Runs.update<Sender: Owned, Payload: Owned>(
+internal fn Runs.update<Sender: Owned, Payload: Owned>(
   edit self,
   queue: Queue<Sender, Payload>,
   unchanged: Number,

@@ -1,5 +1,7 @@
 // A bid per unit of size, as a key that can be sorted.
 
+must only panic explicitly
+
 const base: i128 = 1 << 63
 
 // A quotient, written out to two places in base 2^63. Two different quotients whose divisors are

@@ -108,7 +108,7 @@ pub fn Store.stamp(edit self, take item: Item<Sender, Payload>) -> Entry<Sender,
 }
 
 // Adds an entry whose number is free.
-pub fn Store.insert(edit self, take entry: Entry<Sender, Payload>) {
+internal fn Store.insert(edit self, take entry: Entry<Sender, Payload>) {
   proved require entry.item.number >= @next_number(entry.item.sender)
   proved require @get(entry.item.sender, entry.item.number) is none
   proved require is_in_history(entry, @history)
@@ -170,7 +170,7 @@ fn Store.serve(edit self, sender: Sender) -> Item<Sender, Payload>? {
 }
 
 // Adds a sender's next `count` items to a batch that's being taken from the store `before`.
-pub fn Store.serve_run(
+internal fn Store.serve_run(
   edit self,
   sender: Sender,
   count: Size,
@@ -205,7 +205,7 @@ pub fn Store.serve_run(
 }
 
 // Moves a sender on to a later number. No entry may be left before it.
-pub fn Store.skip_to(edit self, sender: Sender, next: Int) {
+internal fn Store.skip_to(edit self, sender: Sender, next: Int) {
   proved require next >= @next_number(sender) and (@first_number(sender) else next) >= next
 
   claim @next_number(sender) == next and @keeps_other_queues(old self, sender)
@@ -215,7 +215,7 @@ pub fn Store.skip_to(edit self, sender: Sender, next: Int) {
 }
 
 // Frees the queue of a sender that has no entries, so that it starts again at 0.
-pub fn Store.forget(edit self, sender: Sender) {
+internal fn Store.forget(edit self, sender: Sender) {
   proved require @first_number(sender) is none
 
   claim @queue(sender) is none and @keeps_other_queues(old self, sender)

@@ -18,7 +18,7 @@ pub type Waiting<Sender: Key + Copy + Owned> {
     @rest.entries().size == 0
   }
 
-pub fn Waiting.all(index: SortedMap<Rank, Bidder<Sender>>) -> Waiting<Sender> {
+internal fn Waiting.all(index: SortedMap<Rank, Bidder<Sender>>) -> Waiting<Sender> {
   proved require index.is_valid()
 
   claim identical(result.index, index)
@@ -29,7 +29,7 @@ pub fn Waiting.all(index: SortedMap<Rank, Bidder<Sender>>) -> Waiting<Sender> {
   Waiting { first, rest, index: proof_only(index) }
 }
 
-pub fn Waiting.drop_first(edit self) {
+internal fn Waiting.drop_first(edit self) {
   proved require @first is not none
 
   claim identical(@index, old @index) and @count() < (old self).count()

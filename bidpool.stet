@@ -53,7 +53,7 @@ pub type Pool<Sender: Key + Copy + Owned, Payload: Owned> {
   pub readonly max_item_size: Size,
   contents: Contents<Sender, Payload>,
 }
-  claim @contents.store.used <= @capacity
+  claim @contents.store.used() <= @capacity
   claim every pub method {
     @capacity == old @capacity
       and @margin_percent == old @margin_percent
@@ -82,10 +82,10 @@ pub fn Pool.new(
 }
 
 // The number of items in the pool, whether they're ready or behind a gap.
-pub fn Pool.count(self) -> Int { @contents.store.count }
+pub fn Pool.count(self) -> Int { @contents.store.count() }
 
 // The total size of those items.
-pub fn Pool.used(self) -> Int { @contents.store.used }
+pub fn Pool.used(self) -> Int { @contents.store.used() }
 
 // The number that a sender has to be served next. It starts at 0.
 pub fn Pool.next_number(self, sender: Sender) -> Int { @contents.store.next_number(sender) }

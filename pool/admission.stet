@@ -17,22 +17,22 @@ pub fn admit<Sender: Key + Copy + Owned, Payload: Owned>(
   capacity: Size,
 ) -> Displaced<Sender, Payload>? {
   require offered.number >= contents.store.next_number(offered.sender)
-  require contents.store.used <= capacity
+  require contents.store.used() <= capacity
 
   spec item = old offered
   spec before = old contents.store
   spec held = before.get(item.sender, item.number)?.item
-  spec needed = before.used - (held?.size else 0) + item.size
+  spec needed = before.used() - (held?.size else 0) + item.size
   spec is_crowded = needed > capacity
 
   claim contents.store.keeps_next_numbers(before)
   claim if result is some(displaced) {
-    contents.store.used <= capacity
+    contents.store.used() <= capacity
       and identical(contents.store.get(item.sender, item.number)?.item, some(item))
       and identical(displaced.replaced, held)
       and (is_crowded or displaced.evicted.is_empty())
   } else {
-    is_crowded and contents.store.used == before.used
+    is_crowded and contents.store.used() == before.used()
   }
 
   claim if result is none {
@@ -54,8 +54,8 @@ pub fn admit<Sender: Key + Copy + Owned, Payload: Owned>(
   }
 
   claim if result is some(displaced) {
-    contents.store.used == needed - displaced.evicted.sum(gone => gone.size)
-      and if displaced.evicted.last() is some(last) { contents.store.used + last.size > capacity }
+    contents.store.used() == needed - displaced.evicted.sum(gone => gone.size)
+      and if displaced.evicted.last() is some(last) { contents.store.used() + last.size > capacity }
   }
 
   claim if result is some(displaced) {
@@ -80,11 +80,11 @@ pub fn admit<Sender: Key + Copy + Owned, Payload: Owned>(
 
   spec crowded = contents.store
   var evicted = List<Entry<Sender, Payload>>()
-  while contents.store.used > capacity {
-    decreases contents.store.used
+  while contents.store.used() > capacity {
+    decreases contents.store.used()
     invariant lacks_just(contents.store, crowded, evicted)
     invariant identical(contents.store.get(sender, number)?.item, some(item))
-    invariant if evicted.last() is some(last) { contents.store.used + last.item.size > capacity }
+    invariant if evicted.last() is some(last) { contents.store.used() + last.item.size > capacity }
     invariant every entry in evicted {
       has_none_from(contents.store, entry.item.sender, entry.item.number)
     }
@@ -136,7 +136,7 @@ spec fn lacks_just<Sender: Key + Copy + Owned, Payload: Owned>(
   gone: [Entry<Sender, Payload>],
 ) -> Bool {
   after.keeps_next_numbers(before)
-    and after.used == before.used - gone.sum(entry => entry.item.size)
+    and after.used() == before.used() - gone.sum(entry => entry.item.size)
     and (every entry in gone {
       identical(some(entry), before.get(entry.item.sender, entry.item.number))
         and after.get(entry.item.sender, entry.item.number) is none

@@ -6,6 +6,7 @@
 // Positions count from where a sender's queue began when the auction opened.
 
 import ./amount { Amount, pays_at_most }
+import ./item { TotalSize }
 import ./ranking { Ranking }
 import ./runs { Rank, Run, Runs }
 import ./waiting { Waiting }
@@ -41,7 +42,7 @@ pub type Auction<Sender: Key + Copy + Owned> {
 type Offer<Sender: Owned> {
   sender: Sender,
   rank: Rank,
-  size: Int,
+  size: TotalSize,
   start: Size,
   end: Size,
   later_ends: List<Size>,  // Where the runs after this one end, last run first.
@@ -95,7 +96,7 @@ fn Auction.call_first_waiting(edit self) {
   @waiting.drop_first()
   prove offers_from(bidder.sender, @in_play.items()) == 0
   if bidder.next_size <= @room {
-    runs = @ranking.runs(bidder.sender) else never
+    runs = @ranking.runs_of(bidder.sender)
     enter(edit @in_play, runs, bidder.sender, 0, runs.ends_between(0, runs.ready_count()))
   }
 }
@@ -111,7 +112,7 @@ fn Auction.shorten_best(edit self) {
     < (old @in_play).items().count(offer => offer.size > @room)
 
   offer = take_best(edit @in_play)
-  runs = @ranking.runs(offer.sender) else never
+  runs = @ranking.runs_of(offer.sender)
   end = runs.fit(offer.start, offer.end, @room)
   enter(edit @in_play, runs, offer.sender, offer.start, runs.ends_between(offer.start, end))
 }
@@ -126,7 +127,7 @@ fn Auction.award_best(edit self) -> Award<Sender> {
     and result.count == best.end - best.start
 
   offer = take_best(edit @in_play)
-  runs = @ranking.runs(offer.sender) else never
+  runs = @ranking.runs_of(offer.sender)
   prove offers_from(offer.sender, @in_play.items()) == 0
   prove every other in @in_play.items() { other.sender != offer.sender }
   @room -= offer.size

@@ -15,7 +15,7 @@ pub type Contents<Sender: Key + Copy + Owned, Payload: Owned> {
   claim every sender: Sender { follows(@ranking.runs(sender), @store.queue(sender)) }
 
 pub fn Contents.new() -> Contents<Sender, Payload> {
-  claim result.store.used == 0 and every sender: Sender { result.store.queue(sender) is none }
+  claim result.store.used() == 0 and every sender: Sender { result.store.queue(sender) is none }
 
   Contents { store: Store.new(), ranking: Ranking.new() }
 }
@@ -33,13 +33,13 @@ internal fn Contents.insert(edit self, take entry: Entry<Sender, Payload>) {
   proved require entry.item.number >= @store.next_number(entry.item.sender)
   proved require @store.get(entry.item.sender, entry.item.number) is none
   proved require is_in_history(entry, @store.history)
-  proved require @store.used + entry.item.size <= max_total_size
+  proved require @store.used() + entry.item.size <= max_total_size
 
   spec item = (old entry).item
 
   claim identical(@store.get(item.sender, item.number), some(old entry))
   claim @store.keeps_all_but(old @store, item.sender, item.number)
-  claim @store.keeps_next_numbers(old @store) and @store.used == old @store.used + item.size
+  claim @store.keeps_next_numbers(old @store) and @store.used() == (old @store).used() + item.size
 
   sender = entry.item.sender
   number = entry.item.number
@@ -51,7 +51,7 @@ internal fn Contents.insert(edit self, take entry: Entry<Sender, Payload>) {
 pub fn Contents.remove(edit self, sender: Sender, number: Number) -> Entry<Sender, Payload>? {
   claim identical(result, (old @store).get(sender, number)) and @store.get(sender, number) is none
   claim @store.keeps_all_but(old @store, sender, number) and @store.keeps_next_numbers(old @store)
-  claim @store.used == old @store.used - (result?.item.size else 0)
+  claim @store.used() == (old @store).used() - (result?.item.size else 0)
 
   entry = try @store.remove(sender, number)
   @ranking.update(@store, sender, number)
@@ -60,7 +60,7 @@ pub fn Contents.remove(edit self, sender: Sender, number: Number) -> Entry<Sende
 
 // Removes the last entry of the weakest sender.
 internal fn Contents.evict(edit self) -> Entry<Sender, Payload> {
-  proved require @store.used > 0
+  proved require @store.used() > 0
 
   claim identical(some(result), (old @store).get(result.item.sender, result.item.number))
   claim every later: Int {
@@ -68,7 +68,8 @@ internal fn Contents.evict(edit self) -> Entry<Sender, Payload> {
   }
 
   claim @store.keeps_all_but(old @store, result.item.sender, result.item.number)
-  claim @store.keeps_next_numbers(old @store) and @store.used == old @store.used - result.item.size
+  claim @store.keeps_next_numbers(old @store)
+    and @store.used() == (old @store).used() - result.item.size
 
   prove @ranking.weakest() is not none by {
     if @ranking.weakest() is none { @store.has_items_if_used() }
@@ -84,11 +85,11 @@ pub fn Contents.expire(edit self, now: Moment) -> List<Item<Sender, Payload>> {
   claim @store.has_handed_back(old @store, result)
   claim are_soonest_first(result) and every item in result { has_expired(item, now) }
   claim @store.has_none_due_by(now)
-  claim @store.used <= old @store.used and @store.keeps_next_numbers(old @store)
+  claim @store.used() <= (old @store).used() and @store.keeps_next_numbers(old @store)
 
   var expired = List<Item<Sender, Payload>>()
   while @store.first_due(now) is some((sender, number)) {
-    decreases @store.used
+    decreases @store.used()
     invariant @store.has_handed_back(old @store, expired) and are_soonest_first(expired)
     invariant every item in expired {
       item.expires is some(time) and time <= now and @store.has_none_due_before(time)
@@ -104,7 +105,7 @@ pub fn Contents.expire(edit self, now: Moment) -> List<Item<Sender, Payload>> {
 pub fn Contents.advance(edit self, sender: Sender, next: Int) -> List<Item<Sender, Payload>> {
   claim @store.has_handed_back(old @store, result) and are_in_order(result)
   claim every item in result { item.sender == sender and item.number < next }
-  claim @store.used <= old @store.used
+  claim @store.used() <= (old @store).used()
   claim @store.next_number(sender) == max((old @store).next_number(sender), next)
   claim every other: Sender {
     other == sender or @store.next_number(other) == (old @store).next_number(other)
@@ -113,7 +114,7 @@ pub fn Contents.advance(edit self, sender: Sender, next: Int) -> List<Item<Sende
   var passed = List<Item<Sender, Payload>>()
   if next <= @store.next_number(sender) { return passed }
   while @store.first_number(sender) is some(number) and number < next {
-    decreases @store.used
+    decreases @store.used()
     invariant @store.has_handed_back(old @store, passed) and are_in_order(passed)
     invariant every item in passed { item.sender == sender and item.number < next }
     invariant every item in passed {
@@ -132,7 +133,7 @@ pub fn Contents.advance(edit self, sender: Sender, next: Int) -> List<Item<Sende
 pub fn Contents.forget(edit self, sender: Sender) -> List<Item<Sender, Payload>> {
   claim @store.has_handed_back(old @store, result) and are_in_order(result)
   claim every item in result { item.sender == sender }
-  claim @store.queue(sender) is none and @store.used <= old @store.used
+  claim @store.queue(sender) is none and @store.used() <= (old @store).used()
   claim every other: Sender {
     other == sender or @store.next_number(other) == (old @store).next_number(other)
   }

@@ -3,6 +3,8 @@
 // The largest Int is left out, so that every number has a next one.
 pub type Number = Int where 0 <= it < Int.max_value()
 
+pub type NextNumber = Int where it >= 0
+
 pub type ItemSize = Size where it > 0
 pub type Bid = Int where it >= 0
 pub type Arrival = Int where it >= 0

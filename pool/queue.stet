@@ -1,13 +1,13 @@
 // One sender's items, in the order of their numbers.
 
-import ./item { Entry, Number }
+import ./item { Entry, NextNumber, Number }
 
 pub type Queue<Sender: Owned, Payload: Owned> {
-  pub readonly next: Int,  // The number that has to be served next.
+  pub readonly next: NextNumber,  // The number that has to be served next.
   pub readonly entries: Deque<Entry<Sender, Payload>>,
   peak: Size,  // The most entries that it has held since it last gave memory back.
 }
-  claim @next >= 0 and every entry in @entries.items() { entry.item.number >= @next }
+  claim every entry in @entries.items() { entry.item.number >= @next }
   claim every j in 0..@entries.size {
     every i in 0..j {
       @entries.items()[i].item.number < @entries.items()[j].item.number
@@ -85,8 +85,8 @@ pub fn Queue.remove(edit self, number: Number) -> Entry<Sender, Payload>? {
   claim @keeps_all_but(old self, number) and @next == old @next
   claim @total_size() == (old self).total_size() - (result?.item.size else 0)
 
-  if @get(number) is none { return none }
-  @remove_at(@position(number))
+  at = @position(number)
+  if at < @entries.size and @entries[at].item.number == number { @remove_at(at) } else { none }
 }
 
 // Removes the entry that has the next number, if it's here, and moves on to the number after it.
@@ -102,12 +102,12 @@ pub fn Queue.serve(edit self) -> Entry<Sender, Payload>? {
 
   if not @is_ready(0) { return none }
   entry = @remove_at(0)
-  @next += 1
+  @next = entry.item.number + 1
   entry
 }
 
 // Moves on to a later number. No entry may be left before it.
-internal fn Queue.skip_to(edit self, number: Int) {
+internal fn Queue.skip_to(edit self, number: NextNumber) {
   proved require number >= @next
   proved require every entry in @entries.items() { entry.item.number >= number }
 

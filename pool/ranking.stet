@@ -50,8 +50,14 @@ pub fn Ranking.new() -> Ranking<Sender> {
   Ranking { standings: Map(), by_first_run: SortedMap.new(), by_tail: SortedMap.new() }
 }
 
-// Returns a sender's runs, or none if it has no items.
-pub fn Ranking.runs(self, sender: Sender) -> read Runs? { @standings.get(sender)?.runs }
+// A sender's runs, or none if it has no items.
+pub spec fn Ranking.runs(self, sender: Sender) -> Runs? { @standings.get(sender)?.runs }
+
+internal fn Ranking.runs_of(self, sender: Sender) -> read Runs {
+  proved require @runs(sender) is not none
+
+  @standings[sender].runs
+}
 
 // Returns the sender whose last item should be evicted first.
 pub fn Ranking.weakest(self) -> Sender? {

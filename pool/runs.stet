@@ -19,13 +19,15 @@ pub type Rank { pub readonly score: Score, pub readonly seniority: Int }
 
 Rank is Ordered
 
+type Count = Size where it > 0
+
 pub type Run {
-  pub readonly count: Size,
+  pub readonly count: Count,
   pub readonly size: TotalSize,
   pub readonly bid: i128,
   pub readonly rank: Rank,
 }
-  claim 0 < @count <= @size and 0 <= @bid <= @count * Int.max_value()
+  claim @count <= @size and 0 <= @bid <= @count * Int.max_value()
   claim @rank.score.is_for(@bid, @size)
 
 pub spec fn Run.amount(self) -> Amount { Amount { bid: @bid, size: @size } }
@@ -120,8 +122,8 @@ internal fn Runs.fit(self, start: Size, end: Size, room: Size) -> Size {
 }
 
 // Returns the last run of the first `end` items.
-pub fn Runs.ending_at(self, end: Size) -> read Run {
-  require 0 < end <= @ready_count()
+internal fn Runs.ending_at(self, end: Size) -> read Run {
+  proved require 0 < end <= @ready_count()
 
   @prefixes[end - 1].last_run
 }
@@ -163,13 +165,13 @@ internal fn Runs.update<Sender: Owned, Payload: Owned>(
 
   @prefixes.truncate(unchanged)
   proof queue.ready_by_numbers(@prefixes.size)
-  while queue.is_ready(@prefixes.size) {
-    decreases queue.entries.size - @prefixes.size
-    invariant @matches(queue, @prefixes.size)
+  for at in @prefixes.size..queue.entries.size {
+    invariant @prefixes.size == at and @matches(queue, at)
 
-    proof @size_is_sum(queue, @prefixes.size)
-    proof queue.ready_by_numbers(@prefixes.size)
-    @push(Run.of(queue.entries[@prefixes.size]))
+    if not queue.is_ready(at) { break }
+    proof @size_is_sum(queue, at)
+    proof queue.ready_by_numbers(at)
+    @push(Run.of(queue.entries[at]))
   }
 
   proof queue.ready_by_numbers(@prefixes.size)

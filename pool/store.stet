@@ -2,26 +2,26 @@
 
 import ./amount { amount_of, pays_at_most }
 import ./deadlines { Deadlines, is_key_of }
-import ./item { Entry, Item, Number, are_distinct, has_expired, TotalSize, max_total_size }
+import ./item { Entry, Item, NextNumber, Number, are_distinct, has_expired, max_total_size }
 import ./queue { Queue }
+import ./totals { Totals }
 
 pub type Store<Sender: Key + Copy + Owned, Payload: Owned> {
   queues: Map<Sender, Queue<Sender, Payload>>,
-  pub readonly count: TotalSize,
-  pub readonly used: TotalSize,
+  totals: Totals,
   deadlines: Deadlines<Sender>,
   arrivals: Int,
 
   // The sender and number of every item that has ever arrived, by its arrival. The indexes tell
   // entries apart by their arrivals, and this shows that no two have the same one.
   pub readonly history: ProofOnly<SpecMap<Int, (Sender, Number)>>,
-}
-  claim @used == @queues.entry_list().sum(each => each.value.total_size())
-  claim @count == @queues.entry_list().sum(each => each.value.entries.size)
+} where arrivals >= 0
+  claim @totals.size == @queues.entry_list().sum(each => each.value.total_size())
+  claim @totals.count == @queues.entry_list().sum(each => each.value.entries.size)
   claim every sender, queue in @queues {
     every entry in queue.entries.items() { entry.item.sender == sender }
   }
-  claim @arrivals >= 0 and every arrival: Int { arrival < @arrivals or not @history.has(arrival) }
+  claim every arrival: Int { arrival < @arrivals or not @history.has(arrival) }
   claim every sender: Sender {
     every number: Int {
       if entry_in(@queues, sender, number) is some(entry) {
@@ -39,21 +39,24 @@ pub type Store<Sender: Key + Copy + Owned, Payload: Owned> {
   }
 
 pub fn Store.new() -> Store<Sender, Payload> {
-  claim result.used == 0 and every sender: Sender { result.queue(sender) is none }
+  claim result.used() == 0 and every sender: Sender { result.queue(sender) is none }
 
   Store {
     queues: Map(),
-    count: 0,
-    used: 0,
+    totals: Totals.new(),
     deadlines: Deadlines.new(),
     arrivals: 0,
     history: proof_only(SpecMap<Int, (Sender, Number)>()),
   }
 }
 
+pub fn Store.count(self) -> Int { @totals.count }
+
+pub fn Store.used(self) -> Int { @totals.size }
+
 pub fn Store.queue(self, sender: Sender) -> read Queue<Sender, Payload>? { @queues.get(sender) }
 
-pub fn Store.next_number(self, sender: Sender) -> Int { @queue(sender)?.next else 0 }
+pub fn Store.next_number(self, sender: Sender) -> NextNumber { @queue(sender)?.next else 0 }
 
 pub fn Store.get(self, sender: Sender, number: Int) -> read Entry<Sender, Payload>? {
   claim if result is some(entry) {
@@ -100,11 +103,12 @@ pub fn Store.stamp(edit self, take item: Item<Sender, Payload>) -> Entry<Sender,
   }
 
   claim every sender: Sender { identical(@queue(sender), (old self).queue(sender)) }
-  claim @used == old @used
+  claim @used() == (old self).used()
 
   @history = proof_only(@history.with_entry(@arrivals, (item.sender, item.number)))
+  arrival = @arrivals
   @arrivals += 1
-  Entry { item, arrival: @arrivals - 1 }
+  Entry { item, arrival }
 }
 
 // Adds an entry whose number is free.
@@ -112,13 +116,13 @@ internal fn Store.insert(edit self, take entry: Entry<Sender, Payload>) {
   proved require entry.item.number >= @next_number(entry.item.sender)
   proved require @get(entry.item.sender, entry.item.number) is none
   proved require is_in_history(entry, @history)
-  proved require @used + entry.item.size <= max_total_size
+  proved require @used() + entry.item.size <= max_total_size
 
   spec item = (old entry).item
 
   claim identical(@get(item.sender, item.number), some(old entry))
   claim @keeps_all_but(old self, item.sender, item.number) and @keeps_next_numbers(old self)
-  claim @used == old @used + item.size and @count == old @count + 1
+  claim @used() == (old self).used() + item.size
   claim @keeps_other_queues(old self, item.sender)
 
   proof sum_le(
@@ -126,8 +130,7 @@ internal fn Store.insert(edit self, take entry: Entry<Sender, Payload>) {
     each => each.value.entries.size,
     each => each.value.total_size(),
   )
-  @count += 1
-  @used += entry.item.size
+  @totals.add(entry.item.size)
   @deadlines.add(entry)
   sender = entry.item.sender
   @queues.get_or_insert_by(sender, () => Queue.new()).insert(entry)
@@ -137,14 +140,15 @@ internal fn Store.insert(edit self, take entry: Entry<Sender, Payload>) {
 pub fn Store.remove(edit self, sender: Sender, number: Number) -> Entry<Sender, Payload>? {
   claim identical(result, (old self).get(sender, number)) and @get(sender, number) is none
   claim @keeps_all_but(old self, sender, number) and @keeps_next_numbers(old self)
-  claim @used == old @used - (result?.item.size else 0)
+  claim @used() == (old self).used() - (result?.item.size else 0)
   claim @keeps_other_queues(old self, sender)
   claim if result is none { identical(@queue(sender), (old self).queue(sender)) }
 
+  proof @queue_fits(sender)
   edit queue = try @queues.get(sender)
   entry = try queue.remove(number)
-  @count -= 1
-  @used -= entry.item.size
+  prove queue.total_size() >= 0
+  @totals.subtract(entry.item.size)
   @deadlines.remove(entry)
 
   // It's the same as a sender that was never seen, and anyone could leave such queues behind.
@@ -159,12 +163,13 @@ fn Store.serve(edit self, sender: Sender) -> Item<Sender, Payload>? {
   claim identical(result, (old self).get(sender, next)?.item) and @get(sender, next) is none
   claim @keeps_all_but(old self, sender, next) and @keeps_other_queues(old self, sender)
   claim @next_number(sender) == if result is none { next } else { next + 1 }
-  claim @used == old @used - (result?.size else 0)
+  claim @used() == (old self).used() - (result?.size else 0)
 
+  proof @queue_fits(sender)
   edit queue = try @queues.get(sender)
   entry = try queue.serve()
-  @count -= 1
-  @used -= entry.item.size
+  prove queue.total_size() >= 0
+  @totals.subtract(entry.item.size)
   @deadlines.remove(entry)
   entry.item
 }
@@ -205,7 +210,7 @@ internal fn Store.serve_run(
 }
 
 // Moves a sender on to a later number. No entry may be left before it.
-internal fn Store.skip_to(edit self, sender: Sender, next: Int) {
+internal fn Store.skip_to(edit self, sender: Sender, next: NextNumber) {
   proved require next >= @next_number(sender) and (@first_number(sender) else next) >= next
 
   claim @next_number(sender) == next and @keeps_other_queues(old self, sender)
@@ -225,13 +230,15 @@ internal fn Store.forget(edit self, sender: Sender) {
 }
 
 pub proof fn Store.queue_fits(self, sender: Sender) {
-  claim if @queue(sender) is some(queue) { queue.total_size() <= @used }
+  claim if @queue(sender) is some(queue) {
+    queue.total_size() <= @used() and queue.entries.size <= @count()
+  }
 }
 
 pub proof fn Store.has_items_if_used(self) {
   require every sender: Sender { (@queue(sender)?.entries.size else 0) == 0 }
 
-  claim @used == 0
+  claim @used() == 0
 
   prove every sender, queue in @queues {
     identical(@queue(sender), some(queue)) and queue.total_size() == 0
@@ -278,7 +285,7 @@ pub spec fn Store.keeps_other_queues(self, before: Store<Sender, Payload>, sende
 }
 
 pub spec fn Store.keeps_entries(self, before: Store<Sender, Payload>) -> Bool {
-  @used == before.used and every sender: Sender {
+  @used() == before.used() and every sender: Sender {
     every number: Int { identical(@get(sender, number), before.get(sender, number)) }
   }
 }
@@ -309,7 +316,7 @@ pub spec fn Store.has_served(
   @has_handed_back(before, batch)
     and before.is_in_sequence(batch)
     and @has_moved_past(before, batch)
-    and @used == before.used - batch.sum(item => item.size)
+    and @used() == before.used() - batch.sum(item => item.size)
     and every sender: Sender {
       every number: Int {
         number < @next_number(sender) or identical(@get(sender, number), before.get(sender, number))

@@ -96,6 +96,8 @@ pub fn Pool.get(self, sender: Sender, number: Int) -> read Item<Sender, Payload>
 
 // Whether the pool holds this item, and every one that has to be served before it.
 pub fn Pool.is_ready(self, sender: Sender, number: Int) -> Bool {
+  claim result == @holds_all_to(sender, number)
+
   @contents.store.is_ready(sender, number)
 }
 
@@ -159,6 +161,17 @@ pub fn Pool.add(edit self, take item: Item<Sender, Payload>) -> Displaced<Sender
   claim if succeeds {
     are_distinct(result.evicted) and every gone in result.evicted {
       identical(some(gone), before.get(gone.sender, gone.number))
+    }
+  }
+
+  // A ready item is only evicted if nothing is left behind a gap, not even the new item. So a bid
+  // that may never be served can't push out one that can.
+  claim if succeeds
+      and any gone in result.evicted { before.holds_all_to(gone.sender, gone.number) } {
+    every sender: Sender {
+      every number: Int {
+        @get(sender, number) is none or @holds_all_to(sender, number)
+      }
     }
   }
 
@@ -312,6 +325,12 @@ pub spec fn outbids(bid: Int, original: Int, margin_percent: Int) -> Bool {
 
 pub spec fn Pool.holds_none_from(self, sender: Sender, number: Int) -> Bool {
   every later: Int { later < number or @get(sender, later) is none }
+}
+
+pub spec fn Pool.holds_all_to(self, sender: Sender, number: Int) -> Bool {
+  number >= @next_number(sender) and every earlier: Int {
+    if @next_number(sender) <= earlier <= number { @get(sender, earlier) is not none }
+  }
 }
 
 pub spec fn Pool.holds_none_expired(self, now: Moment) -> Bool {

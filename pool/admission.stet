@@ -53,6 +53,11 @@ pub fn admit<Sender: Key + Copy + Owned, Payload: Owned>(
     }
   }
 
+  claim if result is some(displaced)
+      and any gone in displaced.evicted { before.holds_all_to(gone.sender, gone.number) } {
+    every sender: Sender { contents.store.has_no_gap(sender) }
+  }
+
   claim if result is some(displaced) {
     contents.store.used() == needed - displaced.evicted.sum(gone => gone.size)
       and if displaced.evicted.last() is some(last) { contents.store.used() + last.size > capacity }
@@ -89,7 +94,16 @@ pub fn admit<Sender: Key + Copy + Owned, Payload: Owned>(
       has_none_from(contents.store, entry.item.sender, entry.item.number)
     }
 
+    invariant if any gone in evicted { before.holds_all_to(gone.item.sender, gone.item.number) } {
+      every other: Sender { contents.store.has_no_gap(other) }
+    }
+
+    spec fuller = contents.store
     entry = contents.evict()
+    prove if before.holds_all_to(entry.item.sender, entry.item.number) {
+      fuller.holds_all_to(entry.item.sender, entry.item.number)
+    }
+
     if entry.item.sender == sender and entry.item.number == number {
       if take replaced is some(original) { contents.insert(original) }
       while not evicted.is_empty() {

@@ -13,6 +13,7 @@ pub type Contents<Sender: Key + Copy + Owned, Payload: Owned> {
 }
   claim @ranking.agrees_with(@store.history)
   claim every sender: Sender { follows(@ranking.runs(sender), @store.queue(sender)) }
+  claim every sender: Sender { @ranking.knows_gap(sender, @store.queue(sender)) }
 
 pub fn Contents.new() -> Contents<Sender, Payload> {
   claim result.store.used() == 0 and every sender: Sender { result.store.queue(sender) is none }
@@ -67,6 +68,10 @@ internal fn Contents.evict(edit self) -> Entry<Sender, Payload> {
     later < result.item.number or @store.get(result.item.sender, later) is none
   }
 
+  claim if (old @store).holds_all_to(result.item.sender, result.item.number) {
+    every sender: Sender { @store.has_no_gap(sender) }
+  }
+
   claim @store.keeps_all_but(old @store, result.item.sender, result.item.number)
   claim @store.keeps_next_numbers(old @store)
     and @store.used() == (old @store).used() - result.item.size
@@ -77,6 +82,13 @@ internal fn Contents.evict(edit self) -> Entry<Sender, Payload> {
 
   sender = @ranking.weakest() else never
   last = @store.last_number(sender) else never
+  prove if @store.holds_all_to(sender, last) {
+    every other: Sender { @store.has_no_gap(other) }
+  } by {
+    @tail_shows_gap(sender)
+    prove every other: Sender { @store.has_no_gap(other) } by { @tail_shows_gap(other) }
+  }
+
   @remove(sender, last) else never
 }
 
@@ -196,13 +208,26 @@ pub fn Contents.take_batch(edit self, limit: Size) -> List<Item<Sender, Payload>
   for sender in served {
     invariant @ranking.agrees_with(@store.history)
     invariant every other: Sender {
-      _rest.has(other) or follows(@ranking.runs(other), @store.queue(other))
+      _rest.has(other)
+        or (follows(@ranking.runs(other), @store.queue(other))
+          and @ranking.knows_gap(other, @store.queue(other)))
     }
 
     @ranking.update(@store, sender, 0)
   }
 
   batch
+}
+
+proof fn Contents.tail_shows_gap(self, sender: Sender) {
+  claim @ranking.has_gap(sender) == not @store.has_no_gap(sender)
+
+  if @ranking.runs(sender) is some(runs) and @store.queue(sender) is some(queue) {
+    queue.ready_by_numbers(runs.ready_count())
+    spec last = queue.entries.items()[queue.entries.size - 1].item.number
+    prove @store.get(sender, last) is not none
+    prove last >= queue.next + runs.ready_count() or runs.ready_count() == queue.entries.size
+  }
 }
 
 proof fn Contents.holds_ready(self, sender: Sender) {

@@ -54,6 +54,41 @@ pub fn Queue.is_ready(self, at: Size) -> Bool {
   at < @entries.size and @entries[at].item.number - at == @next
 }
 
+// Whether there's an entry with this number, and with every one from the next number up to it.
+pub fn Queue.holds_all_to(self, number: Int) -> Bool {
+  claim result
+    == (number >= @next and every earlier in @next..=number { @get(earlier) is not none })
+
+  at = @position(number)
+  prove if @is_ready(at) {
+    every earlier in 0..=at { @entries.items()[earlier].item.number == @next + earlier }
+  } by {
+    @numbers_keep_pace(at)
+  }
+
+  prove if number >= @next and every earlier in @next..=number { @get(earlier) is not none } {
+    at == number - @next and @is_ready(at)
+  } by {
+    @ready_by_numbers(number - @next + 1)
+  }
+
+  @is_ready(at) and @entries[at].item.number == number
+}
+
+proof fn Queue.numbers_keep_pace(self, at: Int) {
+  require 0 <= at < @entries.size
+
+  claim every earlier in 0..=at {
+    @next + earlier
+      <= @entries.items()[earlier].item.number
+      <= @entries.items()[at].item.number - (at - earlier)
+  }
+
+  decreases at
+
+  if at > 0 { @numbers_keep_pace(at - 1) }
+}
+
 // The entries that are ready are those whose numbers are all here, from the next one on.
 pub proof fn Queue.ready_by_numbers(self, count: Int) {
   require 0 <= count <= Int.max_value() - @next

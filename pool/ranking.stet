@@ -62,7 +62,7 @@ internal fn Ranking.runs_of(self, sender: Sender) -> read Runs {
 // Returns the sender whose last item should be evicted first.
 pub fn Ranking.weakest(self) -> Sender? {
   claim if result is some(sender) {
-    @runs(sender) is not none
+    @runs(sender) is not none and every other: Sender { @has_gap(sender) or not @has_gap(other) }
   } else {
     every sender: Sender { @runs(sender) is none }
   }
@@ -84,8 +84,11 @@ internal fn Ranking.update<Sender: Key + Copy + Owned, Payload: Owned>(
   }
 
   claim @agrees_with(store.history) and follows(@runs(sender), store.queue(sender))
+  claim @knows_gap(sender, store.queue(sender))
   claim every other: Sender {
-    other == sender or identical(@runs(other), (old self).runs(other))
+    other == sender
+      or (identical(@runs(other), (old self).runs(other))
+        and @has_gap(other) == (old self).has_gap(other))
   }
 
   edit standing =
@@ -130,6 +133,19 @@ pub spec fn follows<Sender: Owned, Payload: Owned>(
   } else {
     runs is none
   }
+}
+
+// Whether a sender's last item is ranked as being behind a gap.
+pub spec fn Ranking.has_gap(self, sender: Sender) -> Bool {
+  @standings.get(sender)?.tail is some(tail) and not tail.is_ready
+}
+
+pub spec fn Ranking.knows_gap<Sender: Key + Copy + Owned, Payload: Owned>(
+  self,
+  sender: Sender,
+  queue: Queue<Sender, Payload>?,
+) -> Bool {
+  @has_gap(sender) == ((@runs(sender)?.ready_count() else 0) != (queue?.entries.size else 0))
 }
 
 // Each rank in the indexes comes from an item of its own sender's, so no two senders share one.

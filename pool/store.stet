@@ -70,8 +70,9 @@ pub fn Store.get(self, sender: Sender, number: Int) -> read Entry<Sender, Payloa
 }
 
 pub fn Store.is_ready(self, sender: Sender, number: Int) -> Bool {
-  queue = @queue(sender) else return false
-  queue.get(number) is not none and queue.is_ready(queue.position(number))
+  claim result == @holds_all_to(sender, number)
+
+  @queue(sender)?.holds_all_to(number) else false
 }
 
 pub fn Store.first_number(self, sender: Sender) -> Number? {
@@ -260,6 +261,18 @@ pub spec fn is_in_history<Sender: Key + Copy + Owned, Payload: Owned>(
   history.get(entry.arrival) is some((sender, number))
     and sender == entry.item.sender
     and number == entry.item.number
+}
+
+pub spec fn Store.holds_all_to(self, sender: Sender, number: Int) -> Bool {
+  number >= @next_number(sender) and every earlier: Int {
+    if @next_number(sender) <= earlier <= number { @get(sender, earlier) is not none }
+  }
+}
+
+pub spec fn Store.has_no_gap(self, sender: Sender) -> Bool {
+  every number: Int {
+    @get(sender, number) is none or @holds_all_to(sender, number)
+  }
 }
 
 pub spec fn Store.has_none_due_by(self, now: Moment) -> Bool {

@@ -1,6 +1,8 @@
 // The store of items, and the ranking of their senders. All changes go through here, so that the
 // two stay in step.
 
+part lemmas/contents
+
 import ./amount { amount_of, pays_at_most }
 import ./auction { Auction, Award }
 import ./item { Entry, Item, Number, are_in_order, are_soonest_first, has_expired, max_total_size }
@@ -217,73 +219,4 @@ pub fn Contents.take_batch(edit self, limit: Size) -> List<Item<Sender, Payload>
   }
 
   batch
-}
-
-proof fn Contents.tail_shows_gap(self, sender: Sender) {
-  claim @ranking.has_gap(sender) == not @store.has_no_gap(sender)
-
-  if @ranking.runs(sender) is some(runs) and @store.queue(sender) is some(queue) {
-    queue.ready_by_numbers(runs.ready_count())
-    spec last = queue.entries.items()[queue.entries.size - 1].item.number
-    prove @store.get(sender, last) is not none
-    prove last >= queue.next + runs.ready_count() or runs.ready_count() == queue.entries.size
-  }
-}
-
-proof fn Contents.holds_ready(self, sender: Sender) {
-  spec next = @store.next_number(sender)
-
-  claim every number: Int {
-    if next <= number < next + (@ranking.runs(sender)?.ready_count() else 0) {
-      @store.get(sender, number) is not none
-    }
-  }
-}
-
-proof fn Contents.has_total_of(self, sender: Sender, start: Int, run: [Item<Sender, Payload>]) {
-  require run.size > 0, 0 <= start <= (@ranking.runs(sender)?.ready_count() else 0)
-  require every at, item in run {
-    item.number == @store.next_number(sender) + start + at
-      and identical(@store.get(sender, item.number)?.item, some(item))
-  }
-
-  claim @ranking.runs(sender) is some(runs)
-    and start + run.size <= runs.ready_count()
-    and runs.between(start, start + run.size) == amount_of(run)
-
-  prove @store.get(sender, run[0].number) is not none
-
-  if @ranking.runs(sender) is some(runs) and @store.queue(sender) is some(queue) {
-    runs.has_total_of(queue, start, run)
-  }
-}
-
-proof fn Contents.award_is_best_run(
-  self,
-  auction: Auction<Sender>,
-  award: Award<Sender>,
-  served: [Item<Sender, Payload>],
-  run: [Item<Sender, Payload>],
-  limit: Int,
-) {
-  require identical(auction.ranking, @ranking), auction.room == limit - amount_of(served).size
-  require every sender: Sender {
-    auction.position(sender) == served.count(item => item.sender == sender)
-      and auction.position(sender) <= (@ranking.runs(sender)?.ready_count() else 0)
-  }
-
-  require auction.is_best(award), @store.is_next_run(served, run)
-  require run.size == award.count, run[0].sender == award.sender
-
-  claim @store.is_best_run(served, run, limit)
-
-  @has_total_of(award.sender, auction.position(award.sender), run)
-  prove every other: List<Item<Sender, Payload>> {
-    if @store.is_next_run(served, other) and amount_of(other).size <= auction.room {
-      pays_at_most(amount_of(other), amount_of(run))
-    }
-  } by {
-    @has_total_of(other[0].sender, auction.position(other[0].sender), other)
-    prove auction.offers_at_most(other[0].sender, amount_of(run))
-  }
 }

@@ -26,9 +26,6 @@ pub proof fn order_is_transitive(a: Amount, b: Amount, c: Amount) {
   require pays_at_most(a, b), pays_at_most(b, c)
 
   claim pays_at_most(a, c)
-
-  prove a.bid * b.size * c.size <= b.bid * a.size * c.size
-  prove b.bid * c.size * a.size <= c.bid * b.size * a.size
 }
 
 // Two amounts together pay something between what each of them does.
@@ -51,11 +48,8 @@ pub proof fn whole_lifts_most(earlier: Amount, part: Amount, later: Amount) {
 
   claim pays_at_most(earlier.plus(part), earlier.plus(later))
 
+  // What's left of `later` pays at least as much as all of it, so adding that can only help.
   spec rest = Amount { bid: later.bid - part.bid, size: later.size - part.size }
   spec whole = earlier.plus(later)
-  sum_is_between(earlier, later)
-  prove whole.bid * later.size <= later.bid * whole.size
-  prove later.bid * rest.size <= rest.bid * later.size
   order_is_transitive(whole, later, rest)
-  prove whole.bid * rest.size <= rest.bid * whole.size
 }

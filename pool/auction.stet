@@ -72,7 +72,6 @@ pub fn Auction.next_award(edit self) -> Award<Sender>? {
 
   while @room > 0 {
     decreases (@waiting.count(), @in_play.items().count(offer => offer.size > @room))
-    invariant identical(@ranking, old @ranking) and @room == old @room and identical(@won, old @won)
 
     if @waiting.first is some(bidder)
         and not (@in_play.peek() is some(best) and best.rank > bidder.key) {

@@ -171,6 +171,8 @@ pub fn Contents.take_batch(edit self, limit: Size) -> List<Item<Sender, Payload>
     decreases auction.room
     invariant @store.has_served(before.store, batch)
       and identical(@store.history, before.store.history)
+
+    // Each pass adds one run, which is the best that the store had left.
     invariant before.store.is_greedy(batch, limit)
     invariant identical(auction.ranking, before.ranking)
     invariant auction.room == limit - batch.sum(item => item.size)
@@ -193,7 +195,6 @@ pub fn Contents.take_batch(edit self, limit: Size) -> List<Item<Sender, Payload>
     @store.serve_run(award.sender, award.count, edit batch, proof_only(before.store))
     proof before.has_total_of(award.sender, earlier.position(award.sender), batch[start..])
     proof before.award_is_best_run(earlier, award, batch[..start], batch[start..], limit)
-    prove before.store.is_greedy(batch, limit) by { unfold before.store.is_greedy(batch, limit) 1 }
     served.add(award.sender)
   }
 
@@ -208,7 +209,6 @@ pub fn Contents.take_batch(edit self, limit: Size) -> List<Item<Sender, Payload>
   }
 
   for sender in served {
-    invariant @ranking.agrees_with(@store.history)
     invariant every other: Sender {
       _rest.has(other)
         or (follows(@ranking.runs(other), @store.queue(other))

@@ -113,7 +113,6 @@ internal fn Ranking.update<Sender: Key + Copy + Owned, Payload: Owned>(
     tail = Tail { is_ready, rank: last_run.rank }
     prove identical(store.get(sender, last.item.number), some(last))
     prove tail.rank.seniority == -last.arrival
-    prove is_senders(tail.rank, sender, store.history)
     prove @by_tail.value_of(tail) is none
     standing.tail = tail
     _ = @by_tail.put(tail, sender)

@@ -189,11 +189,9 @@ fn Runs.push(edit self, single: Run) {
 
   spec whole = total(@prefixes, count).plus(single.amount())
   var run = single, start = @prefixes.size
-  proof order_is_total(single.amount(), single.amount())
   while start > 0 and run.rank.score > @ending_at(start).rank.score {
     decreases start
     invariant 0 <= start <= count and run.count == count + 1 - start
-    invariant run.rank.seniority == single.rank.seniority
     invariant total(@prefixes, start).plus(run.amount()) == whole
     invariant splits(@prefixes, start, count)
     invariant every at in start + 1..=count {
@@ -202,7 +200,6 @@ fn Runs.push(edit self, single: Run) {
 
     earlier = @ending_at(start)
     proof scores_follow_amounts(run, earlier)
-    proof order_is_total(run.amount(), earlier.amount())
     proof @absorbing_keeps_whole_best(start, run.amount())
     run.absorb(earlier)
     start -= earlier.count

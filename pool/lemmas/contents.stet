@@ -34,8 +34,6 @@ proof fn Contents.has_total_of(self, sender: Sender, start: Int, run: [Item<Send
     and start + run.size <= runs.ready_count()
     and runs.between(start, start + run.size) == amount_of(run)
 
-  prove @store.get(sender, run[0].number) is not none
-
   if @ranking.runs(sender) is some(runs) and @store.queue(sender) is some(queue) {
     runs.has_total_of(queue, start, run)
   }
@@ -67,6 +65,5 @@ proof fn Contents.award_is_best_run(
     }
   } by {
     @has_total_of(other[0].sender, auction.position(other[0].sender), other)
-    prove auction.offers_at_most(other[0].sender, amount_of(run))
   }
 }

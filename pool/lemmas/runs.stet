@@ -60,6 +60,7 @@ proof fn Runs.absorbing_keeps_whole_best(self, start: Int, later: Amount) {
     pays_at_most(between(@prefixes, from, at), earlier.plus(later))
   } by {
     if at <= start {
+      // A part of the earlier run pays no more than that run, which the later one only lifts.
       sum_is_between(earlier, later)
       order_is_transitive(between(@prefixes, from, at), earlier, earlier.plus(later))
     } else {
@@ -84,6 +85,8 @@ proof fn Runs.run_is_best(self, end: Int, stop: Int) {
   if stop > end {
     spec middle = start_of(@prefixes, stop)
     @run_is_best(end, middle)
+
+    // Scores never rise from one run to the next, so adding this run can't beat the best.
     order_is_transitive(run_amount(@prefixes, stop), run_amount(@prefixes, middle), best)
     sum_keeps_bound(between(@prefixes, start, middle), run_amount(@prefixes, stop), best)
   }
@@ -98,7 +101,6 @@ pub proof fn Runs.run_beats(self, end: Size, stop: Int, other_end: Int, bound: R
 
   if other_end > end { @run_is_best(end, other_end) }
   scores_follow_amounts(@ending_at(end), bound)
-  order_is_transitive(@between(@start_of(end), other_end), @ending_at(end).amount(), bound.amount())
 }
 
 pub proof fn Runs.first_run_beats(self, end: Int, bound: Run) {

@@ -1,6 +1,8 @@
 import ./item { Item }
 
 fn queue_of(numbers: [Number]) -> Queue<Text, ()> {
+  require Set.of(numbers).size == numbers.size
+
   var queue = Queue<Text, ()>.new()
   for arrival, number in numbers {
     item = Item<Text, ()> { sender: "ann", number, size: 1, bid: 0, payload: () }

@@ -14,6 +14,8 @@ fn queue_of(bids: [Bid]) -> Queue<Text, ()> {
 }
 
 fn runs_of(queue: Queue<Text, ()>) -> Runs {
+  require queue.entries.all(each_entry => each_entry.item.size == 1)
+
   var runs = Runs.new()
   runs.update(queue, 0)
   runs

@@ -15,7 +15,10 @@ SPEC.md is a brief, so these were decided without the owner.
 4. Eviction takes my last item first, so it never leaves me with a gap.
 5. The pool never holds more than its capacity.
 6. The run that pays most per unit of size is served first, and a valuable item lifts the ones before it.
-7. No item vanishes: each one that leaves is handed back, and an item that's refused changes nothing.
+7. No item vanishes: each one that leaves is handed back once, and an item that's refused changes nothing.
+8. My item is never served once it has expired, and is never dropped as expired before then.
+9. If my item is refused, I'm told the true reason.
+10. Nothing that a sender offers can make the pool panic or hang.
 
 ## Other rules
 - Of one sender's runs that have the same score, a batch takes the shortest. Between senders, it takes the run whose last item arrived first.

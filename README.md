@@ -55,19 +55,39 @@ An item is *ready* if the pool has every item from its sender's next number up t
 NOTES.md has the rules for ties, and the questions that the spec leaves open.
 
 ## What's proved
-- A batch never exceeds its limit.
-- A batch gives each sender consecutive numbers from its next one, and the next batch starts where that one ended. So no number is skipped or served twice, unless you call `advance` or `forget`.
-- A replacement is accepted only if it raises the bid, and by at least the margin.
-- After an eviction, the sender has no later item in the pool, so eviction never creates a gap.
-- The items' sizes never add up to more than the capacity.
-- Every item that leaves the pool is handed back by that call. A refusal leaves every item and next number as it was.
-- An item that has room is accepted and evicts nothing, unless it's too large, stale or underbid.
-- Two scores compare exactly as their fractions do, with no rounding.
+**Batches**
+- A batch never exceeds its limit, and only ends when no sender's next item would fit.
+- It gives each sender consecutive numbers from its next one, and the next batch starts where that one ended. So no number is skipped or served twice, unless you call `advance` or `forget`.
+- It's made of runs, and each pays at least as much per unit of size as any other run that could have gone in its place and fitted. So a valuable item lifts the ones before it.
+- It holds no item that has expired.
 
-The proofs cover calls that return, and are checked with Int as the sender and the payload. The package isn't proved never to panic or loop.
+**Adding**
+- An item is refused if it's over `max_item_size`, is stale, or doesn't raise the bid that it would replace by the margin. The refusal gives the first of those that applies, with the true limit, next number or least bid.
+- Any other item is accepted and evicts nothing if it has room, so `:full` is only given when there isn't room. A refusal leaves every item and next number as it was.
+- After an eviction, the sender has no later item in the pool, so eviction never creates a gap. It stops as soon as everything fits.
+- A ready item is only evicted if nothing is left behind a gap. So an item that's behind one never evicts a ready one.
+- The items' sizes never add up to more than the capacity.
+
+**What leaves**
+- Every item that leaves the pool is handed back by that call, exactly once, and nothing else is.
+- `expire` and `take_batch` drop all the items that are due and no others, soonest first.
+- `advance` drops just that sender's items below the number, and `forget` just that sender's items, both in order. Neither moves another sender's next number.
+
+**Whatever senders offer**
+- Every call ends, and no index, sum or lookup in the package can fail (proved.stet), apart from the limits below.
+- Two scores compare exactly as their fractions do, and `is_ready` is true just when no earlier item is missing.
+
+### Where the proofs stop
+- They're checked with Int as the sender and the payload. They don't say how long a call takes, or how much memory.
+- A call still panics if memory runs out, if one of Stet's collections is full (a Map holds 2³² − 1 senders), or after 2⁶³ adds. Stet's own libraries aren't otherwise proved here not to panic.
+- `stet add` reports 1 call of `panic`, 13 unproved guards and 5 loops that may not terminate, because it doesn't use a package's claims for generic code. The panic is a full SortedMap, and one guard is that count of adds. The other guards are still checked at run time, but they're proved never to fail, and the loops to end. `stet prove deps` checks the package's claims in your project.
 
 ## What's only tested
-Which runs a batch takes, that it's filled as far as it can be, which sender loses an item and that eviction stops once everything fits, which items expire, and the answers of `is_ready` and `count`. These are compared with a plain model over generated histories (tests/model.tests).
+- Which sender loses an item, among those behind a gap or among those that are ready. So is whether an item that has no room evicts others or is refused as `:full`.
+- How ties are settled, between runs, last items or deadlines.
+- The answer of `count`.
+
+These are compared with a plain model over generated histories, with sizes and bids up to the largest (tests/model.tests). test/as_a_user.sh releases and runs the example above in a new program.
 
 ## Speed
 Adding at the end of a sender's items or evicting usually takes time that's logarithmic in the pool's size. A change earlier in a sender's items takes time in proportion to how many that sender has, and so does serving it in a batch. A batch that ends with room to spare also glances at every other sender. An item that's refused as `:full` costs as much as the evictions that it tried.

@@ -4,6 +4,7 @@
 // items in order, which is the plainest load there is.
 
 import bidpool { Bid, Item, Number, Pool }
+import random
 
 type PacePool = Pool<Int, ()>
 
@@ -61,7 +62,61 @@ fn two_lifetimes(fill: Duration) {
   })
 }
 
+type Order = rising | falling | inward | shuffled
+
+// Returns each number below `count` once.
+fn numbers_in(order: Order) -> List<Number> {
+  var numbers = List.filled_by(count, at => match order {
+    :rising | :shuffled => Number(at)
+    :falling => Number(count - 1 - at)
+    :inward => Number(if at % 2 == 0 { at / 2 } else { count - 1 - at / 2 })
+  })
+
+  var rng = random.new(1)
+  if order == :shuffled { rng.shuffle(edit numbers) }
+  numbers
+}
+
+// Fills a pool with items that arrive in one order, and bid and expire in another. Then empties it
+// in each way that there is.
+fn fill_and_empty(senders: Int, arrivals: Order, values: Order, fill: Duration) {
+  shape = "{senders.with_noun("sender")}, {arrivals} numbers and {values} bids and deadlines"
+  places = numbers_in(arrivals)
+  value_at = numbers_in(values)
+  full = paced("adding {shape}", PacePool.new(count), fill, (edit pool) => {
+    for place in places {
+      value = value_at[place]
+      add(edit pool, place % senders, place / senders, value, Moment.from_seconds(value + 1))
+    }
+  })
+
+  for way in WayOut.all {
+    emptied = paced("{way} of {shape}", full, fill, (edit pool) => empty(edit pool, senders, way))
+    if emptied.count() != 0 { panic("{way} left an item") }
+  }
+}
+
+type WayOut = expiry | batch | eviction | forgetting
+
+fn empty(edit pool: PacePool, senders: Int, way: WayOut) {
+  match way {
+    :expiry => _ = pool.expire(Moment.from_seconds(count))
+    :batch => _ = pool.take_batch(count, Moment.epoch())
+    :eviction => {
+      whole = Item<Int, ()> { sender: -1, number: 0, size: count, bid: count * count, payload: () }
+      _ = pool.add(whole) catch refusal { panic("the best item was refused: {refusal}") }
+      _ = pool.forget(whole.sender)
+    }
+    :forgetting => for sender in 0..senders { _ = pool.forget(sender) }
+  }
+}
+
 fn main() {
   fill = time_of_fill()
+  for arrivals in Order.all {
+    for values in Order.all { fill_and_empty(1, arrivals, values, fill) }
+  }
+
+  for senders in [100, count] { fill_and_empty(senders, :shuffled, :shuffled, fill) }
   two_lifetimes(fill)
 }

@@ -80,7 +80,7 @@ NOTES.md has the rules for ties, and the questions that the spec leaves open.
 ### Where the proofs stop
 - They're checked with Int as the sender and the payload. They don't say how long a call takes, or how much memory.
 - A call still panics if memory runs out, if one of Stet's collections is full (a Map holds 2³² − 1 senders), or after 2⁶³ adds. Stet's own libraries aren't otherwise proved here not to panic.
-- `stet add` reports 1 call of `panic`, 13 unproved guards and 5 loops that may not terminate, because it doesn't use a package's claims for generic code. The panic is a full SortedMap, and one guard is that count of adds. The other guards are still checked at run time, but they're proved never to fail, and the loops to end. `stet prove deps` checks the package's claims in your project.
+- `stet add` reports 1 call of `panic`, 15 unproved guards and 5 loops that may not terminate, because it doesn't use a package's claims for generic code. The panic is a full SortedMap, and one guard is that count of adds. The other guards are still checked at run time, but they're proved never to fail, and the loops to end. `stet prove deps` checks the package's claims in your project.
 
 ## What's only tested
 - Which sender loses an item, among those behind a gap or among those that are ready. So is whether an item that has no room evicts others or is refused as `:full`.
@@ -90,7 +90,7 @@ NOTES.md has the rules for ties, and the questions that the spec leaves open.
 These are compared with a plain model over generated histories, with sizes and bids up to the largest (tests/model.tests). test/as_a_user.sh releases and runs the example above in a new program.
 
 ## Speed
-Adding at the end of a sender's items or evicting usually takes time that's logarithmic in the pool's size. A change earlier in a sender's items takes time in proportion to how many that sender has, and so does serving it in a batch. A batch that ends with room to spare also glances at every other sender. An item that's refused as `:full` costs as much as the evictions that it tried.
+Adding at the end of a sender's items or evicting usually takes time that's logarithmic in the pool's size. So does adding an item behind a gap, or expiring one, in any order. Replacing an earlier item takes time in proportion to how many ready items that sender has, and so does serving it in a batch. A batch that ends with room to spare also glances at every other sender. An item that's refused as `:full` costs as much as the evictions that it tried.
 
 These are from test/load.stet, on one core. It takes the number of items as its argument.
 

@@ -100,7 +100,7 @@ pub fn Pool.get(self, sender: Sender, number: Int) -> read Item<Sender, Payload>
 pub fn Pool.is_ready(self, sender: Sender, number: Int) -> Bool {
   claim result == @holds_all_to(sender, number)
 
-  @contents.store.is_ready(sender, number)
+  @contents.is_ready(sender, number)
 }
 
 // The least that an item has to bid to replace one that bids `bid`. It's always more than `bid`, so

@@ -23,6 +23,15 @@ pub fn Contents.new() -> Contents<Sender, Payload> {
   Contents { store: Store.new(), ranking: Ranking.new() }
 }
 
+pub fn Contents.is_ready(self, sender: Sender, number: Int) -> Bool {
+  claim result == @store.holds_all_to(sender, number)
+
+  next = @store.next_number(sender)
+  proof @holds_ready(sender)
+  prove @store.get(sender, next + @ranking.ready_count(sender)) is none
+  number >= next and number - next < @ranking.ready_count(sender)
+}
+
 // Gives an item its place in the order of arrival. It isn't added yet.
 pub fn Contents.stamp(edit self, take item: Item<Sender, Payload>) -> Entry<Sender, Payload> {
   claim identical(result.item, old item) and is_in_history(result, @store.history)

@@ -1,106 +1,82 @@
 // One sender's items, in the order of their numbers.
 
+import sorted { SortedMap }
 import ./item { Entry, NextNumber, Number }
 
+// Items arrive and expire in any order, so a change in the middle has to be as quick as one at the
+// end.
 pub type Queue<Sender: Owned, Payload: Owned> {
   pub readonly next: NextNumber,  // The number that has to be served next.
-  pub readonly entries: Deque<Entry<Sender, Payload>>,
+  by_number: SortedMap<Int, Entry<Sender, Payload>>,
   peak: Size,  // The most entries that it has held since it last gave memory back.
 }
-  claim every entry in @entries.items() { entry.item.number >= @next }
-  claim every j in 0..@entries.size {
-    every i in 0..j {
-      @entries.items()[i].item.number < @entries.items()[j].item.number
+  claim @by_number.is_valid()
+  claim every number: Int {
+    if @by_number.value_of(number) is some(entry) {
+      entry.item.number == number and number >= @next
     }
   }
 
-pub spec fn Queue.total_size(self) -> Int { @entries.items().sum(entry => entry.item.size) }
-
-pub fn Queue.new() -> Queue<Sender, Payload> {
-  claim result.next == 0 and result.entries.size == 0
-
-  Queue { next: 0, entries: Deque(), peak: 0 }
+pub spec fn Queue.entries(self) -> List<sorted.Entry<Int, Entry<Sender, Payload>>> {
+  @by_number.entries()
 }
 
-// Returns how many entries have a lower number, which is where this one is or would go.
-pub fn Queue.position(self, number: Int) -> Size {
-  claim result <= @entries.size
-  claim every at, entry in @entries.items() { (at < result) == (entry.item.number < number) }
+pub spec fn Queue.count(self) -> Int { @entries().size }
 
-  var low = 0, high = @entries.size
-  while low < high {
-    middle = (low + high) / 2
-    if @entries[middle].item.number < number { low = middle + 1 } else { high = middle }
-  }
+pub spec fn Queue.total_size(self) -> Int { size_of(@by_number) }
 
-  low
+pub fn Queue.new() -> Queue<Sender, Payload> {
+  claim result.next == 0 and result.is_empty()
+
+  Queue { next: 0, by_number: SortedMap.new(), peak: 0 }
+}
+
+pub fn Queue.is_empty(self) -> Bool {
+  claim result == every number: Int { @get(number) is none }
+  claim if result { @count() == 0 and @total_size() == 0 }
+
+  prove if @entries().first() is some(first) { @get(first.key) is not none }
+  @by_number.is_empty()
 }
 
 pub fn Queue.get(self, number: Int) -> read Entry<Sender, Payload>? {
-  claim if result is some(found) {
-    found.item.number == number and any entry in @entries.items() { identical(entry, found) }
-  }
+  claim if result is some(found) { found.item.number == number and number >= @next }
 
-  claim every entry in @entries.items() {
-    if entry.item.number == number { identical(result, some(entry)) }
-  }
-
-  entry = try @entries.get(@position(number))
-  if entry.item.number == number { entry } else { none }
+  @by_number.get(number)
 }
 
-// Whether there's an entry at this position, with no gap anywhere before it.
-pub fn Queue.is_ready(self, at: Size) -> Bool {
-  at < @entries.size and @entries[at].item.number - at == @next
-}
-
-// Whether there's an entry with this number, and with every one from the next number up to it.
-pub fn Queue.holds_all_to(self, number: Int) -> Bool {
-  claim result
-    == (number >= @next and every earlier in @next..=number { @get(earlier) is not none })
-
-  at = @position(number)
-  prove if @is_ready(at) {
-    every earlier in 0..=at { @entries.items()[earlier].item.number == @next + earlier }
-  } by {
-    @numbers_keep_pace(at)
+pub fn Queue.first(self) -> read Entry<Sender, Payload>? {
+  claim if result is some(first) {
+    identical(@get(first.item.number), result)
+      and every number: Int { number >= first.item.number or @get(number) is none }
+  } else {
+    @is_empty()
   }
 
-  prove if number >= @next and every earlier in @next..=number { @get(earlier) is not none } {
-    at == number - @next and @is_ready(at)
-  } by {
-    @ready_by_numbers(number - @next + 1)
-  }
-
-  @is_ready(at) and @entries[at].item.number == number
+  (try @by_number.first()).value
 }
 
-proof fn Queue.numbers_keep_pace(self, at: Int) {
-  require 0 <= at < @entries.size
-
-  claim every earlier in 0..=at {
-    @next + earlier
-      <= @entries.items()[earlier].item.number
-      <= @entries.items()[at].item.number - (at - earlier)
+pub fn Queue.last(self) -> read Entry<Sender, Payload>? {
+  claim if result is some(last) {
+    identical(@get(last.item.number), result)
+      and every number: Int { number <= last.item.number or @get(number) is none }
+  } else {
+    @is_empty()
   }
 
-  decreases at
-
-  if at > 0 { @numbers_keep_pace(at - 1) }
+  (try @by_number.last()).value
 }
 
-// The entries that are ready are those whose numbers are all here, from the next one on.
-pub proof fn Queue.ready_by_numbers(self, count: Int) {
-  require 0 <= count <= Int.max_value() - @next
-  require every number in @next..@next + count { @get(number) is not none }
+// Walks the entries that come after the first `count`, which have to be ready.
+internal fn Queue.after(self, count: Size) -> sorted.Iter<Int, Entry<Sender, Payload>> {
+  proved require count <= Int.max_value() - @next
+  proved require every number in @next..@next + count { @get(number) is not none }
 
-  claim count <= @entries.size
-  claim every at in 0..count { @entries.items()[at].item.number == @next + at }
-  claim (@get(@next + count) is not none) == @is_ready(count)
+  claim result.is_valid() and not result.is_reversed()
+  claim count <= @count() and identical(result.entries(), @entries()[count..])
 
-  decreases count
-
-  if count > 0 { @ready_by_numbers(count - 1) }
+  proof @ready_by_numbers(count)
+  @by_number.iter().at_least(@next + count)
 }
 
 // Adds an entry whose number is free.
@@ -110,18 +86,29 @@ internal fn Queue.insert(edit self, take entry: Entry<Sender, Payload>) {
   claim identical(@get((old entry).item.number), some(old entry))
   claim @keeps_all_but(old self, (old entry).item.number) and @next == old @next
   claim @total_size() == (old self).total_size() + (old entry).item.size
+  claim @count() == (old self).count() + 1
 
-  @entries.insert(@position(entry.item.number), entry)
-  @peak = max(@peak, @entries.size)
+  _ = @by_number.put(entry.item.number, entry)
+  @peak = max(@peak, @by_number.size)
 }
 
-pub fn Queue.remove(edit self, number: Number) -> Entry<Sender, Payload>? {
+pub fn Queue.remove(edit self, number: Int) -> Entry<Sender, Payload>? {
   claim identical(result, (old self).get(number)) and @get(number) is none
   claim @keeps_all_but(old self, number) and @next == old @next
   claim @total_size() == (old self).total_size() - (result?.item.size else 0)
+  claim @count() == (old self).count() - if result is none { 0 } else { 1 }
+  claim if result is none { identical(self, old self) }
 
-  at = @position(number)
-  if at < @entries.size and @entries[at].item.number == number { @remove_at(at) } else { none }
+  if not @by_number.has(number) { return none }
+  entry = @by_number.remove(number)
+
+  // Otherwise senders could fill the pool in turn, and each keep far more memory than it needs.
+  if @by_number.size * 4 < @peak {
+    shrink_to_fit(edit @by_number)
+    @peak = @by_number.size
+  }
+
+  entry
 }
 
 // Removes the entry that has the next number, if it's here, and moves on to the number after it.
@@ -129,44 +116,64 @@ pub fn Queue.serve(edit self) -> Entry<Sender, Payload>? {
   claim identical(result, (old self).get(old @next)) and @get(old @next) is none
   claim @keeps_all_but(old self, old @next)
   claim @total_size() == (old self).total_size() - (result?.item.size else 0)
-  claim if result is some(entry) {
-    @next == old @next + 1 and identical([entry] + @entries.items(), old @entries.items())
-  } else {
-    identical(self, old self)
-  }
+  claim @count() == (old self).count() - if result is none { 0 } else { 1 }
+  claim @next == old @next + if result is none { 0 } else { 1 }
 
-  if not @is_ready(0) { return none }
-  entry = @remove_at(0)
+  entry = try @remove(@next)
   @next = entry.item.number + 1
   entry
 }
 
 // Moves on to a later number. No entry may be left before it.
 internal fn Queue.skip_to(edit self, number: NextNumber) {
-  proved require number >= @next
-  proved require every entry in @entries.items() { entry.item.number >= number }
+  proved require number >= @next and (@first()?.item.number else number) >= number
 
-  claim @next == number and identical(@entries, old @entries)
+  claim @next == number and identical(@by_number, old @by_number)
 
   @next = number
 }
 
-fn Queue.remove_at(edit self, at: Size) -> Entry<Sender, Payload> {
-  require at < @entries.size
+// A SortedMap's blocks keep their memory until they're empty, so this moves the entries to new
+// ones.
+fn shrink_to_fit<Sender: Owned, Payload: Owned>(edit map: SortedMap<Int, Entry<Sender, Payload>>) {
+  proved require map.is_valid()
 
-  claim identical(result, (old @entries.items())[at])
-  claim identical(@entries.items(), (old @entries.items()).without(at)) and @next == old @next
-  claim @keeps_all_but(old self, result.item.number) and @get(result.item.number) is none
+  claim map.is_valid() and map.size == old map.size and size_of(map) == size_of(old map)
+  claim every number: Int { identical(map.value_of(number), (old map).value_of(number)) }
 
-  entry = @entries.remove(at)
+  var rest = replace(edit map, SortedMap.new())
+  while rest.pop_first() is some(first) {
+    decreases rest.size
+    invariant map.is_valid() and rest.is_valid() and map.size + rest.size == old map.size
+    invariant size_of(map) + size_of(rest) == size_of(old map)
+    invariant every number: Int {
+      (map.value_of(number) is none or rest.value_of(number) is none)
+        and identical(map.value_of(number) else rest.value_of(number), (old map).value_of(number))
+    }
 
-  // Otherwise senders could fill the pool in turn, and each keep a whole pool's worth of memory.
-  if @entries.size * 4 < @peak {
-    @entries.shrink_to_fit()
-    @peak = @entries.size
+    _ = map.put(first.key, first.value)
+  }
+}
+
+spec fn size_of<Sender: Owned, Payload: Owned>(map: SortedMap<Int, Entry<Sender, Payload>>) -> Int {
+  map.entries().sum(each => each.value.item.size)
+}
+
+// The entries that are ready come first, and are those whose numbers are all here from the next on.
+pub proof fn Queue.ready_by_numbers(self, count: Int) {
+  require 0 <= count <= Int.max_value() - @next
+  require every number in @next..@next + count { @get(number) is not none }
+
+  claim count <= @entries().size
+  claim every at in 0..count {
+    @entries()[at].key == @next + at and identical(@get(@next + at), some(@entries()[at].value))
   }
 
-  entry
+  claim (@get(@next + count) is not none) == (@entries().get(count)?.key == @next + count)
+
+  decreases count
+
+  if count > 0 { @ready_by_numbers(count - 1) }
 }
 
 pub spec fn Queue.keeps_all_but(self, before: Queue<Sender, Payload>, number: Int) -> Bool {

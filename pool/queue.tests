@@ -14,14 +14,24 @@ fn queue_of(numbers: [Number]) -> Queue<Text, ()> {
 
 test "entries are kept in the order of their numbers" {
   queue = queue_of([5, 0, 3, 1])
-  expect queue.entries.map(entry => entry.item.number) == [0, 1, 3, 5]
+  expect queue.by_number.values().map(entry => entry.item.number) == [0, 1, 3, 5]
+  expect queue.first()?.item.number == 0 and queue.last()?.item.number == 5
   expect queue.get(3)?.arrival == 2
   expect queue.get(each(-1, 2, 6)) is none
 }
 
+test "giving memory back loses no entry" {
+  var queue = queue_of(List.filled_by(2000, number => Number(number)))
+  for number in 0..2000 {
+    if number % 500 != 0 { expect queue.remove(number)?.item.number == number }
+  }
+
+  expect queue.by_number.values().map(entry => entry.item.number) == [0, 500, 1000, 1500]
+  expect queue.peak <= 16
+}
+
 test "serving stops at a gap" {
   var queue = queue_of([0, 1, 3])
-  expect queue.is_ready(1) and not queue.is_ready(2)
   expect queue.serve()?.item.number == 0
   expect queue.serve()?.item.number == 1
   expect queue.serve() is none
@@ -32,5 +42,6 @@ test "removing an entry leaves a gap" {
   var queue = queue_of([0, 1, 2])
   expect queue.remove(1)?.item.number == 1
   expect queue.remove(1) is none
-  expect queue.is_ready(0) and not queue.is_ready(1)
+  expect queue.serve()?.item.number == 0
+  expect queue.serve() is none
 }

@@ -59,6 +59,10 @@ internal fn Ranking.runs_of(self, sender: Sender) -> read Runs {
   @standings[sender].runs
 }
 
+pub fn Ranking.ready_count(self, sender: Sender) -> Size {
+  @standings.get(sender)?.runs.ready_count() else 0
+}
+
 // Returns the sender whose last item should be evicted first.
 pub fn Ranking.weakest(self) -> Sender? {
   claim if result is some(sender) {
@@ -96,20 +100,23 @@ internal fn Ranking.update<Sender: Key + Copy + Owned, Payload: Owned>(
   if standing.runs.first() is some(run) { _ = @by_first_run.remove(run.rank) }
   if standing.tail is some(tail) { _ = @by_tail.remove(tail) }
 
-  if store.queue(sender) is some(queue) and queue.entries.last() is some(last) {
+  if store.queue(sender) is some(queue) and queue.last() is some(last) {
     proof store.queue_fits(sender)
     standing.runs.update(queue, max(changed - queue.next, 0))
-    proof queue.ready_by_numbers(standing.runs.ready_count())
     if standing.runs.first() is some(run) {
       prove store.get(sender, queue.next + run.count - 1) is some(entry)
         and run.rank.seniority == -entry.arrival
       prove is_senders(run.rank, sender, store.history)
       prove @by_first_run.value_of(run.rank) is none
-      _ = @by_first_run.put(run.rank, Bidder { sender, next_size: queue.entries[0].item.size })
+      _ = @by_first_run.put(run.rank, Bidder {
+        sender,
+        next_size: (queue.get(queue.next) else never).item.size,
+      })
     }
 
-    is_ready = standing.runs.ready_count() == queue.entries.size
-    last_run = if is_ready { standing.runs.ending_at(queue.entries.size) } else { Run.of(last) }
+    ready_count = standing.runs.ready_count()
+    is_ready = last.item.number - queue.next < ready_count
+    last_run = if is_ready { standing.runs.ending_at(ready_count) } else { Run.of(last) }
     tail = Tail { is_ready, rank: last_run.rank }
     prove identical(store.get(sender, last.item.number), some(last))
     prove tail.rank.seniority == -last.arrival
@@ -127,7 +134,7 @@ pub spec fn follows<Sender: Owned, Payload: Owned>(
   queue: Queue<Sender, Payload>?,
 ) -> Bool {
   opaque
-  if queue is some(held) and held.entries.size > 0 {
+  if queue is some(held) and not held.is_empty() {
     runs is some(known) and known.describes(held)
   } else {
     runs is none
@@ -144,7 +151,10 @@ pub spec fn Ranking.knows_gap<Sender: Key + Copy + Owned, Payload: Owned>(
   sender: Sender,
   queue: Queue<Sender, Payload>?,
 ) -> Bool {
-  @has_gap(sender) == ((@runs(sender)?.ready_count() else 0) != (queue?.entries.size else 0))
+  @has_gap(sender)
+    == (queue is some(held)
+      and held.last() is some(last)
+      and last.item.number >= held.next + @ready_count(sender))
 }
 
 // Each rank in the indexes comes from an item of its own sender's, so no two senders share one.

@@ -160,14 +160,19 @@ internal fn Runs.update<Sender: Owned, Payload: Owned>(
   claim @describes(queue)
 
   @prefixes.truncate(unchanged)
-  proof queue.ready_by_numbers(@prefixes.size)
-  for at in @prefixes.size..queue.entries.size {
-    invariant @prefixes.size == at and @matches(queue, at)
+  for each in queue.after(@prefixes.size) {
+    invariant @matches(queue, @prefixes.size) and @prefixes.size <= queue.count()
+    invariant identical(_rest.entries(), queue.entries()[@prefixes.size..])
 
-    if not queue.is_ready(at) { break }
-    proof @size_is_sum(queue, at)
-    proof queue.ready_by_numbers(at)
-    @push(Run.of(queue.entries[at]))
+    if each.value.item.number - @prefixes.size != queue.next { break }
+    proof @size_is_sum(queue, @prefixes.size)
+    proof queue.ready_by_numbers(@prefixes.size)
+    proof queue.ready_by_numbers(@prefixes.size + 1)
+    spec count = @prefixes.size
+    prove identical(queue.get(each.key), some(each.value))
+    @push(Run.of(each.value))
+    prove @matches(queue, count)
+    prove @stands_for(count, each.value)
   }
 
   proof queue.ready_by_numbers(@prefixes.size)

@@ -13,17 +13,13 @@ fn queue_of(bids: [Bid]) -> Queue<Text, ()> {
   queue
 }
 
-fn runs_of(queue: Queue<Text, ()>) -> Runs {
-  require queue.entries.all(each_entry => each_entry.item.size == 1)
-
+fn runs_of(bids: [Bid]) -> Runs {
   var runs = Runs.new()
-  runs.update(queue, 0)
+  runs.update(queue_of(bids), 0)
   runs
 }
 
-fn ends(bids: [Bid]) -> List<Size> {
-  runs_of(queue_of(bids)).ends_between(0, bids.size).reversed()
-}
+fn ends(bids: [Bid]) -> List<Size> { runs_of(bids).ends_between(0, bids.size).reversed() }
 
 expect ends([9, 5, 1]) == [1, 2, 3]
 expect ends([5, 5, 5]) == [1, 2, 3]
@@ -32,14 +28,14 @@ expect ends([9, 2, 1, 6]) == [1, 4]
 expect ends([5, 4, 3, 99]) == [4]
 
 test "a prefix has the runs that it would have without the later items" {
-  runs = runs_of(queue_of([1, 9, 4, 99]))
+  runs = runs_of([1, 9, 4, 99])
   expect runs.first()?.bid == 113
   expect runs.ends_between(0, 3) == [3, 2]
   expect runs.ends_between(2, 3) == [3]
 }
 
 test "an item behind a gap lifts nothing" {
-  var queue = queue_of([1]), runs = runs_of(queue)
+  var queue = queue_of([1]), runs = runs_of([1])
   queue.insert(entry(2, 99))
   runs.update(queue, 1)
   expect runs.ready_count() == 1 and runs.first()?.bid == 1

@@ -17,9 +17,9 @@ pub type Store<Sender: Key + Copy + Owned, Payload: Owned> {
   pub readonly history: ProofOnly<SpecMap<Int, (Sender, Number)>>,
 } where arrivals >= 0
   claim @totals.size == @queues.entry_list().sum(each => each.value.total_size())
-  claim @totals.count == @queues.entry_list().sum(each => each.value.entries.size)
+  claim @totals.count == @queues.entry_list().sum(each => each.value.count())
   claim every sender, queue in @queues {
-    every entry in queue.entries.items() { entry.item.sender == sender }
+    every number: Int { (queue.get(number)?.item.sender else sender) == sender }
   }
   claim every arrival: Int { arrival < @arrivals or not @history.has(arrival) }
   claim every sender: Sender {
@@ -69,18 +69,12 @@ pub fn Store.get(self, sender: Sender, number: Int) -> read Entry<Sender, Payloa
   (try @queue(sender)).get(number)
 }
 
-pub fn Store.is_ready(self, sender: Sender, number: Int) -> Bool {
-  claim result == @holds_all_to(sender, number)
-
-  @queue(sender)?.holds_all_to(number) else false
-}
-
 pub fn Store.first_number(self, sender: Sender) -> Number? {
-  (try @queue(sender)).entries.first()?.item.number
+  (try @queue(sender)).first()?.item.number
 }
 
 pub fn Store.last_number(self, sender: Sender) -> Number? {
-  (try @queue(sender)).entries.last()?.item.number
+  (try @queue(sender)).last()?.item.number
 }
 
 // Returns the sender and number of the entry that expires first, if it has by `now`.
@@ -126,11 +120,7 @@ internal fn Store.insert(edit self, take entry: Entry<Sender, Payload>) {
   claim @used() == (old self).used() + item.size
   claim @keeps_other_queues(old self, item.sender)
 
-  proof sum_le(
-    @queues.entry_list(),
-    each => each.value.entries.size,
-    each => each.value.total_size(),
-  )
+  proof sum_le(@queues.entry_list(), each => each.value.count(), each => each.value.total_size())
   @totals.add(entry.item.size)
   @deadlines.add(entry)
   sender = entry.item.sender
@@ -153,7 +143,7 @@ pub fn Store.remove(edit self, sender: Sender, number: Number) -> Entry<Sender, 
   @deadlines.remove(entry)
 
   // It's the same as a sender that was never seen, and anyone could leave such queues behind.
-  if queue.entries.is_empty() and queue.next == 0 { _ = @queues.swap_remove(sender) }
+  if queue.is_empty() and queue.next == 0 { _ = @queues.swap_remove(sender) }
   entry
 }
 
@@ -232,12 +222,12 @@ internal fn Store.forget(edit self, sender: Sender) {
 
 pub proof fn Store.queue_fits(self, sender: Sender) {
   claim if @queue(sender) is some(queue) {
-    queue.total_size() <= @used() and queue.entries.size <= @count()
+    queue.total_size() <= @used() and queue.count() <= @count()
   }
 }
 
 pub proof fn Store.has_items_if_used(self) {
-  require every sender: Sender { (@queue(sender)?.entries.size else 0) == 0 }
+  require every sender: Sender { @queue(sender)?.is_empty() else true }
 
   claim @used() == 0
 

@@ -90,9 +90,9 @@ fn one_sender(count: Size) {
     if not pool.is_ready(0, count - 1) { panic("a gap was left") }
   })
 
-  timed("one sender: add a tenth as many, shuffled", () => {
+  timed("one sender: add shuffled", () => {
     var pool = LoadPool.new(count)
-    var numbers = List.filled_by(count / 10, i => i)
+    var numbers = List.filled_by(count, i => i)
     var rng = random.new(1)
     rng.shuffle(edit numbers)
     for number in numbers { _ = offer(edit pool, 0, number, 1, number) }

@@ -5,12 +5,7 @@ part of contents
 proof fn Contents.tail_shows_gap(self, sender: Sender) {
   claim @ranking.has_gap(sender) == not @store.has_no_gap(sender)
 
-  if @ranking.runs(sender) is some(runs) and @store.queue(sender) is some(queue) {
-    queue.ready_by_numbers(runs.ready_count())
-    spec last = queue.entries.items()[queue.entries.size - 1].item.number
-    prove @store.get(sender, last) is not none
-    prove last >= queue.next + runs.ready_count() or runs.ready_count() == queue.entries.size
-  }
+  if @store.last_number(sender) is some(last) { prove @store.get(sender, last) is not none }
 }
 
 proof fn Contents.holds_ready(self, sender: Sender) {

@@ -15,8 +15,8 @@ proof fn Runs.size_is_sum<Sender: Owned, Payload: Owned>(
 ) {
   require 0 <= count <= @ready_count(), @matches(queue, count)
 
-  claim count <= queue.entries.size
-  claim total(@prefixes, count).size == queue.entries.items()[..count].sum(entry => entry.item.size)
+  claim count <= queue.count()
+  claim total(@prefixes, count).size == queue.entries()[..count].sum(each => each.value.item.size)
 
   decreases count
 

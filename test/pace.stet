@@ -62,6 +62,22 @@ fn two_lifetimes(fill: Duration) {
   })
 }
 
+// One sender's bids rise, so its items are one run, and too long for the batch. Each item of the
+// other's just beats as much of that run as still fits.
+fn rising_against_falling(fill: Duration) {
+  var pool = PacePool.new(2 * count)
+  for number in 0..count {
+    add(edit pool, 0, number, 4 * number, none)
+    add(edit pool, 1, number, 2 * (count - number) - 1, none)
+  }
+
+  _ = paced("a batch of rising and falling bids", pool, fill, (edit worked) => {
+    if worked.take_batch(count - 1, Moment.epoch()).items.size != count - 1 {
+      panic("the batch wasn't filled")
+    }
+  })
+}
+
 type Order = rising | falling | inward | shuffled
 
 // Returns each number below `count` once.
@@ -119,4 +135,5 @@ fn main() {
 
   for senders in [100, count] { fill_and_empty(senders, :shuffled, :shuffled, fill) }
   two_lifetimes(fill)
+  rising_against_falling(fill)
 }

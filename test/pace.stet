@@ -112,6 +112,38 @@ fn fill_and_empty(senders: Int, arrivals: Order, values: Order, fill: Duration) 
   }
 }
 
+// A batch has most to decide when the lead changes hands at every item. So whatever one sender
+// bids, a rival's items each just beat the best run of its that fits in the room that's left.
+fn close_race(name: Str, bids: [Bid], fill: Duration) {
+  var pool = PacePool.new(2 * count), best_scores = List<Bid>(), total = 0
+  for number, bid in bids {
+    add(edit pool, 0, number, bid, none)
+    total += bid
+    best_scores.push(max(total / (number + 1), best_scores.last() else 0))
+  }
+
+  limit = count - 1
+  for number in 0..limit {
+    add(edit pool, 1, number, best_scores[limit - number - 1] + 1, none)
+  }
+
+  _ = paced("a close race against {name}", pool, fill, (edit worked) => {
+    items = worked.take_batch(limit, Moment.epoch()).items
+    if items.size != limit or items.any(item => item.sender != 1) { panic("the rival didn't win") }
+  })
+}
+
+// The bids have a trend in each order, and then noise that's smaller or larger than its steps.
+fn close_races(fill: Duration) {
+  var rng = random.new(1)
+  for order in Order.all {
+    for noise in [10, 10_000] {
+      bids = numbers_in(order).map(value => Bid(100 * value + rng.below(noise)))
+      close_race("{order} bids with noise of {noise}", bids, fill)
+    }
+  }
+}
+
 type WayOut = expiry | batch | eviction | forgetting
 
 fn empty(edit pool: PacePool, senders: Int, way: WayOut) {
@@ -134,6 +166,7 @@ fn main() {
   }
 
   for senders in [100, count] { fill_and_empty(senders, :shuffled, :shuffled, fill) }
+  close_races(fill)
   two_lifetimes(fill)
   rising_against_falling(fill)
 }

@@ -112,9 +112,9 @@ internal fn Runs.fit(self, start: Size, end: Size, room: Size) -> Size {
   claim start <= result <= end and @between(start, result).size <= room
   claim result == end or @between(start, result + 1).size > room
 
-  var at = start
-  while at < end and @size_to(at + 1) - @size_to(start) <= room { at += 1 }
-  at
+  // One batch may cut the same run short once for each item that it takes, so this can't scan.
+  most = @size_to(start) + room
+  start + @prefixes[start..end].partition_point(prefix => prefix.size <= most)
 }
 
 // Returns the last run of the first `end` items.

@@ -10,7 +10,7 @@ type PacePool = Pool<Int, ()>
 
 const count = 200_000
 
-// At this count, sound work takes a few fills, and quadratic work takes about a hundred.
+// At this count, sound work takes under ten fills, and quadratic work takes over a hundred.
 const max_fills = 20
 
 type TooSlow { name: Text, fills: Int }
@@ -37,13 +37,14 @@ fn time_of_fill() -> Duration {
   })
 }
 
-// Does some work on a copy of the pool, and returns the copy. A busy machine can hold up any one
-// try, so the work is only too slow if it is three times over.
+// Does some work on a copy of the pool, and returns the copy. The machine may have got busier since
+// the fill was timed, so work that's too slow gets two more tries, each against a new fill.
 fn paced(name: Str, pool: PacePool, fill: Duration, work: fn(edit PacePool)) -> PacePool {
   var best = Int.max_value()
-  for _ in 0..3 {
+  for attempt in 0..3 {
+    unit = if attempt == 0 { fill } else { time_of_fill() }
     var worked = copy pool
-    best = min(best, time_of(() => work(edit worked)).micros() / max(fill.micros(), 1))
+    best = min(best, time_of(() => work(edit worked)).micros() / max(unit.micros(), 1))
     if best <= max_fills { return worked }
   }
 

@@ -36,7 +36,7 @@ demo/main.stet is a longer example, with replacement, eviction and expiry.
 
 | Call | What it does |
 |-|-|
-| `Pool.new(capacity, margin_percent, max_item_size)` | Makes a pool whose items' sizes add up to at most `capacity`. The margin is 10% unless you give one. Set `max_item_size` to your batch limit, so that an item that could never be served can't evict others. |
+| `Pool.new(capacity, margin_percent, max_item_size)` | Makes a pool whose items' sizes add up to at most `capacity`. The margin is 10% unless you give one. Set `max_item_size` to your batch limit, so that an item that's too large for any batch can't evict others. |
 | `add(item)` | Adds or replaces an item, and returns what it `replaced` and `evicted`. It fails with `:too_large`, `:stale`, `:underbid` or `:full`. |
 | `take_batch(limit, now)` | Drops what has expired, and removes a batch. Returns its `items` and the `expired` ones. |
 | `expire(now)` | Drops and returns what has expired. `add` doesn't look at the time, so call this first if batches are rare. |
@@ -44,7 +44,9 @@ demo/main.stet is a longer example, with replacement, eviction and expiry.
 | `forget(sender)` | Returns a sender's items, and frees the memory of its next number, which the pool otherwise keeps. Its sequence starts again at 0. |
 | `get(sender, number)`, `is_ready(sender, number)`, `next_number(sender)`, `count()`, `used()`, `least_replacement_bid(bid)` | Read the pool. |
 
-Numbers and bids start at 0, and sizes at 1. Check ones from outside with `Number.of`, `Bid.of` and `ItemSize.of`. Set `expires` yourself, or leave it out: a sender that chose its own could evict others with a high bid that expires before it's served. A sender can be any type that can be a Map's key. A pool is a plain value in memory, and reads no clock.
+Numbers and bids start at 0, and sizes at 1. Check ones from outside with `Number.of`, `Bid.of` and `ItemSize.of`. A sender can be any type that can be a Map's key. A pool is a plain value in memory, and reads no clock.
+
+**A bid can evict others and never be served.** Set `expires` yourself, or leave it out, since a sender that chose its own could do that at will. Even then, a sender can let an earlier item expire, replace one with a larger one, or build a run that's larger than any batch. If you don't trust your senders, limit how much each may have in the pool. The pool doesn't do that for you.
 
 ## How it chooses
 An item is *ready* if the pool has every item from its sender's next number up to it. Otherwise it's held behind a gap. A *run* is a stretch of one sender's ready items, and its score is its total bid over its total size.
@@ -58,7 +60,7 @@ NOTES.md has the rules for ties, and the questions that the spec leaves open.
 **Batches**
 - A batch never exceeds its limit, and only ends when no sender's next item would fit.
 - It gives each sender consecutive numbers from its next one, and the next batch starts where that one ended. So no number is skipped or served twice, unless you call `advance` or `forget`.
-- It's made of runs, and each pays at least as much per unit of size as any other run that could have gone in its place and fitted. So a valuable item lifts the ones before it.
+- It's made of runs, and each pays at least as much per unit of size as any other run that could have gone in its place and fitted. So a valuable item lifts the ones before it, if they all fit in the room that's left.
 - It holds no item that has expired.
 
 **Adding**
@@ -87,10 +89,10 @@ NOTES.md has the rules for ties, and the questions that the spec leaves open.
 - How ties are settled, between runs, last items or deadlines.
 - The answer of `count`.
 
-These are compared with a plain model over generated histories, with sizes and bids up to the largest (tests/model.tests). test/as_a_user.sh releases and runs the example above in a new program.
+These are compared with a plain model over generated histories, with sizes and bids up to the largest (tests/model.tests). test/pace.stet checks that filling and emptying the pool stay quick, whatever order the items arrive, bid and expire in. test/as_a_user.sh releases and runs the example above in a new program.
 
 ## Speed
-Adding at the end of a sender's items or evicting usually takes time that's logarithmic in the pool's size. So does adding an item behind a gap, or expiring one, in any order. Replacing an earlier item takes time in proportion to how many ready items that sender has, and so does serving it in a batch. A batch that ends with room to spare also glances at every other sender. An item that's refused as `:full` costs as much as the evictions that it tried.
+Adding, evicting or expiring an item usually takes time that's logarithmic in the pool's size, whatever order they come in. Replacing an item or filling a gap can take time in proportion to how many ready items that sender has, and so does each batch that serves it. A batch that ends with room to spare also glances at every other sender. An item that's refused as `:full` costs as much as the evictions that it tried.
 
 These are from test/load.stet, on one core. It takes the number of items as its argument.
 

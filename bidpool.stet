@@ -167,7 +167,7 @@ pub fn Pool.add(edit self, take item: Item<Sender, Payload>) -> Displaced<Sender
   }
 
   // A ready item is only evicted if nothing is left behind a gap, not even the new item. So a bid
-  // that may never be served can't push out one that can.
+  // that's behind a gap can't push out one that's ready.
   claim if succeeds
       and any gone in result.evicted { before.holds_all_to(gone.sender, gone.number) } {
     every sender: Sender {

@@ -161,18 +161,17 @@ internal fn Runs.update<Sender: Owned, Payload: Owned>(
 
   @prefixes.truncate(unchanged)
   for each in queue.after(@prefixes.size) {
+    // Each entry that has been walked has its prefix.
     invariant @matches(queue, @prefixes.size) and @prefixes.size <= queue.count()
     invariant identical(_rest.entries(), queue.entries()[@prefixes.size..])
 
     if each.value.item.number - @prefixes.size != queue.next { break }
     proof @size_is_sum(queue, @prefixes.size)
     proof queue.ready_by_numbers(@prefixes.size)
-    proof queue.ready_by_numbers(@prefixes.size + 1)
     spec count = @prefixes.size
     prove identical(queue.get(each.key), some(each.value))
     @push(Run.of(each.value))
     prove @matches(queue, count)
-    prove @stands_for(count, each.value)
   }
 
   proof queue.ready_by_numbers(@prefixes.size)

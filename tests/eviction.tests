@@ -31,6 +31,21 @@ test "a sender can fill its gap in a pool that's full of its own items" {
   expect batch(edit pool, 2) == "ann0 ann1"
 }
 
+test "a replacement can't take back a bid that has evicted others" {
+  var pool = pool_of(31, [item("mal", 0, bid: 0), item("ann", 0, size: 30, bid: 900)])
+  expect evicted_by(edit pool, item("mal", 1, size: 30, bid: 1_000_000)) == "ann0"
+  expect pool.add(item("mal", 0, size: 2, bid: 1)) fails :full
+  expect pool.take_batch(31, Moment.epoch()).items
+    == [item("mal", 0, bid: 0), item("mal", 1, size: 30, bid: 1_000_000)]
+}
+
+test "a replacement may evict its sender's item that's behind a gap" {
+  var pool = pool_of(20, [item("ann", 0, size: 10, bid: 100), item("ann", 5, size: 10, bid: 100)])
+  displaced = pool.add(item("ann", 0, size: 15, bid: 150))
+  expect displaced.replaced == item("ann", 0, size: 10, bid: 100)
+  expect names(displaced.evicted) == "ann5"
+}
+
 test "an equal score isn't enough to evict" {
   var pool = pool_of(2, [item("ann", 0, size: 2, bid: 10)])
   expect pool.add(item("bob", 0, bid: 5)) fails :full

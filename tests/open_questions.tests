@@ -25,13 +25,6 @@ test "a bid evicts others, and is never served because an earlier item expires" 
   expect pool.take_batch(batch_limit, deadline).items.is_empty()
 }
 
-test "a bid evicts others, and is withdrawn by a larger replacement of an earlier item" {
-  var pool = guarded_pool(31, [item("mal", 0, bid: 0), item("ann", 0, size: 30, bid: 900)])
-  expect names(pool.add(item("mal", 1, size: 30, bid: huge)).evicted) == "ann0"
-  expect names(pool.add(item("mal", 0, size: 2, bid: 1)).evicted) == "mal1"
-  expect batch(edit pool, batch_limit) == "mal0"
-}
-
 test "a run that's larger than a batch keeps others out, and isn't served" {
   var pool =
     guarded_pool(90, [item("mal", 0, size: 30, bid: 0), item("mal", 1, size: 30, bid: huge)])

@@ -24,6 +24,7 @@ SPEC.md is a brief, so these were decided without the owner. tests/open_question
 8. My item is never served once it has expired, and is never dropped as expired before then.
 9. If my item is refused, I'm told the true reason.
 10. Nothing that a sender offers can make the pool panic or hang.
+11. My own add never evicts an item of mine that was ready.
 
 ## Other rules
 - Of one sender's runs that have the same score, a batch takes the shortest. Between senders, it takes the run whose last item arrived first.

@@ -131,6 +131,15 @@ pub fn Pool.add(edit self, take item: Item<Sender, Payload>) -> Displaced<Sender
     outbids(offered.bid, original.bid, @margin_percent)
   }
 
+  // A sender can't take back a bid that's ready by adding something else.
+  claim every number: Int {
+    if before.holds_all_to(offered.sender, number) {
+      @holds_all_to(offered.sender, number)
+        and (@get(offered.sender, number)?.bid else 0)
+          >= (before.get(offered.sender, number)?.bid else 0)
+    }
+  }
+
   // Eviction takes a sender's last item first, so no item that stays loses one of those before it.
   claim if succeeds {
     every gone in result.evicted { @holds_none_from(gone.sender, gone.number) }

@@ -67,7 +67,7 @@ pub fn Model.add(edit self, item: ModelItem) -> Answer {
   after.items.push(item)
   while total_size(after.items) > @capacity {
     victim = after.victim()
-    if victim == item { return :refused(:full) }
+    if victim == item or @ready(item.sender).has(victim) { return :refused(:full) }
     after.items.retain(other => other != victim)
     evicted.push(victim)
   }

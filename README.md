@@ -46,13 +46,13 @@ demo/main.stet is a longer example, with replacement, eviction and expiry.
 
 Numbers and bids start at 0, and sizes at 1. Check ones from outside with `Number.of`, `Bid.of` and `ItemSize.of`. A sender can be any type that can be a Map's key. A pool is a plain value in memory, and reads no clock.
 
-**A bid can evict others and never be served.** Set `expires` yourself, or leave it out, since a sender that chose its own could do that at will. Even then, a sender can let an earlier item expire, replace one with a larger one, or build a run that's larger than any batch. If you don't trust your senders, limit how much each may have in the pool. The pool doesn't do that for you.
+**A bid can evict others and never be served.** Set `expires` yourself, or leave it out, since a sender that chose its own could do that at will. Even then, a sender can let an earlier item expire, or build a run that's larger than any batch. If you don't trust your senders, limit how much each may have in the pool. The pool doesn't do that for you.
 
 ## How it chooses
 An item is *ready* if the pool has every item from its sender's next number up to it. Otherwise it's held behind a gap. A *run* is a stretch of one sender's ready items, and its score is its total bid over its total size.
 
 - **A batch** repeatedly takes the best run that starts at a sender's next number and fits in the room that's left. An item that doesn't fit lifts nothing. This is greedy, so another choice of items may sometimes pay more.
-- **Eviction** only takes a sender's last item. Those behind a gap go first, by their own bid per unit of size. Then it takes the item that ends the lowest-scoring run. If the new item would be evicted, it's refused and nothing is lost.
+- **Eviction** only takes a sender's last item. Those behind a gap go first, by their own bid per unit of size. Then it takes the item that ends the lowest-scoring run. If that reaches the new item, or one of its sender's that was ready before the add, the new item is refused and nothing is lost.
 
 NOTES.md has the rules for ties, and the questions that the spec leaves open.
 

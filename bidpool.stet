@@ -27,7 +27,7 @@ pub type Refusal =
   | too_large(max_size: Size)  // It's over the pool's capacity or its max_item_size.
   | stale(next_number: Int)    // Its sender is already past its number.
   | underbid(least_bid: i128)  // It bids too little to replace the item that has its number.
-  | full                       // There's no room, and it would itself be evicted to make some.
+  | full                       // There's no room that it's allowed to take.
 
 Refusal is Shown {
   fn text(self) -> Text {
@@ -117,8 +117,8 @@ pub fn Pool.least_replacement_bid(self, bid: Bid) -> i128 {
 // replaces it.
 //
 // If the pool is then too full, senders' last items are evicted until it isn't: first those behind
-// a gap, and then those whose runs score lowest. If that would evict the new item, it's refused
-// instead. A refusal changes nothing.
+// a gap, and then those whose runs score lowest. If that would evict the new item, or one of its
+// sender's that was ready, it's refused instead. A refusal changes nothing.
 pub fn Pool.add(edit self, take item: Item<Sender, Payload>) -> Displaced<Sender, Payload>
     fails Refusal {
   spec offered = old item

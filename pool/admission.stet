@@ -9,8 +9,8 @@ pub data Displaced<Sender: Owned, Payload: Owned> {
   evicted: List<Item<Sender, Payload>>,
 }
 
-// Returns none if the newcomer would itself be evicted. It competes from inside the pool, since it
-// may lift its sender's other items or fill a gap.
+// Returns none if eviction reaches the newcomer, or an item of its sender's that was ready. The
+// newcomer competes from inside the pool, since it may lift its sender's other items or fill a gap.
 pub fn admit<Sender: Key + Copy + Owned, Payload: Owned>(
   edit contents: Contents<Sender, Payload>,
   take offered: Item<Sender, Payload>,
@@ -48,6 +48,12 @@ pub fn admit<Sender: Key + Copy + Owned, Payload: Owned>(
   }
 
   claim if result is some(displaced) {
+    every gone in displaced.evicted {
+      gone.sender != item.sender or not before.holds_all_to(gone.sender, gone.number)
+    }
+  }
+
+  claim if result is some(displaced) {
     are_distinct(displaced.evicted) and every gone in displaced.evicted {
       identical(some(gone), before.get(gone.sender, gone.number)?.item)
     }
@@ -79,6 +85,9 @@ pub fn admit<Sender: Key + Copy + Owned, Payload: Owned>(
 
   sender = offered.sender
   number = offered.number
+
+  // A bid that's ready may have evicted others, so its sender mustn't be able to push it out.
+  last_kept = max(number, contents.first_gap(sender) - 1)
   newcomer = contents.stamp(offered)
   replaced = contents.remove(sender, number)
   contents.insert(newcomer)
@@ -94,17 +103,19 @@ pub fn admit<Sender: Key + Copy + Owned, Payload: Owned>(
       has_none_from(contents.store, entry.item.sender, entry.item.number)
     }
 
+    invariant every entry in evicted {
+      entry.item.sender != sender or entry.item.number > last_kept
+    }
+
     invariant if any gone in evicted { before.holds_all_to(gone.item.sender, gone.item.number) } {
       every other: Sender { contents.store.has_no_gap(other) }
     }
 
-    spec fuller = contents.store
-    entry = contents.evict()
-    prove if before.holds_all_to(entry.item.sender, entry.item.number) {
-      fuller.holds_all_to(entry.item.sender, entry.item.number)
-    }
-
-    if entry.item.sender == sender and entry.item.number == number {
+    loser = contents.weakest()
+    last = contents.store.last_number(loser) else never
+    prove if before.holds_all_to(loser, last) { contents.store.holds_all_to(loser, last) }
+    if loser == sender and last <= last_kept {
+      _ = contents.remove(sender, number)
       if take replaced is some(original) { contents.insert(original) }
       while not evicted.is_empty() {
         invariant lacks_just(contents.store, before, evicted)
@@ -115,7 +126,7 @@ pub fn admit<Sender: Key + Copy + Owned, Payload: Owned>(
       return none
     }
 
-    evicted.push(entry)
+    evicted.push(contents.remove(loser, last) else never)
   }
 
   var displaced = Displaced<Sender, Payload> { replaced: none, evicted: items_of(evicted) }

@@ -23,13 +23,22 @@ pub fn Contents.new() -> Contents<Sender, Payload> {
   Contents { store: Store.new(), ranking: Ranking.new() }
 }
 
-pub fn Contents.is_ready(self, sender: Sender, number: Int) -> Bool {
-  claim result == @store.holds_all_to(sender, number)
+// Returns the first number that a sender still needs and doesn't have. Those before it are ready.
+pub fn Contents.first_gap(self, sender: Sender) -> Int {
+  claim every number: Int {
+    @store.holds_all_to(sender, number) == (@store.next_number(sender) <= number < result)
+  }
 
   next = @store.next_number(sender)
   proof @holds_ready(sender)
   prove @store.get(sender, next + @ranking.ready_count(sender)) is none
-  number >= next and number - next < @ranking.ready_count(sender)
+  next + @ranking.ready_count(sender)
+}
+
+pub fn Contents.is_ready(self, sender: Sender, number: Int) -> Bool {
+  claim result == @store.holds_all_to(sender, number)
+
+  @store.next_number(sender) <= number < @first_gap(sender)
 }
 
 // Gives an item its place in the order of arrival. It isn't added yet.
@@ -70,37 +79,28 @@ pub fn Contents.remove(edit self, sender: Sender, number: Number) -> Entry<Sende
   entry
 }
 
-// Removes the last entry of the weakest sender.
-internal fn Contents.evict(edit self) -> Entry<Sender, Payload> {
+// Returns the sender whose last entry should be evicted first.
+internal fn Contents.weakest(self) -> Sender {
   proved require @store.used() > 0
 
-  claim identical(some(result), (old @store).get(result.item.sender, result.item.number))
-  claim every later: Int {
-    later < result.item.number or @store.get(result.item.sender, later) is none
-  }
-
-  claim if (old @store).holds_all_to(result.item.sender, result.item.number) {
-    every sender: Sender { @store.has_no_gap(sender) }
-  }
-
-  claim @store.keeps_all_but(old @store, result.item.sender, result.item.number)
-  claim @store.keeps_next_numbers(old @store)
-    and @store.used() == (old @store).used() - result.item.size
+  claim @store.last_number(result) is some(last)
+    and if @store.holds_all_to(result, last) {
+      every sender: Sender { @store.has_no_gap(sender) }
+    }
 
   prove @ranking.weakest() is not none by {
     if @ranking.weakest() is none { @store.has_items_if_used() }
   }
 
   sender = @ranking.weakest() else never
-  last = @store.last_number(sender) else never
-  prove if @store.holds_all_to(sender, last) {
+  prove if @store.last_number(sender) is some(last) and @store.holds_all_to(sender, last) {
     every other: Sender { @store.has_no_gap(other) }
   } by {
     @tail_shows_gap(sender)
     prove every other: Sender { @store.has_no_gap(other) } by { @tail_shows_gap(other) }
   }
 
-  @remove(sender, last) else never
+  sender
 }
 
 // Removes the items that have expired by `now`, and returns them soonest first.

@@ -5,7 +5,7 @@ test "only a sender that was served is remembered, until it's forgotten" {
     contents.insert(entry)
   }
 
-  for _ in 0..99 { _ = contents.evict() }
+  for _ in 0..99 { _ = contents.remove(contents.weakest(), 0) }
   expect contents.take_batch(1).size == 1
   for sender in 0..100 {
     expect (contents.store.queue(sender) is not none) == (sender == 0)

@@ -10,6 +10,17 @@ test "a replacement has to raise the bid by the margin" {
   expect pool.count() == 1 and pool.used() == 3
 }
 
+test "a replacement can't pay less per unit of size" {
+  var pool = pool_of(100, [item("ann", 0, size: 10, bid: 100)])
+  expect pool.add(item("ann", 0, size: 30, bid: each(110, 299))) fails :underbid(300)
+  expect pool.add(item("ann", 0, size: 5, bid: 109)) fails :underbid(110)
+  expect pool.add(item("ann", 0, size: 30, bid: 300)).replaced is not none
+
+  _ = pool.add(item("bob", 0, size: 3, bid: 10))
+  expect pool.add(item("bob", 0, size: 4, bid: 13)) fails :underbid(14)
+  expect pool.add(item("bob", 0, size: 4, bid: 14)).replaced is not none
+}
+
 expect TestPool.new(1).least_replacement_bid(101) == 112
 expect TestPool.new(1).least_replacement_bid(0) == 1
 expect TestPool.new(1, margin_percent: 0).least_replacement_bid(100) == 101

@@ -16,7 +16,7 @@ SPEC.md is a brief, so these were decided without the owner. tests/open_question
 ## Rules that must always hold
 1. A batch is never larger than the size I asked for.
 2. My items are served in order: none of my numbers is skipped, and none is served twice.
-3. My item is replaced only by one that raises its bid by the required margin.
+3. My item is replaced only by one that raises its bid by the required margin, and pays no less per unit of size.
 4. Eviction takes my last item first, so it never leaves me with a gap.
 5. The pool never holds more than its capacity.
 6. The run that pays most per unit of size is served first, and a valuable item lifts the ones before it, if they fit in the batch together.

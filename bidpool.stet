@@ -131,6 +131,15 @@ pub fn Pool.add(edit self, take item: Item<Sender, Payload>) -> Displaced<Sender
     outbids(offered.bid, original.bid, @margin_percent)
   }
 
+  // No item that stays in the pool comes to pay less for its space.
+  claim every sender: Sender {
+    every number: Int {
+      if before.get(sender, number) is some(was) and @get(sender, number) is some(now) {
+        now.bid * was.size >= was.bid * now.size
+      }
+    }
+  }
+
   // A sender can't take back a bid that's ready by adding something else.
   claim every number: Int {
     if before.holds_all_to(offered.sender, number) {

@@ -41,11 +41,15 @@ fn pays_more(a: [ModelItem], b: [ModelItem]) -> Bool {
 }
 
 // Searches for the lowest bid that's enough, so as not to share a formula with the package.
-fn Model.least_bid_over(self, held: i128) -> i128 {
-  var too_low = held, enough: i128 = 1 << 119
+fn Model.least_bid_over(self, held: ModelItem, size: Int) -> i128 {
+  var too_low: i128 = held.bid, enough: i128 = 1 << 119
   while enough - too_low > 1 {
     bid = (too_low + enough) / 2
-    if (bid - held) * 100 >= held * @margin_percent { enough = bid } else { too_low = bid }
+    has_margin = (bid - held.bid) * 100 >= i128(held.bid) * @margin_percent
+
+    // A product that's too large for an i128 is more than any held bid times a size.
+    pays_for_size = (bid.checked_mul(held.size) else i128.max_value()) >= i128(held.bid) * size
+    if has_margin and pays_for_size { enough = bid } else { too_low = bid }
   }
 
   enough
@@ -58,7 +62,7 @@ pub fn Model.add(edit self, item: ModelItem) -> Answer {
 
   replaced = @get(item.sender, item.number)
   if replaced is some(held) {
-    least_bid = @least_bid_over(held.bid)
+    least_bid = @least_bid_over(held, item.size)
     if item.bid < least_bid { return :refused(:underbid(least_bid)) }
   }
 

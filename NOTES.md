@@ -3,9 +3,8 @@
 ## Open questions about the spec
 SPEC.md is a brief, so these were decided without the owner. tests/open_questions.tests has examples.
 
-- **May a sender evict others with a bid that it never pays?** Today it can empty the pool for next to nothing, even if the service sets `max_item_size` and `expires`. The next three questions are the ways to do it. Each follows from the spec's rules, so closing it takes a new rule.
+- **May a sender evict others with a bid that it never pays?** Today it can empty the pool for next to nothing, even if the service sets `max_item_size` and `expires`. The next two questions are the ways to do it. Each follows from the spec's rules, so closing it takes a new rule.
 - **Should a bid count for longer than the items that it waits for?** Today it counts in full until one of them expires. So a sender can add high bids just before its cheap first item expires, evict others, and never be served. Instead, an item's deadline could be put off to that of its sender's latest item.
-- **Should a replacement also have to raise its bid per unit of size?** The spec puts the margin on the bid, so only the bid is compared. A larger replacement can therefore have a lower score than the item it replaces. Instead, the margin could apply to the score too.
 - **What should happen to a run that's larger than any batch?** Today its whole score protects it from eviction, but only the part that fits competes for a batch. So it can hold its space and never be served, whether its sender wants that or not. Instead, eviction could count just the part that fits in a batch. Or a batch could serve the first part on the whole run's score, though the rest might then never be paid.
 - **What happens to the items after one that expires?** They stay, and wait behind the gap until it's filled or they expire too. The spec forbids gaps only for eviction.
 - **Can a high bid behind a gap push out a low bid that's ready?** No. It may never be served, so a sender could otherwise empty the pool without paying anything.

@@ -52,6 +52,7 @@ Numbers and bids start at 0, and sizes at 1. Check ones from outside with `Numbe
 An item is *ready* if the pool has every item from its sender's next number up to it. Otherwise it's held behind a gap. A *run* is a stretch of one sender's ready items, and its score is its total bid over its total size.
 
 - **A batch** repeatedly takes the best run that starts at a sender's next number and fits in the room that's left. An item that doesn't fit lifts nothing. This is greedy, so another choice of items may sometimes pay more.
+- **A replacement** has to raise the bid by the margin, and pay no less per unit of size. `:underbid` gives the least bid that does both at the size offered. `least_replacement_bid` gives it for a replacement that's no larger.
 - **Eviction** only takes a sender's last item. Those behind a gap go first, by their own bid per unit of size. Then it takes the item that ends the lowest-scoring run. If that reaches the new item, or one of its sender's that was ready before the add, the new item is refused and nothing is lost.
 
 NOTES.md has the rules for ties, and the questions that the spec leaves open.

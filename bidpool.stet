@@ -103,8 +103,9 @@ pub fn Pool.is_ready(self, sender: Sender, number: Int) -> Bool {
   @contents.is_ready(sender, number)
 }
 
-// The least that an item has to bid to replace one that bids `bid`. It's always more than `bid`, so
-// that nobody can keep replacing an item for nothing. It may be more than any Bid.
+// The least that an item has to bid to replace one that bids `bid`, if it's no larger. It's always
+// more than `bid`, so that nobody can keep replacing an item for nothing. It may be more than any
+// Bid.
 pub fn Pool.least_replacement_bid(self, bid: Bid) -> i128 {
   claim outbids(result, bid, @margin_percent) and not outbids(result - 1, bid, @margin_percent)
 
@@ -112,9 +113,19 @@ pub fn Pool.least_replacement_bid(self, bid: Bid) -> i128 {
   bid + max(raise, 1)
 }
 
+// The least that an item of this size has to bid to pay as much per unit of size as `held` does.
+fn least_matching_bid<Sender: Owned, Payload: Owned>(
+  held: Item<Sender, Payload>,
+  size: ItemSize,
+) -> i128 {
+  claim pays_as_much(result, size, held) and not pays_as_much(result - 1, size, held)
+
+  (i128(held.bid) * size + held.size - 1) / held.size
+}
+
 // Adds an item. If an earlier number is missing, it's held until that gap is filled. If the pool
-// has an item with the same sender and number, this one has to outbid it by the margin, and then
-// replaces it.
+// has an item with the same sender and number, this one has to outbid it by the margin and pay no
+// less per unit of size, and then replaces it.
 //
 // If the pool is then too full, senders' last items are evicted until it isn't: first those behind
 // a gap, and then those whose runs score lowest. If that would evict the new item, or one of its
@@ -125,6 +136,8 @@ pub fn Pool.add(edit self, take item: Item<Sender, Payload>) -> Displaced<Sender
   spec before = old self
   spec held = before.get(offered.sender, offered.number)
   spec needed = before.used() - (held?.size else 0) + offered.size
+  spec is_underbid =
+    held is some(original) and not before.can_replace(original, offered.bid, offered.size)
 
   // A replacement is accepted only if it raises the bid by the margin.
   claim if succeeds and held is some(original) {
@@ -206,8 +219,10 @@ pub fn Pool.add(edit self, take item: Item<Sender, Payload>) -> Displaced<Sender
     fails :too_large(max_size) and max_size == @max_item_size
   } else if offered.number < before.next_number(offered.sender) {
     fails :stale(next_number) and next_number == before.next_number(offered.sender)
-  } else if held is some(original) and not outbids(offered.bid, original.bid, @margin_percent) {
-    fails :underbid(least_bid) and least_bid == @least_replacement_bid(original.bid)
+  } else if held is some(original) and is_underbid {
+    fails :underbid(least_bid)
+      and @can_replace(original, least_bid, offered.size)
+      and not @can_replace(original, least_bid - 1, offered.size)
   } else {
     succeeds or (fails :full and needed > @capacity)
   }
@@ -216,8 +231,7 @@ pub fn Pool.add(edit self, take item: Item<Sender, Payload>) -> Displaced<Sender
   claim if offered.number >= before.next_number(offered.sender)
       and offered.size <= @max_item_size
       and needed <= @capacity
-      and (held is none
-        or (held is some(original) and outbids(offered.bid, original.bid, @margin_percent))) {
+      and not is_underbid {
     succeeds and result.evicted.is_empty()
   }
 
@@ -233,7 +247,7 @@ fn Pool.refusal(self, item: Item<Sender, Payload>) -> Refusal? {
   if item.number < next_number { return :stale(next_number) }
 
   held = try @get(item.sender, item.number)
-  least_bid = @least_replacement_bid(held.bid)
+  least_bid = max(@least_replacement_bid(held.bid), least_matching_bid(held, item.size))
   if item.bid < least_bid { :underbid(least_bid) } else { none }
 }
 
@@ -341,6 +355,18 @@ pub fn Pool.forget(edit self, sender: Sender) -> List<Item<Sender, Payload>> {
 
 pub spec fn outbids(bid: Int, original: Int, margin_percent: Int) -> Bool {
   bid > original and (bid - original) * 100 >= original * margin_percent
+}
+
+pub spec fn pays_as_much<Sender: Owned, Payload: Owned>(
+  bid: Int,
+  size: Int,
+  original: Item<Sender, Payload>,
+) -> Bool {
+  bid * original.size >= original.bid * size
+}
+
+pub spec fn Pool.can_replace(self, original: Item<Sender, Payload>, bid: Int, size: Int) -> Bool {
+  outbids(bid, original.bid, @margin_percent) and pays_as_much(bid, size, original)
 }
 
 pub spec fn Pool.holds_none_from(self, sender: Sender, number: Int) -> Bool {

@@ -5,9 +5,9 @@ test "a replacement has to raise the bid by the margin" {
   expect pool.add(item("ann", 0, bid: each(0, 100, 109))) fails :underbid(110)
   expect pool.get("ann", 0)?.bid == 100
 
-  expect pool.add(item("ann", 0, size: 3, bid: 110)).replaced == item("ann", 0, size: 2, bid: 100)
+  expect pool.add(item("ann", 0, size: 2, bid: 110)).replaced == item("ann", 0, size: 2, bid: 100)
   expect pool.get("ann", 0)?.bid == 110
-  expect pool.count() == 1 and pool.used() == 3
+  expect pool.count() == 1 and pool.used() == 2
 }
 
 test "a replacement can't pay less per unit of size" {
@@ -15,6 +15,7 @@ test "a replacement can't pay less per unit of size" {
   expect pool.add(item("ann", 0, size: 30, bid: each(110, 299))) fails :underbid(300)
   expect pool.add(item("ann", 0, size: 5, bid: 109)) fails :underbid(110)
   expect pool.add(item("ann", 0, size: 30, bid: 300)).replaced is not none
+  expect pool.count() == 1 and pool.used() == 30
 
   _ = pool.add(item("bob", 0, size: 3, bid: 10))
   expect pool.add(item("bob", 0, size: 4, bid: 13)) fails :underbid(14)
@@ -30,6 +31,18 @@ test "the largest bid can't be replaced" {
   highest = item("ann", 0, bid: Int.max_value())
   var pool = pool_of(10, [highest])
   expect pool.add(highest) fails :underbid(_)
+}
+
+test "the least bid is exact for the largest sizes and bids" {
+  most = 1 << 56
+  highest = Int.max_value()
+  var pool = pool_of(most, [item("ann", 0, bid: highest), item("bob", 0, size: 11, bid: highest)])
+  expect pool.add(item("ann", 0, size: most, bid: highest)) fails :underbid(least)
+    and least == i128(highest) * most
+
+  // Eleven doesn't divide that product, so Bob's is rounded up.
+  expect pool.add(item("bob", 0, size: most, bid: highest)) fails :underbid(rounded)
+    and rounded == i128(highest) * most / 11 + 1
 }
 
 test "a replacement may use the space of the item that it replaces" {

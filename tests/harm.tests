@@ -1,5 +1,4 @@
-// What the pool does today in the cases that NOTES.md puts to the owner. These are examples and not
-// rules, so change them if the owner decides otherwise.
+// Losses that the rules allow, and that the owner has accepted.
 
 import ./helpers { TestItem, TestPool, batch, item, names, pool_of }
 

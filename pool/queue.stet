@@ -1,16 +1,18 @@
 // One sender's items, in the order of their numbers.
 
 import sorted { SortedMap }
-import ./item { Entry, NextNumber, Number }
+import ./item { Entry, NextNumber, Number, TotalSize, max_total_size }
 
 // Items arrive and expire in any order, so a change in the middle has to be as quick as one at the
 // end.
 pub type Queue<Sender: Owned, Payload: Owned> {
   pub readonly next: NextNumber,  // The number that has to be served next.
+  pub readonly total_size: TotalSize,
   by_number: SortedMap<Int, Entry<Sender, Payload>>,
   peak: Size,  // The most entries that it has held since it last gave memory back.
 }
   claim @by_number.is_valid()
+  claim @total_size == size_of(@by_number)
   claim every number: Int {
     if @by_number.value_of(number) is some(entry) {
       entry.item.number == number and number >= @next
@@ -23,17 +25,15 @@ pub spec fn Queue.entries(self) -> List<sorted.Entry<Int, Entry<Sender, Payload>
 
 pub spec fn Queue.count(self) -> Int { @entries().size }
 
-pub spec fn Queue.total_size(self) -> Int { size_of(@by_number) }
-
 pub fn Queue.new() -> Queue<Sender, Payload> {
   claim result.next == 0 and result.is_empty()
 
-  Queue { next: 0, by_number: SortedMap.new(), peak: 0 }
+  Queue { next: 0, total_size: 0, by_number: SortedMap.new(), peak: 0 }
 }
 
 pub fn Queue.is_empty(self) -> Bool {
   claim result == every number: Int { @get(number) is none }
-  claim if result { @count() == 0 and @total_size() == 0 }
+  claim if result { @count() == 0 and @total_size == 0 }
 
   prove if @entries().first() is some(first) { @get(first.key) is not none }
   @by_number.is_empty()
@@ -82,12 +82,14 @@ internal fn Queue.after(self, count: Size) -> sorted.Iter<Int, Entry<Sender, Pay
 // Adds an entry whose number is free.
 internal fn Queue.insert(edit self, take entry: Entry<Sender, Payload>) {
   proved require entry.item.number >= @next and @get(entry.item.number) is none
+  proved require @total_size + entry.item.size <= max_total_size
 
   claim identical(@get((old entry).item.number), some(old entry))
   claim @keeps_all_but(old self, (old entry).item.number) and @next == old @next
-  claim @total_size() == (old self).total_size() + (old entry).item.size
+  claim @total_size == old @total_size + (old entry).item.size
   claim @count() == (old self).count() + 1
 
+  @total_size += entry.item.size
   _ = @by_number.put(entry.item.number, entry)
   @peak = max(@peak, @by_number.size)
 }
@@ -95,12 +97,13 @@ internal fn Queue.insert(edit self, take entry: Entry<Sender, Payload>) {
 pub fn Queue.remove(edit self, number: Int) -> Entry<Sender, Payload>? {
   claim identical(result, (old self).get(number)) and @get(number) is none
   claim @keeps_all_but(old self, number) and @next == old @next
-  claim @total_size() == (old self).total_size() - (result?.item.size else 0)
+  claim @total_size == old @total_size - (result?.item.size else 0)
   claim @count() == (old self).count() - if result is none { 0 } else { 1 }
   claim if result is none { identical(self, old self) }
 
   if not @by_number.has(number) { return none }
-  entry = @by_number.remove(number)
+  entry = @by_number.remove(number) else never
+  @total_size -= entry.item.size
 
   // Otherwise senders could fill the pool in turn, and each keep far more memory than it needs.
   if @by_number.size * 4 < @peak {
@@ -115,7 +118,7 @@ pub fn Queue.remove(edit self, number: Int) -> Entry<Sender, Payload>? {
 pub fn Queue.serve(edit self) -> Entry<Sender, Payload>? {
   claim identical(result, (old self).get(old @next)) and @get(old @next) is none
   claim @keeps_all_but(old self, old @next)
-  claim @total_size() == (old self).total_size() - (result?.item.size else 0)
+  claim @total_size == old @total_size - (result?.item.size else 0)
   claim @count() == (old self).count() - if result is none { 0 } else { 1 }
   claim @next == old @next + if result is none { 0 } else { 1 }
 

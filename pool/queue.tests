@@ -45,3 +45,13 @@ test "removing an entry leaves a gap" {
   expect queue.serve()?.item.number == 0
   expect queue.serve() is none
 }
+
+test "the total size follows the entries that come and go" {
+  var queue = queue_of([0, 1])
+  item = Item<Text, ()> { sender: "ann", number: 7, size: 10, bid: 0, payload: () }
+  queue.insert(Entry { item, arrival: 2 })
+  expect queue.total_size == 12
+  expect queue.serve() is not none and queue.total_size == 11
+  expect queue.remove(7) is not none and queue.total_size == 1
+  expect queue.remove(7) is none and queue.total_size == 1
+}

@@ -155,7 +155,7 @@ internal fn Runs.update<Sender: Owned, Payload: Owned>(
   unchanged: Number,
 ) {
   proved require @matches(queue, min(unchanged, @ready_count()))
-  proved require queue.total_size() <= max_total_size
+  proved require queue.total_size <= max_total_size
 
   claim @describes(queue)
 

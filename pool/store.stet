@@ -16,7 +16,7 @@ pub type Store<Sender: Key + Copy + Owned, Payload: Owned> {
   // entries apart by their arrivals, and this shows that no two have the same one.
   pub readonly history: ProofOnly<SpecMap<Int, (Sender, Number)>>,
 } where arrivals >= 0
-  claim @totals.size == @queues.entry_list().sum(each => each.value.total_size())
+  claim @totals.size == @queues.entry_list().sum(each => each.value.total_size)
   claim @totals.count == @queues.entry_list().sum(each => each.value.count())
   claim every sender, queue in @queues {
     every number: Int { (queue.get(number)?.item.sender else sender) == sender }
@@ -53,6 +53,9 @@ pub fn Store.new() -> Store<Sender, Payload> {
 pub fn Store.count(self) -> Int { @totals.count }
 
 pub fn Store.used(self) -> Int { @totals.size }
+
+// The total size of one sender's items.
+pub fn Store.used_by(self, sender: Sender) -> Int { @queue(sender)?.total_size else 0 }
 
 pub fn Store.queue(self, sender: Sender) -> read Queue<Sender, Payload>? { @queues.get(sender) }
 
@@ -120,7 +123,8 @@ internal fn Store.insert(edit self, take entry: Entry<Sender, Payload>) {
   claim @used() == (old self).used() + item.size
   claim @keeps_other_queues(old self, item.sender)
 
-  proof sum_le(@queues.entry_list(), each => each.value.count(), each => each.value.total_size())
+  proof sum_le(@queues.entry_list(), each => each.value.count(), each => each.value.total_size)
+  proof @queue_fits(entry.item.sender)
   @totals.add(entry.item.size)
   @deadlines.add(entry)
   sender = entry.item.sender
@@ -138,7 +142,6 @@ pub fn Store.remove(edit self, sender: Sender, number: Number) -> Entry<Sender, 
   proof @queue_fits(sender)
   edit queue = try @queues.get(sender)
   entry = try queue.remove(number)
-  prove queue.total_size() >= 0
   @totals.subtract(entry.item.size)
   @deadlines.remove(entry)
 
@@ -159,7 +162,6 @@ fn Store.serve(edit self, sender: Sender) -> Item<Sender, Payload>? {
   proof @queue_fits(sender)
   edit queue = try @queues.get(sender)
   entry = try queue.serve()
-  prove queue.total_size() >= 0
   @totals.subtract(entry.item.size)
   @deadlines.remove(entry)
   entry.item
@@ -222,7 +224,7 @@ internal fn Store.forget(edit self, sender: Sender) {
 
 pub proof fn Store.queue_fits(self, sender: Sender) {
   claim if @queue(sender) is some(queue) {
-    queue.total_size() <= @used() and queue.count() <= @count()
+    queue.total_size <= @used() and queue.count() <= @count()
   }
 }
 
@@ -232,7 +234,7 @@ pub proof fn Store.has_items_if_used(self) {
   claim @used() == 0
 
   prove every sender, queue in @queues {
-    identical(@queue(sender), some(queue)) and queue.total_size() == 0
+    identical(@queue(sender), some(queue)) and queue.total_size == 0
   }
 }
 

@@ -27,6 +27,7 @@ pub type Refusal =
   | too_large(max_size: Size)  // It's over the pool's capacity or its max_item_size.
   | stale(next_number: Int)    // Its sender is already past its number.
   | underbid(least_bid: i128)  // It bids too little to replace the item that has its number.
+  | over_share(share: Size)    // Its sender would have more than the pool's max_sender_size.
   | full                       // There's no room that it's allowed to take.
 
 Refusal is Shown {
@@ -35,6 +36,7 @@ Refusal is Shown {
       :too_large(max_size) => "the pool's capacity or max_item_size limits an item to {max_size}"
       :stale(next_number) => "the sender has already moved on to number {next_number}"
       :underbid(least_bid) => "a replacement has to bid at least {least_bid}"
+      :over_share(share) => "the pool's max_sender_size limits a sender's items to {share} in all"
       :full => "the pool is too full for an item with that bid and number"
     }
   }
@@ -53,6 +55,7 @@ pub type Pool<Sender: Key + Copy + Owned, Payload: Owned> {
   pub readonly capacity: Size,
   pub readonly margin_percent: Size,
   pub readonly max_item_size: Size,
+  pub readonly max_sender_size: Size?,
   contents: Contents<Sender, Payload>,
 }
   claim @contents.store.used() <= @capacity
@@ -60,6 +63,7 @@ pub type Pool<Sender: Key + Copy + Owned, Payload: Owned> {
     @capacity == old @capacity
       and @margin_percent == old @margin_percent
       and @max_item_size == old @max_item_size
+      and @max_sender_size == old @max_sender_size
   }
 
 // Returns an empty pool. The sizes of its items will never add up to more than `capacity`, and a
@@ -67,20 +71,30 @@ pub type Pool<Sender: Key + Copy + Owned, Payload: Owned> {
 //
 // If your batches are always smaller than the pool, pass their limit as `max_item_size`. A larger
 // item could never be served, so it could bid anything, and evict others for free.
+//
+// `max_sender_size` is each sender's share: the sizes of its items, ready or behind a gap, never
+// add up to more. Make it no larger than the batch limit, so that every run fits in a batch.
 pub fn Pool.new(
   capacity: Size,
   margin_percent: Size = 10,
   max_item_size: Size? = none,
+  max_sender_size: Size? = none,
 ) -> Pool<Sender, Payload> {
   claim result.capacity == capacity and result.margin_percent == margin_percent
   claim result.max_item_size == min(max_item_size else capacity, capacity)
-  claim result.used() == 0
+  claim result.max_sender_size == max_sender_size and result.used() == 0
   claim every sender: Sender {
     result.next_number(sender) == 0 and result.holds_none_from(sender, 0)
   }
 
   max_size = min(max_item_size else capacity, capacity)
-  Pool { capacity, margin_percent, max_item_size: max_size, contents: Contents.new() }
+  Pool {
+    capacity,
+    margin_percent,
+    max_item_size: max_size,
+    max_sender_size,
+    contents: Contents.new(),
+  }
 }
 
 // The number of items in the pool, whether they're ready or behind a gap.
@@ -127,8 +141,9 @@ fn least_matching_bid<Sender: Owned, Payload: Owned>(
 // has an item with the same sender and number, this one has to outbid it by the margin and pay no
 // less per unit of size, and then replaces it.
 //
-// If the pool is then too full, senders' last items are evicted until it isn't: first those behind
-// a gap, and then those whose runs score lowest. If that would evict the new item, or one of its
+// If its sender is then over its share, that sender's last items are evicted until it isn't. If the
+// pool is still too full, senders' last items are evicted until it isn't: first those behind a gap,
+// and then those whose runs score lowest. If either would evict the new item, or one of its
 // sender's that was ready, it's refused instead. A refusal changes nothing.
 pub fn Pool.add(edit self, take item: Item<Sender, Payload>) -> Displaced<Sender, Payload>
     fails Refusal {
@@ -237,7 +252,12 @@ pub fn Pool.add(edit self, take item: Item<Sender, Payload>) -> Displaced<Sender
 
   if @refusal(item) is some(reason) { fail reason }
 
-  admit(edit @contents, item, @capacity) else fail :full
+  admit(edit @contents, item, @capacity, @max_sender_size) catch shortage {
+    match shortage {
+      :over_share(share) => fail :over_share(share)
+      :full => fail :full
+    }
+  }
 }
 
 // Says why an item can't be added however much room there is.

@@ -9,13 +9,17 @@ pub data Displaced<Sender: Owned, Payload: Owned> {
   evicted: List<Item<Sender, Payload>>,
 }
 
-// Returns none if eviction reaches the newcomer, or an item of its sender's that was ready. The
-// newcomer competes from inside the pool, since it may lift its sender's other items or fill a gap.
+// The limit that there was no way to keep within.
+pub type Shortage = over_share(Size) | full
+
+// Fails if eviction reaches the newcomer, or an item of its sender's that was ready. The newcomer
+// competes from inside the pool, since it may lift its sender's other items or fill a gap.
 pub fn admit<Sender: Key + Copy + Owned, Payload: Owned>(
   edit contents: Contents<Sender, Payload>,
   take offered: Item<Sender, Payload>,
   capacity: Size,
-) -> Displaced<Sender, Payload>? {
+  share: Size?,
+) -> Displaced<Sender, Payload> fails Shortage {
   require offered.number >= contents.store.next_number(offered.sender)
   require contents.store.used() <= capacity
 
@@ -26,16 +30,16 @@ pub fn admit<Sender: Key + Copy + Owned, Payload: Owned>(
   spec is_crowded = needed > capacity
 
   claim contents.store.keeps_next_numbers(before)
-  claim if result is some(displaced) {
+  claim if succeeds {
     contents.store.used() <= capacity
       and identical(contents.store.get(item.sender, item.number)?.item, some(item))
-      and identical(displaced.replaced, held)
-      and (is_crowded or displaced.evicted.is_empty())
+      and identical(result.replaced, held)
+      and (is_crowded or result.evicted.is_empty())
   } else {
     is_crowded and contents.store.used() == before.used()
   }
 
-  claim if result is none {
+  claim if fails {
     every sender: Sender {
       every number: Int {
         identical(contents.store.get(sender, number), before.get(sender, number))
@@ -43,38 +47,38 @@ pub fn admit<Sender: Key + Copy + Owned, Payload: Owned>(
     }
   }
 
-  claim if result is some(displaced) {
-    every gone in displaced.evicted { has_none_from(contents.store, gone.sender, gone.number) }
+  claim if succeeds {
+    every gone in result.evicted { has_none_from(contents.store, gone.sender, gone.number) }
   }
 
-  claim if result is some(displaced) {
-    every gone in displaced.evicted {
+  claim if succeeds {
+    every gone in result.evicted {
       gone.sender != item.sender or not before.holds_all_to(gone.sender, gone.number)
     }
   }
 
-  claim if result is some(displaced) {
-    are_distinct(displaced.evicted) and every gone in displaced.evicted {
+  claim if succeeds {
+    are_distinct(result.evicted) and every gone in result.evicted {
       identical(some(gone), before.get(gone.sender, gone.number)?.item)
     }
   }
 
-  claim if result is some(displaced)
-      and any gone in displaced.evicted { before.holds_all_to(gone.sender, gone.number) } {
+  claim if succeeds
+      and any gone in result.evicted { before.holds_all_to(gone.sender, gone.number) } {
     every sender: Sender { contents.store.has_no_gap(sender) }
   }
 
-  claim if result is some(displaced) {
-    contents.store.used() == needed - displaced.evicted.sum(gone => gone.size)
-      and if displaced.evicted.last() is some(last) { contents.store.used() + last.size > capacity }
+  claim if succeeds {
+    contents.store.used() == needed - result.evicted.sum(gone => gone.size)
+      and if result.evicted.last() is some(last) { contents.store.used() + last.size > capacity }
   }
 
-  claim if result is some(displaced) {
+  claim if succeeds {
     every sender: Sender {
       every number: Int {
         (sender == item.sender and number == item.number)
           or identical(contents.store.get(sender, number), before.get(sender, number))
-          or any gone in displaced.evicted {
+          or any gone in result.evicted {
             gone.sender == sender
               and gone.number == number
               and identical(some(gone), before.get(sender, number)?.item)
@@ -94,7 +98,7 @@ pub fn admit<Sender: Key + Copy + Owned, Payload: Owned>(
 
   spec crowded = contents.store
   var evicted = List<Entry<Sender, Payload>>()
-  while contents.store.used() > capacity {
+  loop {
     decreases contents.store.used()
     invariant lacks_just(contents.store, crowded, evicted)
     invariant identical(contents.store.get(sender, number)?.item, some(item))
@@ -111,7 +115,12 @@ pub fn admit<Sender: Key + Copy + Owned, Payload: Owned>(
       every other: Sender { contents.store.has_no_gap(other) }
     }
 
-    loser = contents.weakest()
+    shortage = shortage_in(contents.store, sender, capacity, share) else break
+    loser = match shortage {
+      :over_share(_) => sender
+      :full => contents.weakest()
+    }
+
     last = contents.store.last_number(loser) else never
     prove if before.holds_all_to(loser, last) { contents.store.holds_all_to(loser, last) }
     if loser == sender and last <= last_kept {
@@ -123,7 +132,7 @@ pub fn admit<Sender: Key + Copy + Owned, Payload: Owned>(
         contents.insert(evicted.pop() else never)
       }
 
-      return none
+      fail shortage
     }
 
     evicted.push(contents.remove(loser, last) else never)
@@ -132,6 +141,17 @@ pub fn admit<Sender: Key + Copy + Owned, Payload: Owned>(
   var displaced = Displaced<Sender, Payload> { replaced: none, evicted: items_of(evicted) }
   if take replaced is some(original) { displaced.replaced = original.item }
   displaced
+}
+
+// The share comes first, so that nobody else loses an item for room that the sender can't have.
+fn shortage_in<Sender: Key + Copy + Owned, Payload: Owned>(
+  store: Store<Sender, Payload>,
+  sender: Sender,
+  capacity: Size,
+  share: Size?,
+) -> Shortage? {
+  if share is some(most) and store.used_by(sender) > most { return :over_share(most) }
+  if store.used() > capacity { :full } else { none }
 }
 
 fn items_of<Sender: Owned, Payload: Owned>(

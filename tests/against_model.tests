@@ -32,9 +32,15 @@ fn answer_of(edit pool: Pool<Int, Int>, item: ModelItem) -> Answer {
   :added(displaced.replaced, displaced.evicted)
 }
 
-fn compare(capacity: Size, margin_percent: Size, max_item_size: Size?, steps: [Step]) {
-  var pool = Pool<Int, Int>.new(capacity, margin_percent, max_item_size)
-  var model = Model { capacity, margin_percent, max_item_size }
+fn compare(
+  capacity: Size,
+  margin_percent: Size,
+  max_item_size: Size?,
+  share: Size?,
+  steps: [Step],
+) {
+  var pool = Pool<Int, Int>.new(capacity, margin_percent, max_item_size, share)
+  var model = Model { capacity, margin_percent, max_item_size, share }
   for at, step in steps {
     now = Moment.from_seconds(at)
     match step {
@@ -74,18 +80,20 @@ test "the pool agrees with the model" (
   capacity: Small,
   margin_percent: u8,
   max_item_size: Small?,
+  share: Small?,
   steps: List<Step>,
 ) {
-  compare(capacity, margin_percent, max_item_size, steps.map(made_small))
+  compare(capacity, margin_percent, max_item_size, share, steps.map(made_small))
 }
 
 test "the pool agrees with the model, whatever the sizes and bids" (
   capacity: Size,
   margin_percent: Size,
   max_item_size: Size?,
+  share: Size?,
   steps: List<Step>,
 ) {
-  compare(capacity, margin_percent, max_item_size, steps)
+  compare(capacity, margin_percent, max_item_size, share, steps)
 }
 
 // Generated lists are short, so they seldom build long runs in a pool that's full. A low `top_bid`
@@ -94,7 +102,8 @@ test "the pool agrees with the model over long, busy histories" {
   var rng = random.new(each(0..10))
   capacity = each(6, 25, 60)
   top_bid = each(4, 200)
-  compare(capacity, 10, none, List.filled_by(600, _ => busy_step(edit rng, top_bid)))
+  share = each(none, some(Size(capacity / 3)), some(Size(capacity * 2 / 3)))
+  compare(capacity, 10, none, share, List.filled_by(600, _ => busy_step(edit rng, top_bid)))
 }
 
 // The largest pool and the largest bids. Each size and bid is just off a round number, so scores
@@ -113,7 +122,7 @@ test "the pool agrees with the model over busy histories of huge sizes and bids"
     step => step
   })
 
-  compare(32 * size_unit, 10, max_item_size, steps)
+  compare(32 * size_unit, 10, max_item_size, each(none, some(Size(12 * size_unit))), steps)
 }
 
 fn busy_step(edit rng: random.Rng, top_bid: Int) -> Step {

@@ -1,6 +1,4 @@
-import ./helpers { TestItem, TestPool, batch, item, names, pool_of }
-
-fn evicted_by(edit pool: TestPool, newcomer: TestItem) -> Text { names(pool.add(newcomer).evicted) }
+import ./helpers { batch, evicted_by, item, names, pool_of }
 
 test "a sender's last item goes first, even if it bids more than the others" {
   var pool = pool_of(3, [item("ann", 0, bid: 1), item("ann", 1, bid: 2), item("ann", 2, bid: 9)])

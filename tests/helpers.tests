@@ -7,8 +7,8 @@ pub fn item(sender: Str, number: Number, size: ItemSize = 1, bid: Bid = 1) -> Te
   TestItem { sender, number, size, bid, payload: () }
 }
 
-pub fn pool_of(capacity: Size, items: [TestItem]) -> TestPool {
-  var pool = TestPool.new(capacity)
+pub fn pool_of(capacity: Size, items: [TestItem], share: Size? = none) -> TestPool {
+  var pool = TestPool.new(capacity, max_sender_size: share)
   for each_item in items { _ = pool.add(each_item) }
   pool
 }
@@ -16,6 +16,10 @@ pub fn pool_of(capacity: Size, items: [TestItem]) -> TestPool {
 // Names each item by its sender and number, as in "ann0 bob0 ann1".
 pub fn names(items: [TestItem]) -> Text {
   items.map(each_item => "{each_item.sender}{each_item.number}").join(" ")
+}
+
+pub fn evicted_by(edit pool: TestPool, newcomer: TestItem) -> Text {
+  names(pool.add(newcomer).evicted)
 }
 
 pub fn batch(edit pool: TestPool, limit: Size) -> Text {

@@ -9,6 +9,7 @@ pub data Model {
   capacity: Int,
   margin_percent: Int,
   max_item_size: Int?,
+  share: Int?,
   items: List<ModelItem> = [],  // In the order that they arrived.
   next_numbers: Map<Int, Int> = Map(),
 }
@@ -19,6 +20,10 @@ pub fn Model.next_number(self, sender: Int) -> Int { @next_numbers.get(sender) e
 
 pub fn Model.get(self, sender: Int, number: Int) -> ModelItem? {
   try @items.first_where(item => item.sender == sender and item.number == number)
+}
+
+pub fn Model.items_of(self, sender: Int) -> List<ModelItem> {
+  @items.filter(item => item.sender == sender)
 }
 
 // The sender's items from its next number up to the first gap.
@@ -69,9 +74,17 @@ pub fn Model.add(edit self, item: ModelItem) -> Answer {
   var after = copy self, evicted = List<ModelItem>()
   after.items.retain(other => other != replaced)
   after.items.push(item)
+  protected = @ready(item.sender) + [item]
+  while @share is some(share) and total_size(after.items_of(item.sender)) > share {
+    victim = copy (after.items_of(item.sender).max_by(own => own.number) else never)
+    if protected.has(victim) { return :refused(:over_share(share)) }
+    after.items.retain(other => other != victim)
+    evicted.push(victim)
+  }
+
   while total_size(after.items) > @capacity {
     victim = after.victim()
-    if victim == item or @ready(item.sender).has(victim) { return :refused(:full) }
+    if protected.has(victim) { return :refused(:full) }
     after.items.retain(other => other != victim)
     evicted.push(victim)
   }
@@ -148,7 +161,7 @@ pub fn Model.advance(edit self, sender: Int, next_number: Int) -> List<ModelItem
 
 pub fn Model.forget(edit self, sender: Int) -> List<ModelItem> {
   @next_numbers[sender] = 0
-  @drop(@items.filter(item => item.sender == sender))
+  @drop(@items_of(sender))
 }
 
 fn Model.drop(edit self, dropped: [ModelItem]) -> List<ModelItem> {

@@ -145,6 +145,24 @@ fn close_races(fill: Duration) {
   }
 }
 
+// A sender's share is full behind a gap. One item that fills the gap evicts all but one of them,
+// and a larger one evicts them all, and is then refused and has to put them back.
+fn own_evictions(values: Order, fill: Duration) {
+  var pool = PacePool.new(count + 1, max_sender_size: count)
+  value_at = numbers_in(values)
+  for number in 1..count { add(edit pool, 0, number, value_at[number], none) }
+  for size in [count - 1, count + 1] {
+    filler = Item<Int, ()> { sender: 0, number: 0, size, bid: 0, payload: () }
+    name = "filling a gap with an item of size {size}, before {values} bids"
+    _ = paced(name, pool, fill, (edit worked) => {
+      _ = worked.add(filler) catch _ {}
+      if worked.count() != if size > count { count - 1 } else { 2 } {
+        panic("the wrong items were left")
+      }
+    })
+  }
+}
+
 type WayOut = expiry | batch | eviction | forgetting
 
 fn empty(edit pool: PacePool, senders: Int, way: WayOut) {
@@ -167,6 +185,7 @@ fn main() {
   }
 
   for senders in [100, count] { fill_and_empty(senders, :shuffled, :shuffled, fill) }
+  for values in Order.all { own_evictions(values, fill) }
   close_races(fill)
   two_lifetimes(fill)
   rising_against_falling(fill)

@@ -5,7 +5,7 @@ pub module
 
 part lemmas/bidpool
 
-import ./pool/admission { admit }
+import ./pool/admission { admit, is_within, size_from }
 import ./pool/contents { Contents }
 import ./pool/item as items { are_distinct, are_in_order, are_soonest_first, has_expired }
 
@@ -59,6 +59,7 @@ pub type Pool<Sender: Key + Copy + Owned, Payload: Owned> {
   contents: Contents<Sender, Payload>,
 }
   claim @contents.store.used() <= @capacity
+  claim every sender: Sender { is_within(@contents.store.used_by(sender), @max_sender_size) }
   claim every pub method {
     @capacity == old @capacity
       and @margin_percent == old @margin_percent
@@ -151,6 +152,8 @@ pub fn Pool.add(edit self, take item: Item<Sender, Payload>) -> Displaced<Sender
   spec before = old self
   spec held = before.get(offered.sender, offered.number)
   spec needed = before.used() - (held?.size else 0) + offered.size
+  spec sender_needs = before.used_by(offered.sender) - (held?.size else 0) + offered.size
+  spec is_over_share = not is_within(sender_needs, before.max_sender_size)
   spec is_underbid =
     held is some(original) and not before.can_replace(original, offered.bid, offered.size)
 
@@ -216,17 +219,27 @@ pub fn Pool.add(edit self, take item: Item<Sender, Payload>) -> Displaced<Sender
   // that's behind a gap can't push out one that's ready.
   claim if succeeds
       and any gone in result.evicted { before.holds_all_to(gone.sender, gone.number) } {
-    every sender: Sender {
-      every number: Int {
-        @get(sender, number) is none or @holds_all_to(sender, number)
+    every sender: Sender { @has_no_gap(sender) }
+  }
+
+  // While the sender is over its share, only its own items go. After that, an item only goes while
+  // the pool is over its capacity. So eviction stops as soon as everything fits.
+  claim if succeeds {
+    every at, gone in result.evicted {
+      if is_within(
+        sender_needs - size_from(offered.sender, result.evicted[..at]),
+        @max_sender_size,
+      ) {
+        needed - size_of(result.evicted[..at]) > @capacity
+      } else {
+        gone.sender == offered.sender
       }
     }
   }
 
-  // Eviction stops as soon as everything fits.
   claim if succeeds {
-    @used() == needed - result.evicted.sum(gone => gone.size)
-      and if result.evicted.last() is some(last) { @used() + last.size > @capacity }
+    @used() == needed - size_of(result.evicted)
+      and @used_by(offered.sender) == sender_needs - size_from(offered.sender, result.evicted)
   }
 
   // An item that isn't allowed is refused, with the first reason that applies.
@@ -238,14 +251,19 @@ pub fn Pool.add(edit self, take item: Item<Sender, Payload>) -> Displaced<Sender
     fails :underbid(least_bid)
       and @can_replace(original, least_bid, offered.size)
       and not @can_replace(original, least_bid - 1, offered.size)
+  } else if is_over_share and before.has_no_gap(offered.sender) {
+    fails :over_share(share) and share == @max_sender_size
   } else {
-    succeeds or (fails :full and needed > @capacity)
+    succeeds
+      or (fails :over_share(share) and share == @max_sender_size and is_over_share)
+      or (fails :full and needed > @capacity)
   }
 
   // An item that's allowed, and has room, is never refused and evicts nothing.
   claim if offered.number >= before.next_number(offered.sender)
       and offered.size <= @max_item_size
       and needed <= @capacity
+      and not is_over_share
       and not is_underbid {
     succeeds and result.evicted.is_empty()
   }
@@ -389,6 +407,9 @@ pub spec fn Pool.can_replace(self, original: Item<Sender, Payload>, bid: Int, si
   outbids(bid, original.bid, @margin_percent) and pays_as_much(bid, size, original)
 }
 
+// The total size of a sender's items, whether they're ready or behind a gap.
+pub spec fn Pool.used_by(self, sender: Sender) -> Int { @contents.store.used_by(sender) }
+
 pub spec fn Pool.holds_none_from(self, sender: Sender, number: Int) -> Bool {
   every later: Int { later < number or @get(sender, later) is none }
 }
@@ -396,6 +417,12 @@ pub spec fn Pool.holds_none_from(self, sender: Sender, number: Int) -> Bool {
 pub spec fn Pool.holds_all_to(self, sender: Sender, number: Int) -> Bool {
   number >= @next_number(sender) and every earlier: Int {
     if @next_number(sender) <= earlier <= number { @get(sender, earlier) is not none }
+  }
+}
+
+pub spec fn Pool.has_no_gap(self, sender: Sender) -> Bool {
+  every number: Int {
+    @get(sender, number) is none or @holds_all_to(sender, number)
   }
 }
 

@@ -1,8 +1,10 @@
 // Puts an entry in, and evicts until everything fits, or else puts everything back.
 
+part lemmas/admission
+
 import ./contents { Contents }
 import ./item { Entry, Item, are_distinct }
-import ./store { Store }
+import ./store { Store, is_in_history }
 
 pub data Displaced<Sender: Owned, Payload: Owned> {
   replaced: Item<Sender, Payload>?,
@@ -27,16 +29,26 @@ pub fn admit<Sender: Key + Copy + Owned, Payload: Owned>(
   spec before = old contents.store
   spec held = before.get(item.sender, item.number)?.item
   spec needed = before.used() - (held?.size else 0) + item.size
-  spec is_crowded = needed > capacity
+  spec sender_needs = before.used_by(item.sender) - (held?.size else 0) + item.size
+  spec is_over_share = not is_within(sender_needs, share)
 
   claim contents.store.keeps_next_numbers(before)
   claim if succeeds {
     contents.store.used() <= capacity
+      and is_within(contents.store.used_by(item.sender), share)
       and identical(contents.store.get(item.sender, item.number)?.item, some(item))
       and identical(result.replaced, held)
-      and (is_crowded or result.evicted.is_empty())
+      and (needed > capacity or is_over_share or result.evicted.is_empty())
   } else {
-    is_crowded and contents.store.used() == before.used()
+    contents.store.used() == before.used()
+      and ((fails :full and needed > capacity)
+        or (fails :over_share(most) and most == share and is_over_share))
+  }
+
+  claim if is_over_share and before.has_no_gap(item.sender) { fails :over_share(_) }
+
+  claim every sender: Sender {
+    (succeeds and sender == item.sender) or contents.store.used_by(sender) <= before.used_by(sender)
   }
 
   claim if fails {
@@ -70,7 +82,18 @@ pub fn admit<Sender: Key + Copy + Owned, Payload: Owned>(
 
   claim if succeeds {
     contents.store.used() == needed - result.evicted.sum(gone => gone.size)
-      and if result.evicted.last() is some(last) { contents.store.used() + last.size > capacity }
+      and contents.store.used_by(item.sender)
+        == sender_needs - size_from(item.sender, result.evicted)
+  }
+
+  claim if succeeds {
+    every at, gone in result.evicted {
+      if is_within(sender_needs - size_from(item.sender, result.evicted[..at]), share) {
+        needed - result.evicted[..at].sum(earlier => earlier.size) > capacity
+      } else {
+        gone.sender == item.sender
+      }
+    }
   }
 
   claim if succeeds {
@@ -97,12 +120,26 @@ pub fn admit<Sender: Key + Copy + Owned, Payload: Owned>(
   contents.insert(newcomer)
 
   spec crowded = contents.store
+  spec var lost = List<Item<Sender, Payload>>()
   var evicted = List<Entry<Sender, Payload>>()
   loop {
     decreases contents.store.used()
     invariant lacks_just(contents.store, crowded, evicted)
     invariant identical(contents.store.get(sender, number)?.item, some(item))
-    invariant if evicted.last() is some(last) { contents.store.used() + last.item.size > capacity }
+    invariant lost.size == evicted.size
+      and every at, entry in evicted { identical(lost[at], entry.item) }
+    invariant contents.store.used() == needed - lost.sum(gone => gone.size)
+    invariant contents.store.used_by(sender) == sender_needs - size_from(sender, lost)
+    invariant evicted.is_empty()
+      or if is_over_share { not before.has_no_gap(sender) } else { needed > capacity }
+    invariant every at, gone in lost {
+      if is_within(sender_needs - size_from(sender, lost[..at]), share) {
+        needed - lost[..at].sum(earlier => earlier.size) > capacity
+      } else {
+        gone.sender == sender
+      }
+    }
+
     invariant every entry in evicted {
       has_none_from(contents.store, entry.item.sender, entry.item.number)
     }
@@ -122,23 +159,21 @@ pub fn admit<Sender: Key + Copy + Owned, Payload: Owned>(
     }
 
     last = contents.store.last_number(loser) else never
-    prove if before.holds_all_to(loser, last) { contents.store.holds_all_to(loser, last) }
+    proof stays_ready(contents.store, before, crowded, evicted, loser, last)
     if loser == sender and last <= last_kept {
       _ = contents.remove(sender, number)
       if take replaced is some(original) { contents.insert(original) }
-      while not evicted.is_empty() {
-        invariant lacks_just(contents.store, before, evicted)
-
-        contents.insert(evicted.pop() else never)
-      }
-
+      put_back(edit contents, evicted, proof_only(before))
       fail shortage
     }
 
-    evicted.push(contents.remove(loser, last) else never)
+    entry = contents.remove(loser, last) else never
+    spec lost = lost + [entry.item]
+    evicted.push(entry)
   }
 
   var displaced = Displaced<Sender, Payload> { replaced: none, evicted: items_of(evicted) }
+  prove identical(displaced.evicted, lost)
   if take replaced is some(original) { displaced.replaced = original.item }
   displaced
 }
@@ -154,16 +189,46 @@ fn shortage_in<Sender: Key + Copy + Owned, Payload: Owned>(
   if store.used() > capacity { :full } else { none }
 }
 
+// Returns the contents to what `before` held. The entries go in last first, which is the order of
+// each sender's numbers, so no run has to be scored twice.
+fn put_back<Sender: Key + Copy + Owned, Payload: Owned>(
+  edit contents: Contents<Sender, Payload>,
+  take evicted: List<Entry<Sender, Payload>>,
+  before: ProofOnly<Store<Sender, Payload>>,
+) {
+  proved require lacks_just(contents.store, before, evicted)
+  proved require every entry in evicted { is_in_history(entry, contents.store.history) }
+
+  claim contents.store.keeps_entries(before) and contents.store.keeps_next_numbers(before)
+  claim every sender: Sender { contents.store.used_by(sender) == before.used_by(sender) }
+
+  while not evicted.is_empty() {
+    invariant lacks_just(contents.store, before, evicted)
+    invariant every entry in evicted { is_in_history(entry, contents.store.history) }
+
+    contents.insert(evicted.pop() else never)
+  }
+}
+
 fn items_of<Sender: Owned, Payload: Owned>(
   take entries: List<Entry<Sender, Payload>>,
 ) -> List<Item<Sender, Payload>> {
   claim result.size == (old entries).size
   claim every at, entry in old entries { identical(result[at], entry.item) }
-  claim result.sum(item => item.size) == (old entries).sum(entry => entry.item.size)
 
   var items = List<Item<Sender, Payload>>()
   for entry in take entries { items.push(entry.item) }
   items
+}
+
+pub spec fn is_within(size: Int, share: Size?) -> Bool { size <= (share else size) }
+
+// The total size of those items that are this sender's.
+pub spec fn size_from<Sender: Key + Copy + Owned, Payload: Owned>(
+  sender: Sender,
+  items: [Item<Sender, Payload>],
+) -> Int {
+  items.sum(item => if item.sender == sender { item.size } else { 0 })
 }
 
 spec fn has_none_from<Sender: Key + Copy + Owned, Payload: Owned>(
@@ -182,6 +247,11 @@ spec fn lacks_just<Sender: Key + Copy + Owned, Payload: Owned>(
 ) -> Bool {
   after.keeps_next_numbers(before)
     and after.used() == before.used() - gone.sum(entry => entry.item.size)
+    and (every sender: Sender {
+      after.used_by(sender)
+        == before.used_by(sender)
+          - gone.sum(entry => if entry.item.sender == sender { entry.item.size } else { 0 })
+    })
     and (every entry in gone {
       identical(some(entry), before.get(entry.item.sender, entry.item.number))
         and after.get(entry.item.sender, entry.item.number) is none

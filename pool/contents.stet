@@ -31,7 +31,7 @@ pub fn Contents.first_gap(self, sender: Sender) -> Int {
 
   next = @store.next_number(sender)
   proof @holds_ready(sender)
-  prove @store.get(sender, next + @ranking.ready_count(sender)) is none
+  proof @lacks_first_gap(sender)
   next + @ranking.ready_count(sender)
 }
 
@@ -45,6 +45,7 @@ pub fn Contents.is_ready(self, sender: Sender, number: Int) -> Bool {
 pub fn Contents.stamp(edit self, take item: Item<Sender, Payload>) -> Entry<Sender, Payload> {
   claim identical(result.item, old item) and is_in_history(result, @store.history)
   claim @store.keeps_entries(old @store) and @store.keeps_next_numbers(old @store)
+  claim every sender: Sender { @store.used_by(sender) == (old @store).used_by(sender) }
 
   @store.stamp(item)
 }
@@ -61,6 +62,7 @@ internal fn Contents.insert(edit self, take entry: Entry<Sender, Payload>) {
   claim identical(@store.get(item.sender, item.number), some(old entry))
   claim @store.keeps_all_but(old @store, item.sender, item.number)
   claim @store.keeps_next_numbers(old @store) and @store.used() == (old @store).used() + item.size
+  claim @store.gains_just(old @store, item.sender, item.size)
 
   sender = entry.item.sender
   number = entry.item.number
@@ -73,6 +75,7 @@ pub fn Contents.remove(edit self, sender: Sender, number: Number) -> Entry<Sende
   claim identical(result, (old @store).get(sender, number)) and @store.get(sender, number) is none
   claim @store.keeps_all_but(old @store, sender, number) and @store.keeps_next_numbers(old @store)
   claim @store.used() == (old @store).used() - (result?.item.size else 0)
+  claim @store.gains_just(old @store, sender, -(result?.item.size else 0))
 
   entry = try @store.remove(sender, number)
   @ranking.update(@store, sender, number)
@@ -107,13 +110,14 @@ internal fn Contents.weakest(self) -> Sender {
 pub fn Contents.expire(edit self, now: Moment) -> List<Item<Sender, Payload>> {
   claim @store.has_handed_back(old @store, result)
   claim are_soonest_first(result) and every item in result { has_expired(item, now) }
-  claim @store.has_none_due_by(now)
+  claim @store.has_none_due_by(now) and @store.gains_nothing(old @store)
   claim @store.used() <= (old @store).used() and @store.keeps_next_numbers(old @store)
 
   var expired = List<Item<Sender, Payload>>()
   while @store.first_due(now) is some((sender, number)) {
     decreases @store.used()
     invariant @store.has_handed_back(old @store, expired) and are_soonest_first(expired)
+    invariant @store.gains_nothing(old @store)
     invariant every item in expired {
       item.expires is some(time) and time <= now and @store.has_none_due_before(time)
     }
@@ -128,7 +132,7 @@ pub fn Contents.expire(edit self, now: Moment) -> List<Item<Sender, Payload>> {
 pub fn Contents.advance(edit self, sender: Sender, next: Int) -> List<Item<Sender, Payload>> {
   claim @store.has_handed_back(old @store, result) and are_in_order(result)
   claim every item in result { item.sender == sender and item.number < next }
-  claim @store.used() <= (old @store).used()
+  claim @store.used() <= (old @store).used() and @store.gains_nothing(old @store)
   claim @store.next_number(sender) == max((old @store).next_number(sender), next)
   claim every other: Sender {
     other == sender or @store.next_number(other) == (old @store).next_number(other)
@@ -139,6 +143,7 @@ pub fn Contents.advance(edit self, sender: Sender, next: Int) -> List<Item<Sende
   while @store.first_number(sender) is some(number) and number < next {
     decreases @store.used()
     invariant @store.has_handed_back(old @store, passed) and are_in_order(passed)
+    invariant @store.gains_nothing(old @store)
     invariant every item in passed { item.sender == sender and item.number < next }
     invariant every item in passed {
       every earlier: Int { earlier > item.number or @store.get(sender, earlier) is none }
@@ -156,6 +161,7 @@ pub fn Contents.advance(edit self, sender: Sender, next: Int) -> List<Item<Sende
 pub fn Contents.forget(edit self, sender: Sender) -> List<Item<Sender, Payload>> {
   claim @store.has_handed_back(old @store, result) and are_in_order(result)
   claim every item in result { item.sender == sender }
+  claim @store.gains_nothing(old @store)
   claim @store.queue(sender) is none and @store.used() <= (old @store).used()
   claim every other: Sender {
     other == sender or @store.next_number(other) == (old @store).next_number(other)
@@ -168,7 +174,7 @@ pub fn Contents.forget(edit self, sender: Sender) -> List<Item<Sender, Payload>>
 
 // Removes the best runs that fit in `limit`, and returns their items in the order they were chosen.
 pub fn Contents.take_batch(edit self, limit: Size) -> List<Item<Sender, Payload>> {
-  claim @store.has_served(old @store, result)
+  claim @store.has_served(old @store, result) and @store.gains_nothing(old @store)
   claim result.sum(item => item.size) <= limit
   claim (old @store).is_greedy(result, limit)
   claim @store.has_nothing_for(limit - result.sum(item => item.size))
@@ -179,6 +185,7 @@ pub fn Contents.take_batch(edit self, limit: Size) -> List<Item<Sender, Payload>
   loop {
     decreases auction.room
     invariant @store.has_served(before.store, batch)
+      and @store.gains_nothing(before.store)
       and identical(@store.history, before.store.history)
 
     // Each pass adds one run, which is the best that the store had left.

@@ -121,6 +121,7 @@ internal fn Store.insert(edit self, take entry: Entry<Sender, Payload>) {
   claim identical(@get(item.sender, item.number), some(old entry))
   claim @keeps_all_but(old self, item.sender, item.number) and @keeps_next_numbers(old self)
   claim @used() == (old self).used() + item.size
+  claim @used_by(item.sender) == (old self).used_by(item.sender) + item.size
   claim @keeps_other_queues(old self, item.sender)
 
   proof sum_le(@queues.entry_list(), each => each.value.count(), each => each.value.total_size)
@@ -136,6 +137,7 @@ pub fn Store.remove(edit self, sender: Sender, number: Number) -> Entry<Sender, 
   claim identical(result, (old self).get(sender, number)) and @get(sender, number) is none
   claim @keeps_all_but(old self, sender, number) and @keeps_next_numbers(old self)
   claim @used() == (old self).used() - (result?.item.size else 0)
+  claim @used_by(sender) == (old self).used_by(sender) - (result?.item.size else 0)
   claim @keeps_other_queues(old self, sender)
   claim if result is none { identical(@queue(sender), (old self).queue(sender)) }
 
@@ -157,7 +159,7 @@ fn Store.serve(edit self, sender: Sender) -> Item<Sender, Payload>? {
   claim identical(result, (old self).get(sender, next)?.item) and @get(sender, next) is none
   claim @keeps_all_but(old self, sender, next) and @keeps_other_queues(old self, sender)
   claim @next_number(sender) == if result is none { next } else { next + 1 }
-  claim @used() == (old self).used() - (result?.size else 0)
+  claim @used() == (old self).used() - (result?.size else 0) and @gains_nothing(old self)
 
   proof @queue_fits(sender)
   edit queue = try @queues.get(sender)
@@ -187,12 +189,13 @@ internal fn Store.serve_run(
 
   claim @has_served(before, batch) and @keeps_other_queues(old self, sender)
   claim @next_number(sender) == next + count and identical(@history, old @history)
+  claim @gains_nothing(old self)
   claim batch.size == start + count and identical(batch[..start], old batch)
   claim every at, item in batch[start..] { item.sender == sender and item.number == next + at }
 
   for done in 0..count {
     invariant @has_served(before, batch) and @keeps_other_queues(old self, sender)
-    invariant @next_number(sender) == next + done
+    invariant @next_number(sender) == next + done and @gains_nothing(old self)
     invariant batch.size == start + done and identical(batch[..start], old batch)
     invariant every at, item in batch[start..] {
       item.sender == sender and item.number == next + at
@@ -207,7 +210,7 @@ internal fn Store.skip_to(edit self, sender: Sender, next: NextNumber) {
   proved require next >= @next_number(sender) and (@first_number(sender) else next) >= next
 
   claim @next_number(sender) == next and @keeps_other_queues(old self, sender)
-  claim @keeps_entries(old self)
+  claim @keeps_entries(old self) and @gains_nothing(old self)
 
   @queues.get_or_insert_by(sender, () => Queue.new()).skip_to(next)
 }
@@ -217,7 +220,7 @@ internal fn Store.forget(edit self, sender: Sender) {
   proved require @first_number(sender) is none
 
   claim @queue(sender) is none and @keeps_other_queues(old self, sender)
-  claim @keeps_entries(old self)
+  claim @keeps_entries(old self) and @gains_nothing(old self)
 
   _ = @queues.swap_remove(sender)
 }
@@ -286,6 +289,23 @@ pub spec fn Store.has_none_due_before(self, time: Moment) -> Bool {
 pub spec fn Store.keeps_other_queues(self, before: Store<Sender, Payload>, sender: Sender) -> Bool {
   every other: Sender {
     other == sender or identical(@queue(other), before.queue(other))
+  }
+}
+
+// Whether no sender uses more than it did.
+pub spec fn Store.gains_nothing(self, before: Store<Sender, Payload>) -> Bool {
+  every sender: Sender { @used_by(sender) <= before.used_by(sender) }
+}
+
+// Whether one sender uses this much more than it did, and the others the same.
+pub spec fn Store.gains_just(
+  self,
+  before: Store<Sender, Payload>,
+  sender: Sender,
+  size: Int,
+) -> Bool {
+  every other: Sender {
+    @used_by(other) == before.used_by(other) + if other == sender { size } else { 0 }
   }
 }
 

@@ -18,6 +18,17 @@ proof fn Contents.holds_ready(self, sender: Sender) {
   }
 }
 
+proof fn Contents.lacks_first_gap(self, sender: Sender) {
+  spec gap = @store.next_number(sender) + @ranking.ready_count(sender)
+
+  claim gap <= Int.max_value() and @store.get(sender, gap) is none
+
+  prove follows(@ranking.runs(sender), @store.queue(sender))
+  prove if @ranking.runs(sender) is some(runs) {
+    @store.queue(sender) is some(queue) and runs.describes(queue)
+  }
+}
+
 proof fn Contents.has_total_of(self, sender: Sender, start: Int, run: [Item<Sender, Payload>]) {
   require run.size > 0, 0 <= start <= (@ranking.runs(sender)?.ready_count() else 0)
   require every at, item in run {

@@ -1,7 +1,7 @@
 # Notes
 
 ## Open questions about the spec
-None.
+- **May an add evict others with a bid that the same add then evicts?** Today it can, since a sender's items that were behind a gap may be evicted. In a pool of 55 with a share of 30, holding bob 0 (size 30, bid 3,000), ann 0 (10, 100) and mal 1 (10, 600), mal 0 (20, 0) fills Mal's gap, evicts ann 0 on the strength of mal 1, and then evicts mal 1. Ann has lost her place, and Mal pays 0. Instead, an add could be refused if it reaches an item that it has made ready after it has evicted another sender's. tests/harm.tests has the example.
 
 ## Rules that must always hold
 1. A batch is never larger than the size I asked for.

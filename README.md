@@ -10,7 +10,8 @@ import local/bidpool { Item, Pool }
 type Job = Item<Text, Text>  // The types of a sender and a payload.
 
 fn main() {
-  var pool = Pool<Text, Text>.new(capacity: 1000, margin_percent: 10, max_item_size: 30)
+  // A batch holds 30, so no item, and no one sender, may have more than that.
+  var pool = Pool<Text, Text>.new(capacity: 1000, max_item_size: 30, max_sender_size: 30)
   now = Clock.now()
   expires = now + 10m
 
@@ -36,8 +37,8 @@ demo/main.stet is a longer example, with replacement, eviction and expiry.
 
 | Call | What it does |
 |-|-|
-| `Pool.new(capacity, margin_percent, max_item_size)` | Makes a pool whose items' sizes add up to at most `capacity`. The margin is 10% unless you give one. Set `max_item_size` to your batch limit, so that an item that's too large for any batch can't evict others. |
-| `add(item)` | Adds or replaces an item, and returns what it `replaced` and `evicted`. It fails with `:too_large`, `:stale`, `:underbid` or `:full`. |
+| `Pool.new(capacity, margin_percent, max_item_size, max_sender_size)` | Makes a pool whose items' sizes add up to at most `capacity`. The margin is 10% unless you give one. Set `max_item_size` to your batch limit, so that an item that's too large for any batch can't evict others. `max_sender_size` is each sender's *share*: the most that its items' sizes may add up to, ready or behind a gap. There's none unless you give one. |
+| `add(item)` | Adds or replaces an item, and returns what it `replaced` and `evicted`. It fails with `:too_large`, `:stale`, `:underbid`, `:over_share` or `:full`, whichever applies first. |
 | `take_batch(limit, now)` | Drops what has expired, and removes a batch. Returns its `items` and the `expired` ones. |
 | `expire(now)` | Drops and returns what has expired. `add` doesn't look at the time, so call this first if batches are rare. |
 | `advance(sender, next_number)` | Moves a sender on, if it doesn't start at 0 or was served elsewhere. Returns the items that it passes. |
@@ -46,16 +47,24 @@ demo/main.stet is a longer example, with replacement, eviction and expiry.
 
 Numbers and bids start at 0, and sizes at 1. Check ones from outside with `Number.of`, `Bid.of` and `ItemSize.of`. A sender can be any type that can be a Map's key. A pool is a plain value in memory, and reads no clock.
 
-**A bid can evict others and never be served.** Set `expires` yourself, or leave it out, since a sender that chose its own could do that at will. Even then, a sender can let an earlier item expire, or build a run that's larger than any batch. If you don't trust your senders, limit how much each may have in the pool. The pool doesn't do that for you.
+## What one sender can cost the others
+**Set a share that's no larger than your batch limit,** so that every run fits in a batch. Without one, a sender that outbids the others by 1% can evict them all, and a run that's larger than any batch can hold its space and never be served. Set `expires` yourself too, or leave it out.
+
+Within its share, a sender can still do this harm (tests/harm.tests):
+- **Evict others with a bid that it never pays.** It can bid high just before an earlier item of its own expires. It can fill a gap with an item so large that the same add evicts the bid behind it too. Or it can replace a cheap earlier item with a larger one, which lowers its run's score until someone else evicts the bid.
+- **Evict more than it takes.** Items are evicted whole, so a small one can cost another sender a large one.
+- **Do so again.** The share limits what a sender holds at once, and not what it evicts over time.
+
+**The share doesn't help against someone with many names,** since each name gets its own. If names are free, limit them outside the pool.
 
 ## How it chooses
 An item is *ready* if the pool has every item from its sender's next number up to it. Otherwise it's held behind a gap. A *run* is a stretch of one sender's ready items, and its score is its total bid over its total size.
 
 - **A batch** repeatedly takes the best run that starts at a sender's next number and fits in the room that's left. An item that doesn't fit lifts nothing. This is greedy, so another choice of items may sometimes pay more.
 - **A replacement** has to raise the bid by the margin, and pay no less per unit of size. `:underbid` gives the least bid that does both at the size offered. `least_replacement_bid` gives it for a replacement that's no larger.
-- **Eviction** only takes a sender's last item. Those behind a gap go first, by their own bid per unit of size. Then it takes the item that ends the lowest-scoring run. If that reaches the new item, or one of its sender's that was ready before the add, the new item is refused and nothing is lost.
+- **Eviction** only takes a sender's last item. If the new item's sender is over its share, its own items go until it isn't, so it can still fill a gap. If the pool is then over its capacity, those behind a gap go first, by their own bid per unit of size. Then it takes the item that ends the lowest-scoring run. If that reaches the new item, or one of its sender's that was ready before the add, the new item is refused and nothing is lost.
 
-NOTES.md has the rules for ties, and the questions that the spec leaves open.
+NOTES.md has the rules for ties, and a question that the spec leaves open.
 
 ## What's proved
 **Batches**
@@ -65,11 +74,14 @@ NOTES.md has the rules for ties, and the questions that the spec leaves open.
 - It holds no item that has expired.
 
 **Adding**
-- An item is refused if it's over `max_item_size`, is stale, or doesn't raise the bid that it would replace by the margin. The refusal gives the first of those that applies, with the true limit, next number or least bid.
-- Any other item is accepted and evicts nothing if it has room, so `:full` is only given when there isn't room. A refusal leaves every item and next number as it was.
-- After an eviction, the sender has no later item in the pool, so eviction never creates a gap. It stops as soon as everything fits.
+- An item is refused if it's over `max_item_size`, is stale, or is a replacement that doesn't raise the bid by the margin or pays less per unit of size. The refusal gives the first of those that applies, with the true limit, next number or least bid.
+- Any other item is accepted and evicts nothing if it has room in both the pool and its sender's share. `:over_share` is only given when the item would put its sender over the share, and `:full` when it would put the pool over its capacity. If a sender with nothing behind a gap would go over its share, it's always told `:over_share`.
+- A refusal leaves every item and next number as it was.
+- A sender's own add never evicts an item of its that was ready, or lowers the bid of one.
+- While a sender is over its share, only its own items are evicted. Any other eviction is made while the pool is over its capacity, so nobody else loses an item because of the share.
+- After an eviction, the sender has no later item in the pool, so eviction never creates a gap.
 - A ready item is only evicted if nothing is left behind a gap. So an item that's behind one never evicts a ready one.
-- The items' sizes never add up to more than the capacity.
+- The items' sizes never add up to more than the capacity, and one sender's never add up to more than the share.
 
 **What leaves**
 - Every item that leaves the pool is handed back by that call, exactly once, and nothing else is.
@@ -83,17 +95,18 @@ NOTES.md has the rules for ties, and the questions that the spec leaves open.
 ### Where the proofs stop
 - They're checked with Int as the sender and the payload. They don't say how long a call takes, or how much memory.
 - A call still panics if memory runs out, if one of Stet's collections is full (a Map holds 2³² − 1 senders), or after 2⁶³ adds. Stet's own libraries aren't otherwise proved here not to panic.
-- `stet add` reports 1 call of `panic`, 15 unproved guards and 5 loops that may not terminate, because it doesn't use a package's claims for generic code. The panic is a full SortedMap, and one guard is that count of adds. The other guards are still checked at run time, but they're proved never to fail, and the loops to end. `stet prove deps` checks the package's claims in your project.
+- `stet add` reports 1 call of `panic`, 19 unproved guards and 5 loops that may not terminate, because it doesn't use a package's claims for generic code. The panic is a full SortedMap, and one guard is that count of adds. The other guards are still checked at run time, but they're proved never to fail, and the loops to end. `stet prove deps` checks the package's claims in your project.
 
 ## What's only tested
 - Which sender loses an item, among those behind a gap or among those that are ready. So is whether an item that has no room evicts others or is refused as `:full`.
+- Whether a sender that has items behind a gap, and would go over its share, loses those or is refused as `:over_share`.
 - How ties are settled, between runs, last items or deadlines.
 - The answer of `count`.
 
 These are compared with a plain model over generated histories, with sizes and bids up to the largest (tests/model.tests). test/pace.stet checks that filling and emptying the pool stay quick, whatever order the items arrive, bid and expire in. test/as_a_user.sh releases and runs the example above in a new program.
 
 ## Speed
-Adding, evicting or expiring an item usually takes time that's logarithmic in the pool's size, whatever order they come in. Replacing an item or filling a gap can take time in proportion to how many ready items that sender has, and so does each batch that serves it. A batch that ends with room to spare also glances at every other sender. An item that's refused as `:full` costs as much as the evictions that it tried.
+Adding, evicting or expiring an item usually takes time that's logarithmic in the pool's size, whatever order they come in. Replacing an item or filling a gap can take time in proportion to how many ready items that sender has, and so does each batch that serves it. A batch that ends with room to spare also glances at every other sender. An item that's refused as `:over_share` or `:full` costs as much as the evictions that it tried. A share limits how many items one sender has, and so what its replacements and batches cost.
 
 These are from test/load.stet, on one core. It takes the number of items as its argument.
 

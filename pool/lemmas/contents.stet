@@ -24,9 +24,6 @@ proof fn Contents.lacks_first_gap(self, sender: Sender) {
   claim gap <= Int.max_value() and @store.get(sender, gap) is none
 
   prove follows(@ranking.runs(sender), @store.queue(sender))
-  prove if @ranking.runs(sender) is some(runs) {
-    @store.queue(sender) is some(queue) and runs.describes(queue)
-  }
 }
 
 proof fn Contents.has_total_of(self, sender: Sender, start: Int, run: [Item<Sender, Payload>]) {

@@ -60,8 +60,10 @@ proof fn Runs.absorbing_keeps_whole_best(self, start: Int, later: Amount) {
     pays_at_most(between(@prefixes, from, at), earlier.plus(later))
   } by {
     if at <= start {
-      // A part of the earlier run pays no more than that run, which the later one only lifts.
+      // The later run only lifts the earlier one.
       sum_is_between(earlier, later)
+
+      // A part of the earlier run pays no more than that run, and so no more than both together.
       order_is_transitive(between(@prefixes, from, at), earlier, earlier.plus(later))
     } else {
       whole_lifts_most(earlier, between(@prefixes, start, at), later)

@@ -64,7 +64,7 @@ An item is *ready* if the pool has every item from its sender's next number up t
 - **A replacement** has to raise the bid by the margin, and pay no less per unit of size. `:underbid` gives the least bid that does both at the size offered. `least_replacement_bid` gives it for a replacement that's no larger.
 - **Eviction** only takes a sender's last item. If the new item's sender is over its share, its own items go until it isn't, so it can still fill a gap. If the pool is then over its capacity, those behind a gap go first, by their own bid per unit of size. Then it takes the item that ends the lowest-scoring run. If that reaches the new item, or one of its sender's that was ready before the add, the new item is refused and nothing is lost.
 
-NOTES.md has the rules for ties, and a question that the spec leaves open.
+NOTES.md has the rules for ties.
 
 ## What's proved
 **Batches**

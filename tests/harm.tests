@@ -24,7 +24,7 @@ test "a bid evicts others, and is never served because an earlier item expires" 
   expect pool.take_batch(batch_limit, deadline).items.is_empty()
 }
 
-// NOTES.md puts this to the owner.
+// Refusing this would also turn away honest senders who pay well.
 test "an add that fills a gap evicts others with a bid that it then evicts too" {
   var pool = guarded_pool(55, [
     item("bob", 0, size: 30, bid: 3000),

@@ -50,8 +50,8 @@ type Offer<Sender: Owned> {
   later_ends: List<Size>,  // Where the runs after this one end, last run first.
 }
 
-// A sender's next `count` items go in the batch.
-pub data Award<Sender: Owned> { sender: Sender, count: Size }
+// A sender's next `count` items go in the batch, which already has `start` of them.
+pub data Award<Sender: Owned> { sender: Sender, start: Size, count: Size }
 
 pub fn Auction.open(ranking: Ranking<Sender>, room: Size) -> Auction<Sender> {
   claim identical(result.ranking, ranking) and result.room == room
@@ -134,7 +134,7 @@ fn Auction.award_best(edit self) -> Award<Sender> {
   @room -= offer.size
   @won = proof_only(@won.with_entry(offer.sender, offer.end))
   enter(edit @in_play, runs, offer.sender, offer.end, offer.later_ends)
-  Award { sender: offer.sender, count: offer.end - offer.start }
+  Award { sender: offer.sender, start: offer.start, count: offer.end - offer.start }
 }
 
 fn take_best<Sender: Key + Copy + Owned>(edit offers: Heap<Offer<Sender>>) -> Offer<Sender> {
@@ -208,6 +208,7 @@ pub spec fn Auction.position(self, sender: Sender) -> Int { @won.get(sender) els
 pub spec fn Auction.has_awarded(self, before: Auction<Sender>, award: Award<Sender>) -> Bool {
   start = before.position(award.sender)
   before.ranking.runs(award.sender) is some(runs)
+    and award.start == start
     and start < start + award.count <= runs.ready_count()
     and @room == before.room - runs.between(start, start + award.count).size
     and @room < before.room

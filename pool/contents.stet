@@ -5,7 +5,10 @@ part lemmas/contents
 
 import ./amount { amount_of, pays_at_most }
 import ./auction { Auction, Award }
-import ./item { Entry, Item, Number, are_in_order, are_soonest_first, has_expired, max_total_size }
+import ./item {
+  Entry, Item, Name, Number, are_in_order, are_names_of, are_soonest_first, has_expired,
+  max_total_size,
+}
 import ./ranking { Ranking, follows }
 import ./store { Store, is_in_history }
 
@@ -16,6 +19,13 @@ pub type Contents<Sender: Key + Copy + Owned, Payload: Owned> {
   claim @ranking.agrees_with(@store.history)
   claim every sender: Sender { follows(@ranking.runs(sender), @store.queue(sender)) }
   claim every sender: Sender { @ranking.knows_gap(sender, @store.queue(sender)) }
+
+// The items for one batch, in order, and each of their senders once.
+type Choice<Sender: Owned, Payload: Owned> {
+  names: List<Name<Sender>>,
+  senders: List<Sender>,
+  items: ProofOnly<List<Item<Sender, Payload>>>,
+}
 
 pub fn Contents.new() -> Contents<Sender, Payload> {
   claim result.store.used() == 0 and every sender: Sender { result.store.queue(sender) is none }
@@ -177,62 +187,56 @@ pub fn Contents.take_batch(edit self, limit: Size) -> List<Item<Sender, Payload>
   claim @store.has_served(old @store, result) and @store.gains_nothing(old @store)
   claim result.sum(item => item.size) <= limit
   claim (old @store).is_greedy(result, limit)
-  claim @store.has_nothing_for(limit - result.sum(item => item.size))
+  claim (old @store).has_nothing_after(result, limit)
 
-  spec before = old self
-  var batch = List<Item<Sender, Payload>>(), served = Set<Sender>()
+  choice = @choose(limit)
+  batch = @store.serve_all(choice.names, choice.items)
+  @ranking.update_all(@store, choice.senders)
+  batch
+}
+
+// Finds the best runs that fit in `limit`.
+fn Contents.choose(self, limit: Size) -> Choice<Sender, Payload> {
+  claim are_names_of(result.names, result.items) and @store.can_serve(result.items)
+  claim every item in result.items { result.senders.has(item.sender) }
+  claim result.items.sum(item => item.size) <= limit and @store.is_greedy(result.items, limit)
+  claim @store.has_nothing_after(result.items, limit)
+
+  spec var batch = List<Item<Sender, Payload>>()
+  var names = List<Name<Sender>>(), senders = List<Sender>()
   var auction = Auction.open(@ranking, limit)
   loop {
     decreases auction.room
-    invariant @store.has_served(before.store, batch)
-      and @store.gains_nothing(before.store)
-      and identical(@store.history, before.store.history)
+    invariant are_names_of(names, batch) and @store.can_serve(batch)
+    invariant every item in batch { senders.has(item.sender) }
 
     // Each pass adds one run, which is the best that the store had left.
-    invariant before.store.is_greedy(batch, limit)
-    invariant identical(auction.ranking, before.ranking)
+    invariant @store.is_greedy(batch, limit)
+    invariant identical(auction.ranking, @ranking)
     invariant auction.room == limit - batch.sum(item => item.size)
     invariant every sender: Sender {
-      @store.next_number(sender) == before.store.next_number(sender) + auction.position(sender)
-    }
-
-    invariant every sender: Sender {
-      auction.position(sender) <= (before.ranking.runs(sender)?.ready_count() else 0)
-    }
-
-    invariant every sender: Sender {
-      served.has(sender) or identical(@store.queue(sender), before.store.queue(sender))
+      auction.position(sender) == batch.count(item => item.sender == sender)
+        and auction.position(sender) <= (@ranking.runs(sender)?.ready_count() else 0)
     }
 
     spec earlier = auction
-    spec start = batch.size
     award = auction.next_award() else break
-    proof before.holds_ready(award.sender)
-    @store.serve_run(award.sender, award.count, edit batch, proof_only(before.store))
-    proof before.has_total_of(award.sender, earlier.position(award.sender), batch[start..])
-    proof before.award_is_best_run(earlier, award, batch[..start], batch[start..], limit)
-    served.add(award.sender)
+    proof @holds_ready(award.sender)
+    proof @lacks_first_gap(award.sender)
+    first = @store.next_number(award.sender) + award.start
+    run = @store.name_run(award.sender, first, award.count, edit names)
+    proof @has_total_of(award.sender, award.start, run)
+    proof @award_is_best_run(earlier, award, batch, run, limit)
+    proof @store.stays_greedy(batch, run, limit)
+    spec batch = batch + run
+    if award.start == 0 { senders.push(award.sender) }
   }
 
-  prove every sender: Sender {
-    if @store.get(sender, @store.next_number(sender)) is some(entry) {
-      entry.item.size > auction.room
-    }
+  prove every left: Item<Sender, Payload> {
+    if @store.is_next_run(batch, [left]) { left.size > auction.room }
   } by {
-    if @store.get(sender, @store.next_number(sender)) is some(entry) {
-      before.has_total_of(sender, auction.position(sender), [entry.item])
-    }
+    @has_total_of(left.sender, auction.position(left.sender), [left])
   }
 
-  for sender in served {
-    invariant every other: Sender {
-      _rest.has(other)
-        or (follows(@ranking.runs(other), @store.queue(other))
-          and @ranking.knows_gap(other, @store.queue(other)))
-    }
-
-    @ranking.update(@store, sender, 0)
-  }
-
-  batch
+  Choice { names, senders, items: proof_only(batch) }
 }

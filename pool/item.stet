@@ -26,6 +26,18 @@ pub data Item<Sender: Owned, Payload: Owned> {
 // An item, and its place in the order that items arrived in, which settles ties.
 pub data Entry<Sender: Owned, Payload: Owned> { item: Item<Sender, Payload>, arrival: Arrival }
 
+// An item's sender and number.
+pub type Name<Sender: Owned> = (Sender, Int)
+
+pub spec fn are_names_of<Sender: Key + Owned, Payload: Owned>(
+  names: [Name<Sender>],
+  items: [Item<Sender, Payload>],
+) -> Bool {
+  names.size == items.size and every at in 0..names.size {
+    names[at].0 == items[at].sender and names[at].1 == items[at].number
+  }
+}
+
 // No two of these items have the same sender and number.
 pub spec fn are_distinct<Sender: Key + Owned, Payload: Owned>(
   items: [Item<Sender, Payload>],

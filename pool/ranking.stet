@@ -128,6 +128,35 @@ internal fn Ranking.update<Sender: Key + Copy + Owned, Payload: Owned>(
   }
 }
 
+// Scores these senders afresh. They have to be the only ones whose queues have changed.
+internal fn Ranking.update_all<Sender: Key + Copy + Owned, Payload: Owned>(
+  edit self,
+  store: Store<Sender, Payload>,
+  senders: [Sender],
+) {
+  proved require @agrees_with(store.history)
+  proved require every sender: Sender { senders.has(sender) or @knows(sender, store.queue(sender)) }
+
+  claim @agrees_with(store.history) and every sender: Sender { @knows(sender, store.queue(sender)) }
+
+  for at, sender in senders {
+    invariant @agrees_with(store.history)
+    invariant every other: Sender {
+      senders[at..].has(other) or @knows(other, store.queue(other))
+    }
+
+    @update(store, sender, 0)
+  }
+}
+
+pub spec fn Ranking.knows<Sender: Key + Copy + Owned, Payload: Owned>(
+  self,
+  sender: Sender,
+  queue: Queue<Sender, Payload>?,
+) -> Bool {
+  follows(@runs(sender), queue) and @knows_gap(sender, queue)
+}
+
 // Whether a sender's runs are up to date with its queue.
 pub spec fn follows<Sender: Owned, Payload: Owned>(
   runs: Runs?,

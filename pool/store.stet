@@ -2,7 +2,9 @@
 
 import ./amount { amount_of, pays_at_most }
 import ./deadlines { Deadlines, is_key_of }
-import ./item { Entry, Item, NextNumber, Number, are_distinct, has_expired, max_total_size }
+import ./item {
+  Entry, Item, Name, NextNumber, Number, are_distinct, are_names_of, has_expired, max_total_size,
+}
 import ./queue { Queue }
 import ./totals { Totals }
 
@@ -91,6 +93,48 @@ pub fn Store.first_due(self, now: Moment) -> (Sender, Number)? {
   @deadlines.first_due(now)
 }
 
+// Adds the names of `count` of a sender's items, from the number `first` on. Only proofs get the
+// items themselves.
+internal fn Store.name_run(
+  self,
+  sender: Sender,
+  first: Int,
+  count: Size,
+  edit names: List<Name<Sender>>,
+) -> ProofOnly<List<Item<Sender, Payload>>> {
+  spec start = (old names).size
+
+  proved require every number: Int {
+    if first <= number < first + count { @get(sender, number) is not none }
+  }
+
+  claim result.size == count
+    and names.size == start + count
+    and identical(names[..start], old names)
+  claim every at in start..names.size {
+    names[at].0 == sender and names[at].1 == first + at - start
+  }
+
+  claim every at, item in result { identical(@get(sender, first + at)?.item, some(item)) }
+
+  spec var run = List<Item<Sender, Payload>>()
+  for done in 0..count {
+    invariant run.size == done
+      and names.size == start + done
+      and identical(names[..start], old names)
+    invariant every at in start..names.size {
+      names[at].0 == sender and names[at].1 == first + at - start
+    }
+
+    invariant every at, item in run { identical(@get(sender, first + at)?.item, some(item)) }
+
+    spec run = run + [(@get(sender, first + done) else never).item]
+    names.push((sender, first + done))
+  }
+
+  proof_only(run)
+}
+
 // Gives an item its place in the order of arrival. It isn't added yet.
 pub fn Store.stamp(edit self, take item: Item<Sender, Payload>) -> Entry<Sender, Payload> {
   claim identical(result.item, old item) and is_in_history(result, @history)
@@ -169,40 +213,27 @@ fn Store.serve(edit self, sender: Sender) -> Item<Sender, Payload>? {
   entry.item
 }
 
-// Adds a sender's next `count` items to a batch that's being taken from the store `before`.
-internal fn Store.serve_run(
+// Removes the items of a batch that has been chosen, and moves their senders past them.
+internal fn Store.serve_all(
   edit self,
-  sender: Sender,
-  count: Size,
-  edit batch: List<Item<Sender, Payload>>,
-  before: ProofOnly<Store<Sender, Payload>>,
-) {
-  spec next = (old self).next_number(sender)
-  spec start = (old batch).size
+  names: [Name<Sender>],
+  chosen: ProofOnly<List<Item<Sender, Payload>>>,
+) -> List<Item<Sender, Payload>> {
+  proved require are_names_of(names, chosen) and @can_serve(chosen)
 
-  proved require @has_served(before, batch)
-  proved require every number: Int {
-    if @next_number(sender) <= number < @next_number(sender) + count {
-      before.get(sender, number) is not none
-    }
+  claim identical(result, chosen) and @has_served(old self, result)
+  claim identical(@history, old @history) and @gains_nothing(old self)
+  claim @keeps_queues_outside(old self, result)
+
+  var batch = List<Item<Sender, Payload>>()
+  for at, name in names {
+    invariant identical(batch, chosen[..at]) and @has_served(old self, batch)
+    invariant @gains_nothing(old self) and @keeps_queues_outside(old self, batch)
+
+    batch.push(@serve(name.0) else never)
   }
 
-  claim @has_served(before, batch) and @keeps_other_queues(old self, sender)
-  claim @next_number(sender) == next + count and identical(@history, old @history)
-  claim @gains_nothing(old self)
-  claim batch.size == start + count and identical(batch[..start], old batch)
-  claim every at, item in batch[start..] { item.sender == sender and item.number == next + at }
-
-  for done in 0..count {
-    invariant @has_served(before, batch) and @keeps_other_queues(old self, sender)
-    invariant @next_number(sender) == next + done and @gains_nothing(old self)
-    invariant batch.size == start + done and identical(batch[..start], old batch)
-    invariant every at, item in batch[start..] {
-      item.sender == sender and item.number == next + at
-    }
-
-    batch.push(@serve(sender) else never)
-  }
+  batch
 }
 
 // Moves a sender on to a later number. No entry may be left before it.
@@ -229,6 +260,20 @@ pub proof fn Store.queue_fits(self, sender: Sender) {
   claim if @queue(sender) is some(queue) {
     queue.total_size <= @used() and queue.count() <= @count()
   }
+}
+
+pub proof fn Store.stays_greedy(
+  self,
+  batch: [Item<Sender, Payload>],
+  run: [Item<Sender, Payload>],
+  limit: Int,
+) {
+  require @is_greedy(batch, limit), @is_best_run(batch, run, limit), run.size > 0
+
+  claim @is_greedy(batch + run, limit)
+
+  prove identical((batch + run)[..batch.size], batch)
+    and identical((batch + run)[batch.size..], run)
 }
 
 pub proof fn Store.has_items_if_used(self) {
@@ -292,6 +337,17 @@ pub spec fn Store.keeps_other_queues(self, before: Store<Sender, Payload>, sende
   }
 }
 
+// Whether the senders that have no item in the batch are as they were.
+pub spec fn Store.keeps_queues_outside(
+  self,
+  before: Store<Sender, Payload>,
+  batch: [Item<Sender, Payload>],
+) -> Bool {
+  every sender: Sender {
+    identical(@queue(sender), before.queue(sender)) or any item in batch { item.sender == sender }
+  }
+}
+
 // Whether no sender uses more than it did.
 pub spec fn Store.gains_nothing(self, before: Store<Sender, Payload>) -> Bool {
   every sender: Sender { @used_by(sender) <= before.used_by(sender) }
@@ -349,6 +405,12 @@ pub spec fn Store.has_served(
     }
 }
 
+// Whether these items are all here, and can be served in this order.
+pub spec fn Store.can_serve(self, batch: [Item<Sender, Payload>]) -> Bool {
+  @is_in_sequence(batch)
+    and every item in batch { identical(@get(item.sender, item.number)?.item, some(item)) }
+}
+
 // Whether these items are one sender's, and are next in its sequence once `served` has gone.
 pub spec fn Store.is_next_run(
   self,
@@ -388,10 +450,10 @@ pub spec fn Store.is_greedy(self, batch: [Item<Sender, Payload>], limit: Int) ->
   }
 }
 
-// Whether no sender's next item would fit in this much room.
-pub spec fn Store.has_nothing_for(self, room: Int) -> Bool {
-  every sender: Sender {
-    if @get(sender, @next_number(sender)) is some(entry) { entry.item.size > room }
+// Whether no sender's next item would fit after the batch.
+pub spec fn Store.has_nothing_after(self, batch: [Item<Sender, Payload>], limit: Int) -> Bool {
+  every left: Item<Sender, Payload> {
+    if @is_next_run(batch, [left]) { batch.sum(item => item.size) + left.size > limit }
   }
 }
 

@@ -8,7 +8,7 @@ proof fn Auction.best_offer_is_best(self) {
 
   spec best = @in_play.items()[0]
 
-  claim @is_best(Award { sender: best.sender, count: best.end - best.start })
+  claim @is_best(Award { sender: best.sender, start: best.start, count: best.end - best.start })
 
   heap_root_is_minimum(@in_play.items(), is_better)
   if @ranking.runs(best.sender) is some(best_runs) {

@@ -32,7 +32,7 @@ pub fn admit<Sender: Key + Copy + Owned, Payload: Owned>(
   spec sender_needs = before.used_by(item.sender) - (held?.size else 0) + item.size
   spec is_over_share = not is_within(sender_needs, share)
 
-  claim contents.store.keeps_next_numbers(before)
+  claim contents.store.keeps_progress(before)
   claim if succeeds {
     contents.store.used() <= capacity
       and is_within(contents.store.used_by(item.sender), share)
@@ -199,7 +199,7 @@ fn put_back<Sender: Key + Copy + Owned, Payload: Owned>(
   proved require lacks_just(contents.store, before, evicted)
   proved require every entry in evicted { is_in_history(entry, contents.store.history) }
 
-  claim contents.store.keeps_entries(before) and contents.store.keeps_next_numbers(before)
+  claim contents.store.keeps_entries(before) and contents.store.keeps_progress(before)
   claim every sender: Sender { contents.store.used_by(sender) == before.used_by(sender) }
 
   while not evicted.is_empty() {
@@ -245,7 +245,7 @@ spec fn lacks_just<Sender: Key + Copy + Owned, Payload: Owned>(
   before: Store<Sender, Payload>,
   gone: [Entry<Sender, Payload>],
 ) -> Bool {
-  after.keeps_next_numbers(before)
+  after.keeps_progress(before)
     and after.used() == before.used() - gone.sum(entry => entry.item.size)
     and (every sender: Sender {
       after.used_by(sender)

@@ -54,7 +54,7 @@ pub fn Contents.is_ready(self, sender: Sender, number: Int) -> Bool {
 // Gives an item its place in the order of arrival. It isn't added yet.
 pub fn Contents.stamp(edit self, take item: Item<Sender, Payload>) -> Entry<Sender, Payload> {
   claim identical(result.item, old item) and is_in_history(result, @store.history)
-  claim @store.keeps_entries(old @store) and @store.keeps_next_numbers(old @store)
+  claim @store.keeps_entries(old @store) and @store.keeps_progress(old @store)
   claim every sender: Sender { @store.used_by(sender) == (old @store).used_by(sender) }
 
   @store.stamp(item)
@@ -71,7 +71,7 @@ internal fn Contents.insert(edit self, take entry: Entry<Sender, Payload>) {
 
   claim identical(@store.get(item.sender, item.number), some(old entry))
   claim @store.keeps_all_but(old @store, item.sender, item.number)
-  claim @store.keeps_next_numbers(old @store) and @store.used() == (old @store).used() + item.size
+  claim @store.keeps_progress(old @store) and @store.used() == (old @store).used() + item.size
   claim @store.gains_just(old @store, item.sender, item.size)
 
   sender = entry.item.sender
@@ -81,9 +81,11 @@ internal fn Contents.insert(edit self, take entry: Entry<Sender, Payload>) {
 }
 
 // Removes an entry without serving it, so its number is free again.
-pub fn Contents.remove(edit self, sender: Sender, number: Number) -> Entry<Sender, Payload>? {
+internal fn Contents.remove(edit self, sender: Sender, number: Number) -> Entry<Sender, Payload>? {
+  proved require number >= @store.unreserved(sender)
+
   claim identical(result, (old @store).get(sender, number)) and @store.get(sender, number) is none
-  claim @store.keeps_all_but(old @store, sender, number) and @store.keeps_next_numbers(old @store)
+  claim @store.keeps_all_but(old @store, sender, number) and @store.keeps_progress(old @store)
   claim @store.used() == (old @store).used() - (result?.item.size else 0)
   claim @store.gains_just(old @store, sender, -(result?.item.size else 0))
 
@@ -121,7 +123,7 @@ pub fn Contents.expire(edit self, now: Moment) -> List<Item<Sender, Payload>> {
   claim @store.has_handed_back(old @store, result)
   claim are_soonest_first(result) and every item in result { has_expired(item, now) }
   claim @store.has_none_due_by(now) and @store.gains_nothing(old @store)
-  claim @store.used() <= (old @store).used() and @store.keeps_next_numbers(old @store)
+  claim @store.used() <= (old @store).used() and @store.keeps_progress(old @store)
 
   var expired = List<Item<Sender, Payload>>()
   while @store.first_due(now) is some((sender, number)) {

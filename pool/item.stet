@@ -8,6 +8,7 @@ pub type NextNumber = Int where it >= 0
 pub type ItemSize = Size where it > 0
 pub type Bid = Int where it >= 0
 pub type Arrival = Int where it >= 0
+pub type BatchId = Int
 
 // The most that a pool ever holds: its capacity, and a newcomer that it's making room for.
 pub const max_total_size = 1 << 57

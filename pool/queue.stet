@@ -1,12 +1,14 @@
 // One sender's items, in the order of their numbers.
 
 import sorted { SortedMap }
-import ./item { Entry, NextNumber, Number, TotalSize, max_total_size }
+import ./item { BatchId, Entry, NextNumber, Number, TotalSize, max_total_size }
 
 // Items arrive and expire in any order, so a change in the middle has to be as quick as one at the
 // end.
 pub type Queue<Sender: Owned, Payload: Owned> {
-  pub readonly next: NextNumber,  // The number that has to be served next.
+  pub readonly next: NextNumber,        // The number that has to be served next.
+  pub readonly unreserved: NextNumber,  // The entries before this number are reserved.
+  batch: BatchId,                       // What they're reserved for, if there are any.
   pub readonly total_size: TotalSize,
   by_number: SortedMap<Int, Entry<Sender, Payload>>,
   peak: Size,  // The most entries that it has held since it last gave memory back.
@@ -18,6 +20,8 @@ pub type Queue<Sender: Owned, Payload: Owned> {
       entry.item.number == number and number >= @next
     }
   }
+  claim @next <= @unreserved
+  claim every number in @next..@unreserved { @by_number.value_of(number) is not none }
 
 pub spec fn Queue.entries(self) -> List<sorted.Entry<Int, Entry<Sender, Payload>>> {
   @by_number.entries()
@@ -26,9 +30,9 @@ pub spec fn Queue.entries(self) -> List<sorted.Entry<Int, Entry<Sender, Payload>
 pub spec fn Queue.count(self) -> Int { @entries().size }
 
 pub fn Queue.new() -> Queue<Sender, Payload> {
-  claim result.next == 0 and result.is_empty()
+  claim result.next == 0 and result.unreserved == 0 and result.is_empty()
 
-  Queue { next: 0, total_size: 0, by_number: SortedMap.new(), peak: 0 }
+  Queue { next: 0, unreserved: 0, batch: 0, total_size: 0, by_number: SortedMap.new(), peak: 0 }
 }
 
 pub fn Queue.is_empty(self) -> Bool {
@@ -37,6 +41,11 @@ pub fn Queue.is_empty(self) -> Bool {
 
   prove if @entries().first() is some(first) { @get(first.key) is not none }
   @by_number.is_empty()
+}
+
+// The batch that has reserved the first entries, if one has.
+pub fn Queue.holder(self) -> BatchId? {
+  if @next < @unreserved { @batch } else { none }
 }
 
 pub fn Queue.get(self, number: Int) -> read Entry<Sender, Payload>? {
@@ -85,7 +94,7 @@ internal fn Queue.insert(edit self, take entry: Entry<Sender, Payload>) {
   proved require @total_size + entry.item.size <= max_total_size
 
   claim identical(@get((old entry).item.number), some(old entry))
-  claim @keeps_all_but(old self, (old entry).item.number) and @next == old @next
+  claim @keeps_all_but(old self, (old entry).item.number) and @keeps_progress(old self)
   claim @total_size == old @total_size + (old entry).item.size
   claim @count() == (old self).count() + 1
 
@@ -94,9 +103,11 @@ internal fn Queue.insert(edit self, take entry: Entry<Sender, Payload>) {
   @peak = max(@peak, @by_number.size)
 }
 
-pub fn Queue.remove(edit self, number: Int) -> Entry<Sender, Payload>? {
+internal fn Queue.remove(edit self, number: Int) -> Entry<Sender, Payload>? {
+  proved require number >= @unreserved
+
   claim identical(result, (old self).get(number)) and @get(number) is none
-  claim @keeps_all_but(old self, number) and @next == old @next
+  claim @keeps_all_but(old self, number) and @keeps_progress(old self)
   claim @total_size == old @total_size - (result?.item.size else 0)
   claim @count() == (old self).count() - if result is none { 0 } else { 1 }
   claim if result is none { identical(self, old self) }
@@ -104,13 +115,7 @@ pub fn Queue.remove(edit self, number: Int) -> Entry<Sender, Payload>? {
   if not @by_number.has(number) { return none }
   entry = @by_number.remove(number) else never
   @total_size -= entry.item.size
-
-  // Otherwise senders could fill the pool in turn, and each keep far more memory than it needs.
-  if @by_number.size * 4 < @peak {
-    shrink_to_fit(edit @by_number)
-    @peak = @by_number.size
-  }
-
+  give_back_memory(edit @by_number, edit @peak)
   entry
 }
 
@@ -121,10 +126,33 @@ pub fn Queue.serve(edit self) -> Entry<Sender, Payload>? {
   claim @total_size == old @total_size - (result?.item.size else 0)
   claim @count() == (old self).count() - if result is none { 0 } else { 1 }
   claim @next == old @next + if result is none { 0 } else { 1 }
+  claim @keeps_later_reserved(old self)
 
-  entry = try @remove(@next)
+  if not @by_number.has(@next) { return none }
+  entry = @by_number.remove(@next) else never
+  @total_size -= entry.item.size
   @next = entry.item.number + 1
+  @unreserved = max(@unreserved, @next)
+  give_back_memory(edit @by_number, edit @peak)
   entry
+}
+
+// Reserves the first entry that isn't reserved yet.
+internal fn Queue.reserve(edit self, batch: BatchId) {
+  proved require @get(@unreserved) is not none and (@holder() else batch) == batch
+
+  claim @unreserved == old @unreserved + 1 and @holder() == batch
+  claim @next == old @next and identical(@by_number, old @by_number)
+
+  @unreserved += 1
+  @batch = batch
+}
+
+// Leaves no entry reserved.
+pub fn Queue.release(edit self) {
+  claim @unreserved == @next and @next == old @next and identical(@by_number, old @by_number)
+
+  @unreserved = @next
 }
 
 // Moves on to a later number. No entry may be left before it.
@@ -132,8 +160,23 @@ internal fn Queue.skip_to(edit self, number: NextNumber) {
   proved require number >= @next and (@first()?.item.number else number) >= number
 
   claim @next == number and identical(@by_number, old @by_number)
+  claim @keeps_later_reserved(old self)
 
   @next = number
+  @unreserved = max(@unreserved, number)
+}
+
+// Otherwise senders could fill the pool in turn, and each keep far more memory than it needs.
+fn give_back_memory<Sender: Owned, Payload: Owned>(
+  edit map: SortedMap<Int, Entry<Sender, Payload>>,
+  edit peak: Size,
+) {
+  proved require map.is_valid()
+
+  if map.size * 4 < peak {
+    shrink_to_fit(edit map)
+    peak = map.size
+  }
 }
 
 // A SortedMap's blocks keep their memory until they're empty, so this moves the entries to new
@@ -181,4 +224,13 @@ pub proof fn Queue.ready_by_numbers(self, count: Int) {
 
 pub spec fn Queue.keeps_all_but(self, before: Queue<Sender, Payload>, number: Int) -> Bool {
   every other: Int { other == number or identical(@get(other), before.get(other)) }
+}
+
+pub spec fn Queue.keeps_progress(self, before: Queue<Sender, Payload>) -> Bool {
+  @next == before.next and @unreserved == before.unreserved and @batch == before.batch
+}
+
+// Whether just those entries are reserved that were, and that the next number hasn't passed.
+pub spec fn Queue.keeps_later_reserved(self, before: Queue<Sender, Payload>) -> Bool {
+  @unreserved == max(before.unreserved, @next) and @batch == before.batch
 }

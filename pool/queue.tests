@@ -55,3 +55,12 @@ test "the total size follows the entries that come and go" {
   expect queue.remove(7) is not none and queue.total_size == 1
   expect queue.remove(7) is none and queue.total_size == 1
 }
+
+test "a batch holds a queue until its last reserved entry has gone" {
+  var queue = queue_of([0, 1, 2])
+  for _ in 0..2 { queue.reserve(7) }
+  expect queue.holder() == 7 and queue.next == 0 and queue.total_size == 3
+  expect queue.serve()?.item.number == 0 and queue.holder() == 7
+  expect queue.serve()?.item.number == 1 and queue.holder() is none
+  expect queue.serve()?.item.number == 2 and queue.unreserved == 3
+}

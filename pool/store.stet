@@ -3,7 +3,8 @@
 import ./amount { amount_of, pays_at_most }
 import ./deadlines { Deadlines, is_key_of }
 import ./item {
-  Entry, Item, Name, NextNumber, Number, are_distinct, are_names_of, has_expired, max_total_size,
+  BatchId, Entry, Item, Name, NextNumber, Number, are_distinct, are_names_of, has_expired,
+  max_total_size,
 }
 import ./queue { Queue }
 import ./totals { Totals }
@@ -11,7 +12,7 @@ import ./totals { Totals }
 pub type Store<Sender: Key + Copy + Owned, Payload: Owned> {
   queues: Map<Sender, Queue<Sender, Payload>>,
   totals: Totals,
-  deadlines: Deadlines<Sender>,
+  deadlines: Deadlines<Sender>,  // Leaves out reserved entries, so expiry needn't pass over them.
   arrivals: Int,
 
   // The sender and number of every item that has ever arrived, by its arrival. The indexes tell
@@ -28,7 +29,7 @@ pub type Store<Sender: Key + Copy + Owned, Payload: Owned> {
     every number: Int {
       if entry_in(@queues, sender, number) is some(entry) {
         is_in_history(entry, @history)
-          and if entry.item.expires is some(time) {
+          and if entry.item.expires is some(time) and number >= unreserved_in(@queues, sender) {
             identical(@deadlines.get((time, entry.arrival)), some((sender, entry.item.number)))
           }
       }
@@ -36,7 +37,9 @@ pub type Store<Sender: Key + Copy + Owned, Payload: Owned> {
   }
   claim every key: (Moment, Int) {
     if @deadlines.get(key) is some((sender, number)) {
-      entry_in(@queues, sender, number) is some(entry) and is_key_of(key, entry)
+      entry_in(@queues, sender, number) is some(entry)
+        and is_key_of(key, entry)
+        and number >= unreserved_in(@queues, sender)
     }
   }
 
@@ -63,6 +66,18 @@ pub fn Store.queue(self, sender: Sender) -> read Queue<Sender, Payload>? { @queu
 
 pub fn Store.next_number(self, sender: Sender) -> NextNumber { @queue(sender)?.next else 0 }
 
+// A sender's items before this number are reserved. If none is, it's the next number.
+pub fn Store.unreserved(self, sender: Sender) -> NextNumber { @queue(sender)?.unreserved else 0 }
+
+// The batch that has reserved some of a sender's items, if one has.
+pub fn Store.holder(self, sender: Sender) -> BatchId? { (try @queue(sender)).holder() }
+
+// The batch that has reserved this item, if one has.
+pub fn Store.batch_of(self, sender: Sender, number: Int) -> BatchId? {
+  queue = try @queue(sender)
+  if queue.next <= number < queue.unreserved { queue.holder() } else { none }
+}
+
 pub fn Store.get(self, sender: Sender, number: Int) -> read Entry<Sender, Payload>? {
   claim if result is some(entry) {
     entry.item.sender == sender
@@ -85,7 +100,10 @@ pub fn Store.last_number(self, sender: Sender) -> Number? {
 // Returns the sender and number of the entry that expires first, if it has by `now`.
 pub fn Store.first_due(self, now: Moment) -> (Sender, Number)? {
   claim if result is some((sender, number)) {
-    @get(sender, number)?.item.expires is some(time) and time <= now and @has_none_due_before(time)
+    @get(sender, number)?.item.expires is some(time)
+      and time <= now
+      and @has_none_due_before(time)
+      and number >= @unreserved(sender)
   } else {
     @has_none_due_by(now)
   }
@@ -163,7 +181,7 @@ internal fn Store.insert(edit self, take entry: Entry<Sender, Payload>) {
   spec item = (old entry).item
 
   claim identical(@get(item.sender, item.number), some(old entry))
-  claim @keeps_all_but(old self, item.sender, item.number) and @keeps_next_numbers(old self)
+  claim @keeps_all_but(old self, item.sender, item.number) and @keeps_progress(old self)
   claim @used() == (old self).used() + item.size
   claim @used_by(item.sender) == (old self).used_by(item.sender) + item.size
   claim @keeps_other_queues(old self, item.sender)
@@ -177,9 +195,11 @@ internal fn Store.insert(edit self, take entry: Entry<Sender, Payload>) {
 }
 
 // Removes an entry without serving it, so its number is free again.
-pub fn Store.remove(edit self, sender: Sender, number: Number) -> Entry<Sender, Payload>? {
+internal fn Store.remove(edit self, sender: Sender, number: Number) -> Entry<Sender, Payload>? {
+  proved require number >= @unreserved(sender)
+
   claim identical(result, (old self).get(sender, number)) and @get(sender, number) is none
-  claim @keeps_all_but(old self, sender, number) and @keeps_next_numbers(old self)
+  claim @keeps_all_but(old self, sender, number) and @keeps_progress(old self)
   claim @used() == (old self).used() - (result?.item.size else 0)
   claim @used_by(sender) == (old self).used_by(sender) - (result?.item.size else 0)
   claim @keeps_other_queues(old self, sender)
@@ -197,13 +217,14 @@ pub fn Store.remove(edit self, sender: Sender, number: Number) -> Entry<Sender, 
 }
 
 // Removes a sender's next item, if it's here, and moves on to the number after it.
-fn Store.serve(edit self, sender: Sender) -> Item<Sender, Payload>? {
+pub fn Store.serve(edit self, sender: Sender) -> Item<Sender, Payload>? {
   spec next = (old self).next_number(sender)
 
   claim identical(result, (old self).get(sender, next)?.item) and @get(sender, next) is none
   claim @keeps_all_but(old self, sender, next) and @keeps_other_queues(old self, sender)
   claim @next_number(sender) == if result is none { next } else { next + 1 }
   claim @used() == (old self).used() - (result?.size else 0) and @gains_nothing(old self)
+  claim @keeps_later_reserved(old self)
 
   proof @queue_fits(sender)
   edit queue = try @queues.get(sender)
@@ -223,12 +244,13 @@ internal fn Store.serve_all(
 
   claim identical(result, chosen) and @has_served(old self, result)
   claim identical(@history, old @history) and @gains_nothing(old self)
-  claim @keeps_queues_outside(old self, result)
+  claim @keeps_queues_outside(old self, result) and @keeps_later_reserved(old self)
 
   var batch = List<Item<Sender, Payload>>()
   for at, name in names {
     invariant identical(batch, chosen[..at]) and @has_served(old self, batch)
     invariant @gains_nothing(old self) and @keeps_queues_outside(old self, batch)
+    invariant @keeps_later_reserved(old self)
 
     batch.push(@serve(name.0) else never)
   }
@@ -236,12 +258,36 @@ internal fn Store.serve_all(
   batch
 }
 
+// Reserves a sender's first item that isn't reserved yet.
+fn Store.reserve(edit self, sender: Sender, batch: BatchId) {
+  proved require @get(sender, @unreserved(sender)) is not none
+  proved require (@holder(sender) else batch) == batch
+
+  claim @unreserved(sender) == (old self).unreserved(sender) + 1 and @holder(sender) == batch
+  claim @keeps_items(old self) and @keeps_other_queues(old self, sender)
+
+  edit queue = @queues[sender]
+  @deadlines.remove(queue.get(queue.unreserved) else never)
+  queue.reserve(batch)
+}
+
+// Leaves none of a sender's items reserved, so they can expire again.
+internal fn Store.release(edit self, sender: Sender) {
+  proved require @holder(sender) is not none
+
+  claim @holder(sender) is none and @keeps_items(old self) and @keeps_other_queues(old self, sender)
+
+  edit queue = @queues[sender]
+  for number in queue.next..queue.unreserved { @deadlines.add(queue.get(number) else never) }
+  queue.release()
+}
+
 // Moves a sender on to a later number. No entry may be left before it.
 internal fn Store.skip_to(edit self, sender: Sender, next: NextNumber) {
   proved require next >= @next_number(sender) and (@first_number(sender) else next) >= next
 
   claim @next_number(sender) == next and @keeps_other_queues(old self, sender)
-  claim @keeps_entries(old self) and @gains_nothing(old self)
+  claim @keeps_entries(old self) and @gains_nothing(old self) and @keeps_later_reserved(old self)
 
   @queues.get_or_insert_by(sender, () => Queue.new()).skip_to(next)
 }
@@ -294,6 +340,13 @@ spec fn entry_in<Sender: Key + Copy + Owned, Payload: Owned>(
   (try queues.get(sender)).get(number)
 }
 
+spec fn unreserved_in<Sender: Key + Copy + Owned, Payload: Owned>(
+  queues: Map<Sender, Queue<Sender, Payload>>,
+  sender: Sender,
+) -> Int {
+  queues.get(sender)?.unreserved else 0
+}
+
 pub spec fn is_in_history<Sender: Key + Copy + Owned, Payload: Owned>(
   entry: Entry<Sender, Payload>,
   history: SpecMap<Int, (Sender, Number)>,
@@ -318,7 +371,9 @@ pub spec fn Store.has_no_gap(self, sender: Sender) -> Bool {
 pub spec fn Store.has_none_due_by(self, now: Moment) -> Bool {
   every sender: Sender {
     every number: Int {
-      if @get(sender, number) is some(entry) { not has_expired(entry.item, now) }
+      if @get(sender, number) is some(entry) and number >= @unreserved(sender) {
+        not has_expired(entry.item, now)
+      }
     }
   }
 }
@@ -326,7 +381,9 @@ pub spec fn Store.has_none_due_by(self, now: Moment) -> Bool {
 pub spec fn Store.has_none_due_before(self, time: Moment) -> Bool {
   every sender: Sender {
     every number: Int {
-      if @get(sender, number)?.item.expires is some(other) { other >= time }
+      if @get(sender, number)?.item.expires is some(other) and number >= @unreserved(sender) {
+        other >= time
+      }
     }
   }
 }
@@ -384,8 +441,29 @@ pub spec fn Store.keeps_all_but(
   }
 }
 
-pub spec fn Store.keeps_next_numbers(self, before: Store<Sender, Payload>) -> Bool {
-  every sender: Sender { @next_number(sender) == before.next_number(sender) }
+// Whether each sender has the same next number, and the same numbers reserved for the same batch.
+pub spec fn Store.keeps_progress(self, before: Store<Sender, Payload>) -> Bool {
+  every sender: Sender {
+    @next_number(sender) == before.next_number(sender)
+      and @unreserved(sender) == before.unreserved(sender)
+      and @holder(sender) == before.holder(sender)
+  }
+}
+
+// Whether just those items are reserved that were, and that their senders haven't moved past.
+pub spec fn Store.keeps_later_reserved(self, before: Store<Sender, Payload>) -> Bool {
+  every sender: Sender {
+    @unreserved(sender) == max(before.unreserved(sender), @next_number(sender))
+      and (@holder(sender) is none or @holder(sender) == before.holder(sender))
+  }
+}
+
+// Whether nothing has changed, apart from what's reserved.
+pub spec fn Store.keeps_items(self, before: Store<Sender, Payload>) -> Bool {
+  @keeps_entries(before) and every sender: Sender {
+    @next_number(sender) == before.next_number(sender)
+      and @used_by(sender) == before.used_by(sender)
+  }
 }
 
 // Whether this is what's left of `before` once the batch has been served.

@@ -10,7 +10,7 @@ proof fn stays_ready<Sender: Key + Copy + Owned, Payload: Owned>(
   sender: Sender,
   number: Int,
 ) {
-  require lacks_just(after, crowded, evicted), crowded.keeps_next_numbers(before)
+  require lacks_just(after, crowded, evicted), crowded.keeps_progress(before)
   require every other: Int {
     before.get(sender, other) is none or crowded.get(sender, other) is not none
   }

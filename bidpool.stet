@@ -6,6 +6,7 @@ pub module
 part lemmas/bidpool
 
 import ./pool/admission { admit, is_within, size_from }
+import ./pool/batches { Batches }
 import ./pool/contents { Contents }
 import ./pool/item as items { are_distinct, are_in_order, are_soonest_first, has_expired }
 
@@ -22,10 +23,14 @@ pub type ItemSize = items.ItemSize
 // What's offered for a whole item, from 0 up.
 pub type Bid = items.Bid
 
+// An Int that stands for a reserved batch. A pool never gives the same one twice.
+pub type BatchId = items.BatchId
+
 // Why an item wasn't added.
 pub type Refusal =
   | too_large(max_size: Size)  // It's over the pool's capacity or its max_item_size.
   | stale(next_number: Int)    // Its sender is already past its number.
+  | reserved                   // The item that has its number is in an open batch.
   | underbid(least_bid: i128)  // It bids too little to replace the item that has its number.
   | over_share(share: Size)    // Its sender would have more than the pool's max_sender_size.
   | full                       // There's no room that it's allowed to take.
@@ -35,6 +40,7 @@ Refusal is Shown {
     match self {
       :too_large(max_size) => "the pool's capacity or max_item_size limits an item to {max_size}"
       :stale(next_number) => "the sender has already moved on to number {next_number}"
+      :reserved => "the item that has that number is reserved, and can't be replaced"
       :underbid(least_bid) => "a replacement has to bid at least {least_bid}"
       :over_share(share) => "the pool's max_sender_size limits a sender's items to {share} in all"
       :full => "the pool is too full for an item with that bid and number"
@@ -51,12 +57,18 @@ pub data Batch<Sender: Owned, Payload: Owned> {
   expired: List<Item<Sender, Payload>>,  // Dropped before the batch was chosen.
 }
 
+pub data Reservation<Sender: Owned, Payload: Owned> {
+  id: BatchId?,                          // None if nothing was chosen, so that no batch was opened.
+  expired: List<Item<Sender, Payload>>,  // Dropped before the batch was chosen.
+}
+
 pub type Pool<Sender: Key + Copy + Owned, Payload: Owned> {
   pub readonly capacity: Size,
   pub readonly margin_percent: Size,
   pub readonly max_item_size: Size,
   pub readonly max_sender_size: Size?,
   contents: Contents<Sender, Payload>,
+  batches: Batches<Sender>,
 }
   claim @contents.store.used() <= @capacity
   claim every sender: Sender { is_within(@contents.store.used_by(sender), @max_sender_size) }
@@ -95,10 +107,11 @@ pub fn Pool.new(
     max_item_size: max_size,
     max_sender_size,
     contents: Contents.new(),
+    batches: Batches.new(),
   }
 }
 
-// The number of items in the pool, whether they're ready or behind a gap.
+// The number of items in the pool, including those that are reserved or behind a gap.
 pub fn Pool.count(self) -> Int { @contents.store.count() }
 
 // The total size of those items.
@@ -140,7 +153,7 @@ fn least_matching_bid<Sender: Owned, Payload: Owned>(
 
 // Adds an item. If an earlier number is missing, it's held until that gap is filled. If the pool
 // has an item with the same sender and number, this one has to outbid it by the margin and pay no
-// less per unit of size, and then replaces it.
+// less per unit of size, and then replaces it. A reserved item is never replaced or evicted.
 //
 // If its sender is then over its share, that sender's last items are evicted until it isn't. If the
 // pool is still too full, senders' last items are evicted until it isn't: first those behind a gap,
@@ -285,15 +298,16 @@ fn Pool.refusal(self, item: Item<Sender, Payload>) -> Refusal? {
   if item.number < next_number { return :stale(next_number) }
 
   held = try @get(item.sender, item.number)
+  if @contents.store.batch_of(item.sender, item.number) is not none { return :reserved }
   least_bid = max(@least_replacement_bid(held.bid), least_matching_bid(held, item.size))
   if item.bid < least_bid { :underbid(least_bid) } else { none }
 }
 
 // Removes the items that have expired by `now`, and returns them soonest first. Their senders'
-// later items stay, behind a gap.
+// later items stay, behind a gap. Reserved items aren't removed.
 //
-// An expired item keeps its place until this or `take_batch` is called. It's quick when nothing is
-// due, so if batches are rare, call it before `add`.
+// An expired item keeps its place until this is called, or a batch is taken or reserved. It's quick
+// when nothing is due, so if batches are rare, call it before `add`.
 pub fn Pool.expire(edit self, now: Moment) -> List<Item<Sender, Payload>> {
   claim @has_handed_back(old self, result)
 
@@ -310,7 +324,8 @@ pub fn Pool.expire(edit self, now: Moment) -> List<Item<Sender, Payload>> {
 // moves each sender's next number past what it was served.
 //
 // Each step takes the run with the highest bid per unit of size, of all those that start at a
-// sender's next number and fit in the room that's left.
+// sender's next number and fit in the room that's left. A sender that has a reserved item is left
+// out.
 pub fn Pool.take_batch(edit self, limit: Size, now: Moment) -> Batch<Sender, Payload> {
   // A batch never exceeds its size.
   claim result.items.sum(item => item.size) <= limit
@@ -349,9 +364,34 @@ pub fn Pool.take_batch(edit self, limit: Size, now: Moment) -> Batch<Sender, Pay
   Batch { items: chosen, expired }
 }
 
+// Drops what has expired by `now`. Then reserves the items that `take_batch` would remove, and
+// returns the id of their batch, if there are any.
+//
+// They stay in the pool, and can't be replaced, evicted or dropped as expired. Their senders are
+// left out of every other batch until you settle this one, however long that takes.
+pub fn Pool.reserve_batch(edit self, limit: Size, now: Moment) -> Reservation<Sender, Payload> {
+  expired = @expire(now)
+  id = @batches.next_id
+  names = @contents.reserve_batch(limit, id)
+  if names.is_empty() { return Reservation { id: none, expired } }
+  @batches.open(names)
+  Reservation { id, expired }
+}
+
+// Lends the items that are still in a batch, in the order to serve them. Returns none if no open
+// batch has that id.
+pub fn Pool.batch_items(self, id: BatchId) -> List<read Item<Sender, Payload>>? {
+  var held = List<read Item<Sender, Payload>>()
+  for (sender, number) in try @batches.list(id) {
+    if @contents.store.batch_of(sender, number) == id { held.push(@get(sender, number) else never) }
+  }
+
+  held
+}
+
 // Says that a sender's numbers below `next_number` have been dealt with elsewhere, and returns the
 // items that had them. Use it too for a sender that doesn't start at 0. It never moves a sender
-// back, so a late or repeated call does nothing.
+// back, so a late or repeated call does nothing. A reserved item that it passes leaves its batch.
 pub fn Pool.advance(edit self, sender: Sender, next_number: Int) -> List<Item<Sender, Payload>> {
   claim @has_handed_back(old self, result)
 
@@ -368,7 +408,8 @@ pub fn Pool.advance(edit self, sender: Sender, next_number: Int) -> List<Item<Se
   @contents.advance(sender, next_number)
 }
 
-// Removes a sender's items, returns them in order, and starts its sequence again at 0.
+// Removes a sender's items, returns them in order, and starts its sequence again at 0. Those that
+// are reserved leave their batch.
 //
 // The pool remembers the next number of every sender that it has served or advanced, even with no
 // items, so that it can refuse a repeat. This frees that memory. If the sender comes back, call

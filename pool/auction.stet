@@ -22,7 +22,7 @@ pub type Auction<Sender: Key + Copy + Owned> {
 }
   claim identical(@waiting.index, @ranking.by_first_run) and is_heap(@in_play.items(), is_better)
   claim every offer in @in_play.items() {
-    @ranking.runs(offer.sender) is some(runs)
+    @ranking.on_offer(offer.sender) is some(runs)
       and offer.is_sound(runs, @room)
       and offer.start == (@won.get(offer.sender) else 0)
       and not is_waiting(runs, @waiting)
@@ -31,7 +31,7 @@ pub type Auction<Sender: Key + Copy + Owned> {
 
   // Nobody is overlooked. A sender is waiting, or has an offer in play, or has nothing that fits.
   claim every sender: Sender {
-    if @ranking.runs(sender) is some(runs) {
+    if @ranking.on_offer(sender) is some(runs) {
       if is_waiting(runs, @waiting) {
         (@won.get(sender) else 0) == 0
       } else {
@@ -207,7 +207,7 @@ pub spec fn Auction.position(self, sender: Sender) -> Int { @won.get(sender) els
 
 pub spec fn Auction.has_awarded(self, before: Auction<Sender>, award: Award<Sender>) -> Bool {
   start = before.position(award.sender)
-  before.ranking.runs(award.sender) is some(runs)
+  before.ranking.on_offer(award.sender) is some(runs)
     and award.start == start
     and start < start + award.count <= runs.ready_count()
     and @room == before.room - runs.between(start, start + award.count).size
@@ -221,14 +221,14 @@ pub spec fn Auction.has_awarded(self, before: Auction<Sender>, award: Award<Send
 // Whether nothing that fits pays more than these items do.
 pub spec fn Auction.is_best(self, award: Award<Sender>) -> Bool {
   start = @position(award.sender)
-  @ranking.runs(award.sender) is some(runs) and every sender: Sender {
+  @ranking.on_offer(award.sender) is some(runs) and every sender: Sender {
     @offers_at_most(sender, runs.between(start, start + award.count))
   }
 }
 
 pub spec fn Auction.offers_at_most(self, sender: Sender, bound: Amount) -> Bool {
   start = @position(sender)
-  runs = @ranking.runs(sender) else return true
+  runs = @ranking.on_offer(sender) else return true
   every end in start + 1..=runs.ready_count() {
     if runs.between(start, end).size <= @room { pays_at_most(runs.between(start, end), bound) }
   }
@@ -236,7 +236,7 @@ pub spec fn Auction.offers_at_most(self, sender: Sender, bound: Amount) -> Bool 
 
 pub spec fn Auction.is_over(self) -> Bool {
   every sender: Sender {
-    if @ranking.runs(sender) is some(runs) { is_stuck(runs, @position(sender), @room) }
+    if @ranking.on_offer(sender) is some(runs) { is_stuck(runs, @position(sender), @room) }
   }
 }
 

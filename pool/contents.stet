@@ -6,7 +6,7 @@ part lemmas/contents
 import ./amount { amount_of, pays_at_most }
 import ./auction { Auction, Award }
 import ./item {
-  Entry, Item, Name, Number, are_in_order, are_names_of, are_soonest_first, has_expired,
+  BatchId, Entry, Item, Name, Number, are_in_order, are_names_of, are_soonest_first, has_expired,
   max_total_size,
 }
 import ./ranking { Ranking, follows }
@@ -17,8 +17,7 @@ pub type Contents<Sender: Key + Copy + Owned, Payload: Owned> {
   ranking: Ranking<Sender>,
 }
   claim @ranking.agrees_with(@store.history)
-  claim every sender: Sender { follows(@ranking.runs(sender), @store.queue(sender)) }
-  claim every sender: Sender { @ranking.knows_gap(sender, @store.queue(sender)) }
+  claim every sender: Sender { @ranking.knows(sender, @store.queue(sender)) }
 
 // The items for one batch, in order, and each of their senders once.
 type Choice<Sender: Owned, Payload: Owned> {
@@ -39,10 +38,9 @@ pub fn Contents.first_gap(self, sender: Sender) -> Int {
     @store.holds_all_to(sender, number) == (@store.next_number(sender) <= number < result)
   }
 
-  next = @store.next_number(sender)
   proof @holds_ready(sender)
   proof @lacks_first_gap(sender)
-  next + @ranking.ready_count(sender)
+  @store.unreserved(sender) + @ranking.ready_count(sender)
 }
 
 pub fn Contents.is_ready(self, sender: Sender, number: Int) -> Bool {
@@ -94,6 +92,17 @@ internal fn Contents.remove(edit self, sender: Sender, number: Number) -> Entry<
   entry
 }
 
+// Removes a sender's first reserved item, and moves the sender past it.
+internal fn Contents.pass_reserved(edit self, sender: Sender) -> Item<Sender, Payload> {
+  proved require @store.holder(sender) is not none
+
+  item = @store.serve(sender) else never
+
+  // The sender's other items were scored without this one, so none has to be scored again.
+  if @store.holder(sender) is none { @ranking.update(@store, sender, Int.max_value()) }
+  item
+}
+
 // Returns the sender whose last entry should be evicted first.
 internal fn Contents.weakest(self) -> Sender {
   proved require @store.used() > 0
@@ -118,7 +127,7 @@ internal fn Contents.weakest(self) -> Sender {
   sender
 }
 
-// Removes the items that have expired by `now`, and returns them soonest first.
+// Removes the unreserved items that have expired by `now`, and returns them soonest first.
 pub fn Contents.expire(edit self, now: Moment) -> List<Item<Sender, Payload>> {
   claim @store.has_handed_back(old @store, result)
   claim are_soonest_first(result) and every item in result { has_expired(item, now) }
@@ -161,7 +170,11 @@ pub fn Contents.advance(edit self, sender: Sender, next: Int) -> List<Item<Sende
       every earlier: Int { earlier > item.number or @store.get(sender, earlier) is none }
     }
 
-    passed.push((@remove(sender, number) else never).item)
+    if @store.holder(sender) is none {
+      passed.push((@remove(sender, number) else never).item)
+    } else {
+      passed.push(@pass_reserved(sender))
+    }
   }
 
   @store.skip_to(sender, next)
@@ -195,6 +208,14 @@ pub fn Contents.take_batch(edit self, limit: Size) -> List<Item<Sender, Payload>
   batch = @store.serve_all(choice.names, choice.items)
   @ranking.update_all(@store, choice.senders)
   batch
+}
+
+// Reserves the items that `take_batch` would remove, and returns their names in that order.
+pub fn Contents.reserve_batch(edit self, limit: Size, batch: BatchId) -> List<Name<Sender>> {
+  choice = @choose(limit)
+  @store.reserve_all(choice.names, batch, choice.items)
+  @ranking.update_all(@store, choice.senders)
+  choice.names
 }
 
 // Finds the best runs that fit in `limit`.

@@ -29,6 +29,8 @@ pub spec fn Queue.entries(self) -> List<sorted.Entry<Int, Entry<Sender, Payload>
 
 pub spec fn Queue.count(self) -> Int { @entries().size }
 
+pub spec fn Queue.reserved_count(self) -> Int { @unreserved - @next }
+
 pub fn Queue.new() -> Queue<Sender, Payload> {
   claim result.next == 0 and result.unreserved == 0 and result.is_empty()
 
@@ -76,16 +78,24 @@ pub fn Queue.last(self) -> read Entry<Sender, Payload>? {
   (try @by_number.last()).value
 }
 
-// Walks the entries that come after the first `count`, which have to be ready.
+// The entry that eviction would take first.
+pub fn Queue.last_unreserved(self) -> read Entry<Sender, Payload>? {
+  last = try @last()
+  if last.item.number >= @unreserved { last } else { none }
+}
+
+// Walks the entries that come after the reserved ones and `count` more, which have to be ready.
 internal fn Queue.after(self, count: Size) -> sorted.Iter<Int, Entry<Sender, Payload>> {
-  proved require count <= Int.max_value() - @next
-  proved require every number in @next..@next + count { @get(number) is not none }
+  proved require count <= Int.max_value() - @unreserved
+  proved require every number in @unreserved..@unreserved + count { @get(number) is not none }
+
+  spec passed = @reserved_count() + count
 
   claim result.is_valid() and not result.is_reversed()
-  claim count <= @count() and identical(result.entries(), @entries()[count..])
+  claim passed <= @count() and identical(result.entries(), @entries()[passed..])
 
-  proof @ready_by_numbers(count)
-  @by_number.iter().at_least(@next + count)
+  proof @ready_by_numbers(passed)
+  @by_number.iter().at_least(@unreserved + count)
 }
 
 // Adds an entry whose number is free.

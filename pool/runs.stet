@@ -2,6 +2,8 @@
 // that a valuable item lifts the ones before it. An item starts as a run of its own, and absorbs
 // the run before it for as long as it has the higher score. So scores never rise from one run to
 // the next.
+//
+// Reserved items are left out, as if they had been served. Counts and positions start after them.
 
 // A program that adds the package is told of every guard that isn't under such a line.
 must only panic explicitly
@@ -12,7 +14,7 @@ import ./amount {
   Amount, amount_of, order_is_total, order_is_transitive, pays_at_most, sum_is_between,
   sum_keeps_bound, whole_lifts_most,
 }
-import ./item { Entry, Item, Number, TotalSize, max_total_size }
+import ./item { Entry, Item, NextNumber, TotalSize, max_total_size }
 import ./queue { Queue }
 import ./score { Score, scores_keep_order }
 
@@ -148,33 +150,34 @@ internal fn Runs.ends_between(self, start: Size, end: Size) -> List<Size> {
   ends
 }
 
-// Catches up with a queue whose first `unchanged` entries are as they were at the last call.
+// Catches up with a queue whose first `unchanged` unreserved entries are as at the last call.
 internal fn Runs.update<Sender: Owned, Payload: Owned>(
   edit self,
   queue: Queue<Sender, Payload>,
-  unchanged: Number,
+  unchanged: NextNumber,
 ) {
   proved require @matches(queue, min(unchanged, @ready_count()))
   proved require queue.total_size <= max_total_size
 
   claim @describes(queue)
 
+  spec reserved = queue.reserved_count()
   @prefixes.truncate(unchanged)
   for each in queue.after(@prefixes.size) {
     // Each entry that has been walked has its prefix.
-    invariant @matches(queue, @prefixes.size) and @prefixes.size <= queue.count()
-    invariant identical(_rest.entries(), queue.entries()[@prefixes.size..])
+    invariant @matches(queue, @prefixes.size) and reserved + @prefixes.size <= queue.count()
+    invariant identical(_rest.entries(), queue.entries()[reserved + @prefixes.size..])
 
-    if each.value.item.number - @prefixes.size != queue.next { break }
+    if each.value.item.number - @prefixes.size != queue.unreserved { break }
     proof @size_is_sum(queue, @prefixes.size)
-    proof queue.ready_by_numbers(@prefixes.size)
+    proof queue.ready_by_numbers(reserved + @prefixes.size)
     spec count = @prefixes.size
     prove identical(queue.get(each.key), some(each.value))
     @push(Run.of(each.value))
     prove @matches(queue, count)
   }
 
-  proof queue.ready_by_numbers(@prefixes.size)
+  proof queue.ready_by_numbers(reserved + @prefixes.size)
   @peak = max(@peak, @prefixes.size)
   if @prefixes.size * 4 < @peak {
     @prefixes.shrink_to_fit()
@@ -239,9 +242,10 @@ pub spec fn Runs.matches<Sender: Owned, Payload: Owned>(
   queue: Queue<Sender, Payload>,
   count: Int,
 ) -> Bool {
-  queue.next + count <= Int.max_value() and every number in queue.next..queue.next + count {
-    queue.get(number) is some(entry) and @stands_for(number - queue.next, entry)
-  }
+  queue.unreserved + count <= Int.max_value()
+    and every number in queue.unreserved..queue.unreserved + count {
+      queue.get(number) is some(entry) and @stands_for(number - queue.unreserved, entry)
+    }
 }
 
 pub spec fn Runs.stands_for<Sender: Owned, Payload: Owned>(
@@ -259,7 +263,7 @@ pub spec fn Runs.describes<Sender: Owned, Payload: Owned>(
   self,
   queue: Queue<Sender, Payload>,
 ) -> Bool {
-  @matches(queue, @ready_count()) and queue.get(queue.next + @ready_count()) is none
+  @matches(queue, @ready_count()) and queue.get(queue.unreserved + @ready_count()) is none
 }
 
 // What the first `end` items come to.

@@ -1,4 +1,4 @@
-import ./item { Bid, Item }
+import ./item { Bid, Item, Number }
 
 fn entry(number: Number, bid: Bid) -> Entry<Text, ()> {
   Entry {

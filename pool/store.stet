@@ -271,6 +271,18 @@ fn Store.reserve(edit self, sender: Sender, batch: BatchId) {
   queue.reserve(batch)
 }
 
+// Reserves the items of a batch that has been chosen.
+internal fn Store.reserve_all(
+  edit self,
+  names: [Name<Sender>],
+  batch: BatchId,
+  chosen: ProofOnly<List<Item<Sender, Payload>>>,
+) {
+  proved require are_names_of(names, chosen) and @can_serve(chosen)
+
+  for name in names { @reserve(name.0, batch) }
+}
+
 // Leaves none of a sender's items reserved, so they can expire again.
 internal fn Store.release(edit self, sender: Sender) {
   proved require @holder(sender) is not none
@@ -483,13 +495,15 @@ pub spec fn Store.has_served(
     }
 }
 
-// Whether these items are all here, and can be served in this order.
+// Whether these items are all here, and can be served in this order without waiting for a batch.
 pub spec fn Store.can_serve(self, batch: [Item<Sender, Payload>]) -> Bool {
-  @is_in_sequence(batch)
-    and every item in batch { identical(@get(item.sender, item.number)?.item, some(item)) }
+  @is_in_sequence(batch) and every item in batch {
+    identical(@get(item.sender, item.number)?.item, some(item)) and @holder(item.sender) is none
+  }
 }
 
-// Whether these items are one sender's, and are next in its sequence once `served` has gone.
+// Whether these items are one sender's, which has nothing reserved, and are next in its sequence
+// once `served` has gone.
 pub spec fn Store.is_next_run(
   self,
   served: [Item<Sender, Payload>],
@@ -497,6 +511,7 @@ pub spec fn Store.is_next_run(
 ) -> Bool {
   run.size > 0 and every at, item in run {
     item.sender == run[0].sender
+      and @holder(item.sender) is none
       and item.number
         == @next_number(item.sender) + served.count(earlier => earlier.sender == item.sender) + at
       and identical(@get(item.sender, item.number)?.item, some(item))

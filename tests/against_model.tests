@@ -1,4 +1,4 @@
-import bidpool { Bid, ItemSize, Pool }
+import bidpool { BatchId, Bid, ItemSize, Pool }
 import random
 import ./model { Answer, Model, ModelItem, total_size }
 
@@ -12,6 +12,7 @@ type Small = Int where 0 <= it <= 12
 type Step =
   | add(sender: Sender, ahead: Small, size: ItemSize, bid: Bid, lifetime: u8?)
   | take_batch(limit: Size)
+  | reserve_batch(limit: Size)
   | expire
   | advance(sender: Sender, ahead: Small)
   | forget(sender: Sender)
@@ -23,6 +24,7 @@ fn made_small(step: Step) -> Step {
       :add(sender, ahead, 1 + (size - 1) % 4, bid % 256, lifetime)
     }
     :take_batch(limit) => :take_batch(limit % 13)
+    :reserve_batch(limit) => :reserve_batch(limit % 13)
     else => step
   }
 }
@@ -41,6 +43,7 @@ fn compare(
 ) {
   var pool = Pool<Int, Int>.new(capacity, margin_percent, max_item_size, share)
   var model = Model { capacity, margin_percent, max_item_size, share }
+  var ids = List<BatchId>()  // The model knows each batch by its position here.
   for at, step in steps {
     now = Moment.from_seconds(at)
     match step {
@@ -55,6 +58,15 @@ fn compare(
         expect batch.expired == model.expire(now)
         expect batch.items == model.take_batch(limit)
       }
+      :reserve_batch(limit) => {
+        reservation = pool.reserve_batch(limit, now)
+        expect reservation.expired == model.expire(now)
+        expect (reservation.id is not none) == model.reserve_batch(limit, ids.size)
+        if reservation.id is some(id) {
+          expect not ids.has(id)
+          ids.push(id)
+        }
+      }
       :expire => expect pool.expire(now) == model.expire(now)
       :advance(sender, ahead) => {
         number = model.next_number(sender) - 2 + ahead
@@ -64,6 +76,7 @@ fn compare(
     }
 
     expect_same_contents(pool, model)
+    expect_same_batches(pool, model, ids)
   }
 }
 
@@ -73,6 +86,14 @@ fn expect_same_contents(pool: Pool<Int, Int>, model: Model) {
   for item in model.items {
     expect pool.get(item.sender, item.number) == item
     expect pool.is_ready(item.sender, item.number) == model.ready(item.sender).has(item)
+  }
+}
+
+// Each item has a payload of its own.
+fn expect_same_batches(pool: Pool<Int, Int>, model: Model, ids: [BatchId]) {
+  for at, id in ids {
+    expect pool.batch_items(id)?.map(item => item.payload)
+      == model.batches.get(at)?.left.map(item => item.payload)
   }
 }
 

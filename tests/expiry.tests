@@ -1,10 +1,4 @@
-import ./helpers { TestItem, batch, item, names, pool_of }
-
-fn second(seconds: u8) -> Moment { Moment.from_seconds(seconds) }
-
-fn until(seconds: u8, lasting: TestItem) -> TestItem {
-  TestItem { ..lasting, expires: second(seconds) }
-}
+import ./helpers { batch, item, names, pool_of, second, until }
 
 test "an item expires at its deadline, and not before" {
   var pool = pool_of(9, [until(20, item("ann", 0)), until(10, item("bob", 0)), item("cy", 0)])

@@ -12,7 +12,11 @@ pub data Model {
   share: Int?,
   items: List<ModelItem> = [],  // In the order that they arrived.
   next_numbers: Map<Int, Int> = Map(),
+  batches: Map<Int, OpenBatch> = Map(),
 }
+
+// `left` is those of the chosen items that haven't been taken out.
+pub data OpenBatch { chosen: List<ModelItem>, left: List<ModelItem> }
 
 pub type Answer = refused(Refusal) | added(replaced: ModelItem?, evicted: List<ModelItem>)
 
@@ -24,6 +28,10 @@ pub fn Model.get(self, sender: Int, number: Int) -> ModelItem? {
 
 pub fn Model.items_of(self, sender: Int) -> List<ModelItem> {
   @items.filter(item => item.sender == sender)
+}
+
+fn Model.is_reserved(self, item: ModelItem) -> Bool {
+  @batches.any((_, batch) => batch.left.has(item))
 }
 
 // The sender's items from its next number up to the first gap.
@@ -67,6 +75,7 @@ pub fn Model.add(edit self, item: ModelItem) -> Answer {
 
   replaced = @get(item.sender, item.number)
   if replaced is some(held) {
+    if @is_reserved(held) { return :refused(:reserved) }
     least_bid = @least_bid_over(held, item.size)
     if item.bid < least_bid { return :refused(:underbid(least_bid)) }
   }
@@ -94,10 +103,11 @@ pub fn Model.add(edit self, item: ModelItem) -> Answer {
 }
 
 // A last item that's behind a gap stands alone. A ready one stands with whichever of the items just
-// before it make it look worst. The newest loses a tie.
+// before it make it look worst, apart from reserved ones. The newest loses a tie.
 fn Model.victim(self) -> ModelItem {
   lasts = @items.filter(item => {
-    @items.all(other => other.sender != item.sender or other.number <= item.number)
+    not @is_reserved(item)
+      and @items.all(other => other.sender != item.sender or other.number <= item.number)
   })
 
   var stretches = List<List<ModelItem>>()
@@ -107,7 +117,7 @@ fn Model.victim(self) -> ModelItem {
 
   if stretches.is_empty() {
     for last in lasts {
-      ready = @ready(last.sender)
+      ready = @ready(last.sender).filter(item => not @is_reserved(item))
       for start in 0..ready.size { stretches.push(ready[start..]) }
     }
   }
@@ -121,7 +131,8 @@ fn Model.victim(self) -> ModelItem {
 }
 
 pub fn Model.expire(edit self, now: Moment) -> List<ModelItem> {
-  expired = @items.filter(item => item.expires is some(time) and time <= now)
+  expired =
+    @items.filter(item => item.expires is some(time) and time <= now and not @is_reserved(item))
   @items.retain(item => not expired.has(item))
   expired.sorted_by(item => item.expires else never)
 }
@@ -137,12 +148,22 @@ pub fn Model.take_batch(edit self, limit: Int) -> List<ModelItem> {
   batch
 }
 
+// Returns whether it opened a batch.
+pub fn Model.reserve_batch(edit self, limit: Int, id: Int) -> Bool {
+  var taking = copy self
+  chosen = taking.take_batch(limit)
+  if chosen.is_empty() { return false }
+  @batches[id] = OpenBatch { chosen, left: chosen }
+  true
+}
+
 // Each sender offers its best stretch that fits, and the shortest if several tie. Between senders,
 // a tie goes to the one whose last item is oldest.
 fn Model.best_stretch(self, room: Int) -> List<ModelItem>? {
   var best: List<ModelItem>? = none
   for last in @items {
     ready = @ready(last.sender)
+    if ready.any(item => @is_reserved(item)) { continue }
     at = ready.find(last) else continue
     stretch = ready[..at + 1]
     if total_size(stretch) > room { continue }
@@ -166,5 +187,6 @@ pub fn Model.forget(edit self, sender: Int) -> List<ModelItem> {
 
 fn Model.drop(edit self, dropped: [ModelItem]) -> List<ModelItem> {
   @items.retain(item => not dropped.has(item))
+  for _, edit batch in @batches { batch.left.retain(item => not dropped.has(item)) }
   dropped.sorted_by(item => item.number)
 }

@@ -11,7 +11,7 @@ proof fn Auction.best_offer_is_best(self) {
   claim @is_best(Award { sender: best.sender, start: best.start, count: best.end - best.start })
 
   heap_root_is_minimum(@in_play.items(), is_better)
-  if @ranking.runs(best.sender) is some(best_runs) {
+  if @ranking.on_offer(best.sender) is some(best_runs) {
     spec run = best_runs.ending_at(best.end)
     prove every sender: Sender { @offers_at_most(sender, run.amount()) } by {
       @sender_is_beaten(sender, run)
@@ -25,7 +25,7 @@ proof fn Auction.sender_is_beaten(self, sender: Sender, bound: Run) {
 
   claim @offers_at_most(sender, bound.amount())
 
-  if @ranking.runs(sender) is some(runs) {
+  if @ranking.on_offer(sender) is some(runs) {
     spec start = @position(sender)
     prove every end in start + 1..=runs.ready_count() {
       if runs.between(start, end).size <= @room {

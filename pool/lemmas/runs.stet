@@ -15,12 +15,15 @@ proof fn Runs.size_is_sum<Sender: Owned, Payload: Owned>(
 ) {
   require 0 <= count <= @ready_count(), @matches(queue, count)
 
-  claim count <= queue.count()
-  claim total(@prefixes, count).size == queue.entries()[..count].sum(each => each.value.item.size)
+  spec reserved = queue.reserved_count()
+
+  claim reserved + count <= queue.count()
+  claim total(@prefixes, count).size
+    == queue.entries()[reserved..reserved + count].sum(each => each.value.item.size)
 
   decreases count
 
-  queue.ready_by_numbers(count)
+  queue.ready_by_numbers(reserved + count)
   if count > 0 { @size_is_sum(queue, count - 1) }
 }
 
@@ -34,7 +37,8 @@ pub proof fn Runs.has_total_of<Sender: Owned, Payload: Owned>(
 ) {
   require @describes(queue), 0 <= start <= @ready_count()
   require every at, item in items {
-    item.number == queue.next + start + at and identical(queue.get(item.number)?.item, some(item))
+    item.number == queue.unreserved + start + at
+      and identical(queue.get(item.number)?.item, some(item))
   }
 
   claim start + items.size <= @ready_count()

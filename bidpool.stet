@@ -9,6 +9,7 @@ import ./pool/admission { admit, is_within, size_from }
 import ./pool/batches { Batches }
 import ./pool/contents { Contents }
 import ./pool/item as items { are_distinct, are_in_order, are_soonest_first, has_expired }
+import ./pool/settlement { settle }
 
 // One submission. Its fields are `sender`, `number`, `size`, `bid` and `payload`, and optionally
 // `expires`, the Moment from which it may no longer be served.
@@ -47,6 +48,12 @@ Refusal is Shown {
     }
   }
 }
+
+// Why a batch wasn't settled. It's the first of these that applies:
+// - `:not_open`: no open batch has that id.
+// - `:not_in_batch`: an item that's named was never in it.
+// - `:skips`: it still holds an item that's named, and an earlier one of that sender's that isn't.
+pub type SettleRefusal = settlement.SettleRefusal
 
 // What left the pool when an item was added. `replaced` is the item that had the same number, if
 // there was one, and `evicted` lists the items that made room, in the order that they went.
@@ -387,6 +394,21 @@ pub fn Pool.batch_items(self, id: BatchId) -> List<read Item<Sender, Payload>>? 
   }
 
   held
+}
+
+// Closes a reserved batch. `served` names the items that were served, by sender and number, in any
+// order. They're removed and returned in the batch's order, and their senders move past them, even
+// if a deadline has passed. The others compete again, with their old deadlines and places in ties.
+// So naming none gives the whole batch up.
+//
+// An item that `advance` or `forget` has taken out of the batch is ignored, named or not. A refusal
+// changes nothing, and leaves the batch open.
+pub fn Pool.settle(
+  edit self,
+  id: BatchId,
+  served: [(Sender, Number)],
+) -> List<Item<Sender, Payload>> fails SettleRefusal {
+  settle(edit @contents, edit @batches, id, Set.of(served))
 }
 
 // Says that a sender's numbers below `next_number` have been dealt with elsewhere, and returns the

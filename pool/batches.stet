@@ -20,3 +20,5 @@ pub fn Batches.open(edit self, take names: List<Name<Sender>>) {
   @lists[@next_id] = names
   @next_id += 1
 }
+
+pub fn Batches.close(edit self, id: BatchId) { _ = @lists.swap_remove(id) }

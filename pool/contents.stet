@@ -103,6 +103,14 @@ internal fn Contents.pass_reserved(edit self, sender: Sender) -> Item<Sender, Pa
   item
 }
 
+// Lets a sender's reserved items compete again.
+internal fn Contents.release(edit self, sender: Sender) {
+  proved require @store.holder(sender) is not none
+
+  @store.release(sender)
+  @ranking.update(@store, sender, 0)
+}
+
 // Returns the sender whose last entry should be evicted first.
 internal fn Contents.weakest(self) -> Sender {
   proved require @store.used() > 0

@@ -28,7 +28,7 @@ pub data Item<Sender: Owned, Payload: Owned> {
 pub data Entry<Sender: Owned, Payload: Owned> { item: Item<Sender, Payload>, arrival: Arrival }
 
 // An item's sender and number.
-pub type Name<Sender: Owned> = (Sender, Int)
+pub type Name<Sender: Owned> = (Sender, Number)
 
 pub spec fn are_names_of<Sender: Key + Owned, Payload: Owned>(
   names: [Name<Sender>],

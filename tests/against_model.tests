@@ -1,6 +1,6 @@
-import bidpool { BatchId, Bid, ItemSize, Pool }
+import bidpool { BatchId, Bid, ItemSize, Number, Pool }
 import random
-import ./model { Answer, Model, ModelItem, total_size }
+import ./model { Answer, Model, ModelItem, Settlement, name_of, total_size }
 
 const sender_count = 4
 
@@ -8,11 +8,15 @@ type Sender = Int where 0 <= it < sender_count
 type Small = Int where 0 <= it <= 12
 
 // An item's number is `ahead` of the one that its sender was last served, so that it's often ready.
-// Each step takes a second.
+// Settling names the first `served` items that were chosen for an open batch, last first, apart
+// from the one at `missed`. The `extra` name may be a repeat, or not in the batch. Each step takes
+// a second.
 type Step =
   | add(sender: Sender, ahead: Small, size: ItemSize, bid: Bid, lifetime: u8?)
   | take_batch(limit: Size)
   | reserve_batch(limit: Size)
+  | settle(batch: Small, served: Small, missed: Small?, extra: (Sender, Small)?)
+  | settle_closed(batch: Small)
   | expire
   | advance(sender: Sender, ahead: Small)
   | forget(sender: Sender)
@@ -32,6 +36,11 @@ fn made_small(step: Step) -> Step {
 fn answer_of(edit pool: Pool<Int, Int>, item: ModelItem) -> Answer {
   displaced = pool.add(item) catch refusal { return :refused(refusal) }
   :added(displaced.replaced, displaced.evicted)
+}
+
+fn settlement_of(edit pool: Pool<Int, Int>, id: BatchId, named: [(Int, Number)]) -> Settlement {
+  served = pool.settle(id, named) catch refusal { return :refused(refusal) }
+  :served(served)
 }
 
 fn compare(
@@ -66,6 +75,21 @@ fn compare(
           expect not ids.has(id)
           ids.push(id)
         }
+      }
+      :settle(batch, served, missed, extra) => {
+        if model.batches.is_empty() { continue }
+        open = model.batches.keys()[batch % model.batches.size]
+        var named = model.batches[open].chosen.first_items(served).map(name_of).reversed()
+        if missed is some(place) and place < named.size { _ = named.remove(place) }
+        if extra is some((sender, ahead)) {
+          named.push((sender, max(model.next_number(sender) - 1, 0) + ahead))
+        }
+
+        expect settlement_of(edit pool, ids[open], named) == model.settle(open, named)
+      }
+      :settle_closed(batch) => {
+        if batch >= ids.size or model.batches.has(batch) { continue }
+        expect settlement_of(edit pool, ids[batch], []) == model.settle(batch, [])
       }
       :expire => expect pool.expire(now) == model.expire(now)
       :advance(sender, ahead) => {
@@ -124,7 +148,14 @@ test "the pool agrees with the model over long, busy histories" {
   capacity = each(6, 25, 60)
   top_bid = each(4, 200)
   share = each(none, some(Size(capacity / 3)), some(Size(capacity * 2 / 3)))
-  compare(capacity, 10, none, share, List.filled_by(600, _ => busy_step(edit rng, top_bid)))
+  reserves = each(false, true)
+  compare(
+    capacity,
+    10,
+    none,
+    share,
+    List.filled_by(600, _ => busy_step(edit rng, top_bid, reserves)),
+  )
 }
 
 // The largest pool and the largest bids. Each size and bid is just off a round number, so scores
@@ -134,19 +165,23 @@ test "the pool agrees with the model over busy histories of huge sizes and bids"
   size_unit = each(1 << 51, 1000)
   bid_unit = Int.max_value() / 4
   max_item_size = each(3, 4) * size_unit
-  steps = List.filled_by(600, _ => match busy_step(edit rng, 4) {
+  reserves = each(false, true)
+  steps = List.filled_by(600, _ => match busy_step(edit rng, 4, reserves) {
     :add(sender, ahead, size, bid, lifetime) => {
       huge_bid = (bid + 1) * bid_unit - rng.below(3)
       Step.add(sender, ahead, size * size_unit + 1 - rng.below(3), huge_bid, lifetime)
     }
     :take_batch(limit) => :take_batch(limit * size_unit)
+    :reserve_batch(limit) => :reserve_batch(limit * size_unit)
     step => step
   })
 
   compare(32 * size_unit, 10, max_item_size, each(none, some(Size(12 * size_unit))), steps)
 }
 
-fn busy_step(edit rng: random.Rng, top_bid: Int) -> Step {
+fn busy_step(edit rng: random.Rng, top_bid: Int, reserves: Bool) -> Step {
+  if reserves and rng.below(4) == 0 { return worker_step(edit rng) }
+
   sender = rng.below(sender_count)
   ahead = rng.below(2 + rng.below(12))
   lifetime = if rng.below(3) == 0 { some(u8(rng.below(100))) } else { none }
@@ -156,5 +191,21 @@ fn busy_step(edit rng: random.Rng, top_bid: Int) -> Step {
     12..=14 => :advance(sender, rng.below(6))
     15 => :forget(sender)
     else => :add(sender, ahead, 1 + rng.below(4), rng.below(top_bid), lifetime)
+  }
+}
+
+// Several batches are often open at once, and are settled in any order.
+fn worker_step(edit rng: random.Rng) -> Step {
+  missed = if rng.below(3) == 0 { some(Small(rng.below(4))) } else { none }
+  extra = if rng.below(4) == 0 {
+    some((Sender(rng.below(sender_count)), Small(rng.below(4))))
+  } else {
+    none
+  }
+
+  match rng.below(20) {
+    0..=8 => :reserve_batch(rng.below(13))
+    9 => :settle_closed(rng.below(13))
+    else => :settle(rng.below(13), rng.below(6), missed, extra)
   }
 }

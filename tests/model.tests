@@ -1,7 +1,7 @@
 // A slow, plain pool, written from the rules. It has no runs and no indexes: for each decision it
 // tries every stretch of every sender's items. It calls none of the package's code.
 
-import bidpool { Item, Refusal }
+import bidpool { Item, Number, Refusal, SettleRefusal }
 
 pub type ModelItem = Item<Int, Int>
 
@@ -19,6 +19,8 @@ pub data Model {
 pub data OpenBatch { chosen: List<ModelItem>, left: List<ModelItem> }
 
 pub type Answer = refused(Refusal) | added(replaced: ModelItem?, evicted: List<ModelItem>)
+
+pub type Settlement = refused(SettleRefusal) | served(List<ModelItem>)
 
 pub fn Model.next_number(self, sender: Int) -> Int { @next_numbers.get(sender) else 0 }
 
@@ -155,6 +157,24 @@ pub fn Model.reserve_batch(edit self, limit: Int, id: Int) -> Bool {
   if chosen.is_empty() { return false }
   @batches[id] = OpenBatch { chosen, left: chosen }
   true
+}
+
+pub fn name_of(item: ModelItem) -> (Int, Number) { (item.sender, item.number) }
+
+pub fn Model.settle(edit self, id: Int, named: [(Int, Number)]) -> Settlement {
+  batch = @batches.get(id) else return :refused(:not_open)
+  if named.any(name => not batch.chosen.map(name_of).has(name)) { return :refused(:not_in_batch) }
+
+  served = batch.left.filter(item => named.has(name_of(item)))
+  for item in served {
+    earlier = batch.left.filter(other => other.sender == item.sender and other.number < item.number)
+    if not earlier.all(other => served.has(other)) { return :refused(:skips) }
+  }
+
+  _ = @batches.swap_remove(id)
+  @items.retain(item => not served.has(item))
+  for item in served { @next_numbers[item.sender] = item.number + 1 }
+  :served(served)
 }
 
 // Each sender offers its best stretch that fits, and the shortest if several tie. Between senders,

@@ -17,6 +17,7 @@ type Step =
   | reserve_batch(limit: Size)
   | settle(batch: Small, served: Small, missed: Small?, extra: (Sender, Small)?)
   | settle_closed(batch: Small)
+  | give_up_at_once(limit: Size)
   | expire
   | advance(sender: Sender, ahead: Small)
   | forget(sender: Sender)
@@ -29,6 +30,7 @@ fn made_small(step: Step) -> Step {
     }
     :take_batch(limit) => :take_batch(limit % 13)
     :reserve_batch(limit) => :reserve_batch(limit % 13)
+    :give_up_at_once(limit) => :give_up_at_once(limit % 13)
     else => step
   }
 }
@@ -90,6 +92,12 @@ fn compare(
       :settle_closed(batch) => {
         if batch >= ids.size or model.batches.has(batch) { continue }
         expect settlement_of(edit pool, ids[batch], []) == model.settle(batch, [])
+      }
+      :give_up_at_once(limit) => {
+        // The model never hears of this batch, and has to go on agreeing.
+        reservation = pool.reserve_batch(limit, now)
+        expect reservation.expired == model.expire(now)
+        if reservation.id is some(id) { expect pool.settle(id, []).is_empty() }
       }
       :expire => expect pool.expire(now) == model.expire(now)
       :advance(sender, ahead) => {
@@ -173,6 +181,7 @@ test "the pool agrees with the model over busy histories of huge sizes and bids"
     }
     :take_batch(limit) => :take_batch(limit * size_unit)
     :reserve_batch(limit) => :reserve_batch(limit * size_unit)
+    :give_up_at_once(limit) => :give_up_at_once(limit * size_unit)
     step => step
   })
 
@@ -203,9 +212,10 @@ fn worker_step(edit rng: random.Rng) -> Step {
     none
   }
 
-  match rng.below(20) {
+  match rng.below(22) {
     0..=8 => :reserve_batch(rng.below(13))
     9 => :settle_closed(rng.below(13))
+    10..=11 => :give_up_at_once(rng.below(13))
     else => :settle(rng.below(13), rng.below(6), missed, extra)
   }
 }

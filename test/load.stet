@@ -24,6 +24,16 @@ fn drain(edit pool: LoadPool, limit: Size) {
   }
 }
 
+fn drain_by_reserving(edit pool: LoadPool, limit: Size) {
+  while pool.reserve_batch(limit, Moment.epoch()).id is some(id) {
+    items = pool.batch_items(id) else panic("the batch isn't open")
+    served = items.map(item => (item.sender, item.number))
+    _ = pool.settle(id, served) catch refusal { panic("settling was refused: {refusal}") }
+  }
+
+  if pool.count() > 0 { panic("a ready item was left") }
+}
+
 fn timed(name: Str, work: fn()) {
   start = Clock.monotonic()
   work()
@@ -48,7 +58,12 @@ fn many_senders(count: Size) {
     }
   })
 
+  var twin = copy pool
   timed("many senders: drain", () => drain(edit pool, batch_items * 100))
+  timed(
+    "many senders: reserve, read and settle",
+    () => drain_by_reserving(edit twin, batch_items * 100),
+  )
 }
 
 // Rising bids make the whole queue one run, which is the most work to score.
@@ -74,6 +89,11 @@ fn one_sender(count: Size) {
   timed("one run: add, and drain", () => {
     var pool = one_run(count)
     drain(edit pool, batch_items)
+  })
+
+  timed("one run: add, reserve, read and settle", () => {
+    var pool = one_run(count)
+    drain_by_reserving(edit pool, batch_items)
   })
 
   timed("one run: add, and replace its first item 100 times", () => {

@@ -3,7 +3,7 @@
 // Machines differ, so work is measured in fills. A fill is the time that it takes to add as many
 // items in order, which is the plainest load there is.
 
-import bidpool { Bid, Item, Number, Pool }
+import bidpool { BatchId, Bid, Item, Number, Pool }
 import random
 
 type PacePool = Pool<Int, ()>
@@ -111,6 +111,26 @@ fn fill_and_empty(senders: Int, arrivals: Order, values: Order, fill: Duration) 
     emptied = paced("{way} of {shape}", full, fill, (edit pool) => empty(edit pool, senders, way))
     if emptied.count() != 0 { panic("{way} left an item") }
   }
+
+  one_large_batch(shape, full, senders, fill)
+}
+
+// Reserves the whole pool, and then ends that in each way that there is.
+fn one_large_batch(shape: Str, full: PacePool, senders: Int, fill: Duration) {
+  var id = 0
+  reserved =
+    paced("reserving {shape}", full, fill, (edit pool) => { id = reserve(edit pool, count) })
+  for served in [0, count / 2, count] {
+    settled = paced("settling {served} of {shape}", reserved, fill, (edit pool) => {
+      settle(edit pool, id, served)
+    })
+
+    if settled.count() != count - served { panic("the wrong items were left") }
+  }
+
+  _ = paced("forgetting a batch of {shape}", reserved, fill, (edit pool) => {
+    empty(edit pool, senders, :forgetting)
+  })
 }
 
 // A batch has most to decide when the lead changes hands at every item. So whatever one sender
@@ -163,6 +183,46 @@ fn own_evictions(values: Order, fill: Duration) {
   }
 }
 
+fn reserve(edit pool: PacePool, limit: Size) -> BatchId {
+  pool.reserve_batch(limit, Moment.epoch()).id else panic("nothing was reserved")
+}
+
+// Settles a batch with the first `served` of its items.
+fn settle(edit pool: PacePool, id: BatchId, served: Size) {
+  items = pool.batch_items(id) else panic("the batch isn't open")
+  names = items.first_items(served).map(item => (item.sender, item.number))
+  _ = pool.settle(id, names) catch refusal { panic("settling was refused: {refusal}") }
+}
+
+// Each sender has a batch open, whose item is overdue and bids nothing, and a later item that bids
+// most. So expiry, eviction and batches would each meet all of them first, if they looked.
+fn many_open_batches(fill: Duration) {
+  senders = count / 8
+  late = Moment.epoch() + 1m
+  var ids = List<BatchId>()
+  busy = paced("opening many batches", PacePool.new(2 * senders + 1), fill, (edit pool) => {
+    ids.clear()
+    for sender in 0..senders {
+      add(edit pool, sender, 0, 0, late)
+      ids.push(reserve(edit pool, 1))
+      add(edit pool, sender, 1, 9, none)
+    }
+  })
+
+  _ = paced("working beside many open batches", busy, fill, (edit pool) => {
+    for number in 0..senders {
+      add(edit pool, -1, 0, 1, none)
+      add(edit pool, -2, number, 2, none)
+      batch = pool.take_batch(2, late)
+      if batch.items.size != 1 or batch.expired.size != 0 { panic("the wrong items left") }
+    }
+  })
+
+  _ = paced("settling many batches", busy, fill, (edit pool) => {
+    for at, id in ids { settle(edit pool, id, at % 2) }
+  })
+}
+
 type WayOut = expiry | batch | eviction | forgetting
 
 fn empty(edit pool: PacePool, senders: Int, way: WayOut) {
@@ -188,5 +248,6 @@ fn main() {
   for values in Order.all { own_evictions(values, fill) }
   close_races(fill)
   two_lifetimes(fill)
+  many_open_batches(fill)
   rising_against_falling(fill)
 }

@@ -174,6 +174,7 @@ pub fn Pool.add(edit self, take item: Item<Sender, Payload>) -> Displaced<Sender
   spec needed = before.used() - (held?.size else 0) + offered.size
   spec sender_needs = before.used_by(offered.sender) - (held?.size else 0) + offered.size
   spec is_over_share = not is_within(sender_needs, before.max_sender_size)
+  spec is_reserved = before.batch_of(offered.sender, offered.number) is not none
   spec is_underbid =
     held is some(original) and not before.can_replace(original, offered.bid, offered.size)
 
@@ -267,6 +268,8 @@ pub fn Pool.add(edit self, take item: Item<Sender, Payload>) -> Displaced<Sender
     fails :too_large(max_size) and max_size == @max_item_size
   } else if offered.number < before.next_number(offered.sender) {
     fails :stale(next_number) and next_number == before.next_number(offered.sender)
+  } else if is_reserved {
+    fails :reserved
   } else if held is some(original) and is_underbid {
     fails :underbid(least_bid)
       and @can_replace(original, least_bid, offered.size)
@@ -284,6 +287,7 @@ pub fn Pool.add(edit self, take item: Item<Sender, Payload>) -> Displaced<Sender
       and offered.size <= @max_item_size
       and needed <= @capacity
       and not is_over_share
+      and not is_reserved
       and not is_underbid {
     succeeds and result.evicted.is_empty()
   }
@@ -320,7 +324,7 @@ pub fn Pool.expire(edit self, now: Moment) -> List<Item<Sender, Payload>> {
 
   // It drops just the items that are due, soonest first.
   claim are_soonest_first(result) and every item in result { has_expired(item, now) }
-  claim @holds_none_expired(now)
+  claim @holds_none_expired(now) and @keeps_reserved(old self)
 
   claim every sender: Sender { @next_number(sender) == (old self).next_number(sender) }
 
@@ -349,14 +353,15 @@ pub fn Pool.take_batch(edit self, limit: Size, now: Moment) -> Batch<Sender, Pay
   // Each run in it pays at least as much per unit of size as any other that could have gone there.
   claim (old self).is_best_first(result.items, limit, now)
 
-  // It only ends when no sender's next item would fit.
+  // It only ends when no sender's next item would fit, apart from senders that are on hold.
   claim every sender: Sender {
-    if @get(sender, @next_number(sender)) is some(left) {
+    if @get(sender, @next_number(sender)) is some(left) and not @is_on_hold(sender) {
       result.items.sum(item => item.size) + left.size > limit
     }
   }
 
-  // An item that has expired is never served or kept, and no other item is dropped.
+  // An item that has expired is never served, or kept unless it's reserved. No other item is
+  // dropped.
   claim every item in result.items { not has_expired(item, now) }
   claim every item in result.expired { has_expired(item, now) }
   claim are_soonest_first(result.expired) and @holds_none_expired(now)
@@ -473,6 +478,27 @@ pub spec fn Pool.can_replace(self, original: Item<Sender, Payload>, bid: Int, si
 // The total size of a sender's items, whether they're ready or behind a gap.
 pub spec fn Pool.used_by(self, sender: Sender) -> Int { @contents.store.used_by(sender) }
 
+// The batch that has reserved this item, if one has.
+pub spec fn Pool.batch_of(self, sender: Sender, number: Int) -> BatchId? {
+  @contents.store.batch_of(sender, number)
+}
+
+// Whether a sender has reserved items, which always start at its next number.
+pub spec fn Pool.is_on_hold(self, sender: Sender) -> Bool {
+  @batch_of(sender, @next_number(sender)) is not none
+}
+
+// Whether the same items are reserved as before, for the same batches.
+pub spec fn Pool.keeps_reserved(self, before: Pool<Sender, Payload>) -> Bool {
+  every sender: Sender {
+    every number: Int {
+      @batch_of(sender, number) == before.batch_of(sender, number)
+        and (@batch_of(sender, number) is none
+          or identical(@get(sender, number), before.get(sender, number)))
+    }
+  }
+}
+
 pub spec fn Pool.holds_none_from(self, sender: Sender, number: Int) -> Bool {
   every later: Int { later < number or @get(sender, later) is none }
 }
@@ -492,7 +518,9 @@ pub spec fn Pool.has_no_gap(self, sender: Sender) -> Bool {
 pub spec fn Pool.holds_none_expired(self, now: Moment) -> Bool {
   every sender: Sender {
     every number: Int {
-      if @get(sender, number) is some(item) { not has_expired(item, now) }
+      if @get(sender, number) is some(item) and @batch_of(sender, number) is none {
+        not has_expired(item, now)
+      }
     }
   }
 }
@@ -537,7 +565,8 @@ pub spec fn Pool.is_best_run(
   }
 }
 
-// Whether `run` is one sender's next items once `served` has gone, none of which has expired.
+// Whether `run` is one sender's next items once `served` has gone, none of which has expired, and
+// that sender isn't on hold.
 pub spec fn Pool.can_follow(
   self,
   served: [Item<Sender, Payload>],
@@ -546,6 +575,7 @@ pub spec fn Pool.can_follow(
 ) -> Bool {
   run.size > 0 and every at, item in run {
     item.sender == run[0].sender
+      and not @is_on_hold(item.sender)
       and item.number == @next_number(item.sender) + count_from(item.sender, served) + at
       and identical(@get(item.sender, item.number), some(item))
       and not has_expired(item, now)

@@ -4,13 +4,16 @@ part of bidpool
 
 spec fn Pool.is_expired_from(self, before: Pool<Sender, Payload>, now: Moment) -> Bool {
   every sender: Sender {
-    @next_number(sender) == before.next_number(sender) and every number: Int {
-      if before.get(sender, number) is some(item) and not has_expired(item, now) {
-        identical(@get(sender, number), some(item))
-      } else {
-        @get(sender, number) is none
+    @next_number(sender) == before.next_number(sender)
+      and @is_on_hold(sender) == before.is_on_hold(sender)
+      and every number: Int {
+        if before.get(sender, number) is some(item)
+            and (not has_expired(item, now) or before.batch_of(sender, number) is not none) {
+          identical(@get(sender, number), some(item))
+        } else {
+          @get(sender, number) is none
+        }
       }
-    }
   }
 }
 

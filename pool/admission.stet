@@ -22,7 +22,7 @@ pub fn admit<Sender: Key + Copy + Owned, Payload: Owned>(
   capacity: Size,
   share: Size?,
 ) -> Displaced<Sender, Payload> fails Shortage {
-  require offered.number >= contents.store.next_number(offered.sender)
+  require offered.number >= contents.store.unreserved(offered.sender)
   require contents.store.used() <= capacity
 
   spec item = old offered
@@ -153,6 +153,7 @@ pub fn admit<Sender: Key + Copy + Owned, Payload: Owned>(
     }
 
     shortage = shortage_in(contents.store, sender, capacity, share) else break
+    prove contents.store.has_unreserved(sender)
     loser = match shortage {
       :over_share(_) => sender
       :full => contents.weakest()

@@ -96,7 +96,18 @@ internal fn Contents.remove(edit self, sender: Sender, number: Number) -> Entry<
 internal fn Contents.pass_reserved(edit self, sender: Sender) -> Item<Sender, Payload> {
   proved require @store.holder(sender) is not none
 
+  spec before = old @store
+  spec next = before.next_number(sender)
+
+  claim identical(some(result), before.get(sender, next)?.item) and @store.get(sender, next) is none
+  claim @store.keeps_all_but(before, sender, next) and @store.keeps_other_queues(before, sender)
+  claim @store.next_number(sender) == next + 1 and @store.keeps_later_reserved(before)
+  claim @store.used() == before.used() - result.size and @store.gains_nothing(before)
+
+  spec earlier = self
+  proof @holds_ready(sender)
   item = @store.serve(sender) else never
+  proof earlier.ranking_ignores_reserved(@store, sender)
 
   // The sender's other items were scored without this one, so none has to be scored again.
   if @store.holder(sender) is none { @ranking.update(@store, sender, Int.max_value()) }
@@ -107,22 +118,22 @@ internal fn Contents.pass_reserved(edit self, sender: Sender) -> Item<Sender, Pa
 internal fn Contents.release(edit self, sender: Sender) {
   proved require @store.holder(sender) is not none
 
+  claim @store.holder(sender) is none and @store.keeps_items(old @store)
+  claim @store.keeps_other_queues(old @store, sender)
+
   @store.release(sender)
   @ranking.update(@store, sender, 0)
 }
 
 // Returns the sender whose last entry should be evicted first.
 internal fn Contents.weakest(self) -> Sender {
-  proved require @store.used() > 0
+  proved require any sender: Sender { @store.has_unreserved(sender) }
 
   claim @store.last_number(result) is some(last)
+    and last >= @store.unreserved(result)
     and if @store.holds_all_to(result, last) {
       every sender: Sender { @store.has_no_gap(sender) }
     }
-
-  prove @ranking.weakest() is not none by {
-    if @ranking.weakest() is none { @store.has_items_if_used() }
-  }
 
   sender = @ranking.weakest() else never
   prove if @store.last_number(sender) is some(last) and @store.holds_all_to(sender, last) {
@@ -146,7 +157,7 @@ pub fn Contents.expire(edit self, now: Moment) -> List<Item<Sender, Payload>> {
   while @store.first_due(now) is some((sender, number)) {
     decreases @store.used()
     invariant @store.has_handed_back(old @store, expired) and are_soonest_first(expired)
-    invariant @store.gains_nothing(old @store)
+    invariant @store.gains_nothing(old @store) and @store.keeps_progress(old @store)
     invariant every item in expired {
       item.expires is some(time) and time <= now and @store.has_none_due_before(time)
     }
@@ -162,6 +173,7 @@ pub fn Contents.advance(edit self, sender: Sender, next: Int) -> List<Item<Sende
   claim @store.has_handed_back(old @store, result) and are_in_order(result)
   claim every item in result { item.sender == sender and item.number < next }
   claim @store.used() <= (old @store).used() and @store.gains_nothing(old @store)
+  claim @store.keeps_later_reserved(old @store)
   claim @store.next_number(sender) == max((old @store).next_number(sender), next)
   claim every other: Sender {
     other == sender or @store.next_number(other) == (old @store).next_number(other)
@@ -172,7 +184,12 @@ pub fn Contents.advance(edit self, sender: Sender, next: Int) -> List<Item<Sende
   while @store.first_number(sender) is some(number) and number < next {
     decreases @store.used()
     invariant @store.has_handed_back(old @store, passed) and are_in_order(passed)
-    invariant @store.gains_nothing(old @store)
+    invariant @store.gains_nothing(old @store) and @store.keeps_later_reserved(old @store)
+    invariant (old @store).next_number(sender) <= @store.next_number(sender) <= next
+    invariant every other: Sender {
+      other == sender or @store.next_number(other) == (old @store).next_number(other)
+    }
+
     invariant every item in passed { item.sender == sender and item.number < next }
     invariant every item in passed {
       every earlier: Int { earlier > item.number or @store.get(sender, earlier) is none }
@@ -200,6 +217,12 @@ pub fn Contents.forget(edit self, sender: Sender) -> List<Item<Sender, Payload>>
     other == sender or @store.next_number(other) == (old @store).next_number(other)
   }
 
+  claim every other: Sender {
+    other == sender
+      or (@store.unreserved(other) == (old @store).unreserved(other)
+        and @store.holder(other) == (old @store).holder(other))
+  }
+
   dropped = @advance(sender, Int.max_value())
   @store.forget(sender)
   dropped
@@ -209,6 +232,7 @@ pub fn Contents.forget(edit self, sender: Sender) -> List<Item<Sender, Payload>>
 pub fn Contents.take_batch(edit self, limit: Size) -> List<Item<Sender, Payload>> {
   claim @store.has_served(old @store, result) and @store.gains_nothing(old @store)
   claim result.sum(item => item.size) <= limit
+  claim (old @store).can_serve(result) and @store.keeps_later_reserved(old @store)
   claim (old @store).is_greedy(result, limit)
   claim (old @store).has_nothing_after(result, limit)
 
@@ -247,7 +271,7 @@ fn Contents.choose(self, limit: Size) -> Choice<Sender, Payload> {
     invariant auction.room == limit - batch.sum(item => item.size)
     invariant every sender: Sender {
       auction.position(sender) == batch.count(item => item.sender == sender)
-        and auction.position(sender) <= (@ranking.runs(sender)?.ready_count() else 0)
+        and auction.position(sender) <= (@ranking.on_offer(sender)?.ready_count() else 0)
     }
 
     spec earlier = auction

@@ -158,11 +158,14 @@ internal fn Queue.reserve(edit self, batch: BatchId) {
   @batch = batch
 }
 
-// Leaves no entry reserved.
-pub fn Queue.release(edit self) {
-  claim @unreserved == @next and @next == old @next and identical(@by_number, old @by_number)
+// Undoes the last call of `reserve`.
+internal fn Queue.release_last(edit self) {
+  proved require @holder() is not none
 
-  @unreserved = @next
+  claim @unreserved == old @unreserved - 1 and @batch == old @batch
+  claim @next == old @next and identical(@by_number, old @by_number)
+
+  @unreserved -= 1
 }
 
 // Moves on to a later number. No entry may be left before it.

@@ -280,18 +280,37 @@ internal fn Store.reserve_all(
 ) {
   proved require are_names_of(names, chosen) and @can_serve(chosen)
 
-  for name in names { @reserve(name.0, batch) }
+  claim @has_reserved(old self, chosen, batch) and @keeps_queues_outside(old self, chosen)
+
+  for at, name in names {
+    invariant @has_reserved(old self, chosen[..at], batch)
+    invariant @keeps_queues_outside(old self, chosen[..at])
+
+    @reserve(name.0, batch)
+  }
 }
 
 // Leaves none of a sender's items reserved, so they can expire again.
-internal fn Store.release(edit self, sender: Sender) {
-  proved require @holder(sender) is not none
-
+pub fn Store.release(edit self, sender: Sender) {
   claim @holder(sender) is none and @keeps_items(old self) and @keeps_other_queues(old self, sender)
 
+  while @holder(sender) is not none {
+    decreases @unreserved(sender)
+    invariant @keeps_items(old self) and @keeps_other_queues(old self, sender)
+
+    @release_last(sender)
+  }
+}
+
+fn Store.release_last(edit self, sender: Sender) {
+  proved require @holder(sender) is not none
+
+  claim @unreserved(sender) < (old self).unreserved(sender)
+  claim @keeps_items(old self) and @keeps_other_queues(old self, sender)
+
   edit queue = @queues[sender]
-  for number in queue.next..queue.unreserved { @deadlines.add(queue.get(number) else never) }
-  queue.release()
+  queue.release_last()
+  @deadlines.add(queue.get(queue.unreserved) else never)
 }
 
 // Moves a sender on to a later number. No entry may be left before it.
@@ -334,16 +353,6 @@ pub proof fn Store.stays_greedy(
     and identical((batch + run)[batch.size..], run)
 }
 
-pub proof fn Store.has_items_if_used(self) {
-  require every sender: Sender { @queue(sender)?.is_empty() else true }
-
-  claim @used() == 0
-
-  prove every sender, queue in @queues {
-    identical(@queue(sender), some(queue)) and queue.total_size == 0
-  }
-}
-
 spec fn entry_in<Sender: Key + Copy + Owned, Payload: Owned>(
   queues: Map<Sender, Queue<Sender, Payload>>,
   sender: Sender,
@@ -372,6 +381,10 @@ pub spec fn Store.holds_all_to(self, sender: Sender, number: Int) -> Bool {
   number >= @next_number(sender) and every earlier: Int {
     if @next_number(sender) <= earlier <= number { @get(sender, earlier) is not none }
   }
+}
+
+pub spec fn Store.has_unreserved(self, sender: Sender) -> Bool {
+  @last_number(sender) is some(last) and last >= @unreserved(sender)
 }
 
 pub spec fn Store.has_no_gap(self, sender: Sender) -> Bool {
@@ -493,6 +506,23 @@ pub spec fn Store.has_served(
         number < @next_number(sender) or identical(@get(sender, number), before.get(sender, number))
       }
     }
+}
+
+// Whether this is `before` with these items reserved for the batch too.
+pub spec fn Store.has_reserved(
+  self,
+  before: Store<Sender, Payload>,
+  items: [Item<Sender, Payload>],
+  batch: BatchId,
+) -> Bool {
+  @keeps_items(before) and every sender: Sender {
+    @unreserved(sender) == before.unreserved(sender) + items.count(item => item.sender == sender)
+      and if @unreserved(sender) > before.unreserved(sender) {
+        @holder(sender) == batch
+      } else {
+        @holder(sender) == before.holder(sender)
+      }
+  }
 }
 
 // Whether these items are all here, and can be served in this order without waiting for a batch.

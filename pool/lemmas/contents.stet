@@ -9,17 +9,17 @@ proof fn Contents.tail_shows_gap(self, sender: Sender) {
 }
 
 proof fn Contents.holds_ready(self, sender: Sender) {
-  spec next = @store.next_number(sender)
-
   claim every number: Int {
-    if next <= number < next + (@ranking.runs(sender)?.ready_count() else 0) {
+    if @store.next_number(sender)
+        <= number
+        < @store.unreserved(sender) + @ranking.ready_count(sender) {
       @store.get(sender, number) is not none
     }
   }
 }
 
 proof fn Contents.lacks_first_gap(self, sender: Sender) {
-  spec gap = @store.next_number(sender) + @ranking.ready_count(sender)
+  spec gap = @store.unreserved(sender) + @ranking.ready_count(sender)
 
   claim gap <= Int.max_value() and @store.get(sender, gap) is none
 
@@ -27,13 +27,14 @@ proof fn Contents.lacks_first_gap(self, sender: Sender) {
 }
 
 proof fn Contents.has_total_of(self, sender: Sender, start: Int, run: [Item<Sender, Payload>]) {
+  require @store.holder(sender) is none
   require run.size > 0, 0 <= start <= (@ranking.runs(sender)?.ready_count() else 0)
   require every at, item in run {
     item.number == @store.next_number(sender) + start + at
       and identical(@store.get(sender, item.number)?.item, some(item))
   }
 
-  claim @ranking.runs(sender) is some(runs)
+  claim @ranking.on_offer(sender) is some(runs)
     and start + run.size <= runs.ready_count()
     and runs.between(start, start + run.size) == amount_of(run)
 
@@ -53,7 +54,7 @@ proof fn Contents.award_is_best_run(
   require identical(auction.ranking, @ranking), auction.room == limit - amount_of(served).size
   require every sender: Sender {
     auction.position(sender) == served.count(item => item.sender == sender)
-      and auction.position(sender) <= (@ranking.runs(sender)?.ready_count() else 0)
+      and auction.position(sender) <= (@ranking.on_offer(sender)?.ready_count() else 0)
   }
 
   require auction.is_best(award), @store.is_next_run(served, run)
@@ -68,5 +69,26 @@ proof fn Contents.award_is_best_run(
     }
   } by {
     @has_total_of(other[0].sender, auction.position(other[0].sender), other)
+  }
+}
+
+proof fn Contents.ranking_ignores_reserved(self, after: Store<Sender, Payload>, sender: Sender) {
+  require @store.holder(sender) is not none, after.unreserved(sender) == @store.unreserved(sender)
+  require after.keeps_all_but(@store, sender, @store.next_number(sender))
+
+  claim follows(@ranking.runs(sender), after.queue(sender))
+  claim @ranking.knows_gap(sender, after.queue(sender))
+
+  prove follows(@ranking.runs(sender), @store.queue(sender))
+
+  if @store.queue(sender) is some(was) and after.queue(sender) is some(now) {
+    prove every number: Int {
+      number < was.unreserved or identical(now.get(number), was.get(number))
+    } by {
+      prove number < was.unreserved
+        or identical(after.get(sender, number), @store.get(sender, number))
+    }
+
+    prove identical(now.last_unreserved(), was.last_unreserved())
   }
 }

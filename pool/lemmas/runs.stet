@@ -19,7 +19,8 @@ proof fn Runs.size_is_sum<Sender: Owned, Payload: Owned>(
 
   claim reserved + count <= queue.count()
   claim total(@prefixes, count).size
-    == queue.entries()[reserved..reserved + count].sum(each => each.value.item.size)
+    == queue.entries()[..reserved + count].sum(each => each.value.item.size)
+      - queue.entries()[..reserved].sum(each => each.value.item.size)
 
   decreases count
 

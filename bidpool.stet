@@ -8,7 +8,9 @@ part lemmas/bidpool
 import ./pool/admission { admit, is_within, size_from }
 import ./pool/batches { Batches }
 import ./pool/contents { Contents }
-import ./pool/item as items { are_distinct, are_in_order, are_soonest_first, has_expired }
+import ./pool/item as items {
+  are_distinct, are_in_order, are_names_of, are_soonest_first, has_expired,
+}
 import ./pool/settlement { settle }
 
 // One submission. Its fields are `sender`, `number`, `size`, `bid` and `payload`, and optionally
@@ -85,6 +87,18 @@ pub type Pool<Sender: Key + Copy + Owned, Payload: Owned> {
       and @max_item_size == old @max_item_size
       and @max_sender_size == old @max_sender_size
   }
+  claim @batches.accounts_for(@contents.store)
+
+  // A reserved item stays in its batch, unchanged. The three calls that can end that each say when.
+  claim every pub method except [settle, advance, forget] { @still_reserves(old self) }
+
+  // Only these two open or close a batch, or change whether an item that stays is reserved.
+  claim every pub method except [reserve_batch, settle] {
+    identical(@batches, old @batches) and @reserves_what_stays(old self)
+  }
+
+  // The ids that have been given are all below this one.
+  claim every pub method { @batches.next_id >= old @batches.next_id }
 
 // Returns an empty pool. The sizes of its items will never add up to more than `capacity`, and a
 // replacement has to raise the bid by at least `margin_percent`.
@@ -324,7 +338,7 @@ pub fn Pool.expire(edit self, now: Moment) -> List<Item<Sender, Payload>> {
 
   // It drops just the items that are due, soonest first.
   claim are_soonest_first(result) and every item in result { has_expired(item, now) }
-  claim @holds_none_expired(now) and @keeps_reserved(old self)
+  claim @holds_none_expired(now)
 
   claim every sender: Sender { @next_number(sender) == (old self).next_number(sender) }
 
@@ -368,6 +382,9 @@ pub fn Pool.take_batch(edit self, limit: Size, now: Moment) -> Batch<Sender, Pay
 
   claim @has_handed_back(old self, result.expired + result.items)
 
+  // A sender's later item is never served while an earlier one may still fail.
+  claim every item in result.items { not (old self).is_on_hold(item.sender) }
+
   spec before = self
   expired = @expire(now)
   spec unexpired = self
@@ -382,6 +399,35 @@ pub fn Pool.take_batch(edit self, limit: Size, now: Moment) -> Batch<Sender, Pay
 // They stay in the pool, and can't be replaced, evicted or dropped as expired. Their senders are
 // left out of every other batch until you settle this one, however long that takes.
 pub fn Pool.reserve_batch(edit self, limit: Size, now: Moment) -> Reservation<Sender, Payload> {
+  spec before = old self
+
+  // Only what has expired leaves. proved.stet shows that it chooses as `take_batch` does.
+  claim @has_handed_back(before, result.expired)
+  claim every sender: Sender { @next_number(sender) == before.next_number(sender) }
+
+  claim if result.id is some(id) {
+    before.batches.next_id <= id < @batches.next_id
+      and @listed(id) is some(names)
+      and not names.is_empty()
+      and every name in names {
+        @batch_of(name.0, name.1) == id and not before.is_on_hold(name.0)
+      }
+  }
+
+  claim every other: BatchId {
+    other == result.id or identical(@listed(other), before.listed(other))
+  }
+
+  claim every sender: Sender {
+    every number: Int {
+      if result.id is some(id) and @batch_of(sender, number) == id {
+        before.batch_of(sender, number) is none
+      } else {
+        @batch_of(sender, number) == before.batch_of(sender, number)
+      }
+    }
+  }
+
   expired = @expire(now)
   id = @batches.next_id
   names = @contents.reserve_batch(limit, id)
@@ -393,8 +439,14 @@ pub fn Pool.reserve_batch(edit self, limit: Size, now: Moment) -> Reservation<Se
 // Lends the items that are still in a batch, in the order to serve them. Returns none if no open
 // batch has that id.
 pub fn Pool.batch_items(self, id: BatchId) -> List<read Item<Sender, Payload>>? {
+  claim (result is none) == (@listed(id) is none)
+  claim if result is some(lent) and @listed(id) is some(names) { @are_left_of(lent, names, id) }
+
+  listed = try @batches.list(id)
   var held = List<read Item<Sender, Payload>>()
-  for (sender, number) in try @batches.list(id) {
+  for at, (sender, number) in listed {
+    invariant @are_left_of(held, listed[..at], id)
+
     if @contents.store.batch_of(sender, number) == id { held.push(@get(sender, number) else never) }
   }
 
@@ -413,6 +465,60 @@ pub fn Pool.settle(
   id: BatchId,
   served: [(Sender, Number)],
 ) -> List<Item<Sender, Payload>> fails SettleRefusal {
+  spec before = old self
+
+  // It's refused for the first reason that applies, and then changes nothing. Otherwise it returns
+  // just the named items that were still in the batch, in the batch's order.
+  claim if before.listed(id) is some(listed) {
+    if any name in served { not listed.has(name) } {
+      fails :not_in_batch
+    } else if before.would_skip(id, served) {
+      fails :skips
+    } else {
+      succeeds
+        and are_names_of(
+          listed.filter(name => before.batch_of(name.0, name.1) == id and served.has(name)),
+          result,
+        )
+    }
+  } else {
+    fails :not_open
+  }
+
+  claim if fails { identical(self, before) }
+
+  // Nothing else leaves, so giving a batch up evicts nothing.
+  claim if succeeds { @has_handed_back(before, result) }
+
+  // It never skips or repeats a number, and the next batch starts where this one ends.
+  claim if succeeds {
+    every at, item in result {
+      item.number == before.next_number(item.sender) + count_from(item.sender, result[..at])
+    }
+  }
+
+  claim if succeeds {
+    every sender: Sender {
+      @next_number(sender) == before.next_number(sender) + count_from(sender, result)
+    }
+  }
+
+  // This batch is closed and holds nothing, and the others are as they were.
+  claim if succeeds { @listed(id) is none }
+  claim every other: BatchId {
+    other == id or identical(@listed(other), before.listed(other))
+  }
+
+  claim every sender: Sender {
+    every number: Int {
+      if succeeds and before.batch_of(sender, number) == id {
+        @batch_of(sender, number) is none
+      } else {
+        @batch_of(sender, number) == before.batch_of(sender, number)
+      }
+    }
+  }
+
   settle(edit @contents, edit @batches, id, Set.of(served))
 }
 
@@ -488,13 +594,49 @@ pub spec fn Pool.is_on_hold(self, sender: Sender) -> Bool {
   @batch_of(sender, @next_number(sender)) is not none
 }
 
-// Whether the same items are reserved as before, for the same batches.
-pub spec fn Pool.keeps_reserved(self, before: Pool<Sender, Payload>) -> Bool {
+// The sender and number of each item that was reserved for a batch, in order, if it's open.
+pub spec fn Pool.listed(self, id: BatchId) -> List<(Sender, Number)>? { @batches.list(id) }
+
+// Whether these are the items that have those names and are still in the batch, in the same order.
+pub spec fn Pool.are_left_of(
+  self,
+  lent: [read Item<Sender, Payload>],
+  names: [(Sender, Number)],
+  id: BatchId,
+) -> Bool {
+  left = names.filter(name => @batch_of(name.0, name.1) == id)
+  lent.size == left.size and every at, name in left {
+    @get(name.0, name.1) is some(item) and identical(lent[at], item)
+  }
+}
+
+// Whether each item that was reserved is unchanged, and in the same batch.
+pub spec fn Pool.still_reserves(self, before: Pool<Sender, Payload>) -> Bool {
   every sender: Sender {
     every number: Int {
-      @batch_of(sender, number) == before.batch_of(sender, number)
-        and (@batch_of(sender, number) is none
-          or identical(@get(sender, number), before.get(sender, number)))
+      if before.batch_of(sender, number) is some(id) {
+        @batch_of(sender, number) == id
+          and identical(@get(sender, number), before.get(sender, number))
+      }
+    }
+  }
+}
+
+// Whether the items that are still in the pool are reserved just as they were.
+pub spec fn Pool.reserves_what_stays(self, before: Pool<Sender, Payload>) -> Bool {
+  every sender: Sender {
+    every number: Int {
+      @batch_of(sender, number)
+        == if @get(sender, number) is none { none } else { before.batch_of(sender, number) }
+    }
+  }
+}
+
+// Whether the batch holds an item that's named, and an earlier one of its sender's that isn't.
+pub spec fn Pool.would_skip(self, id: BatchId, named: [(Sender, Number)]) -> Bool {
+  any name in named {
+    @batch_of(name.0, name.1) == id and any earlier: Number {
+      earlier < name.1 and @batch_of(name.0, earlier) == id and not named.has((name.0, earlier))
     }
   }
 }

@@ -64,6 +64,10 @@ pub fn admit<Sender: Key + Copy + Owned, Payload: Owned>(
   }
 
   claim if succeeds {
+    every gone in result.evicted { gone.number >= before.unreserved(gone.sender) }
+  }
+
+  claim if succeeds {
     every gone in result.evicted {
       gone.sender != item.sender or not before.holds_all_to(gone.sender, gone.number)
     }
@@ -148,6 +152,7 @@ pub fn admit<Sender: Key + Copy + Owned, Payload: Owned>(
       entry.item.sender != sender or entry.item.number > last_kept
     }
 
+    invariant every gone in lost { gone.number >= before.unreserved(gone.sender) }
     invariant if any gone in evicted { before.holds_all_to(gone.item.sender, gone.item.number) } {
       every other: Sender { contents.store.has_no_gap(other) }
     }

@@ -5,6 +5,7 @@ part lemmas/contents
 
 import ./amount { amount_of, pays_at_most }
 import ./auction { Auction, Award }
+import ./batches { rise_by_sender }
 import ./item {
   BatchId, Entry, Item, Name, Number, are_in_order, are_names_of, are_soonest_first, has_expired,
   max_total_size,
@@ -234,6 +235,7 @@ pub fn Contents.take_batch(edit self, limit: Size) -> List<Item<Sender, Payload>
   claim result.sum(item => item.size) <= limit
   claim (old @store).can_serve(result) and @store.keeps_later_reserved(old @store)
   claim (old @store).is_greedy(result, limit)
+  claim are_names_of((old self).choose(limit).names, result)
   claim (old @store).has_nothing_after(result, limit)
 
   choice = @choose(limit)
@@ -244,8 +246,16 @@ pub fn Contents.take_batch(edit self, limit: Size) -> List<Item<Sender, Payload>
 
 // Reserves the items that `take_batch` would remove, and returns their names in that order.
 pub fn Contents.reserve_batch(edit self, limit: Size, batch: BatchId) -> List<Name<Sender>> {
+  spec before = old @store
+
+  claim identical(result, (old self).choose(limit).names) and rise_by_sender(result)
+  claim @store.keeps_items(before) and every name in result { before.holder(name.0) is none }
+  claim @store.reserves_just(before, result, batch)
+  claim every name in result { @store.batch_of(name.0, name.1) == batch }
+
   choice = @choose(limit)
   @store.reserve_all(choice.names, batch, choice.items)
+  proof names_were_reserved(@store, before, choice.names, choice.items, batch)
   @ranking.update_all(@store, choice.senders)
   choice.names
 }

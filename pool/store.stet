@@ -74,6 +74,10 @@ pub fn Store.holder(self, sender: Sender) -> BatchId? { (try @queue(sender)).hol
 
 // The batch that has reserved this item, if one has.
 pub fn Store.batch_of(self, sender: Sender, number: Int) -> BatchId? {
+  claim result
+    == if @next_number(sender) <= number < @unreserved(sender) { @holder(sender) } else { none }
+  claim result is none or @get(sender, number) is not none
+
   queue = try @queue(sender)
   if queue.next <= number < queue.unreserved { queue.holder() } else { none }
 }
@@ -383,6 +387,12 @@ pub spec fn Store.holds_all_to(self, sender: Sender, number: Int) -> Bool {
   }
 }
 
+pub spec fn Store.holds_nothing_for(self, batch: BatchId) -> Bool {
+  every sender: Sender {
+    every number: Number { @batch_of(sender, number) != batch }
+  }
+}
+
 pub spec fn Store.has_unreserved(self, sender: Sender) -> Bool {
   @last_number(sender) is some(last) and last >= @unreserved(sender)
 }
@@ -522,6 +532,24 @@ pub spec fn Store.has_reserved(
       } else {
         @holder(sender) == before.holder(sender)
       }
+  }
+}
+
+// Whether the items that have these names are now in the batch, and the others are where they were.
+pub spec fn Store.reserves_just(
+  self,
+  before: Store<Sender, Payload>,
+  names: [Name<Sender>],
+  batch: BatchId,
+) -> Bool {
+  every sender: Sender {
+    every number: Number {
+      if names.has((sender, number)) {
+        @batch_of(sender, number) == batch
+      } else {
+        @batch_of(sender, number) == before.batch_of(sender, number)
+      }
+    }
   }
 }
 

@@ -38,14 +38,56 @@ demo/main.stet is a longer example, with replacement, eviction and expiry.
 | Call | What it does |
 |-|-|
 | `Pool.new(capacity, margin_percent, max_item_size, max_sender_size)` | Makes a pool whose items' sizes add up to at most `capacity`. The margin is 10% unless you give one. Set `max_item_size` to your batch limit, so that an item that's too large for any batch can't evict others. `max_sender_size` is each sender's *share*: the most that its items' sizes may add up to, ready or behind a gap. There's none unless you give one. |
-| `add(item)` | Adds or replaces an item, and returns what it `replaced` and `evicted`. It fails with `:too_large`, `:stale`, `:underbid`, `:over_share` or `:full`, whichever applies first. |
+| `add(item)` | Adds or replaces an item, and returns what it `replaced` and `evicted`. It fails with `:too_large`, `:stale`, `:reserved`, `:underbid`, `:over_share` or `:full`, whichever applies first. |
 | `take_batch(limit, now)` | Drops what has expired, and removes a batch. Returns its `items` and the `expired` ones. |
-| `expire(now)` | Drops and returns what has expired. `add` doesn't look at the time, so call this first if batches are rare. |
+| `reserve_batch(limit, now)` | Drops what has expired, and reserves the items that `take_batch` would remove. Returns the batch's `id`, or none if nothing was chosen, and the `expired` items. |
+| `batch_items(id)` | Lends the items that are still in a batch, in order, without copying them. Returns none if it isn't open. |
+| `settle(id, served)` | Closes a batch. The items that you name by `(sender, number)` leave the pool and are returned, and the others compete again. It fails with `:not_open`, `:not_in_batch` or `:skips`, whichever applies first. |
+| `expire(now)` | Drops and returns what has expired and isn't reserved. `add` doesn't look at the time, so call this first if batches are rare. |
 | `advance(sender, next_number)` | Moves a sender on, if it doesn't start at 0 or was served elsewhere. Returns the items that it passes. |
 | `forget(sender)` | Returns a sender's items, and frees the memory of its next number, which the pool otherwise keeps. Its sequence starts again at 0. |
 | `get(sender, number)`, `is_ready(sender, number)`, `next_number(sender)`, `count()`, `used()`, `least_replacement_bid(bid)` | Read the pool. |
 
 Numbers and bids start at 0, and sizes at 1. Check ones from outside with `Number.of`, `Bid.of` and `ItemSize.of`. A sender can be any type that can be a Map's key. A pool is a plain value in memory, and reads no clock.
+
+## When serving can fail
+`take_batch` moves its senders on for good. If serving takes time or can fail, reserve the batch instead, and settle it with what was served:
+
+```stet
+import local/bidpool { Item, Number, Pool }
+
+type Job = Item<Text, Text>
+
+fn was_printed(job: Job) -> Bool { job.payload != "report" }  // The report jams.
+
+fn main() {
+  var pool = Pool<Text, Text>.new(capacity: 1000, max_item_size: 40, max_sender_size: 40)
+  _ = pool.add(Job { sender: "ann", number: 0, size: 10, bid: 90, payload: "cover" })
+  _ = pool.add(Job { sender: "ann", number: 1, size: 10, bid: 80, payload: "report" })
+  _ = pool.add(Job { sender: "ann", number: 2, size: 10, bid: 70, payload: "index" })
+  _ = pool.add(Job { sender: "bob", number: 0, size: 10, bid: 50, payload: "flyer" })
+
+  id = pool.reserve_batch(40, Clock.now()).id else return
+  jobs = pool.batch_items(id) else panic("the batch was just opened")
+  var served = List<(Text, Number)>(), failed = Set<Text>()
+  for job in jobs {
+    // Once one of a sender's items has failed, its later ones have to wait.
+    if failed.has(job.sender) { continue }
+    if was_printed(job) { served.push((job.sender, job.number)) } else { failed.add(job.sender) }
+  }
+
+  // This prints cover and flyer. The report and the index compete for the next batch.
+  for job in pool.settle(id, served) { Console.print(job.payload) }
+}
+```
+
+**Settle every batch, even if its worker fails or disappears.** A batch never times out, and until it's settled it holds up its senders: they're left out of every other batch, whether reserved or taken. Its items keep their space too. `settle(id, [])` gives the whole batch up.
+
+- Any number of batches can be open. A reserved item is still ready, and counts towards the capacity and its sender's share. It's never replaced, evicted or dropped as expired.
+- Its sender's later items come and go as usual. For eviction, they're scored as if the reserved ones had been served.
+- An item can be settled as served even if its deadline has passed. If it isn't, it goes when expired items are next dropped.
+- Settling is refused as `:skips` if you name an item but not an earlier one of its sender's in the batch. A refused batch stays open.
+- `advance` and `forget` take the items that they return out of their batch, and settling then ignores those. Use them on an item that always fails, or its bid will keep winning room in batches.
 
 ## What one sender can cost the others
 **Set a share that's no larger than your batch limit,** so that every run fits in a batch. Without one, a sender that outbids the others by 1% can evict them all, and a run that's larger than any batch can hold its space and never be served. Set `expires` yourself too, or leave it out.
@@ -67,14 +109,21 @@ An item is *ready* if the pool has every item from its sender's next number up t
 NOTES.md has the rules for ties.
 
 ## What's proved
-**Batches**
+**Batches,** whether taken or reserved
+- Reserving chooses the same items as taking would, in the same order. Both leave out any sender that has a reserved item, and the next three rules are about the other senders.
 - A batch never exceeds its limit, and only ends when no sender's next item would fit.
-- It gives each sender consecutive numbers from its next one, and the next batch starts where that one ended. So no number is skipped or served twice, unless you call `advance` or `forget`.
+- It gives each sender consecutive numbers from its next one, and the next batch starts after the last that was served. So no number is skipped or served twice, however batches are settled, unless you call `advance` or `forget`.
 - It's made of runs, and each pays at least as much per unit of size as any other run that could have gone in its place and fitted. So a valuable item lifts the ones before it, if they all fit in the room that's left.
-- It holds no item that has expired.
+- It holds no item that had expired when it was chosen.
+
+**Reserving and settling**
+- Reserving moves no next number, and never gives an id twice. `batch_items` gives just the items that are still in the batch, in order.
+- A reserved item stays in its batch, ready and unchanged, until that's settled, or `advance` or `forget` hands it back. No sender has reserved items in two batches.
+- Settling is refused for the first reason that applies, and then changes nothing. Otherwise it hands back just the named items that were still in the batch, in its order, and closes it. Every other item stays, and other batches are as they were.
+- Giving a batch up straight away leaves the same items, next numbers and open batches as `expire` alone would.
 
 **Adding**
-- An item is refused if it's over `max_item_size`, is stale, or is a replacement that doesn't raise the bid by the margin or pays less per unit of size. The refusal gives the first of those that applies, with the true limit, next number or least bid.
+- An item is refused if it's over `max_item_size`, is stale, would replace a reserved item, or is a replacement that doesn't raise the bid by the margin or pays less per unit of size. The refusal gives the first of those that applies, with the true limit, next number or least bid.
 - Any other item is accepted and evicts nothing if it has room in both the pool and its sender's share. `:over_share` is only given when the item would put its sender over the share, and `:full` when it would put the pool over its capacity. If a sender with nothing behind a gap would go over its share, it's always told `:over_share`.
 - A refusal leaves every item and next number as it was.
 - A sender's own add never evicts an item of its that was ready, or lowers the bid of one.
@@ -85,7 +134,7 @@ NOTES.md has the rules for ties.
 
 **What leaves**
 - Every item that leaves the pool is handed back by that call, exactly once, and nothing else is.
-- `expire` and `take_batch` drop all the items that are due and no others, soonest first.
+- `expire`, `take_batch` and `reserve_batch` drop all the items that are due and aren't reserved, and no others, soonest first.
 - `advance` drops just that sender's items below the number, and `forget` just that sender's items, both in order. Neither moves another sender's next number.
 
 **Whatever senders offer**
@@ -94,19 +143,21 @@ NOTES.md has the rules for ties.
 
 ### Where the proofs stop
 - They're checked with Int as the sender and the payload. They don't say how long a call takes, or how much memory.
-- A call still panics if memory runs out, if one of Stet's collections is full (a Map holds 2³² − 1 senders), or after 2⁶³ adds. Stet's own libraries aren't otherwise proved here not to panic.
-- `stet add` reports 1 call of `panic`, 19 unproved guards and 5 loops that may not terminate, because it doesn't use a package's claims for generic code. The panic is a full SortedMap, and one guard is that count of adds. The other guards are still checked at run time, but they're proved never to fail, and the loops to end. `stet prove deps` checks the package's claims in your project.
+- A call still panics if memory runs out, if one of Stet's collections is full (a Map holds 2³² − 1 senders), or after 2⁶³ adds or reserved batches. Stet's own libraries aren't otherwise proved here not to panic.
+- `stet add` reports 1 call of `panic`, 32 unproved guards and 6 loops that may not terminate, because it doesn't use a package's claims for generic code. The panic is a full SortedMap, and two guards are those counts of adds and batches. The other guards are still checked at run time, but they're proved never to fail, and the loops to end. `stet prove deps` checks the package's claims in your project.
 
 ## What's only tested
-- Which sender loses an item, among those behind a gap or among those that are ready. So is whether an item that has no room evicts others or is refused as `:full`.
+- Which sender loses an item, among those behind a gap or among those that are ready, and so how the items after reserved ones are scored. So is whether an item that has no room evicts others or is refused as `:full`.
 - Whether a sender that has items behind a gap, and would go over its share, loses those or is refused as `:over_share`.
-- How ties are settled, between runs, last items or deadlines.
+- How ties are settled, between runs, last items or deadlines. So is that an item that's given up keeps its place in them, and so that giving a batch up straight away changes no later answer.
 - The answer of `count`.
 
-These are compared with a plain model over generated histories, with sizes and bids up to the largest (tests/model.tests). test/pace.stet checks that filling and emptying the pool stay quick, whatever order the items arrive, bid and expire in. test/as_a_user.sh releases and runs the example above in a new program.
+These are compared with a plain model over generated histories, with sizes and bids up to the largest (tests/model.tests). test/pace.stet checks that filling and emptying the pool stay quick, whatever order the items arrive, bid and expire in, and that 25,000 open batches don't slow other calls. test/as_a_user.sh releases and runs the examples above in a new program.
 
 ## Speed
 Adding, evicting or expiring an item usually takes time that's logarithmic in the pool's size, whatever order they come in. Replacing an item or filling a gap can take time in proportion to how many ready items that sender has, and so does each batch that serves it. A batch that ends with room to spare also glances at every other sender. An item that's refused as `:over_share` or `:full` costs as much as the evictions that it tried. A share limits how many items one sender has, and so what its replacements and batches cost.
+
+Reserving a batch costs about as much as taking it. Settling costs up to about half as much if it was all served, and about as much if it's given up. No call looks through the open batches.
 
 These are from test/load.stet, on one core. It takes the number of items as its argument.
 
@@ -114,5 +165,6 @@ These are from test/load.stet, on one core. It takes the number of items as its 
 |-|-|-|
 | Adding an item, with many senders and twice what fits | 2.5 µs | 5 µs |
 | A batch of 1,000 items, from many senders | 1 ms | 3 ms |
+| Reserving, reading and settling that batch | 1.3 ms | 4 ms |
 | A batch of 1,000, if one sender has the whole pool | 2 ms | 17 ms |
 | Replacing that sender's first item | 4 ms | 50 ms |

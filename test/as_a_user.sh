@@ -1,6 +1,6 @@
 #!/bin/sh
-# Adds the package to a new program, and releases and runs README's example there. A release checks
-# a package's generic code again, so it can refuse what passes in this project.
+# Adds the package to a new program, and releases and runs README's examples there. A release
+# checks a package's generic code again, so it can refuse what passes in this project.
 set -eu
 
 package=$PWD
@@ -11,6 +11,14 @@ stet new "$work/user" tool empty
 cd "$work/user"
 rm -f src/main.tests
 stet add "$package" local/bidpool
-sed -n '/^```stet$/,/^```$/p' "$package/README.md" | grep -v '^```' > src/main.stet
-stet release
-test "$(out/main | tr '\n' ' ')" = "cover report flyer "
+
+# Takes an example's position in README, and what it should print.
+run_example() {
+  awk -v wanted="$1" '/^```/ { inside = $0 == "```stet" && ++seen == wanted; next } inside' \
+    "$package/README.md" > src/main.stet
+  stet release
+  test "$(out/main | tr '\n' ' ')" = "$2"
+}
+
+run_example 1 "cover report flyer "
+run_example 2 "cover flyer "

@@ -60,14 +60,12 @@ pub fn giving_up_at_once_only_expires(
   prove identical(reservation.expired, expired)
   prove hold_the_same(reserving, expiring)
   if reservation.id is some(id) {
+    // The id is new, so closing it leaves the batches that were open before.
     prove pool.listed(id) is none
     served = reserving.settle(id, [])
     prove served.is_empty()
   }
 
-  prove hold_the_same(reserving, expiring)
-  prove reserve_the_same(reserving, pool)
-  prove reserve_the_same(expiring, pool)
   proof_only(
     identical(reservation.expired, expired)
       and hold_the_same(reserving, expiring)

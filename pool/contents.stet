@@ -141,6 +141,8 @@ internal fn Contents.weakest(self) -> Sender {
     every other: Sender { @store.has_no_gap(other) }
   } by {
     @tail_shows_gap(sender)
+
+    // A sender that had a gap would have been weaker.
     prove every other: Sender { @store.has_no_gap(other) } by { @tail_shows_gap(other) }
   }
 

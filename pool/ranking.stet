@@ -121,7 +121,6 @@ internal fn Ranking.update<Sender: Key + Copy + Owned, Payload: Owned>(
   if standing.tail is some(tail) { _ = @by_tail.remove(tail) }
 
   if store.queue(sender) is some(queue) and queue.last_unreserved() is some(last) {
-    proof store.queue_fits(sender)
     standing.runs.update(queue, max(changed - queue.unreserved, 0))
     standing.is_on_hold = queue.holder() is not none
     if standing.best_offer() is some(run) {

@@ -144,11 +144,6 @@ internal fn Store.name_run(
     invariant run.size == done
       and names.size == start + done
       and identical(names[..start], old names)
-    invariant every at in start..names.size {
-      names[at].0 == sender and names[at].1 == first + at - start
-    }
-
-    invariant every at, item in run { identical(@get(sender, first + at)?.item, some(item)) }
 
     spec run = run + [(@get(sender, first + done) else never).item]
     names.push((sender, first + done))

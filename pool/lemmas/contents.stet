@@ -88,8 +88,6 @@ proof fn Contents.ranking_ignores_reserved(self, after: Store<Sender, Payload>, 
       prove number < was.unreserved
         or identical(after.get(sender, number), @store.get(sender, number))
     }
-
-    prove identical(now.last_unreserved(), was.last_unreserved())
   }
 }
 

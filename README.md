@@ -110,7 +110,7 @@ NOTES.md has the rules for ties.
 
 ## What's proved
 **Batches,** whether taken or reserved
-- Reserving chooses the same items as taking would, in the same order. Both leave out any sender that has a reserved item, and the next three rules are about the other senders.
+- Reserving chooses the same items as taking would, in the same order. Both leave out any sender that has a reserved item, so such a sender doesn't count below as having an item that fits or a run that could have gone.
 - A batch never exceeds its limit, and only ends when no sender's next item would fit.
 - It gives each sender consecutive numbers from its next one, and the next batch starts after the last that was served. So no number is skipped or served twice, however batches are settled, unless you call `advance` or `forget`.
 - It's made of runs, and each pays at least as much per unit of size as any other run that could have gone in its place and fitted. So a valuable item lifts the ones before it, if they all fit in the room that's left.

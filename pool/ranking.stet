@@ -8,7 +8,7 @@ import ./runs { Rank, Run, Runs }
 import ./store { Store }
 
 pub type Ranking<Sender: Key + Copy + Owned> {
-  standings: Map<Sender, Standing>,                            // For the senders that have items.
+  standings: Map<Sender, Standing>,                            // For senders with unreserved items.
   pub readonly by_first_run: SortedMap<Rank, Bidder<Sender>>,  // For those that have runs on offer.
   by_tail: SortedMap<Tail, Sender>,
 }

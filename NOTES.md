@@ -1,7 +1,7 @@
 # Notes
 
 ## Open questions about the spec
-None.
+- **What should a change of capacity do if the reserved items alone don't fit in it?** The owner asked for any capacity from 0 up, at once. But that would either leave the pool over its capacity (rule 5) or evict a reserved item (rule 14). So for now it's refused as `:reserved`, with the least capacity that would do, and nothing changes. Allowing it would mean loosening one of those rules, such as by letting the pool stay over its capacity until its batches are settled.
 
 ## Rules that must always hold
 1. A batch is never larger than the size I asked for.
@@ -10,7 +10,7 @@ None.
 4. Eviction takes my last item first, so it never leaves me with a gap.
 5. The pool never holds more than its capacity.
 6. Among senders that have nothing reserved, the run that pays most per unit of size is served first, and a valuable item lifts the ones before it, if they fit in the batch together.
-7. No item vanishes: each one that leaves is handed back once, and an add or a settling that's refused changes nothing.
+7. No item vanishes: each one that leaves is handed back once, and an add, a settling or a change of capacity that's refused changes nothing.
 8. My item is never chosen for a batch once it has expired, and is never dropped as expired before then. If it was reserved in time, it can still be settled as served.
 9. If my item or my settling is refused, I'm told the true reason.
 10. Nothing that a sender offers can make the pool panic or hang.
@@ -21,6 +21,8 @@ None.
 15. No sender has reserved items in two batches.
 16. Giving a batch up evicts nothing. If that's done straight away, every later answer, ids aside, is as if only what had expired had been dropped.
 17. Reserving chooses just the items that taking a batch would, and a pool never gives the same id twice.
+18. Changing the capacity evicts an item only while the pool holds more than the new capacity.
+19. If a change of capacity evicts nothing and I change it straight back, every later answer is as if I had done neither.
 
 ## Other rules
 - Of one sender's runs that have the same score, a batch takes the shortest. Between senders, it takes the run whose last item arrived first.
@@ -29,6 +31,8 @@ None.
 - An evicted item isn't put back, even if the one that's evicted after it would have made enough room.
 - An add that puts its sender over the share evicts that sender's own last items, before any that go for the capacity. If that reaches the new item or one that was ready, it's refused as `:over_share`, which comes after `:underbid` and before `:full`.
 - An add that fills a gap may evict others, and then its sender's item that was behind the gap.
+- A smaller capacity evicts in the order that an add does, with the same ties, and doesn't look at the time. So an item that has expired may stay while another goes.
+- A change of capacity leaves the margin, the share, the next numbers and the open batches as they were. The items that stay keep their deadlines and their places in ties.
 - A share isn't cut down to the capacity, as `max_item_size` is. With a share of 0, every item is refused.
 - A replacement counts as a new arrival, and has its own deadline.
 - The margin is rounded up, and a replacement has to bid at least 1 more even if the bid or the margin is 0.

@@ -59,6 +59,9 @@ pub fn Store.count(self) -> Int { @totals.count }
 
 pub fn Store.used(self) -> Int { @totals.size }
 
+// The total size of the items that are reserved.
+pub fn Store.reserved_size(self) -> Int { @totals.reserved_size }
+
 // The total size of one sender's items.
 pub fn Store.used_by(self, sender: Sender) -> Int { @queue(sender)?.total_size else 0 }
 
@@ -227,7 +230,9 @@ pub fn Store.serve(edit self, sender: Sender) -> Item<Sender, Payload>? {
 
   proof @queue_fits(sender)
   edit queue = try @queues.get(sender)
+  was_reserved = queue.holder() is not none
   entry = try queue.serve()
+  if was_reserved { @totals.release(entry.item.size) }
   @totals.subtract(entry.item.size)
   @deadlines.remove(entry)
   entry.item
@@ -266,7 +271,9 @@ fn Store.reserve(edit self, sender: Sender, batch: BatchId) {
   claim @keeps_items(old self) and @keeps_other_queues(old self, sender)
 
   edit queue = @queues[sender]
-  @deadlines.remove(queue.get(queue.unreserved) else never)
+  entry = queue.get(queue.unreserved) else never
+  @totals.reserve(entry.item.size)
+  @deadlines.remove(entry)
   queue.reserve(batch)
 }
 
@@ -309,7 +316,9 @@ fn Store.release_last(edit self, sender: Sender) {
 
   edit queue = @queues[sender]
   queue.release_last()
-  @deadlines.add(queue.get(queue.unreserved) else never)
+  entry = queue.get(queue.unreserved) else never
+  @totals.release(entry.item.size)
+  @deadlines.add(entry)
 }
 
 // Moves a sender on to a later number. No entry may be left before it.

@@ -5,7 +5,7 @@ pub module
 
 part lemmas/bidpool
 
-import ./pool/admission { admit, is_within, size_from }
+import ./pool/admission { admit, evict_down_to, is_within, size_from }
 import ./pool/batches { Batches }
 import ./pool/contents { Contents }
 import ./pool/item as items {
@@ -57,6 +57,17 @@ Refusal is Shown {
 // - `:skips`: it still holds an item that's named, and an earlier one of that sender's that isn't.
 pub type SettleRefusal = settlement.SettleRefusal
 
+// Why the capacity wasn't changed: the reserved items alone wouldn't fit, and can't be evicted.
+// `least_capacity` is their total size.
+pub type CapacityRefusal = reserved(least_capacity: Size)
+
+CapacityRefusal is Shown {
+  fn text(self) -> Text {
+    :reserved(least_capacity) = self
+    "the items that are reserved need a capacity of at least {least_capacity}"
+  }
+}
+
 // What left the pool when an item was added. `replaced` is the item that had the same number, if
 // there was one, and `evicted` lists the items that made room, in the order that they went.
 pub type Displaced<Sender: Owned, Payload: Owned> = admission.Displaced<Sender, Payload>
@@ -74,18 +85,22 @@ pub data Reservation<Sender: Owned, Payload: Owned> {
 pub type Pool<Sender: Key + Copy + Owned, Payload: Owned> {
   pub readonly capacity: Size,
   pub readonly margin_percent: Size,
-  pub readonly max_item_size: Size,
+  pub readonly max_item_size: Size,  // The smaller of the capacity and the size given to `new`.
   pub readonly max_sender_size: Size?,
+  given_item_size: Size?,
   contents: Contents<Sender, Payload>,
   batches: Batches<Sender>,
 }
   claim @contents.store.used() <= @capacity
   claim every sender: Sender { is_within(@contents.store.used_by(sender), @max_sender_size) }
+  claim @max_item_size == min(@given_item_size else @capacity, @capacity)
   claim every pub method {
-    @capacity == old @capacity
-      and @margin_percent == old @margin_percent
-      and @max_item_size == old @max_item_size
+    @margin_percent == old @margin_percent
+      and @given_item_size == old @given_item_size
       and @max_sender_size == old @max_sender_size
+  }
+  claim every pub method except [set_capacity] {
+    @capacity == old @capacity and @max_item_size == old @max_item_size
   }
   claim @batches.accounts_for(@contents.store)
 
@@ -100,8 +115,8 @@ pub type Pool<Sender: Key + Copy + Owned, Payload: Owned> {
   // The ids that have been given are all below this one.
   claim every pub method { @batches.next_id >= old @batches.next_id }
 
-// Returns an empty pool. The sizes of its items will never add up to more than `capacity`, and a
-// replacement has to raise the bid by at least `margin_percent`.
+// Returns an empty pool. The sizes of its items never add up to more than its `capacity`, which
+// `set_capacity` can change. A replacement has to raise the bid by at least `margin_percent`.
 //
 // If your batches are always smaller than the pool, pass their limit as `max_item_size`. A larger
 // item could never be served, so it could bid anything, and evict others for free.
@@ -121,16 +136,18 @@ pub fn Pool.new(
     result.next_number(sender) == 0 and result.holds_none_from(sender, 0)
   }
 
-  max_size = min(max_item_size else capacity, capacity)
   Pool {
     capacity,
     margin_percent,
-    max_item_size: max_size,
+    max_item_size: largest_item(capacity, max_item_size),
     max_sender_size,
+    given_item_size: max_item_size,
     contents: Contents.new(),
     batches: Batches.new(),
   }
 }
+
+fn largest_item(capacity: Size, given: Size?) -> Size { min(given else capacity, capacity) }
 
 // The number of items in the pool, including those that are reserved or behind a gap.
 pub fn Pool.count(self) -> Int { @contents.store.count() }
@@ -326,6 +343,23 @@ fn Pool.refusal(self, item: Item<Sender, Payload>) -> Refusal? {
   if @contents.store.batch_of(item.sender, item.number) is not none { return :reserved }
   least_bid = max(@least_replacement_bid(held.bid), least_matching_bid(held, item.size))
   if item.bid < least_bid { :underbid(least_bid) } else { none }
+}
+
+// Gives the pool a new capacity, which `max_item_size` follows. If it holds more than that, items
+// are evicted as they are for an add, and returned in the order that they went. One that's larger
+// than the new capacity waits its turn, so weaker ones go before it.
+//
+// A reserved item is never evicted, so it's refused if those alone wouldn't fit. A refusal changes
+// nothing.
+pub fn Pool.set_capacity(edit self, capacity: Size) -> List<Item<Sender, Payload>>
+    fails CapacityRefusal {
+  reserved_size = @contents.store.reserved_size()
+  if reserved_size > capacity { fail :reserved(reserved_size) }
+
+  evicted = evict_down_to(edit @contents, capacity)
+  @capacity = capacity
+  @max_item_size = largest_item(capacity, @given_item_size)
+  evicted
 }
 
 // Removes the items that have expired by `now`, and returns them soonest first. Their senders'

@@ -1,4 +1,5 @@
-// Puts an entry in, and evicts until everything fits, or else puts everything back.
+// Evicts until everything fits, for a new entry or a new capacity. If there's no room for a new
+// entry, it puts everything back.
 
 part lemmas/admission
 
@@ -182,6 +183,23 @@ pub fn admit<Sender: Key + Copy + Owned, Payload: Owned>(
   prove identical(displaced.evicted, lost)
   if take replaced is some(original) { displaced.replaced = original.item }
   displaced
+}
+
+// Evicts the weakest last items until the rest fit, and returns them in the order that they went.
+pub fn evict_down_to<Sender: Key + Copy + Owned, Payload: Owned>(
+  edit contents: Contents<Sender, Payload>,
+  capacity: Size,
+) -> List<Item<Sender, Payload>> {
+  require contents.store.reserved_size() <= capacity
+
+  var evicted = List<Item<Sender, Payload>>()
+  while contents.store.used() > capacity {
+    loser = contents.weakest()
+    last = contents.store.last_number(loser) else never
+    evicted.push((contents.remove(loser, last) else never).item)
+  }
+
+  evicted
 }
 
 // The share comes first, so that nobody else loses an item for room that the sender can't have.

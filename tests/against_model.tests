@@ -1,6 +1,6 @@
 import bidpool { BatchId, Bid, ItemSize, Number, Pool }
 import random
-import ./model { Answer, Model, ModelItem, Settlement, name_of, total_size }
+import ./model { Answer, Model, ModelItem, Resizing, Settlement, name_of, total_size }
 
 const sender_count = 4
 
@@ -18,6 +18,8 @@ type Step =
   | settle(batch: Small, served: Small, missed: Small?, extra: (Sender, Small)?)
   | settle_closed(batch: Small)
   | give_up_at_once(limit: Size)
+  | set_capacity(capacity: Size)
+  | change_and_back(spare: Small)
   | expire
   | advance(sender: Sender, ahead: Small)
   | forget(sender: Sender)
@@ -31,6 +33,7 @@ fn made_small(step: Step) -> Step {
     :take_batch(limit) => :take_batch(limit % 13)
     :reserve_batch(limit) => :reserve_batch(limit % 13)
     :give_up_at_once(limit) => :give_up_at_once(limit % 13)
+    :set_capacity(capacity) => :set_capacity(capacity % 13)
     else => step
   }
 }
@@ -43,6 +46,11 @@ fn answer_of(edit pool: Pool<Int, Int>, item: ModelItem) -> Answer {
 fn settlement_of(edit pool: Pool<Int, Int>, id: BatchId, named: [(Int, Number)]) -> Settlement {
   served = pool.settle(id, named) catch refusal { return :refused(refusal) }
   :served(served)
+}
+
+fn resizing_of(edit pool: Pool<Int, Int>, capacity: Size) -> Resizing {
+  evicted = pool.set_capacity(capacity) catch :reserved(least) { return :refused(least) }
+  :evicted(evicted)
 }
 
 fn compare(
@@ -99,6 +107,14 @@ fn compare(
         expect reservation.expired == model.expire(now)
         if reservation.id is some(id) { expect pool.settle(id, []).is_empty() }
       }
+      :set_capacity(changed) =>
+        expect resizing_of(edit pool, changed) == model.set_capacity(changed)
+      :change_and_back(spare) => {
+        // The model never hears of these changes, and has to go on agreeing.
+        original = pool.capacity
+        fitting = Size.of(pool.used() + spare) else continue
+        for changed in [fitting, original] { expect pool.set_capacity(changed).is_empty() }
+      }
       :expire => expect pool.expire(now) == model.expire(now)
       :advance(sender, ahead) => {
         number = model.next_number(sender) - 2 + ahead
@@ -113,6 +129,7 @@ fn compare(
 }
 
 fn expect_same_contents(pool: Pool<Int, Int>, model: Model) {
+  expect pool.capacity == model.capacity and pool.max_item_size == model.max_size()
   expect pool.count() == model.items.size and pool.used() == total_size(model.items)
   for sender in 0..sender_count { expect pool.next_number(sender) == model.next_number(sender) }
   for item in model.items {
@@ -186,6 +203,22 @@ test "the pool agrees with the model over busy histories of huge sizes and bids"
   })
 
   compare(32 * size_unit, 10, max_item_size, each(none, some(Size(12 * size_unit))), steps)
+}
+
+// The capacity is often less than the pool holds, and sometimes less than is reserved.
+test "the pool agrees with the model while its capacity keeps changing" {
+  var rng = random.new(each(0..6))
+  top_capacity = each(8, 40)
+  top_bid = each(4, 200)
+  max_item_size = each(none, some(Size(3)))
+  share = each(none, some(Size(top_capacity / 3)))
+  steps = List.filled_by(600, _ => match rng.below(20) {
+    0..=1 => Step.set_capacity(rng.below(top_capacity + 1))
+    2 => :change_and_back(rng.below(13))
+    else => busy_step(edit rng, top_bid, reserves: true)
+  })
+
+  compare(rng.below(top_capacity + 1), 10, max_item_size, share, steps)
 }
 
 fn busy_step(edit rng: random.Rng, top_bid: Int, reserves: Bool) -> Step {

@@ -20,6 +20,8 @@ pub data OpenBatch { chosen: List<ModelItem>, left: List<ModelItem> }
 
 pub type Answer = refused(Refusal) | added(replaced: ModelItem?, evicted: List<ModelItem>)
 
+pub type Resizing = refused(least_capacity: Int) | evicted(List<ModelItem>)
+
 pub type Settlement = refused(SettleRefusal) | served(List<ModelItem>)
 
 pub fn Model.next_number(self, sender: Int) -> Int { @next_numbers.get(sender) else 0 }
@@ -70,8 +72,12 @@ fn Model.least_bid_over(self, held: ModelItem, size: Int) -> i128 {
   enough
 }
 
+pub fn Model.max_size(self) -> Int {
+  if @max_item_size is some(most) and most < @capacity { most } else { @capacity }
+}
+
 pub fn Model.add(edit self, item: ModelItem) -> Answer {
-  max_size = if @max_item_size is some(most) and most < @capacity { most } else { @capacity }
+  max_size = @max_size()
   if item.size > max_size { return :refused(:too_large(max_size)) }
   if item.number < @next_number(item.sender) { return :refused(:stale(@next_number(item.sender))) }
 
@@ -102,6 +108,21 @@ pub fn Model.add(edit self, item: ModelItem) -> Answer {
 
   self = after
   :added(replaced, evicted)
+}
+
+pub fn Model.set_capacity(edit self, capacity: Int) -> Resizing {
+  reserved = total_size(@items.filter(item => @is_reserved(item)))
+  if reserved > capacity { return :refused(reserved) }
+
+  @capacity = capacity
+  var evicted = List<ModelItem>()
+  while total_size(@items) > capacity {
+    victim = @victim()
+    @items.retain(other => other != victim)
+    evicted.push(victim)
+  }
+
+  :evicted(evicted)
 }
 
 // A last item that's behind a gap stands alone. A ready one stands with whichever of the items just

@@ -34,6 +34,11 @@ fn drain_by_reserving(edit pool: LoadPool, limit: Size) {
   if pool.count() > 0 { panic("a ready item was left") }
 }
 
+fn resize(edit pool: LoadPool, capacity: Size) {
+  _ = pool.set_capacity(capacity) catch refusal { panic("a change was refused: {refusal}") }
+  if pool.used() > capacity { panic("too much was left") }
+}
+
 fn timed(name: Str, work: fn()) {
   start = Clock.monotonic()
   work()
@@ -58,12 +63,29 @@ fn many_senders(count: Size) {
     }
   })
 
+  compare_evictions(pool)
+
   var twin = copy pool
   timed("many senders: drain", () => drain(edit pool, batch_items * 100))
   timed(
     "many senders: reserve, read and settle",
     () => drain_by_reserving(edit twin, batch_items * 100),
   )
+}
+
+// Evicts every item of a full pool, once for an add and once for a change of capacity.
+fn compare_evictions(full: LoadPool) {
+  var pool = copy full
+  timed("many senders: evict all for an add", () => {
+    if not offer(edit pool, -1, 0, full.capacity, Int.max_value()) { panic("the best was refused") }
+  })
+
+  pool = copy full
+  timed("many senders: change the capacity 1,000,000 times", () => {
+    for spare in 0..1_000_000 { resize(edit pool, full.capacity + spare % 2) }
+  })
+
+  timed("many senders: evict all for a capacity of 0", () => resize(edit pool, 0))
 }
 
 // Rising bids make the whole queue one run, which is the most work to score.

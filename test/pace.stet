@@ -24,6 +24,12 @@ fn add(edit pool: PacePool, sender: Int, number: Number, bid: Bid, expires: Mome
   _ = pool.add(item) catch refusal { panic("an item was refused: {refusal}") }
 }
 
+// Returns how many items were evicted.
+fn resize(edit pool: PacePool, capacity: Size) -> Size {
+  evicted = pool.set_capacity(capacity) catch refusal { panic("a change was refused: {refusal}") }
+  evicted.size
+}
+
 fn time_of(work: fn()) -> Duration {
   start = Clock.monotonic()
   work()
@@ -111,6 +117,12 @@ fn fill_and_empty(senders: Int, arrivals: Order, values: Order, fill: Duration) 
     emptied = paced("{way} of {shape}", full, fill, (edit pool) => empty(edit pool, senders, way))
     if emptied.count() != 0 { panic("{way} left an item") }
   }
+
+  _ = paced("changing the capacity of {shape}", full, fill, (edit pool) => {
+    for spare in reverse 0..count {
+      if resize(edit pool, count + spare) != 0 { panic("an item that fits was evicted") }
+    }
+  })
 
   one_large_batch(shape, full, senders, fill)
 }
@@ -218,12 +230,20 @@ fn many_open_batches(fill: Duration) {
     }
   })
 
+  _ = paced("shrinking beside many open batches", busy, fill, (edit pool) => {
+    for capacity in reverse senders..2 * senders {
+      if resize(edit pool, capacity) != 1 { panic("the wrong items were evicted") }
+      _ = pool.set_capacity(senders - 1) catch _ { continue }
+      panic("the reserved items were left without room")
+    }
+  })
+
   _ = paced("settling many batches", busy, fill, (edit pool) => {
     for at, id in ids { settle(edit pool, id, at % 2) }
   })
 }
 
-type WayOut = expiry | batch | eviction | forgetting
+type WayOut = expiry | batch | eviction | shrinking | forgetting
 
 fn empty(edit pool: PacePool, senders: Int, way: WayOut) {
   match way {
@@ -234,6 +254,7 @@ fn empty(edit pool: PacePool, senders: Int, way: WayOut) {
       _ = pool.add(whole) catch refusal { panic("the best item was refused: {refusal}") }
       _ = pool.forget(whole.sender)
     }
+    :shrinking => _ = resize(edit pool, 0)
     :forgetting => for sender in 0..senders { _ = pool.forget(sender) }
   }
 }

@@ -131,6 +131,7 @@ pub fn Pool.new(
 ) -> Pool<Sender, Payload> {
   claim result.capacity == capacity and result.margin_percent == margin_percent
   claim result.max_item_size == min(max_item_size else capacity, capacity)
+  claim result.given_item_size == max_item_size
   claim result.max_sender_size == max_sender_size and result.used() == 0
   claim every sender: Sender {
     result.next_number(sender) == 0 and result.holds_none_from(sender, 0)
@@ -353,6 +354,39 @@ fn Pool.refusal(self, item: Item<Sender, Payload>) -> Refusal? {
 // nothing.
 pub fn Pool.set_capacity(edit self, capacity: Size) -> List<Item<Sender, Payload>>
     fails CapacityRefusal {
+  spec before = old self
+
+  // It's refused just when the reserved items wouldn't fit, and then changes nothing.
+  claim if before.reserved_size() > capacity {
+    fails :reserved(least) and least == before.reserved_size() and identical(self, before)
+  } else {
+    succeeds
+      and @capacity == capacity
+      and @max_item_size == min(before.given_item_size else capacity, capacity)
+  }
+
+  claim if every sender: Sender { not before.is_on_hold(sender) } { succeeds }
+
+  // An item only goes while the pool holds more than the new capacity.
+  claim if before.used() <= capacity { succeeds and result.is_empty() }
+  claim if succeeds {
+    @used() == before.used() - size_of(result)
+      and every at in 0..result.size { before.used() - size_of(result[..at]) > capacity }
+  }
+
+  // As for an add, eviction creates no gap, and takes a ready item only if none is left behind one.
+  claim if succeeds {
+    every gone in result { @holds_none_from(gone.sender, gone.number) }
+  }
+
+  claim if succeeds and any gone in result { before.holds_all_to(gone.sender, gone.number) } {
+    every sender: Sender { @has_no_gap(sender) }
+  }
+
+  claim if succeeds { @has_handed_back(before, result) }
+  claim every sender: Sender { @next_number(sender) == before.next_number(sender) }
+
+  proof @contents.store.reserved_is_part()
   reserved_size = @contents.store.reserved_size()
   if reserved_size > capacity { fail :reserved(reserved_size) }
 
@@ -617,6 +651,9 @@ pub spec fn Pool.can_replace(self, original: Item<Sender, Payload>, bid: Int, si
 
 // The total size of a sender's items, whether they're ready or behind a gap.
 pub spec fn Pool.used_by(self, sender: Sender) -> Int { @contents.store.used_by(sender) }
+
+// The total size of the items that are in open batches.
+pub spec fn Pool.reserved_size(self) -> Int { @contents.store.reserved_size() }
 
 // The batch that has reserved this item, if one has.
 pub spec fn Pool.batch_of(self, sender: Sender, number: Int) -> BatchId? {

@@ -73,6 +73,20 @@ pub fn giving_up_at_once_only_expires(
   )
 }
 
+// The pool is just as it was, down to its places in ties, so every later answer is the same.
+pub fn changing_the_capacity_back_leaves_no_trace(
+  pool: Pool<Int, Int>,
+  capacity: Size,
+) -> ProofOnly<Bool> {
+  claim succeeds and result
+
+  var changed = copy pool
+  evicted = changed.set_capacity(capacity) catch _ { return proof_only(identical(changed, pool)) }
+  if not evicted.is_empty() { return proof_only(pool.used() > capacity) }
+  evicted_later = changed.set_capacity(pool.capacity)
+  proof_only(evicted_later.is_empty() and identical(changed, pool))
+}
+
 spec fn hold_the_same(a: Pool<Int, Int>, b: Pool<Int, Int>) -> Bool {
   every sender: Int {
     a.next_number(sender) == b.next_number(sender)

@@ -192,10 +192,27 @@ pub fn evict_down_to<Sender: Key + Copy + Owned, Payload: Owned>(
 ) -> List<Item<Sender, Payload>> {
   require contents.store.reserved_size() <= capacity
 
+  spec before = old contents.store
+
+  claim contents.store.used() <= capacity and contents.store.gains_nothing(before)
+  claim contents.store.keeps_progress(before)
+    and has_evicted(contents.store, before, result, capacity)
+  claim if before.used() <= capacity { result.is_empty() and identical(contents, old contents) }
+
   var evicted = List<Item<Sender, Payload>>()
   while contents.store.used() > capacity {
+    decreases contents.store.used()
+    invariant contents.store.reserved_size() <= capacity and contents.store.gains_nothing(before)
+    invariant contents.store.keeps_progress(before)
+      and has_evicted(contents.store, before, evicted, capacity)
+    invariant if before.used() <= capacity {
+      evicted.is_empty() and identical(contents, old contents)
+    }
+
+    proof contents.store.reserved_is_part()
     loser = contents.weakest()
     last = contents.store.last_number(loser) else never
+    prove if before.holds_all_to(loser, last) { contents.store.holds_all_to(loser, last) }
     evicted.push((contents.remove(loser, last) else never).item)
   }
 
@@ -261,6 +278,24 @@ spec fn has_none_from<Sender: Key + Copy + Owned, Payload: Owned>(
   number: Int,
 ) -> Bool {
   every later: Int { later < number or store.get(sender, later) is none }
+}
+
+// Whether `after` is `before` without these last items, which each went while it was too full.
+spec fn has_evicted<Sender: Key + Copy + Owned, Payload: Owned>(
+  after: Store<Sender, Payload>,
+  before: Store<Sender, Payload>,
+  evicted: [Item<Sender, Payload>],
+  capacity: Int,
+) -> Bool {
+  after.has_handed_back(before, evicted)
+    and after.used() == before.used() - evicted.sum(gone => gone.size)
+    and (every at in 0..evicted.size {
+      before.used() - evicted[..at].sum(gone => gone.size) > capacity
+    })
+    and (every gone in evicted { has_none_from(after, gone.sender, gone.number) })
+    and if any gone in evicted { before.holds_all_to(gone.sender, gone.number) } {
+      every sender: Sender { after.has_no_gap(sender) }
+    }
 }
 
 // Whether `after` is `before` with these entries taken out.

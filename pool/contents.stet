@@ -87,6 +87,7 @@ internal fn Contents.remove(edit self, sender: Sender, number: Number) -> Entry<
   claim @store.keeps_all_but(old @store, sender, number) and @store.keeps_progress(old @store)
   claim @store.used() == (old @store).used() - (result?.item.size else 0)
   claim @store.gains_just(old @store, sender, -(result?.item.size else 0))
+  claim @store.reserved_size() == (old @store).reserved_size()
 
   entry = try @store.remove(sender, number)
   @ranking.update(@store, sender, number)

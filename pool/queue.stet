@@ -31,15 +31,18 @@ pub spec fn Queue.count(self) -> Int { @entries().size }
 
 pub spec fn Queue.reserved_count(self) -> Int { @unreserved - @next }
 
+pub spec fn Queue.reserved_size(self) -> Int { size_below(@by_number, @unreserved) }
+
 pub fn Queue.new() -> Queue<Sender, Payload> {
   claim result.next == 0 and result.unreserved == 0 and result.is_empty()
+  claim result.reserved_size() == 0
 
   Queue { next: 0, unreserved: 0, batch: 0, total_size: 0, by_number: SortedMap.new(), peak: 0 }
 }
 
 pub fn Queue.is_empty(self) -> Bool {
   claim result == every number: Int { @get(number) is none }
-  claim if result { @count() == 0 and @total_size == 0 }
+  claim if result { @count() == 0 and @total_size == 0 and @reserved_size() == 0 }
 
   prove if @entries().first() is some(first) { @get(first.key) is not none }
   @by_number.is_empty()
@@ -106,7 +109,7 @@ internal fn Queue.insert(edit self, take entry: Entry<Sender, Payload>) {
   claim identical(@get((old entry).item.number), some(old entry))
   claim @keeps_all_but(old self, (old entry).item.number) and @keeps_progress(old self)
   claim @total_size == old @total_size + (old entry).item.size
-  claim @count() == (old self).count() + 1
+  claim @count() == (old self).count() + 1 and @reserved_size() == (old self).reserved_size()
 
   @total_size += entry.item.size
   _ = @by_number.put(entry.item.number, entry)
@@ -121,6 +124,7 @@ internal fn Queue.remove(edit self, number: Int) -> Entry<Sender, Payload>? {
   claim @total_size == old @total_size - (result?.item.size else 0)
   claim @count() == (old self).count() - if result is none { 0 } else { 1 }
   claim if result is none { identical(self, old self) }
+  claim @reserved_size() == (old self).reserved_size()
 
   if not @by_number.has(number) { return none }
   entry = @by_number.remove(number) else never
@@ -137,6 +141,9 @@ pub fn Queue.serve(edit self) -> Entry<Sender, Payload>? {
   claim @count() == (old self).count() - if result is none { 0 } else { 1 }
   claim @next == old @next + if result is none { 0 } else { 1 }
   claim @keeps_later_reserved(old self)
+  claim @reserved_size()
+    == (old self).reserved_size()
+      - if (old self).holder() is none { 0 } else { result?.item.size else 0 }
 
   if not @by_number.has(@next) { return none }
   entry = @by_number.remove(@next) else never
@@ -153,7 +160,9 @@ internal fn Queue.reserve(edit self, batch: BatchId) {
 
   claim @unreserved == old @unreserved + 1 and @holder() == batch
   claim @next == old @next and identical(@by_number, old @by_number)
+  claim @reserved_size() == (old self).reserved_size() + (@get(old @unreserved)?.item.size else 0)
 
+  proof size_below_next(@by_number, @unreserved)
   @unreserved += 1
   @batch = batch
 }
@@ -164,8 +173,10 @@ internal fn Queue.release_last(edit self) {
 
   claim @unreserved == old @unreserved - 1 and @batch == old @batch
   claim @next == old @next and identical(@by_number, old @by_number)
+  claim @reserved_size() == (old self).reserved_size() - (@get(@unreserved)?.item.size else 0)
 
   @unreserved -= 1
+  proof size_below_next(@by_number, @unreserved)
 }
 
 // Moves on to a later number. No entry may be left before it.
@@ -173,7 +184,7 @@ internal fn Queue.skip_to(edit self, number: NextNumber) {
   proved require number >= @next and (@first()?.item.number else number) >= number
 
   claim @next == number and identical(@by_number, old @by_number)
-  claim @keeps_later_reserved(old self)
+  claim @keeps_later_reserved(old self) and @reserved_size() == (old self).reserved_size()
 
   @next = number
   @unreserved = max(@unreserved, number)
@@ -199,12 +210,17 @@ fn shrink_to_fit<Sender: Owned, Payload: Owned>(edit map: SortedMap<Int, Entry<S
 
   claim map.is_valid() and map.size == old map.size and size_of(map) == size_of(old map)
   claim every number: Int { identical(map.value_of(number), (old map).value_of(number)) }
+  claim every end: Int { size_below(map, end) == size_below(old map, end) }
 
   var rest = replace(edit map, SortedMap.new())
   while rest.pop_first() is some(first) {
     decreases rest.size
     invariant map.is_valid() and rest.is_valid() and map.size + rest.size == old map.size
     invariant size_of(map) + size_of(rest) == size_of(old map)
+    invariant every end: Int {
+      size_below(map, end) + size_below(rest, end) == size_below(old map, end)
+    }
+
     invariant every number: Int {
       (map.value_of(number) is none or rest.value_of(number) is none)
         and identical(map.value_of(number) else rest.value_of(number), (old map).value_of(number))
@@ -216,6 +232,30 @@ fn shrink_to_fit<Sender: Owned, Payload: Owned>(edit map: SortedMap<Int, Entry<S
 
 spec fn size_of<Sender: Owned, Payload: Owned>(map: SortedMap<Int, Entry<Sender, Payload>>) -> Int {
   map.entries().sum(each => each.value.item.size)
+}
+
+// The total size of the entries whose numbers are below `end`.
+spec fn size_below<Sender: Owned, Payload: Owned>(
+  map: SortedMap<Int, Entry<Sender, Payload>>,
+  end: Int,
+) -> Int {
+  map.entries().sum(each => if each.key < end { each.value.item.size } else { 0 })
+}
+
+proof fn size_below_next<Sender: Owned, Payload: Owned>(
+  map: SortedMap<Int, Entry<Sender, Payload>>,
+  number: Int,
+) {
+  require map.is_valid(), map.value_of(number) is not none
+
+  claim size_below(map, number + 1)
+    == size_below(map, number) + (map.value_of(number)?.item.size else 0)
+}
+
+pub proof fn Queue.reserved_is_part(self) {
+  claim 0 <= @reserved_size() <= @total_size
+  claim if @holder() is none { @reserved_size() == 0 }
+  claim if @last_unreserved() is none { @reserved_size() == @total_size }
 }
 
 // The entries that are ready come first, and are those whose numbers are all here from the next on.

@@ -21,6 +21,7 @@ pub type Store<Sender: Key + Copy + Owned, Payload: Owned> {
 } where arrivals >= 0
   claim @totals.size == @queues.entry_list().sum(each => each.value.total_size)
   claim @totals.count == @queues.entry_list().sum(each => each.value.count())
+  claim @totals.reserved_size == @queues.entry_list().sum(each => each.value.reserved_size())
   claim every sender, queue in @queues {
     every number: Int { (queue.get(number)?.item.sender else sender) == sender }
   }
@@ -204,7 +205,7 @@ internal fn Store.remove(edit self, sender: Sender, number: Number) -> Entry<Sen
   claim @keeps_all_but(old self, sender, number) and @keeps_progress(old self)
   claim @used() == (old self).used() - (result?.item.size else 0)
   claim @used_by(sender) == (old self).used_by(sender) - (result?.item.size else 0)
-  claim @keeps_other_queues(old self, sender)
+  claim @keeps_other_queues(old self, sender) and @reserved_size() == (old self).reserved_size()
   claim if result is none { identical(@queue(sender), (old self).queue(sender)) }
 
   proof @queue_fits(sender)
@@ -270,11 +271,14 @@ fn Store.reserve(edit self, sender: Sender, batch: BatchId) {
   claim @unreserved(sender) == (old self).unreserved(sender) + 1 and @holder(sender) == batch
   claim @keeps_items(old self) and @keeps_other_queues(old self, sender)
 
+  proof @reserved_fits(sender)
   edit queue = @queues[sender]
   entry = queue.get(queue.unreserved) else never
-  @totals.reserve(entry.item.size)
+  size = entry.item.size
   @deadlines.remove(entry)
   queue.reserve(batch)
+  proof queue.reserved_is_part()
+  @totals.reserve(size)
 }
 
 // Reserves the items of a batch that has been chosen.
@@ -314,8 +318,10 @@ fn Store.release_last(edit self, sender: Sender) {
   claim @unreserved(sender) < (old self).unreserved(sender)
   claim @keeps_items(old self) and @keeps_other_queues(old self, sender)
 
+  proof @reserved_fits(sender)
   edit queue = @queues[sender]
   queue.release_last()
+  proof queue.reserved_is_part()
   entry = queue.get(queue.unreserved) else never
   @totals.release(entry.item.size)
   @deadlines.add(entry)
@@ -344,6 +350,33 @@ internal fn Store.forget(edit self, sender: Sender) {
 pub proof fn Store.queue_fits(self, sender: Sender) {
   claim if @queue(sender) is some(queue) {
     queue.total_size <= @used() and queue.count() <= @count()
+  }
+}
+
+proof fn Store.reserved_fits(self, sender: Sender) {
+  claim if @queue(sender) is some(queue) {
+    0 <= @reserved_size() - queue.reserved_size() <= @used() - queue.total_size
+  }
+
+  prove every each in @queues.entry_list() {
+    0 <= each.value.reserved_size() <= each.value.total_size
+  } by {
+    each.value.reserved_is_part()
+  }
+}
+
+// Only a reserved item counts towards the reserved size, and every one does.
+pub proof fn Store.reserved_is_part(self) {
+  claim @reserved_size() <= @used()
+  claim @reserved_size() == 0 or any sender: Sender { @holder(sender) is not none }
+  claim @reserved_size() == @used() or any sender: Sender { @has_unreserved(sender) }
+
+  prove every each in @queues.entry_list() {
+    0 <= each.value.reserved_size() <= each.value.total_size
+      and (@holder(each.key) is not none or each.value.reserved_size() == 0)
+      and (@has_unreserved(each.key) or each.value.reserved_size() == each.value.total_size)
+  } by {
+    each.value.reserved_is_part()
   }
 }
 

@@ -31,8 +31,7 @@
 - An evicted item isn't put back, even if the one that's evicted after it would have made enough room.
 - An add that puts its sender over the share evicts that sender's own last items, before any that go for the capacity. If that reaches the new item or one that was ready, it's refused as `:over_share`, which comes after `:underbid` and before `:full`.
 - An add that fills a gap may evict others, and then its sender's item that was behind the gap.
-- A smaller capacity evicts in the order that an add does, with the same ties, and doesn't look at the time. So an item that has expired may stay while another goes.
-- A change of capacity leaves the margin, the share, the next numbers and the open batches as they were. The items that stay keep their deadlines and their places in ties.
+- A smaller capacity settles ties as an add does, and the items that stay keep their places in ties.
 - A share isn't cut down to the capacity, as `max_item_size` is. With a share of 0, every item is refused.
 - A replacement counts as a new arrival, and has its own deadline.
 - The margin is rounded up, and a replacement has to bid at least 1 more even if the bid or the margin is 0.

@@ -44,9 +44,10 @@ demo/main.stet is a longer example, with replacement, eviction and expiry.
 | `batch_items(id)` | Lends the items that are still in a batch, in order, without copying them. Returns none if it isn't open. |
 | `settle(id, served)` | Closes a batch. The items that you name by `(sender, number)` leave the pool and are returned, and the others compete again. It fails with `:not_open`, `:not_in_batch` or `:skips`, whichever applies first. |
 | `expire(now)` | Drops and returns what has expired and isn't reserved. `add` doesn't look at the time, so call this first if batches are rare. |
+| `set_capacity(capacity)` | Makes the capacity larger or smaller, and returns the items that it evicts. It fails with `:reserved` if the reserved items alone wouldn't fit. |
 | `advance(sender, next_number)` | Moves a sender on, if it doesn't start at 0 or was served elsewhere. Returns the items that it passes. |
 | `forget(sender)` | Returns a sender's items, and frees the memory of its next number, which the pool otherwise keeps. Its sequence starts again at 0. |
-| `get(sender, number)`, `is_ready(sender, number)`, `next_number(sender)`, `count()`, `used()`, `least_replacement_bid(bid)` | Read the pool. |
+| `get(sender, number)`, `is_ready(sender, number)`, `next_number(sender)`, `count()`, `used()`, `least_replacement_bid(bid)`, and the fields `capacity` and `max_item_size` | Read the pool. |
 
 Numbers and bids start at 0, and sizes at 1. Check ones from outside with `Number.of`, `Bid.of` and `ItemSize.of`. A sender can be any type that can be a Map's key. A pool is a plain value in memory, and reads no clock.
 
@@ -88,6 +89,34 @@ fn main() {
 - An item can be settled as served even if its deadline has passed. If it isn't, it goes when expired items are next dropped.
 - Settling is refused as `:skips` if you name an item but not an earlier one of its sender's in the batch. A refused batch stays open.
 - `advance` and `forget` take the items that they return out of their batch, and settling then ignores those. Use them on an item that always fails, or its bid will keep winning room in batches.
+
+## Changing the capacity
+`set_capacity` takes effect at once. If the pool holds more than the new capacity, items are evicted until it fits, in the order that they go for an add:
+
+```stet
+import local/bidpool { Item, Pool }
+
+type Job = Item<Text, Text>
+
+fn main() {
+  var pool = Pool<Text, Text>.new(capacity: 100, max_item_size: 40, max_sender_size: 40)
+  _ = pool.add(Job { sender: "ann", number: 0, size: 5, bid: 5, payload: "note" })
+  _ = pool.add(Job { sender: "bob", number: 0, size: 40, bid: 400, payload: "poster" })
+
+  evicted = pool.set_capacity(30) catch refusal {
+    Console.print("try again once a batch is settled: {refusal}")
+    return
+  }
+
+  // This prints note and poster. The note would fit, but it's weaker, so it goes first.
+  for lost in evicted { Console.print(lost.payload) }
+}
+```
+
+- **An item that's larger than the new capacity waits its turn like any other,** so weaker ones go before it. An evicted item isn't put back.
+- **A capacity that the reserved items alone don't fit in is refused** as `:reserved(least_capacity)`, and nothing changes. You can change to `least_capacity` now, which evicts everything else, and go lower as batches are settled.
+- It doesn't look at the time. Call `expire` first, or an item that has expired may stay while another goes.
+- `max_item_size` follows the capacity, down and up. It's the smaller of the capacity and the size that you gave to `Pool.new`, if you gave one. The margin and the share stay as they were.
 
 ## What one sender can cost the others
 **Set a share that's no larger than your batch limit,** so that every run fits in a batch. Without one, a sender that outbids the others by 1% can evict them all, and a run that's larger than any batch can hold its space and never be served. Set `expires` yourself too, or leave it out.
@@ -132,6 +161,12 @@ NOTES.md has the rules for ties.
 - A ready item is only evicted if nothing is left behind a gap. So an item that's behind one never evicts a ready one.
 - The items' sizes never add up to more than the capacity, and one sender's never add up to more than the share.
 
+**Changing the capacity**
+- It's refused just when the reserved items' sizes add up to more than the new capacity. The refusal gives that total, and changes nothing.
+- Otherwise the pool has the new capacity, and `max_item_size` follows it. The margin, the share, the next numbers and the open batches stay as they were, and so does each item that isn't evicted.
+- An item is only evicted while the pool holds more than the new capacity. As for an add, that never creates a gap, and a ready item is only evicted if nothing is left behind one.
+- If a change evicts nothing, changing straight back evicts nothing too, and leaves the very same pool. So every later answer is the same.
+
 **What leaves**
 - Every item that leaves the pool is handed back by that call, exactly once, and nothing else is.
 - `expire`, `take_batch` and `reserve_batch` drop all the items that are due and aren't reserved, and no others, soonest first.
@@ -144,26 +179,29 @@ NOTES.md has the rules for ties.
 ### Where the proofs stop
 - They're checked with Int as the sender and the payload. They don't say how long a call takes, or how much memory.
 - A call still panics if memory runs out, if one of Stet's collections is full (a Map holds 2³² − 1 senders), or after 2⁶³ adds or reserved batches. Stet's own libraries aren't otherwise proved here not to panic.
-- `stet add` reports 1 call of `panic`, 32 unproved guards and 6 loops that may not terminate, because it doesn't use a package's claims for generic code. The panic is a full SortedMap, and two guards are those counts of adds and batches. The other guards are still checked at run time, but they're proved never to fail, and the loops to end. `stet prove deps` checks the package's claims in your project.
+- `stet add` reports 1 call of `panic`, 35 unproved guards and 7 loops that may not terminate, because it doesn't use a package's claims for generic code. The panic is a full SortedMap, and two guards are those counts of adds and batches. The other guards are still checked at run time, but they're proved never to fail, and the loops to end. `stet prove deps` checks the package's claims in your project.
 
 ## What's only tested
-- Which sender loses an item, among those behind a gap or among those that are ready, and so how the items after reserved ones are scored. So is whether an item that has no room evicts others or is refused as `:full`.
+- Which sender loses an item, among those behind a gap or among those that are ready, and so how the items after reserved ones are scored, and that a smaller capacity evicts in the same order as an add. So is whether an item that has no room evicts others or is refused as `:full`.
 - Whether a sender that has items behind a gap, and would go over its share, loses those or is refused as `:over_share`.
-- How ties are settled, between runs, last items or deadlines. So is that an item that's given up keeps its place in them, and so that giving a batch up straight away changes no later answer.
+- How ties are settled, between runs, last items or deadlines. So is that an item that's given up, or that stays when others are evicted, keeps its place in them, and so that giving a batch up straight away changes no later answer.
 - The answer of `count`.
 
-These are compared with a plain model over generated histories, with sizes and bids up to the largest (tests/model.tests). test/pace.stet checks that filling and emptying the pool stay quick, whatever order the items arrive, bid and expire in, and that 25,000 open batches don't slow other calls. test/as_a_user.sh releases and runs the examples above in a new program.
+These are compared with a plain model over generated histories, with sizes and bids up to the largest (tests/model.tests). test/pace.stet checks that filling and emptying the pool stay quick, whatever order the items arrive, bid and expire in, that a change of capacity stays quick in a full pool, and that 25,000 open batches don't slow other calls. test/as_a_user.sh releases and runs the examples above in a new program.
 
 ## Speed
 Adding, evicting or expiring an item usually takes time that's logarithmic in the pool's size, whatever order they come in. Replacing an item or filling a gap can take time in proportion to how many ready items that sender has, and so does each batch that serves it. A batch that ends with room to spare also glances at every other sender. An item that's refused as `:over_share` or `:full` costs as much as the evictions that it tried. A share limits how many items one sender has, and so what its replacements and batches cost.
 
 Reserving a batch costs about as much as taking it. Settling costs up to about half as much if it was all served, and about as much if it's given up. No call looks through the open batches.
 
+A change of capacity that evicts nothing, or is refused, takes the same short time however large the pool is. One that evicts costs about as much as those evictions do for an add.
+
 These are from test/load.stet, on one core. It takes the number of items as its argument.
 
 | Load | 100,000 items | 1,000,000 items |
 |-|-|-|
 | Adding an item, with many senders and twice what fits | 2.5 µs | 5 µs |
+| Evicting an item, for an add or a smaller capacity | 1.3 µs | 2.5 µs |
 | A batch of 1,000 items, from many senders | 1 ms | 3 ms |
 | Reserving, reading and settling that batch | 1.3 ms | 4 ms |
 | A batch of 1,000, if one sender has the whole pool | 2 ms | 17 ms |

@@ -22,3 +22,4 @@ run_example() {
 
 run_example 1 "cover report flyer "
 run_example 2 "cover flyer "
+run_example 3 "note poster "

@@ -360,8 +360,6 @@ proof fn Store.reserved_fits(self, sender: Sender) {
 
   prove every each in @queues.entry_list() {
     0 <= each.value.reserved_size() <= each.value.total_size
-  } by {
-    each.value.reserved_is_part()
   }
 }
 

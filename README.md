@@ -139,10 +139,11 @@ NOTES.md has the rules for ties.
 
 ## What's proved
 **Batches,** whether taken or reserved
-- Reserving chooses the same items as taking would, in the same order. Both leave out any sender that has a reserved item, so such a sender doesn't count below as having an item that fits or a run that could have gone.
-- A batch never exceeds its limit, and only ends when no sender's next item would fit.
+- Reserving chooses the same items as taking would, in the same order.
+- A sender that already has a reserved item is left out. All the others compete.
+- A batch never exceeds its limit, and only ends when no competing sender's next item would fit.
 - It gives each sender consecutive numbers from its next one, and the next batch starts after the last that was served. So no number is skipped or served twice, however batches are settled, unless you call `advance` or `forget`.
-- It's made of runs, and each pays at least as much per unit of size as any other run that could have gone in its place and fitted. So a valuable item lifts the ones before it, if they all fit in the room that's left.
+- It's made of runs, and each pays at least as much per unit of size as any competing run that would have fitted in its place. So a valuable item lifts the ones before it, if they all fit in the room that's left.
 - It holds no item that had expired when it was chosen.
 
 **Reserving and settling**
@@ -157,15 +158,17 @@ NOTES.md has the rules for ties.
 - A refusal leaves every item and next number as it was.
 - A sender's own add never evicts an item of its that was ready, or lowers the bid of one.
 - While a sender is over its share, only its own items are evicted. Any other eviction is made while the pool is over its capacity, so nobody else loses an item because of the share.
-- After an eviction, the sender has no later item in the pool, so eviction never creates a gap.
-- A ready item is only evicted if nothing is left behind a gap. So an item that's behind one never evicts a ready one.
 - The items' sizes never add up to more than the capacity, and one sender's never add up to more than the share.
 
 **Changing the capacity**
 - It's refused just when the reserved items' sizes add up to more than the new capacity. The refusal gives that total, and changes nothing.
 - Otherwise the pool has the new capacity, and `max_item_size` follows it. The margin, the share, the next numbers and the open batches stay as they were, and so does each item that isn't evicted.
-- An item is only evicted while the pool holds more than the new capacity. As for an add, that never creates a gap, and a ready item is only evicted if nothing is left behind one.
+- An item is only evicted while the pool holds more than the new capacity.
 - If a change evicts nothing, changing straight back evicts nothing too, and leaves the very same pool. So every later answer is the same.
+
+**Eviction,** for an add or a smaller capacity
+- A sender that loses an item has no later one left in the pool, so eviction never creates a gap.
+- An item that was ready before the call is only evicted if no item is left behind a gap. So adding an item behind a gap never evicts a ready one.
 
 **What leaves**
 - Every item that leaves the pool is handed back by that call, exactly once, and nothing else is.
@@ -178,13 +181,17 @@ NOTES.md has the rules for ties.
 
 ### Where the proofs stop
 - They're checked with Int as the sender and the payload. They don't say how long a call takes, or how much memory.
+- They cover values that are in range. One that isn't, such as an item's size of 0 or a negative bid or capacity, panics in your own code before the pool sees it. So check a sender's values with `Number.of`, `Bid.of` and `ItemSize.of`, and a capacity or a batch limit with `Size.of`, which allows 0 to 2⁵⁶.
 - A call still panics if memory runs out, if one of Stet's collections is full (a Map holds 2³² − 1 senders), or after 2⁶³ adds or reserved batches. Stet's own libraries aren't otherwise proved here not to panic.
 - `stet add` reports 1 call of `panic`, 35 unproved guards and 7 loops that may not terminate, because it doesn't use a package's claims for generic code. The panic is a full SortedMap, and two guards are those counts of adds and batches. The other guards are still checked at run time, but they're proved never to fail, and the loops to end. `stet prove deps` checks the package's claims in your project.
 
 ## What's only tested
-- Which sender loses an item, among those behind a gap or among those that are ready, and so how the items after reserved ones are scored, and that a smaller capacity evicts in the same order as an add. So is whether an item that has no room evicts others or is refused as `:full`.
+- That eviction takes the lowest score first, and leaves reserved items out of those scores.
+- That a smaller capacity evicts in the same order as an add.
+- Whether an item that has no room evicts others or is refused as `:full`.
 - Whether a sender that has items behind a gap, and would go over its share, loses those or is refused as `:over_share`.
-- How ties are settled, between runs, last items or deadlines. So is that an item that's given up, or that stays when others are evicted, keeps its place in them, and so that giving a batch up straight away changes no later answer.
+- How ties are settled, between runs, last items or deadlines.
+- That an item keeps its place in ties when its batch is given up, or when others are evicted. So it's also only tested that giving a batch up straight away changes no later answer.
 - The answer of `count`.
 
 These are compared with a plain model over generated histories, with sizes and bids up to the largest (tests/model.tests). test/pace.stet checks that filling and emptying the pool stay quick, whatever order the items arrive, bid and expire in, that a change of capacity stays quick in a full pool, and that 25,000 open batches don't slow other calls. test/as_a_user.sh releases and runs the examples above in a new program.

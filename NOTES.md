@@ -1,7 +1,7 @@
 # Notes
 
 ## Open questions about the spec
-- **What should a change of capacity do if the reserved items alone don't fit in it?** The owner asked for any capacity from 0 up, at once. But that would either leave the pool over its capacity (rule 5) or evict a reserved item (rule 14). So for now it's refused as `:reserved`, with the least capacity that would do, and nothing changes. Allowing it would mean loosening one of those rules, such as by letting the pool stay over its capacity until its batches are settled.
+None.
 
 ## Rules that must always hold
 1. A batch is never larger than the size I asked for.
@@ -23,6 +23,7 @@
 17. Reserving chooses just the items that taking a batch would, and a pool never gives the same id twice.
 18. Changing the capacity evicts an item only while the pool holds more than the new capacity.
 19. If a change of capacity evicts nothing and I change it straight back, every later answer is as if I had done neither.
+20. A capacity that the reserved items don't fit in is refused as `:reserved`, with the least that would do.
 
 ## Other rules
 - Of one sender's runs that have the same score, a batch takes the shortest. Between senders, it takes the run whose last item arrived first.

@@ -2,12 +2,13 @@
 // plain one of the same size, and checks the answers of both. Give it a check's name to run just
 // that one.
 
-import bidpool { Bid, Item, ItemSize, Number, Pool }
+import bidpool { Bid, Item, ItemSize, Number, Pool, Refusal }
 
 type TestPool = Pool<Int, ()>
 type TestItem = Item<Int, ()>
 
 const ann = 0
+const mal = 1
 
 // The times include filling the pool.
 const max_ratio = 5
@@ -60,11 +61,37 @@ fn pass_items(step: ItemSize) {
   if pool.count() != 0 { panic("an item was left") }
 }
 
-type Check = | advancing
+fn refuse(capacity: Size, share: Size?, bid: Bid, reason: Refusal) {
+  var pool = TestPool.new(capacity, max_sender_size: share)
+  for number in 0..100_000 { add(edit pool, mal, number, 1, 100_000 - number) }
+  for _ in 0..10_000 {
+    _ = pool.add(TestItem { sender: mal, number: 100_000, size: 1, bid, payload: () }) catch given {
+      if given == reason { continue }
+    }
+
+    panic("the item wasn't refused for the right reason")
+  }
+
+  if pool.count() != 100_000 { panic("a refusal changed the pool") }
+}
+
+fn refusals(capacity: Size, share: Size?, reason: Refusal) {
+  compare(
+    "refusing a high bid",
+    () => refuse(capacity, share, 0, reason),
+    () => refuse(capacity, share, 10_000_000_000, reason),
+  )
+}
+
+type Check = advancing | refusals
 
 fn run(check: Check) {
   match check {
     :advancing => compare("advancing by one", () => pass_items(50_000), () => pass_items(1))
+    :refusals => {
+      refusals(200_000, 100_000, :over_share(100_000))
+      refusals(100_000, none, :full)
+    }
   }
 }
 

@@ -83,7 +83,28 @@ fn refusals(capacity: Size, share: Size?, reason: Refusal) {
   )
 }
 
-type Check = advancing | refusals
+fn taken(edit pool: TestPool, limit: Size) -> List<(Int, Number)> {
+  names_of(pool.take_batch(limit, Moment.epoch()).items)
+}
+
+// Mal's second item lifts its first, but the two are just too large for a batch.
+fn serve_beside_mal(mal_bids: Bool) {
+  var pool = TestPool.new(200_000, max_item_size: 30)
+  add(edit pool, mal, 0, 1, 0)
+  add(edit pool, mal, 1, 30, if mal_bids { 100_000_000 } else { 0 })
+  for number in 2..100_000 {
+    add(edit pool, mal, number, 1, if mal_bids { 100_000 - number } else { 0 })
+  }
+
+  for number in 0..10_000 {
+    add(edit pool, ann, number, 30, 30)
+    if taken(edit pool, 30) != [(ann, number)] { panic("Ann's item wasn't served alone") }
+  }
+
+  if taken(edit pool, 31) != [(mal, 0), (mal, 1)] { panic("Mal's run wasn't served") }
+}
+
+type Check = advancing | refusals | bystander
 
 fn run(check: Check) {
   match check {
@@ -92,6 +113,11 @@ fn run(check: Check) {
       refusals(200_000, 100_000, :over_share(100_000))
       refusals(100_000, none, :full)
     }
+    :bystander => compare(
+      "passing over a high bid",
+      () => serve_beside_mal(mal_bids: false),
+      () => serve_beside_mal(mal_bids: true),
+    )
   }
 }
 

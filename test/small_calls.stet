@@ -3,6 +3,7 @@
 // that one.
 
 import bidpool { Bid, Item, ItemSize, Number, Pool, Refusal }
+import random
 
 type TestPool = Pool<Int, ()>
 type TestItem = Item<Int, ()>
@@ -104,7 +105,90 @@ fn serve_beside_mal(mal_bids: Bool) {
   if taken(edit pool, 31) != [(mal, 0), (mal, 1)] { panic("Mal's run wasn't served") }
 }
 
-type Check = advancing | refusals | bystander
+type Trend = flat | rising | falling | drawn | early_spike | late_spike
+
+// The bid for each unit of size, of the item that has this number among `count`.
+fn price(trend: Trend, number: Number, count: Size, edit rng: random.Rng) -> Bid {
+  match trend {
+    :flat => 10
+    :rising => number
+    :falling => count - number
+    :drawn => rng.below(count)
+    :early_spike => if number == 5 { 4 * count * count } else { count - number }
+    :late_spike => if number == count - 1 { 4 * count * count } else { count - number }
+  }
+}
+
+type SmallCall = pass_one | expire_one | refuse_last | refuse_replacement | evict_last | pass_over
+
+// Gives Mal `count` items that fill the pool, and then makes one call for every second item.
+fn call_on_mal(call: SmallCall, trend: Trend, count: Size) {
+  high_bid = 1 << 50
+  var rng = random.new(1), pool = TestPool.new(4 * count)
+  for number in 0..count {
+    size = 2 + rng.below(3)
+    bid = size * price(trend, number, count, edit rng)
+    expires = Moment.from_seconds(number + 1)
+    item = TestItem { sender: mal, number, size, bid, payload: (), expires }
+    _ = pool.add(item) catch refusal { panic("an item was refused: {refusal}") }
+  }
+
+  full = pool.used()
+  resize(edit pool, full + 4)
+  for turn in 0..count / 2 {
+    match call {
+      :pass_one => if pool.advance(mal, turn + 1).size != 1 { panic("no item was passed") }
+      :expire_one => {
+        if pool.expire(Moment.from_seconds(turn + 1)).size != 1 { panic("no item expired") }
+        _ = pool.advance(mal, turn + 1)
+      }
+      :refuse_last => offer_in_vain(edit pool, count, high_bid)
+      :refuse_replacement => offer_in_vain(edit pool, rng.below(count), high_bid)
+      :evict_last => {
+        add(edit pool, mal, count, 1, high_bid)
+        resize(edit pool, full)
+        resize(edit pool, full + 4)
+      }
+      :pass_over => {}
+    }
+
+    // A batch follows each call, so that no work can be put off until then. Ann beats those of
+    // Mal's items that fit in it, but not always the run that they start.
+    next = pool.next_number(mal)
+    rivals = [next, next + 1].filter_map(number => pool.get(mal, number)?.bid)
+    add(edit pool, ann, turn, 4, 2 * (rivals.max() else panic("Mal has no item")) + 1)
+    if taken(edit pool, 4) != [(ann, turn)] { panic("Ann's item wasn't served alone") }
+  }
+}
+
+fn resize(edit pool: TestPool, capacity: Size) {
+  _ = pool.set_capacity(capacity) catch refusal { panic("a change was refused: {refusal}") }
+}
+
+fn offer_in_vain(edit pool: TestPool, number: Number, bid: Bid) {
+  _ = pool.add(TestItem { sender: mal, number, size: 9, bid, payload: () }) catch refusal {
+    if refusal == :full { return }
+  }
+
+  panic("the item wasn't refused for want of room")
+}
+
+// No small call may slow down as one sender's items grow, whatever they bid.
+fn long_queues() {
+  for call in SmallCall.all {
+    for trend in Trend.all {
+      compare(
+        "{call} with {trend} bids",
+        () => {
+          for _ in 0..40 { call_on_mal(call, trend, 511) }
+        },
+        () => call_on_mal(call, trend, 20_479),
+      )
+    }
+  }
+}
+
+type Check = advancing | refusals | bystander | long_queues
 
 fn run(check: Check) {
   match check {
@@ -118,6 +202,7 @@ fn run(check: Check) {
       () => serve_beside_mal(mal_bids: false),
       () => serve_beside_mal(mal_bids: true),
     )
+    :long_queues => long_queues()
   }
 }
 

@@ -1,12 +1,35 @@
-// The arithmetic of bids per unit of size, for proofs. None of it is compiled.
+// The arithmetic of bids per unit of size.
 
-import ./item { Item }
+import ./item { Item, max_total_size }
 
 // What some items bid, and how large they are, all together.
+pub data Total { bid: i128, size: Int }
+
+pub fn Total.zero() -> Total { Total { bid: 0, size: 0 } }
+
+pub fn Total.of<Sender: Owned, Payload: Owned>(item: Item<Sender, Payload>) -> Total {
+  Total { bid: item.bid, size: item.size }
+}
+
+internal fn Total.plus(self, other: Total) -> Total {
+  proved require @amount().is_in_range() and other.amount().is_in_range()
+
+  Total { bid: @bid + other.bid, size: @size + other.size }
+}
+
+pub spec fn Total.amount(self) -> Amount { Amount { bid: @bid, size: @size } }
+
+// A Total for proofs, whose numbers have no limit.
 pub spec data Amount { bid: Int, size: Int }
 
 pub spec fn Amount.plus(self, other: Amount) -> Amount {
   Amount { bid: @bid + other.bid, size: @size + other.size }
+}
+
+// Whether it's no further from nothing than a pool's items can come to.
+pub spec fn Amount.is_in_range(self) -> Bool {
+  max_bid = max_total_size * Int.max_value()
+  -max_total_size <= @size <= max_total_size and -max_bid <= @bid <= max_bid
 }
 
 pub spec fn amount_of<Sender: Owned, Payload: Owned>(items: [Item<Sender, Payload>]) -> Amount {

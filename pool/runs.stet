@@ -157,27 +157,19 @@ internal fn Runs.update<Sender: Owned, Payload: Owned>(
   unchanged: NextNumber,
 ) {
   proved require @matches(queue, min(unchanged, @ready_count()))
-  proved require queue.total_size <= max_total_size
+  proved require queue.total_size() <= max_total_size
 
   claim @describes(queue)
 
-  spec reserved = queue.reserved_count()
   @prefixes.truncate(unchanged)
-  for each in queue.after(@prefixes.size) {
-    // Each entry that has been walked has its prefix.
-    invariant @matches(queue, @prefixes.size) and reserved + @prefixes.size <= queue.count()
-    invariant identical(_rest.entries(), queue.entries()[reserved + @prefixes.size..])
+  while queue.get(queue.unreserved + @prefixes.size) is some(entry) {
+    decreases queue.entries.end - @prefixes.size
+    invariant @matches(queue, @prefixes.size)
 
-    if each.value.item.number - @prefixes.size != queue.unreserved { break }
     proof @size_is_sum(queue, @prefixes.size)
-    proof queue.ready_by_numbers(reserved + @prefixes.size)
-    spec count = @prefixes.size
-    prove identical(queue.get(each.key), some(each.value))
-    @push(Run.of(each.value))
-    prove @matches(queue, count)
+    @push(Run.of(entry))
   }
 
-  proof queue.ready_by_numbers(reserved + @prefixes.size)
   @peak = max(@peak, @prefixes.size)
   if @prefixes.size * 4 < @peak {
     @prefixes.shrink_to_fit()

@@ -19,7 +19,7 @@ pub type Store<Sender: Key + Copy + Owned, Payload: Owned> {
   // entries apart by their arrivals, and this shows that no two have the same one.
   pub readonly history: ProofOnly<SpecMap<Int, (Sender, Number)>>,
 } where arrivals >= 0
-  claim @totals.size == @queues.entry_list().sum(each => each.value.total_size)
+  claim @totals.size == @queues.entry_list().sum(each => each.value.total_size())
   claim @totals.count == @queues.entry_list().sum(each => each.value.count())
   claim @totals.reserved_size == @queues.entry_list().sum(each => each.value.reserved_size())
   claim every sender, queue in @queues {
@@ -64,7 +64,7 @@ pub fn Store.used(self) -> Int { @totals.size }
 pub fn Store.reserved_size(self) -> Int { @totals.reserved_size }
 
 // The total size of one sender's items.
-pub fn Store.used_by(self, sender: Sender) -> Int { @queue(sender)?.total_size else 0 }
+pub fn Store.used_by(self, sender: Sender) -> Int { @queue(sender)?.total_size() else 0 }
 
 pub fn Store.queue(self, sender: Sender) -> read Queue<Sender, Payload>? { @queues.get(sender) }
 
@@ -189,7 +189,7 @@ internal fn Store.insert(edit self, take entry: Entry<Sender, Payload>) {
   claim @used_by(item.sender) == (old self).used_by(item.sender) + item.size
   claim @keeps_other_queues(old self, item.sender)
 
-  proof sum_le(@queues.entry_list(), each => each.value.count(), each => each.value.total_size)
+  proof sum_le(@queues.entry_list(), each => each.value.count(), each => each.value.total_size())
   proof @queue_fits(entry.item.sender)
   @totals.add(entry.item.size)
   @deadlines.add(entry)
@@ -349,17 +349,17 @@ internal fn Store.forget(edit self, sender: Sender) {
 
 pub proof fn Store.queue_fits(self, sender: Sender) {
   claim if @queue(sender) is some(queue) {
-    queue.total_size <= @used() and queue.count() <= @count()
+    queue.total_size() <= @used() and queue.count() <= @count()
   }
 }
 
 proof fn Store.reserved_fits(self, sender: Sender) {
   claim if @queue(sender) is some(queue) {
-    0 <= @reserved_size() - queue.reserved_size() <= @used() - queue.total_size
+    0 <= @reserved_size() - queue.reserved_size() <= @used() - queue.total_size()
   }
 
   prove every each in @queues.entry_list() {
-    0 <= each.value.reserved_size() <= each.value.total_size
+    0 <= each.value.reserved_size() <= each.value.total_size()
   }
 }
 
@@ -370,9 +370,9 @@ pub proof fn Store.reserved_is_part(self) {
   claim @reserved_size() == @used() or any sender: Sender { @has_unreserved(sender) }
 
   prove every each in @queues.entry_list() {
-    0 <= each.value.reserved_size() <= each.value.total_size
+    0 <= each.value.reserved_size() <= each.value.total_size()
       and (@holder(each.key) is not none or each.value.reserved_size() == 0)
-      and (@has_unreserved(each.key) or each.value.reserved_size() == each.value.total_size)
+      and (@has_unreserved(each.key) or each.value.reserved_size() == each.value.total_size())
   } by {
     each.value.reserved_is_part()
   }

@@ -15,16 +15,11 @@ proof fn Runs.size_is_sum<Sender: Owned, Payload: Owned>(
 ) {
   require 0 <= count <= @ready_count(), @matches(queue, count)
 
-  spec reserved = queue.reserved_count()
-
-  claim reserved + count <= queue.count()
   claim total(@prefixes, count).size
-    == queue.entries()[..reserved + count].sum(each => each.value.item.size)
-      - queue.entries()[..reserved].sum(each => each.value.item.size)
+    == queue.entries.through(queue.unreserved + count - 1).size - queue.reserved_size()
 
   decreases count
 
-  queue.ready_by_numbers(reserved + count)
   if count > 0 { @size_is_sum(queue, count - 1) }
 }
 

@@ -2,7 +2,10 @@
 
 import ./item { Item, max_total_size }
 
-// What some items bid, and how large they are, all together.
+const low_half: i128 = (1 << 62) - 1
+
+// What some items bid, and how large they are, all together. It's negative if it's measured
+// backwards.
 pub data Total { bid: i128, size: Int }
 
 pub fn Total.zero() -> Total { Total { bid: 0, size: 0 } }
@@ -17,6 +20,24 @@ internal fn Total.plus(self, other: Total) -> Total {
   Total { bid: @bid + other.bid, size: @size + other.size }
 }
 
+internal fn Total.negated(self) -> Total {
+  proved require @amount().is_in_range()
+
+  Total { bid: -@bid, size: -@size }
+}
+
+// Whether `a` bids more per unit of size than `b` does. It's much quicker than making their scores.
+internal fn pays_more(a: Total, b: Total) -> Bool {
+  proved require a.amount().is_in_range() and b.amount().is_in_range()
+
+  claim result == not pays_at_most(a.amount(), b.amount())
+
+  // A bid times a size may not fit in an i128, so each bid is multiplied in two halves.
+  high = i128(Int(a.bid >> 62)) * b.size - i128(Int(b.bid >> 62)) * a.size
+  low = i128(Int(a.bid & low_half)) * b.size - i128(Int(b.bid & low_half)) * a.size
+  high > (-low >> 62)
+}
+
 pub spec fn Total.amount(self) -> Amount { Amount { bid: @bid, size: @size } }
 
 // A Total for proofs, whose numbers have no limit.
@@ -24,6 +45,10 @@ pub spec data Amount { bid: Int, size: Int }
 
 pub spec fn Amount.plus(self, other: Amount) -> Amount {
   Amount { bid: @bid + other.bid, size: @size + other.size }
+}
+
+pub spec fn Amount.minus(self, other: Amount) -> Amount {
+  Amount { bid: @bid - other.bid, size: @size - other.size }
 }
 
 // Whether it's no further from nothing than a pool's items can come to.

@@ -1,8 +1,10 @@
 // One sender's entries, in a binary trie of their numbers. Each subtree knows what its entries add
 // up to. A path is never longer than a number has bits, whatever order they come and go in.
 
-import ./amount { Amount, Total }
-import ./item { Entry, NextNumber, max_total_size }
+part search
+
+import ./amount { Amount, Total, pays_at_most, pays_more }
+import ./item { Arrival, Entry, NextNumber, Number, max_total_size }
 
 pub type Tree<Sender: Owned, Payload: Owned> {
   pub readonly first: NextNumber,  // The first entry's number.
@@ -19,6 +21,7 @@ pub type Tree<Sender: Owned, Payload: Owned> {
       and fork.left.first < fork.left.end <= fork.right.first < fork.right.end
       and @end == fork.right.end
       and @total.amount() == fork.left.total.amount().plus(fork.right.total.amount())
+      and if fork.bridge is some(bridge) { bridge.joins(fork.left, fork.right) }
   }
 
 type Shape<Sender: Owned, Payload: Owned> =
@@ -29,6 +32,7 @@ type Shape<Sender: Owned, Payload: Owned> =
 type Fork<Sender: Owned, Payload: Owned> {
   left: Tree<Sender, Payload>,
   right: Tree<Sender, Payload>,
+  bridge: Bridge?,
 }
 
 pub fn Tree.new() -> Tree<Sender, Payload> {
@@ -47,11 +51,12 @@ fn Tree.joining(
   proved require left.first < left.end <= right.first < right.end
   proved require left.total.size + right.total.size <= max_total_size
 
+  bridge = bridge_between(left, right)
   Tree {
     first: left.first,
     end: right.end,
     total: left.total.plus(right.total),
-    shape: :fork(Box.of(Fork { left, right })),
+    shape: :fork(Box.of(Fork { left, right, bridge })),
   }
 }
 
@@ -71,6 +76,29 @@ pub fn Tree.get(self, number: Int) -> read Entry<Sender, Payload>? {
   }
 }
 
+// Returns the first number from `start` on that has no entry.
+pub fn Tree.first_gap(self, start: NextNumber) -> NextNumber {
+  claim result >= start and not @has(result) and every number in start..result { @has(number) }
+
+  if start < @first or start >= @end { return start }
+  match @shape {
+    :fork(fork) if not @is_block() => fork.right.first_gap(fork.left.first_gap(start))
+    else => @end
+  }
+}
+
+// Returns what the entries below a number come to.
+pub fn Tree.total_below(self, number: NextNumber) -> Total {
+  claim result.amount() == @through(number - 1)
+
+  if number >= @end { return @total }
+  match @shape {
+    :fork(fork) if number > @first =>
+      fork.left.total_below(number).plus(fork.right.total_below(number))
+    else => Total.zero()
+  }
+}
+
 // Adds an entry whose number is free.
 internal fn Tree.insert(edit self, take entry: Entry<Sender, Payload>) {
   proved require not @has(entry.item.number) and @total.size + entry.item.size <= max_total_size
@@ -82,6 +110,7 @@ internal fn Tree.insert(edit self, take entry: Entry<Sender, Payload>) {
     self = Tree.of(entry)
   } else if edit @shape is :fork(fork) and fork.spans(number) {
     if fork.leads_left(number) { fork.left.insert(entry) } else { fork.right.insert(entry) }
+    fork.bridge = bridge_between(fork.left, fork.right)
     @first = fork.left.first
     @end = fork.right.end
     @total = fork.left.total.plus(fork.right.total)
@@ -128,6 +157,7 @@ internal fn Tree.remove(edit self, number: Int) -> Entry<Sender, Payload> {
     } else if fork.right.is_empty() {
       self = replace(edit fork.left, Tree.new())
     } else {
+      fork.bridge = bridge_between(fork.left, fork.right)
       @first = fork.left.first
       @end = fork.right.end
       @total = fork.left.total.plus(fork.right.total)

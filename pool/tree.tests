@@ -49,3 +49,56 @@ test "a tree is as shallow whatever order its numbers come in" {
 
   expect depth(tree) == 11
 }
+
+type Trend = drawn | tied | huge | waves | steps
+
+// Falling waves make long, curved hulls, and steps make straight ones, whose points tie.
+fn drawn_entry(trend: Trend, number: Number, edit rng: random.Rng) -> Entry<Text, ()> {
+  size = 1 + rng.below(3)
+  entry(number, size, match trend {
+    :drawn => rng.below(1000)
+    :tied => size * rng.below(3)
+    :huge => Int.max_value() / 3 * size - rng.below(3)
+    :waves => size * (100 + number - 3 * (number % 16))
+    :steps => size * (9 - number % 29 / 4)
+  })
+}
+
+test "a search finds the peak that looking at every point does" {
+  trend = each(Trend.all)
+  var rng = random.new(each(0..4)), tree = TestTree.new()
+  for number in 0..70 { tree.insert(drawn_entry(trend, number, edit rng)) }
+  for _ in 0..300 {
+    changed = rng.below(70)
+    if tree.get(changed) is not none { _ = tree.remove(changed) }
+    if rng.below(50) > 0 { tree.insert(drawn_entry(trend, changed, edit rng)) }
+
+    start = rng.below(71)
+    offset = tree.total_below(start).negated()
+    reach = 1 + rng.below(200)
+    for (low, high) in [(1, reach), (-reach, -1)] {
+      expect tree.peak(offset, low, high) == plain_peak(tree, offset, low, high)
+    }
+
+    var gap = start
+    while tree.get(gap) is not none { gap += 1 }
+    expect tree.first_gap(start) == gap
+  }
+}
+
+fn plain_peak(tree: TestTree, offset: Total, low: Int, high: Int) -> Peak? {
+  var point = offset, best: Peak? = none
+  for number in 0..tree.end {
+    held = tree.get(number) else continue
+    point = Total { bid: point.bid + held.item.bid, size: point.size + held.item.size }
+    if point.size < low or point.size > high { continue }
+    if best is some(peak)
+        and point.bid * peak.point.size.abs() <= peak.point.bid * point.size.abs() {
+      continue
+    }
+
+    best = Peak { point, number, arrival: held.arrival }
+  }
+
+  best
+}

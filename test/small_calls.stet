@@ -188,7 +188,63 @@ fn long_queues() {
   }
 }
 
-type Check = advancing | refusals | bystander | long_queues
+fn set_up(capacity: Size, limit: Size) -> TestPool {
+  TestPool.new(capacity, max_item_size: limit, max_sender_size: limit)
+}
+
+fn reserved_and_served(edit pool: TestPool, limit: Size) -> List<(Int, Number)> {
+  id = pool.reserve_batch(limit, Moment.epoch()).id else panic("nothing was reserved")
+  items = pool.batch_items(id) else panic("the batch isn't open")
+  names = items.map(item => (item.sender, item.number))
+  names_of(pool.settle(id, names) catch refusal { panic("settling was refused: {refusal}") })
+}
+
+// Each sender has a cheap item and then a valuable one.
+fn drain_pairs(limit: ItemSize, reserves: Bool) {
+  var pool = set_up(200_000, limit), arrived = List<(Int, Number)>()
+  for sender in 0..100_000 {
+    for number, bid in [1, 200] {
+      add(edit pool, sender, number, 1, bid)
+      arrived.push((sender, number))
+    }
+  }
+
+  for expected in arrived.chunks(limit) {
+    served = if reserves { reserved_and_served(edit pool, limit) } else { taken(edit pool, limit) }
+    if served != expected { panic("the items weren't served as they arrived") }
+  }
+}
+
+fn take_drawn(senders: Size, items_each: Size, prices: ItemSize, batches: Size, limit: Size) {
+  var rng = random.new(1), pool = set_up(senders * items_each, 100)
+  for sender in 0..senders {
+    for number in 0..items_each { add(edit pool, sender, number, 1, rng.below(prices)) }
+  }
+
+  for _ in 0..batches {
+    if taken(edit pool, limit).size != limit { panic("a batch wasn't full") }
+  }
+}
+
+fn full_batches() {
+  for reserves in [false, true] {
+    compare("splitting pairs", () => drain_pairs(100, reserves), () => drain_pairs(99, reserves))
+  }
+
+  compare(
+    "batches of few prices",
+    () => take_drawn(100_000, 10, prices: 1_000_000, batches: 10_000, limit: 100),
+    () => take_drawn(100_000, 10, prices: 10, batches: 10_000, limit: 100),
+  )
+
+  compare(
+    "batches of 2",
+    () => take_drawn(40_000, 5, prices: 1000, batches: 20_000, limit: 5),
+    () => take_drawn(40_000, 5, prices: 1000, batches: 20_000, limit: 2),
+  )
+}
+
+type Check = advancing | refusals | bystander | long_queues | full_batches
 
 fn run(check: Check) {
   match check {
@@ -203,6 +259,7 @@ fn run(check: Check) {
       () => serve_beside_mal(mal_bids: true),
     )
     :long_queues => long_queues()
+    :full_batches => full_batches()
   }
 }
 

@@ -244,7 +244,34 @@ fn full_batches() {
   )
 }
 
-type Check = advancing | refusals | bystander | long_queues | full_batches
+// Each sender has one item, which is `growth` larger than the one before.
+fn drain_singles(senders: Size, first_size: ItemSize, growth: Size, bid: Bid, limit: ItemSize) {
+  var pool = set_up(100_000_000_000, limit), arrived = List<(Int, Number)>()
+  for sender in 0..senders {
+    add(edit pool, sender, 0, first_size + growth * sender, bid)
+    arrived.push((sender, 0))
+  }
+
+  for expected in arrived.chunks(limit / first_size) {
+    if taken(edit pool, limit) != expected { panic("the items weren't served as they arrived") }
+  }
+}
+
+fn spare_room() {
+  compare(
+    "leaving room for no item",
+    () => drain_singles(500_000, 3, growth: 0, bid: 30, limit: 99),
+    () => drain_singles(500_000, 3, growth: 0, bid: 30, limit: 100),
+  )
+
+  compare(
+    "leaving room among sizes that all differ",
+    () => drain_singles(100_000, 200_000, growth: 0, bid: 1_000_000, limit: 200_000),
+    () => drain_singles(100_000, 100_001, growth: 1, bid: 1_000_000, limit: 200_000),
+  )
+}
+
+type Check = advancing | refusals | bystander | long_queues | full_batches | spare_room
 
 fn run(check: Check) {
   match check {
@@ -260,6 +287,7 @@ fn run(check: Check) {
     )
     :long_queues => long_queues()
     :full_batches => full_batches()
+    :spare_room => spare_room()
   }
 }
 

@@ -271,7 +271,41 @@ fn spare_room() {
   )
 }
 
-type Check = advancing | refusals | bystander | long_queues | full_batches | spare_room
+// Fills a pool with senders whose bids all have one trend, and empties it by batches of drawn
+// sizes.
+fn drain_crowd(count: Size, items_each: ItemSize, trend: Trend, max_size: ItemSize) {
+  var rng = random.new(1), pool = TestPool.new(count * max_size)
+  for sender in 0..count / items_each {
+    for number in 0..items_each {
+      size = max_size - rng.below(max_size.ceil_div(2))
+      add(edit pool, sender, number, size, size * price(trend, number, items_each, edit rng))
+    }
+  }
+
+  while pool.count() > 0 {
+    limit = max_size + rng.below(30 * max_size)
+    if taken(edit pool, limit).is_empty() { panic("a ready item was left") }
+  }
+}
+
+// No batch may slow down as the senders that it passes over grow, whatever they have.
+fn crowds() {
+  for trend in Trend.all {
+    for items_each in [1, 7, 60] {
+      for max_size in [1, 1000] {
+        compare(
+          "{items_each} items each, of up to {max_size}, with {trend} bids",
+          () => {
+            for _ in 0..40 { drain_crowd(2100, items_each, trend, max_size) }
+          },
+          () => drain_crowd(84_000, items_each, trend, max_size),
+        )
+      }
+    }
+  }
+}
+
+type Check = advancing | refusals | bystander | long_queues | full_batches | spare_room | crowds
 
 fn run(check: Check) {
   match check {
@@ -288,6 +322,7 @@ fn run(check: Check) {
     :long_queues => long_queues()
     :full_batches => full_batches()
     :spare_room => spare_room()
+    :crowds => crowds()
   }
 }
 

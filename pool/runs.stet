@@ -11,12 +11,13 @@ must only panic explicitly
 part lemmas/runs
 
 import ./amount {
-  Amount, amount_of, order_is_total, order_is_transitive, pays_at_most, sum_is_between,
+  Amount, Total, amount_of, order_is_total, order_is_transitive, pays_at_most, sum_is_between,
   sum_keeps_bound, whole_lifts_most,
 }
-import ./item { Entry, Item, NextNumber, TotalSize, max_total_size }
+import ./item { Entry, Item, NextNumber, Number, TotalSize, max_total_size }
 import ./queue { Queue }
 import ./score { Score, scores_keep_order }
+import ./tree { Tree }
 
 // Higher is better. Of two equal scores, the one whose last item arrived first is better.
 pub type Rank { pub readonly score: Score, pub readonly seniority: Int }
@@ -27,6 +28,7 @@ type Count = Size where it > 0
 
 pub type Run {
   pub readonly count: Count,
+  pub readonly last: Number,
   pub readonly size: TotalSize,
   pub readonly bid: i128,
   pub readonly rank: Rank,
@@ -42,7 +44,30 @@ pub fn Run.of<Sender: Owned, Payload: Owned>(entry: Entry<Sender, Payload>) -> R
   claim result.rank.seniority == -entry.arrival
 
   rank = Rank { score: Score.of(entry.item.bid, entry.item.size), seniority: -entry.arrival }
-  Run { count: 1, size: entry.item.size, bid: entry.item.bid, rank }
+  Run { count: 1, last: entry.item.number, size: entry.item.size, bid: entry.item.bid, rank }
+}
+
+// Returns the best run that starts at `start` and fits in the room, and the shortest if several
+// tie. The room mustn't reach past a gap.
+internal fn best_run<Sender: Owned, Payload: Owned>(
+  entries: Tree<Sender, Payload>,
+  start: NextNumber,
+  room: Int,
+) -> Run? {
+  peak = try entries.peak(entries.total_below(start).negated(), 1, room)
+  Total { bid, size } = peak.point
+  rank = Rank { score: Score.of(bid, size), seniority: -peak.arrival }
+  Run { count: peak.number + 1 - start, last: peak.number, size, bid, rank }
+}
+
+// Returns the size of the shortest run that starts at `start` and doesn't fit in the room.
+internal fn next_size<Sender: Owned, Payload: Owned>(
+  entries: Tree<Sender, Payload>,
+  start: NextNumber,
+  room: Int,
+) -> Int {
+  below = entries.total_below(start).size
+  entries.first_size_over(below + room) - below
 }
 
 fn Run.absorb(edit self, earlier: Run) {

@@ -99,6 +99,29 @@ pub fn Tree.total_below(self, number: NextNumber) -> Total {
   }
 }
 
+// Returns the total size of the entries from `start` up to, but not including, `end`.
+pub fn Tree.size_between(self, start: NextNumber, end: NextNumber) -> Int {
+  @total_below(end).size - @total_below(start).size
+}
+
+// Adds up the entries' sizes in order, and returns the first sum that's over `size`.
+internal fn Tree.first_size_over(self, size: Int) -> Int {
+  proved require 0 <= size < @total.size
+
+  claim size < result <= @total.size
+  claim every number: Int {
+    @through(number).size <= size or @through(number).size >= result
+  }
+
+  :fork(fork) = @shape else return @total.size
+  passed = fork.left.total.size
+  if size < passed {
+    fork.left.first_size_over(size)
+  } else {
+    passed + fork.right.first_size_over(size - passed)
+  }
+}
+
 // Adds an entry whose number is free.
 internal fn Tree.insert(edit self, take entry: Entry<Sender, Payload>) {
   proved require not @has(entry.item.number) and @total.size + entry.item.size <= max_total_size

@@ -1,0 +1,48 @@
+import random
+import ./item { Bid, Entry, Item, ItemSize }
+
+type TestTree = Tree<Int, ()>
+
+fn insert(edit entries: TestTree, number: Number, size: ItemSize, bid: Bid) {
+  item = Item<Int, ()> { sender: 0, number, size, bid, payload: () }
+  entries.insert(Entry { item, arrival: number })
+}
+
+test "a long run is split once for a room, and a short one never" {
+  var entries = TestTree.new(), offers = Offers<Int>.new()
+  for number in 0..100 { insert(edit entries, number, 10, number) }
+  offers.update(0, entries, 0, 0)
+  expect offers.first(9) is none
+
+  whole = try offers.first(505)
+  expect whole.run.last == 99
+  offers.split(whole, entries, 505)
+  expect offers.first(each(500, 509))?.run.last == 49
+
+  offers.update(0, entries, 100 - short_run, 0)
+  for room in 10..=10 * short_run { expect offers.first(room)?.run.size == room / 10 * 10 }
+
+  offers.remove(0)
+  expect offers.first(1000) is none
+}
+
+test "the first offer that fits is the best run, however the entries have changed" {
+  var rng = random.new(each(0..6)), entries = TestTree.new(), offers = Offers<Int>.new(), start = 0
+  noise = each(3, 100)
+  for _ in 0..400 {
+    changed = max(start, entries.end - if rng.below(3) == 0 { rng.below(40) } else { 0 })
+    if entries.get(changed) is not none { _ = entries.remove(changed) }
+    size = 1 + rng.below(3)
+    insert(edit entries, changed, size, size * (changed + rng.below(noise)))
+    if rng.below(10) == 0 { start += 1 }
+    offers.update(0, entries, start, changed)
+
+    ready = entries.size_between(start, entries.first_gap(start))
+    room = rng.below(ready + 1)
+    while offers.first(room) is some(offer) and offer.run.size > room {
+      offers.split(offer, entries, room)
+    }
+
+    expect offers.first(room)?.run.last == best_run(entries, start, room)?.last
+  }
+}

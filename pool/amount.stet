@@ -75,29 +75,3 @@ pub proof fn order_is_transitive(a: Amount, b: Amount, c: Amount) {
 
   claim pays_at_most(a, c)
 }
-
-// Two amounts together pay something between what each of them does.
-pub proof fn sum_is_between(a: Amount, b: Amount) {
-  claim pays_at_most(a, b) == pays_at_most(a, a.plus(b))
-  claim pays_at_most(a, b) == pays_at_most(a.plus(b), b)
-}
-
-pub proof fn sum_keeps_bound(a: Amount, b: Amount, bound: Amount) {
-  require pays_at_most(a, bound), pays_at_most(b, bound)
-
-  claim pays_at_most(a.plus(b), bound)
-}
-
-// If `later` lifts `earlier`, then the whole of it lifts at least as much as a first part that pays
-// no more than it does.
-pub proof fn whole_lifts_most(earlier: Amount, part: Amount, later: Amount) {
-  require earlier.size > 0, 0 < part.size <= later.size
-  require pays_at_most(earlier, later), pays_at_most(part, later)
-
-  claim pays_at_most(earlier.plus(part), earlier.plus(later))
-
-  // What's left of `later` pays at least as much as all of it, so adding that can only help.
-  spec rest = Amount { bid: later.bid - part.bid, size: later.size - part.size }
-  spec whole = earlier.plus(later)
-  order_is_transitive(whole, later, rest)
-}

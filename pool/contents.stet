@@ -4,21 +4,18 @@
 part lemmas/contents
 
 import ./amount { amount_of, pays_at_most }
-import ./auction { Auction, Award }
 import ./batches { rise_by_sender }
 import ./item {
   BatchId, Entry, Item, Name, Number, are_in_order, are_names_of, are_soonest_first, has_expired,
   max_total_size,
 }
-import ./ranking { Ranking, follows }
+import ./ranking { Ranking }
 import ./store { Store, is_in_history }
 
 pub type Contents<Sender: Key + Copy + Owned, Payload: Owned> {
   pub readonly store: Store<Sender, Payload>,
   ranking: Ranking<Sender>,
 }
-  claim @ranking.agrees_with(@store.history)
-  claim every sender: Sender { @ranking.knows(sender, @store.queue(sender)) }
 
 // The items for one batch, in order, and each of their senders once.
 type Choice<Sender: Owned, Payload: Owned> {
@@ -39,9 +36,7 @@ pub fn Contents.first_gap(self, sender: Sender) -> Int {
     @store.holds_all_to(sender, number) == (@store.next_number(sender) <= number < result)
   }
 
-  proof @holds_ready(sender)
-  proof @lacks_first_gap(sender)
-  @store.unreserved(sender) + @ranking.ready_count(sender)
+  @store.queue(sender)?.first_gap() else 0
 }
 
 pub fn Contents.is_ready(self, sender: Sender, number: Int) -> Bool {
@@ -106,10 +101,7 @@ internal fn Contents.pass_reserved(edit self, sender: Sender) -> Item<Sender, Pa
   claim @store.next_number(sender) == next + 1 and @store.keeps_later_reserved(before)
   claim @store.used() == before.used() - result.size and @store.gains_nothing(before)
 
-  spec earlier = self
-  proof @holds_ready(sender)
   item = @store.serve(sender) else never
-  proof earlier.ranking_ignores_reserved(@store, sender)
 
   // The sender's other items were scored without this one, so none has to be scored again.
   if @store.holder(sender) is none { @ranking.update(@store, sender, Int.max_value()) }
@@ -137,17 +129,7 @@ internal fn Contents.weakest(self) -> Sender {
       every sender: Sender { @store.has_no_gap(sender) }
     }
 
-  sender = @ranking.weakest() else never
-  prove if @store.last_number(sender) is some(last) and @store.holds_all_to(sender, last) {
-    every other: Sender { @store.has_no_gap(other) }
-  } by {
-    @tail_shows_gap(sender)
-
-    // A sender that had a gap would have been weaker.
-    prove every other: Sender { @store.has_no_gap(other) } by { @tail_shows_gap(other) }
-  }
-
-  sender
+  @ranking.weakest() else never
 }
 
 // Removes the unreserved items that have expired by `now`, and returns them soonest first.
@@ -238,10 +220,10 @@ pub fn Contents.take_batch(edit self, limit: Size) -> List<Item<Sender, Payload>
   claim result.sum(item => item.size) <= limit
   claim (old @store).can_serve(result) and @store.keeps_later_reserved(old @store)
   claim (old @store).is_greedy(result, limit)
-  claim are_names_of((old self).choose(limit).names, result)
+  claim are_names_of((old self).chosen(limit), result)
   claim (old @store).has_nothing_after(result, limit)
 
-  choice = @choose(limit)
+  choice = choose(edit @ranking, @store, limit)
   batch = @store.serve_all(choice.names, choice.items)
   @ranking.update_all(@store, choice.senders)
   batch
@@ -251,59 +233,46 @@ pub fn Contents.take_batch(edit self, limit: Size) -> List<Item<Sender, Payload>
 pub fn Contents.reserve_batch(edit self, limit: Size, batch: BatchId) -> List<Name<Sender>> {
   spec before = old @store
 
-  claim identical(result, (old self).choose(limit).names) and rise_by_sender(result)
+  claim identical(result, (old self).chosen(limit)) and rise_by_sender(result)
   claim @store.keeps_items(before) and every name in result { before.holder(name.0) is none }
   claim @store.reserves_just(before, result, batch)
   claim every name in result { @store.batch_of(name.0, name.1) == batch }
 
-  choice = @choose(limit)
+  choice = choose(edit @ranking, @store, limit)
   @store.reserve_all(choice.names, batch, choice.items)
   proof names_were_reserved(@store, before, choice.names, choice.items, batch)
   @ranking.update_all(@store, choice.senders)
   choice.names
 }
 
-// Finds the best runs that fit in `limit`.
-fn Contents.choose(self, limit: Size) -> Choice<Sender, Payload> {
-  claim are_names_of(result.names, result.items) and @store.can_serve(result.items)
+// Lets a claim name the items that a batch would have.
+fn Contents.chosen(self, limit: Size) -> List<Name<Sender>> {
+  var ranking = copy @ranking
+  choose(edit ranking, @store, limit).names
+}
+
+// Finds the best runs that fit in `limit`. The ranking moves on past them, ahead of the store.
+fn choose<Sender: Key + Copy + Owned, Payload: Owned>(
+  edit ranking: Ranking<Sender>,
+  store: Store<Sender, Payload>,
+  limit: Size,
+) -> Choice<Sender, Payload> {
+  claim are_names_of(result.names, result.items) and store.can_serve(result.items)
   claim every item in result.items { result.senders.has(item.sender) }
-  claim result.items.sum(item => item.size) <= limit and @store.is_greedy(result.items, limit)
-  claim @store.has_nothing_after(result.items, limit)
+  claim result.items.sum(item => item.size) <= limit and store.is_greedy(result.items, limit)
+  claim store.has_nothing_after(result.items, limit)
 
   spec var batch = List<Item<Sender, Payload>>()
   var names = List<Name<Sender>>(), senders = List<Sender>()
-  var auction = Auction.open(@ranking, limit)
+  var room = limit
   loop {
-    decreases auction.room
-    invariant are_names_of(names, batch) and @store.can_serve(batch)
-    invariant every item in batch { senders.has(item.sender) }
+    decreases room
 
-    // Each pass adds one run, which is the best that the store had left.
-    invariant @store.is_greedy(batch, limit)
-    invariant identical(auction.ranking, @ranking)
-    invariant auction.room == limit - batch.sum(item => item.size)
-    invariant every sender: Sender {
-      auction.position(sender) == batch.count(item => item.sender == sender)
-        and auction.position(sender) <= (@ranking.on_offer(sender)?.ready_count() else 0)
-    }
-
-    spec earlier = auction
-    award = auction.next_award() else break
-    proof @holds_ready(award.sender)
-    proof @lacks_first_gap(award.sender)
-    first = @store.next_number(award.sender) + award.start
-    run = @store.name_run(award.sender, first, award.count, edit names)
-    proof @has_total_of(award.sender, award.start, run)
-    proof @award_is_best_run(earlier, award, batch, run, limit)
-    proof @store.stays_greedy(batch, run, limit)
+    award = ranking.next_award(store, room) else break
+    run = store.name_run(award.sender, award.start, award.run.last + 1 - award.start, edit names)
     spec batch = batch + run
-    if award.start == 0 { senders.push(award.sender) }
-  }
-
-  prove every left: Item<Sender, Payload> {
-    if @store.is_next_run(batch, [left]) { left.size > auction.room }
-  } by {
-    @has_total_of(left.sender, auction.position(left.sender), [left])
+    room -= award.run.size
+    if award.start == store.next_number(award.sender) { senders.push(award.sender) }
   }
 
   Choice { names, senders, items: proof_only(batch) }

@@ -42,7 +42,7 @@ internal fn Offers.update<Sender: Key + Copy + Owned, Payload: Owned>(
 ) {
   edit listing = @listings.get_or_insert_by(sender, () => Listing { start, runs: Heap() })
   count = listing.runs.size
-  unchanged = if listing.start == start {
+  unchanged = if count > 0 and listing.start == start {
     entries.size_between(start, max(start, changed))
   } else {
     0

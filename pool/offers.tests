@@ -1,11 +1,24 @@
 import random
 import ./item { Bid, Entry, Item, ItemSize }
+import ./score { Score }
 
 type TestTree = Tree<Int, ()>
 
 fn insert(edit entries: TestTree, number: Number, size: ItemSize, bid: Bid) {
   item = Item<Int, ()> { sender: 0, number, size, bid, payload: () }
   entries.insert(Entry { item, arrival: number })
+}
+
+test "an item behind a gap lifts nothing" {
+  var entries = TestTree.new(), offers = Offers<Int>.new()
+  insert(edit entries, 0, 1, 1)
+  insert(edit entries, 2, 1, 99)
+  offers.update(0, entries, 0, 0)
+  expect offers.first(9)?.run.last == 0 and offers.first(9)?.run.rank.score == Score.of(1, 1)
+
+  insert(edit entries, 1, 1, 0)
+  offers.update(0, entries, 0, 1)
+  expect offers.first(9)?.run.last == 2 and offers.first(9)?.run.rank.score == Score.of(100, 3)
 }
 
 test "a long run is split once for a room, and a short one never" {

@@ -74,6 +74,14 @@ pub fn Queue.last_unreserved(self) -> read Entry<Sender, Payload>? {
   if last.item.number >= @unreserved { last } else { none }
 }
 
+// The first number that's still needed and isn't here. Those before it are ready.
+pub fn Queue.first_gap(self) -> NextNumber {
+  claim result >= @unreserved and @get(result) is none
+  claim every number in @next..result { @get(number) is not none }
+
+  @entries.first_gap(@unreserved)
+}
+
 // Adds an entry whose number is free.
 internal fn Queue.insert(edit self, take entry: Entry<Sender, Payload>) {
   proved require entry.item.number >= @next and @get(entry.item.number) is none

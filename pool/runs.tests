@@ -7,19 +7,23 @@ fn entry(number: Number, bid: Bid) -> Entry<Text, ()> {
   }
 }
 
-fn queue_of(bids: [Bid]) -> Queue<Text, ()> {
-  var queue = Queue<Text, ()>.new()
-  for number, bid in bids { queue.insert(entry(number, bid)) }
-  queue
+fn tree_of(bids: [Bid]) -> Tree<Text, ()> {
+  var entries = Tree<Text, ()>.new()
+  for number, bid in bids { entries.insert(entry(number, bid)) }
+  entries
 }
 
-fn runs_of(bids: [Bid]) -> Runs {
-  var runs = Runs.new()
-  runs.update(queue_of(bids), 0)
-  runs
-}
+// Where each run would end, if a batch with this room took them in turn.
+fn ends(bids: [Bid], room: Size = 99) -> List<Int> {
+  entries = tree_of(bids)
+  var found = List<Int>(), start = 0
+  while best_run(entries, start, room - start) is some(run) {
+    start = run.last + 1
+    found.push(start)
+  }
 
-fn ends(bids: [Bid]) -> List<Size> { runs_of(bids).ends_between(0, bids.size).reversed() }
+  found
+}
 
 expect ends([9, 5, 1]) == [1, 2, 3]
 expect ends([5, 5, 5]) == [1, 2, 3]
@@ -28,19 +32,11 @@ expect ends([9, 2, 1, 6]) == [1, 4]
 expect ends([5, 4, 3, 99]) == [4]
 
 test "a prefix has the runs that it would have without the later items" {
-  runs = runs_of([1, 9, 4, 99])
-  expect runs.first()?.bid == 113
-  expect runs.ends_between(0, 3) == [3, 2]
-  expect runs.ends_between(2, 3) == [3]
+  expect ends([1, 9, 4, 99]) == [4]
+  expect ends([1, 9, 4, 99], room: 3) == [2, 3]
 }
 
-test "an item behind a gap lifts nothing" {
-  var queue = queue_of([1]), runs = runs_of([1])
-  queue.insert(entry(2, 99))
-  runs.update(queue, 1)
-  expect runs.ready_count() == 1 and runs.first()?.bid == 1
-
-  queue.insert(entry(1, 0))
-  runs.update(queue, 1)
-  expect runs.ready_count() == 3 and runs.first()?.bid == 100
+test "the last run takes in the items that it lifts, as far back as the start" {
+  entries = tree_of([9, 2, 1, 6])
+  expect [0, 1, 2, 3].map(start => last_run(entries, start, entry(3, 6)).size) == [3, 3, 2, 1]
 }

@@ -27,12 +27,16 @@ internal fn Total.negated(self) -> Total {
 }
 
 // Whether `a` bids more per unit of size than `b` does. It's much quicker than making their scores.
-internal fn pays_more(a: Total, b: Total) -> Bool {
+internal inline fn pays_more(a: Total, b: Total) -> Bool {
   proved require a.amount().is_in_range() and b.amount().is_in_range()
 
   claim result == not pays_at_most(a.amount(), b.amount())
 
-  // A bid times a size may not fit in an i128, so each bid is multiplied in two halves.
+  if Int.of(a.bid) is some(a_bid) and Int.of(b.bid) is some(b_bid) {
+    return i128(a_bid) * b.size > i128(b_bid) * a.size
+  }
+
+  // A larger bid times a size may not fit in an i128, so each bid is multiplied in two halves.
   high = i128(Int(a.bid >> 62)) * b.size - i128(Int(b.bid >> 62)) * a.size
   low = i128(Int(a.bid & low_half)) * b.size - i128(Int(b.bid & low_half)) * a.size
   high > (-low >> 62)

@@ -4,7 +4,7 @@
 import ./runs { Rank, Run }
 
 // A run competes for any batch that has at least `least_room` left.
-pub data Offer<Sender: Owned> { sender: Sender, run: Run, least_room: Int }
+pub data Offer<Sender: Owned> { run: Run, sender: Sender, least_room: Int }
 
 pub type Index<Sender: Copy + Owned> { root: Box<Node<Sender>>?, least_room: Int, height: Int }
   claim @height >= 0 and (@root is not none or @height == 0)
@@ -16,9 +16,9 @@ pub type Index<Sender: Copy + Owned> { root: Box<Node<Sender>>?, least_room: Int
     }
 
 type Node<Sender: Copy + Owned> {
-  offer: Offer<Sender>,
   worse: Index<Sender>,
   better: Index<Sender>,
+  offer: Offer<Sender>,
 }
   claim every rank: Rank { @worse.get(rank) is none or rank < @offer.run.rank }
   claim every rank: Rank { @better.get(rank) is none or rank > @offer.run.rank }

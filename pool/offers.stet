@@ -48,9 +48,17 @@ internal fn Offers.update<Sender: Key + Copy + Owned, Payload: Owned>(
     0
   }
 
+  // Most new items don't lift the whole queue, and it's much quicker to search just those.
+  ready = entries.size_between(start, entries.first_gap(start))
+  if listing.runs.peek() is some(largest)
+      and largest.size <= unchanged
+      and best_run(entries, start, ready, over: unchanged) is some(newer)
+      and newer.rank.score <= largest.rank.score {
+    return
+  }
+
   covered = withdraw(edit @index, edit listing.runs, unchanged)
   listing.start = start
-  ready = entries.size_between(start, entries.first_gap(start))
   listing.cover(edit @index, sender, entries, covered, ready)
   if listing.runs.size * 4 < count { listing.runs.shrink_to_fit() }
 }
@@ -101,15 +109,11 @@ fn Listing.cover<Sender: Key + Copy + Owned, Payload: Owned>(
 ) {
   var room = most
   while room > covered and best_run(entries, @start, room) is some(run) and run.size > covered {
-    least_room = if run.last - @start < short_run {
-      run.size
-    } else {
-      next_size(entries, @start, covered)
-    }
-
+    is_short = run.last - @start < short_run
+    least_room = if is_short { run.size } else { next_size(entries, @start, covered) }
     index.add(Offer { sender, run, least_room })
     @runs.push(run, is_larger)
-    room = least_room - 1
+    room = if is_short { run.size - 1 } else { covered }
   }
 }
 

@@ -38,15 +38,16 @@ fn Run.ending_at(last: Number, arrival: Arrival, total: Total) -> Run {
   Run { rank, last, size: total.size, bid: proof_only(total.bid) }
 }
 
-// Returns the best run that starts at `start` and fits in the room, and the shortest if several
-// tie. The room mustn't reach past a gap.
+// Returns the best run that starts at `start`, fits in the room and is larger than `over`. If
+// several tie, it's the shortest. The room mustn't reach past a gap.
 internal fn best_run<Sender: Owned, Payload: Owned>(
   entries: Tree<Sender, Payload>,
   start: NextNumber,
   room: Int,
+  over: Int = 0,
 ) -> Run? {
-  peak = try entries.peak(entries.total_below(start).negated(), 1, room)
-  Run.ending_at(peak.number, peak.arrival, peak.point)
+  peak = try entries.peak(entries.total_below(start).negated(), over + 1, room)
+  Run.ending_at(peak.number, (entries.get(peak.number) else never).arrival, peak.total)
 }
 
 // Returns the size of the shortest run that starts at `start` and doesn't fit in the room.
@@ -71,8 +72,8 @@ internal fn last_run<Sender: Owned, Payload: Owned>(
 
   var worst = entries.total.plus(entries.total_below(start).negated())
   if entries.peak(entries.total.negated(), 1 - worst.size, -1) is some(peak)
-      and pays_more(worst, peak.point.negated()) {
-    worst = peak.point.negated()
+      and pays_more(worst, peak.total.negated()) {
+    worst = peak.total.negated()
   }
 
   Run.ending_at(last.item.number, last.arrival, worst)

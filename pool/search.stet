@@ -11,27 +11,33 @@
 
 part of tree
 
-// Its ends are measured from the start of the fork.
-type Bridge { left: Total, right: Total, numbers: ProofOnly<(Number, Number)> }
+// An entry's number, and what the entries come to from some origin up to and including that one.
+pub data Point { number: Number, total: Total }
 
-// An entry, and its point as measured from the viewpoint.
-pub data Peak { point: Total, number: Number, arrival: Arrival }
+fn Point.plus(self, offset: Total) -> Point {
+  proved require @total.amount().is_in_range() and offset.amount().is_in_range()
+
+  Point { number: @number, total: offset.plus(@total) }
+}
+
+// Its ends are measured from the start of the fork.
+type Bridge { left: Point, right: Point }
 
 // Returns the peak of the points whose sizes are from `low` to `high`, and the first if they tie.
 // Everything is measured from the viewpoint, and `offset` is where this tree starts.
-internal fn Tree.peak(self, offset: Total, low: Int, high: Int) -> Peak? {
+internal fn Tree.peak(self, offset: Total, low: Int, high: Int) -> Point? {
   proved require @can_start_at(offset.amount()) and (low > 0 or high < 0)
 
   claim if result is some(peak) {
-    @entry(peak.number)?.arrival == peak.arrival
-      and peak.point.amount() == offset.amount().plus(@through(peak.number))
-      and low <= peak.point.size <= high
+    @has(peak.number)
+      and peak.total.amount() == offset.amount().plus(@through(peak.number))
+      and low <= peak.total.size <= high
   }
 
   claim every number: Int {
     if @has(number) and low <= offset.size + @through(number).size <= high {
       result is some(peak)
-        and looks_no_higher(offset.amount().plus(@through(number)), peak.point.amount())
+        and looks_no_higher(offset.amount().plus(@through(number)), peak.total.amount())
     }
   }
 
@@ -42,36 +48,37 @@ internal fn Tree.peak(self, offset: Total, low: Int, high: Int) -> Peak? {
     :fork(fork) => {
       right = fork.right.peak(offset.plus(fork.left.total), low, high)
       left = fork.left.peak(offset, low, high) else return right
-      if right is some(later) and looks_higher(later.point, left.point) { right } else { left }
+      if right is some(later) and looks_higher(later.total, left.total) { right } else { left }
     }
     else => if end <= high { @block_peak(offset) } else { none }
   }
 }
 
 // Returns the peak of a block that's all on one side of the viewpoint.
-fn Tree.block_peak(self, offset: Total) -> Peak {
+fn Tree.block_peak(self, offset: Total) -> Point {
   proved require @is_block() and @can_start_at(offset.amount())
   proved require offset.size >= 0 or offset.size + @total.size < 0 or @shape is :leaf(_)
 
-  claim @entry(result.number)?.arrival == result.arrival
-  claim result.point.amount() == offset.amount().plus(@through(result.number))
+  claim @has(result.number)
+  claim result.total.amount() == offset.amount().plus(@through(result.number))
   claim every number: Int {
     if @has(number) {
-      looks_no_higher(offset.amount().plus(@through(number)), result.point.amount())
+      looks_no_higher(offset.amount().plus(@through(number)), result.total.amount())
     }
   }
 
-  match @shape {
-    :empty => never
-    :leaf(entry) => Peak { point: offset.plus(@total), number: @first, arrival: entry.arrival }
-    :fork(fork) => {
-      bridge = fork.bridge else never
-      if looks_higher(offset.plus(bridge.right), offset.plus(bridge.left)) {
-        fork.right.block_peak(offset.plus(fork.left.total))
-      } else {
-        fork.left.block_peak(offset)
-      }
+  :fork(fork) = @shape else return Point { number: @first, total: offset.plus(@total) }
+  bridge = fork.bridge else never
+  left = bridge.left.plus(offset)
+  right = bridge.right.plus(offset)
+  if looks_higher(right.total, left.total) {
+    if right.number == @end - 1 {
+      right
+    } else {
+      fork.right.block_peak(offset.plus(fork.left.total))
     }
+  } else {
+    if left.number == @first { left } else { fork.left.block_peak(offset) }
   }
 }
 
@@ -97,28 +104,19 @@ fn bridge_between<Sender: Owned, Payload: Owned>(
 
   // Each end moves to the peak that's seen from the other, until they rest. As in Newton's method,
   // that takes few rounds.
-  var left_end = left.total, number: Number = left.end - 1
+  var left_end = Point { number: left.end - 1, total: left.total }
   loop {
-    decreases number
+    decreases left_end.number
 
-    ahead = right.block_peak(left.total.plus(left_end.negated()))
-    right_end = left_end.plus(ahead.point)
-    behind = left.block_peak(right_end.negated())
-    if behind.number >= number {
-      return Bridge {
-        left: left_end,
-        right: right_end,
-        numbers: proof_only((number, ahead.number)),
-      }
-    }
-
-    left_end = right_end.plus(behind.point)
-    number = behind.number
+    right_end = right.block_peak(left.total.plus(left_end.total.negated())).plus(left_end.total)
+    behind = left.block_peak(right_end.total.negated()).plus(right_end.total)
+    if behind.number >= left_end.number { return Bridge { left: left_end, right: right_end } }
+    left_end = behind
   }
 }
 
 // Compares two points that are on the same side of the viewpoint.
-fn looks_higher(a: Total, b: Total) -> Bool {
+inline fn looks_higher(a: Total, b: Total) -> Bool {
   proved require a.amount().is_in_range() and b.amount().is_in_range()
 
   claim result == not looks_no_higher(a.amount(), b.amount())
@@ -142,18 +140,22 @@ spec fn Bridge.joins<Sender: Owned, Payload: Owned>(
   left.is_block()
     and right.is_block()
     and left.end == right.first
-    and left.has(@numbers.0)
-    and @left.amount() == left.through(@numbers.0)
-    and right.has(@numbers.1)
-    and @right.amount() == left.total.amount().plus(right.through(@numbers.1))
+    and left.has(@left.number)
+    and @left.total.amount() == left.through(@left.number)
+    and right.has(@right.number)
+    and @right.total.amount() == left.total.amount().plus(right.through(@right.number))
     and (every number: Int {
       if left.has(number) {
-        is_under(left.through(number), @left.amount(), @right.amount())
+        is_under(left.through(number), @left.total.amount(), @right.total.amount())
       }
     })
     and every number: Int {
       if right.has(number) {
-        is_under(left.total.amount().plus(right.through(number)), @left.amount(), @right.amount())
+        is_under(
+          left.total.amount().plus(right.through(number)),
+          @left.total.amount(),
+          @right.total.amount(),
+        )
       }
     }
 }

@@ -4,7 +4,7 @@
 part search
 
 import ./amount { Amount, Total, pays_at_most, pays_more }
-import ./item { Arrival, Entry, NextNumber, Number, max_total_size }
+import ./item { Entry, NextNumber, Number, max_total_size }
 
 pub type Tree<Sender: Owned, Payload: Owned> {
   pub readonly first: NextNumber,  // The first entry's number.

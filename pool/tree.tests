@@ -86,18 +86,18 @@ test "a search finds the peak that looking at every point does" {
   }
 }
 
-fn plain_peak(tree: TestTree, offset: Total, low: Int, high: Int) -> Peak? {
-  var point = offset, best: Peak? = none
+fn plain_peak(tree: TestTree, offset: Total, low: Int, high: Int) -> Point? {
+  var point = offset, best: Point? = none
   for number in 0..tree.end {
     held = tree.get(number) else continue
     point = Total { bid: point.bid + held.item.bid, size: point.size + held.item.size }
     if point.size < low or point.size > high { continue }
     if best is some(peak)
-        and point.bid * peak.point.size.abs() <= peak.point.bid * point.size.abs() {
+        and point.bid * peak.total.size.abs() <= peak.total.bid * point.size.abs() {
       continue
     }
 
-    best = Peak { point, number, arrival: held.arrival }
+    best = Point { number, total: point }
   }
 
   best

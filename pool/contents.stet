@@ -6,16 +6,19 @@ part lemmas/contents
 import ./amount { amount_of, pays_at_most }
 import ./batches { rise_by_sender }
 import ./item {
-  BatchId, Entry, Item, Name, Number, are_in_order, are_names_of, are_soonest_first, has_expired,
-  max_total_size,
+  BatchId, Entry, Item, Name, NextNumber, Number, are_in_order, are_names_of, are_soonest_first,
+  has_expired, max_total_size,
 }
 import ./ranking { Ranking }
+import ./runs { Run }
 import ./store { Store, is_in_history }
 
 pub type Contents<Sender: Key + Copy + Owned, Payload: Owned> {
   pub readonly store: Store<Sender, Payload>,
-  ranking: Ranking<Sender>,
+  ranking: Ranking<Sender, Payload>,
 }
+  claim @ranking.agrees_with(@store.history)
+  claim every sender: Sender { @ranking.knows(sender, @store.queue(sender)) }
 
 // The items for one batch, in order, and each of their senders once.
 type Choice<Sender: Owned, Payload: Owned> {
@@ -101,6 +104,7 @@ internal fn Contents.pass_reserved(edit self, sender: Sender) -> Item<Sender, Pa
   claim @store.next_number(sender) == next + 1 and @store.keeps_later_reserved(before)
   claim @store.used() == before.used() - result.size and @store.gains_nothing(before)
 
+  prove @store.batch_of(sender, next) is not none
   item = @store.serve(sender) else never
 
   // The sender's other items were scored without this one, so none has to be scored again.
@@ -129,7 +133,17 @@ internal fn Contents.weakest(self) -> Sender {
       every sender: Sender { @store.has_no_gap(sender) }
     }
 
-  @ranking.weakest() else never
+  sender = @ranking.weakest() else never
+  prove if @store.last_number(sender) is some(last) and @store.holds_all_to(sender, last) {
+    every other: Sender { @store.has_no_gap(other) }
+  } by {
+    @tail_shows_gap(sender)
+
+    // A sender that had a gap would have been weaker.
+    prove every other: Sender { @store.has_no_gap(other) } by { @tail_shows_gap(other) }
+  }
+
+  sender
 }
 
 // Removes the unreserved items that have expired by `now`, and returns them soonest first.
@@ -246,17 +260,22 @@ pub fn Contents.reserve_batch(edit self, limit: Size, batch: BatchId) -> List<Na
 }
 
 // Lets a claim name the items that a batch would have.
-fn Contents.chosen(self, limit: Size) -> List<Name<Sender>> {
+spec fn Contents.chosen(self, limit: Size) -> List<Name<Sender>> {
   var ranking = copy @ranking
-  choose(edit ranking, @store, limit).names
+  choice = choose(edit ranking, @store, limit)
+  choice.names
 }
 
 // Finds the best runs that fit in `limit`. The ranking moves on past them, ahead of the store.
 fn choose<Sender: Key + Copy + Owned, Payload: Owned>(
-  edit ranking: Ranking<Sender>,
+  edit ranking: Ranking<Sender, Payload>,
   store: Store<Sender, Payload>,
   limit: Size,
 ) -> Choice<Sender, Payload> {
+  proved require ranking.agrees_with(store.history)
+  proved require every sender: Sender { ranking.knows(sender, store.queue(sender)) }
+
+  claim ranking.agrees_with(store.history) and is_past(ranking, store, result.items)
   claim are_names_of(result.names, result.items) and store.can_serve(result.items)
   claim every item in result.items { result.senders.has(item.sender) }
   claim result.items.sum(item => item.size) <= limit and store.is_greedy(result.items, limit)
@@ -267,9 +286,30 @@ fn choose<Sender: Key + Copy + Owned, Payload: Owned>(
   var room = limit
   loop {
     decreases room
+    invariant are_names_of(names, batch) and store.can_serve(batch)
+    invariant every item in batch { senders.has(item.sender) }
 
-    award = ranking.next_award(store, room) else break
+    // Each pass adds one run, which is the best that the store had left.
+    invariant store.is_greedy(batch, limit)
+    invariant room >= 0 and room == limit - batch.sum(item => item.size)
+    invariant ranking.agrees_with(store.history) and is_past(ranking, store, batch)
+
+    spec earlier = ranking
+    award = ranking.next_award(store, room) else {
+      proof bounds_next_runs(earlier, store, batch, room, none)
+      prove store.has_nothing_after(batch, limit)
+      break
+    }
+
+    proof if store.queue(award.sender) is some(queue) {
+      queue.entries.count_is_within_size(award.start, award.run.last)
+    }
+
     run = store.name_run(award.sender, award.start, award.run.last + 1 - award.start, edit names)
+    prove store.is_next_run(batch, run)
+    proof has_total_of(store, award.sender, award.start, run)
+    proof bounds_next_runs(earlier, store, batch, room, award.run)
+    proof store.stays_greedy(batch, run, limit)
     spec batch = batch + run
     room -= award.run.size
     if award.start == store.next_number(award.sender) { senders.push(award.sender) }

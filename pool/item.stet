@@ -30,6 +30,9 @@ pub data Entry<Sender: Owned, Payload: Owned> { item: Item<Sender, Payload>, arr
 // An item's sender and number.
 pub type Name<Sender: Owned> = (Sender, Number)
 
+// The name of every item that has ever arrived, by its arrival.
+pub type History<Sender: Key + Owned> = SpecMap<Int, Name<Sender>>
+
 pub spec fn are_names_of<Sender: Key + Owned, Payload: Owned>(
   names: [Name<Sender>],
   items: [Item<Sender, Payload>],

@@ -6,10 +6,12 @@
 // first for a room that it doesn't fit in, it's split there, and later batches needn't do that
 // again.
 
-import ./amount { Amount, pays_at_most }
+part lemmas/offers
+
+import ./amount { Amount, order_is_transitive, pays_at_most }
 import ./index { Index, Offer }
-import ./item { NextNumber, Number, TotalSize }
-import ./runs { Run, best_run, next_size }
+import ./item { History, NextNumber }
+import ./runs { Rank, Run, best_run, is_ready_to, next_size, ready_size, scores_follow_amounts }
 import ./tree { Tree }
 
 // A run of up to this many items never stands in for another.
@@ -18,29 +20,86 @@ const short_run = 16
 // The most offers that outlast a change to their sender's items, which limits what the next costs.
 const max_kept = 16
 
-pub type Offers<Sender: Key + Copy + Owned> { listings: Map<Sender, Listing>, index: Index<Sender> }
+pub type Offers<Sender: Key + Copy + Owned, Payload: Owned> {
+  listings: Map<Sender, Listing<Sender, Payload>>,
+  index: Index<Sender>,
+}
+  claim every rank: Rank {
+    if @index.get(rank) is some(offer) { @listings.has(offer.sender) }
+  }
+  claim every sender: Sender {
+    if @listings.get(sender) is some(listing) {
+      lists(listing.runs, @index, sender)
+        and are_sound(@index, sender, listing.entries, listing.start)
+        and covers(@index, sender, listing.entries, listing.start, 0, Int.max_value())
+    }
+  }
 
 // The runs that a sender has in the index, largest first, and the number that they all start at.
-type Listing { start: NextNumber, runs: Heap<Run> }
+type Listing<Sender: Owned, Payload: Owned> {
+  start: NextNumber,
+  runs: Heap<Run>,
+  entries: ProofOnly<Tree<Sender, Payload>>,  // As they were at the last update.
+}
 
-pub fn Offers.new() -> Offers<Sender> { Offers { listings: Map(), index: Index.new() } }
+pub fn Offers.new() -> Offers<Sender, Payload> {
+  claim every sender: Sender { result.start(sender) is none }
 
-// Returns the offer that comes first for this room. If its run doesn't fit, it has to be split.
-pub fn Offers.first(self, room: Size) -> Offer<Sender>? { try @index.best(room) }
+  Offers { listings: Map(), index: Index.new() }
+}
 
 // The number that a sender's runs start at.
-internal fn Offers.start(self, sender: Sender) -> NextNumber { @listings[sender].start }
+pub fn Offers.start(self, sender: Sender) -> NextNumber? { @listings.get(sender)?.start }
+
+// Returns the offer that comes first for this room. If its run doesn't fit, it has to be split.
+pub fn Offers.first(self, room: Size) -> Offer<Sender>? {
+  claim if result is some(offer) {
+    @has(offer)
+      and offer.least_room <= room
+      and @entries(offer.sender) is some(entries)
+      and @start(offer.sender) is some(start)
+      and offer.run.is_from(entries, start)
+      and entries.has_all(start, offer.run.last)
+  }
+
+  // Nothing that's ready and fits pays more.
+  claim every sender: Sender {
+    every last: Int {
+      if @entries(sender) is some(entries)
+          and @start(sender) is some(start)
+          and entries.has_all(start, last)
+          and entries.between(start, last).size <= room {
+        result is some(offer) and pays_at_most(entries.between(start, last), offer.run.amount())
+      }
+    }
+  } by {
+    if @listings.get(sender) is some(listing) {
+      listing.entries.through_rises(listing.start - 1, last)
+      best_beats(@index, sender, listing.entries.between(listing.start, last), result)
+    }
+  }
+
+  try @index.best(room)
+}
 
 // Offers the runs that start at `start`. If that hasn't moved, the entries from there up to the
 // number `changed` have to be as they were at the last call.
-internal fn Offers.update<Sender: Key + Copy + Owned, Payload: Owned>(
+internal fn Offers.update(
   edit self,
   sender: Sender,
   entries: Tree<Sender, Payload>,
   start: NextNumber,
   changed: NextNumber,
+  history: ProofOnly<History<Sender>>,
 ) {
-  edit listing = @listings.get_or_insert_by(sender, () => Listing { start, runs: Heap() })
+  proved require @agrees_with(history) and entries.is_recorded(sender, history)
+  proved require @knows_below(sender, entries, start, changed)
+
+  claim @start(sender) == start and identical(@entries(sender), some(entries))
+  claim @agrees_with(history) and @keeps_all_but(old self, sender)
+
+  edit listing =
+    @listings.get_or_insert(sender, Listing { start, runs: Heap(), entries: proof_only(entries) })
   count = listing.runs.size
   unchanged = if count > 0 and listing.start == start {
     entries.size_between(start, max(start, changed))
@@ -48,38 +107,86 @@ internal fn Offers.update<Sender: Key + Copy + Owned, Payload: Owned>(
     0
   }
 
+  proof entries.through_rises(start - 1, max(start, changed) - 1)
+  prove lists(listing.runs, @index, sender)
+  prove is_right_to(@index, sender, entries, start, unchanged) by {
+    if unchanged > 0 {
+      stays_right(@index, sender, listing.entries, entries, start, max(start, changed))
+    }
+  }
+
+  listing.start = start
+  listing.entries = proof_only(entries)
+
   // Most new items don't lift the whole queue, and it's much quicker to search just those.
-  ready = entries.size_between(start, entries.first_gap(start))
+  ready = ready_size(entries, start)
   if listing.runs.peek() is some(largest)
       and largest.size <= unchanged
       and best_run(entries, start, ready, over: unchanged) is some(newer)
       and newer.rank.score <= largest.rank.score {
+    proof largest_is_first(listing.runs, @index, sender)
+    proof scores_follow_amounts(newer, largest)
+    proof better_covers(
+      @index,
+      sender,
+      entries,
+      start,
+      unchanged,
+      Int.max_value(),
+      largest.rank,
+      newer,
+    )
+    prove are_sound(@index, sender, entries, start)
     return
   }
 
-  covered = withdraw(edit @index, edit listing.runs, unchanged)
-  listing.start = start
-  listing.cover(edit @index, sender, entries, covered, ready)
+  spec before = @index
+  covered = withdraw(edit @index, edit listing.runs, unchanged, proof_only(sender))
+  proof rest_is_right(@index, before, sender, entries, start, covered, unchanged)
+  listing.cover(edit @index, sender, entries, covered, ready, history)
+  prove covers(@index, sender, entries, start, 0, Int.max_value())
   if listing.runs.size * 4 < count { listing.runs.shrink_to_fit() }
+  proof others_stay_right(old self, @index, sender)
 }
 
 // Leaves a sender with no offers.
 pub fn Offers.remove(edit self, sender: Sender) {
+  claim @start(sender) is none and @keeps_all_but(old self, sender)
+  claim is_within(@index, old @index)
+
   var listing = @listings.swap_remove(sender) else return
-  _ = withdraw(edit @index, edit listing.runs, 0)
+  _ = withdraw(edit @index, edit listing.runs, 0, proof_only(sender))
+  proof others_stay_right(old self, @index, sender)
 }
 
 // Stops an offer competing for a room that its run doesn't fit in, and offers what does fit.
-internal fn Offers.split<Sender: Key + Copy + Owned, Payload: Owned>(
+internal fn Offers.split(
   edit self,
   offer: Offer<Sender>,
   entries: Tree<Sender, Payload>,
   room: Size,
+  history: ProofOnly<History<Sender>>,
 ) {
+  proved require @has(offer) and offer.least_room <= room < offer.run.size
+  proved require identical(@entries(offer.sender), some(entries))
+  proved require @agrees_with(history) and entries.is_recorded(offer.sender, history)
+
+  claim @agrees_with(history) and @misfits(room) < (old self).misfits(room)
+  claim every sender: Sender {
+    @start(sender) == (old self).start(sender)
+      and identical(@entries(sender), (old self).entries(sender))
+  }
+
   edit listing = @listings[offer.sender]
+  least_room = next_size(entries, listing.start, room)
   _ = @index.remove(offer.run.rank)
-  @index.add(Offer { ..offer, least_room: next_size(entries, listing.start, room) })
-  listing.cover(edit @index, offer.sender, entries, offer.least_room - 1, room)
+  @index.add(Offer { ..offer, least_room })
+  proof raising_leaves_a_hole(@index, old @index, listing, offer, Offer { ..offer, least_room })
+  spec holed = @index
+  listing.cover(edit @index, offer.sender, entries, offer.least_room - 1, room, history)
+  proof still_covers(@index, holed, offer.sender, entries, listing.start, room, Int.max_value())
+  prove covers(@index, offer.sender, entries, listing.start, 0, Int.max_value())
+  proof others_stay_right(old self, @index, offer.sender)
 }
 
 // Withdraws the runs that are larger than `size`, and any more than are kept. Returns the largest
@@ -88,14 +195,52 @@ fn withdraw<Sender: Key + Copy + Owned>(
   edit index: Index<Sender>,
   edit runs: Heap<Run>,
   size: Int,
+  sender: ProofOnly<Sender>,
 ) -> Int {
+  proved require lists(runs, index, sender) and size >= 0
+
+  claim 0 <= result <= size and lists(runs, index, sender)
+  claim is_withdrawn(index, old index, sender, result) and has_none_over(index, sender, result)
+
   var covered = size
   while runs.peek() is some(largest) and (largest.size > covered or runs.size > max_kept) {
-    covered = min(covered, index.remove(largest.rank).least_room - 1)
-    runs.pop(is_larger)
+    decreases runs.size
+    invariant 0 <= covered <= size and lists(runs, index, sender)
+    invariant is_withdrawn(index, old index, sender, covered)
+
+    covered = min(covered, withdraw_largest(edit index, edit runs, sender).least_room - 1)
   }
 
+  proof largest_is_first(runs, index, sender)
   covered
+}
+
+fn withdraw_largest<Sender: Key + Copy + Owned>(
+  edit index: Index<Sender>,
+  edit runs: Heap<Run>,
+  sender: ProofOnly<Sender>,
+) -> Offer<Sender> {
+  proved require lists(runs, index, sender) and runs.size > 0
+
+  claim lists(runs, index, sender) and runs.size < old runs.size
+  claim (old index).is_with(index, result) and result.sender == sender and result.least_room > 0
+
+  index.remove((runs.pop(is_larger) else never).rank)
+}
+
+fn enter<Sender: Key + Copy + Owned>(
+  edit index: Index<Sender>,
+  edit runs: Heap<Run>,
+  take offer: Offer<Sender>,
+) {
+  proved require lists(runs, index, offer.sender) and index.get(offer.run.rank) is none
+  proved require 0 < offer.least_room <= offer.run.size
+  proved require has_hole(index, offer.sender, offer.least_room - 1, offer.run.size)
+
+  claim lists(runs, index, (old offer).sender) and index.is_with(old index, old offer)
+
+  runs.push(offer.run, is_larger)
+  index.add(offer)
 }
 
 // Makes offers for the rooms that are over `covered`, up to `most`.
@@ -106,15 +251,84 @@ fn Listing.cover<Sender: Key + Copy + Owned, Payload: Owned>(
   entries: Tree<Sender, Payload>,
   covered: Int,
   most: Int,
+  history: ProofOnly<History<Sender>>,
 ) {
+  proved require lists(@runs, index, sender) and are_sound(index, sender, entries, @start)
+  proved require covered >= 0 and covers(index, sender, entries, @start, 0, covered)
+  proved require has_hole(index, sender, covered, most) and is_ready_to(entries, @start, most)
+  proved require agrees(index, history) and entries.is_recorded(sender, history)
+
+  claim @start == old @start and identical(@entries, old @entries)
+  claim lists(@runs, index, sender) and are_sound(index, sender, entries, @start)
+  claim covers(index, sender, entries, @start, 0, most) and agrees(index, history)
+  claim is_within(old index, index) and keeps_others(index, old index, sender)
+  claim index.misfits(most) == (old index).misfits(most)
+
   var room = most
-  while room > covered and best_run(entries, @start, room) is some(run) and run.size > covered {
+  while room > covered {
+    decreases room
+    invariant room <= most
+      and lists(@runs, index, sender)
+      and are_sound(index, sender, entries, @start)
+    invariant covers(index, sender, entries, @start, 0, covered)
+      and has_hole(index, sender, covered, room)
+    invariant covers(index, sender, entries, @start, room, most) and agrees(index, history)
+    invariant is_within(old index, index) and keeps_others(index, old index, sender)
+    invariant index.misfits(most) == (old index).misfits(most)
+
+    run = best_run(entries, @start, room) else return
+    proof entries.through_rises(@start - 1, run.last)
+    if run.size <= covered {
+      proof best_covers_more(index, sender, entries, @start, room, run)
+      return
+    }
+
     is_short = run.last - @start < short_run
     least_room = if is_short { run.size } else { next_size(entries, @start, covered) }
-    index.add(Offer { sender, run, least_room })
-    @runs.push(run, is_larger)
+    spec before = index
+    spec reach = room
+    enter(edit index, edit @runs, Offer { sender, run, least_room })
     room = if is_short { run.size - 1 } else { covered }
+    proof still_covers(index, before, sender, entries, @start, 0, covered)
+    proof still_covers(index, before, sender, entries, @start, reach, most)
+    proof offer_covers(index, sender, entries, @start, room, reach, run.rank)
   }
 }
 
 fn is_larger(a: Run, b: Run) -> Bool { a.size > b.size }
+
+// The entries that a sender's offers were made from.
+pub spec fn Offers.entries(self, sender: Sender) -> Tree<Sender, Payload>? {
+  (try @listings.get(sender)).entries
+}
+
+pub spec fn Offers.has(self, offer: Offer<Sender>) -> Bool {
+  identical(@index.get(offer.run.rank), some(offer))
+}
+
+pub spec fn Offers.misfits(self, room: Int) -> Int { @index.misfits(room) }
+
+pub spec fn Offers.knows_below(
+  self,
+  sender: Sender,
+  entries: Tree<Sender, Payload>,
+  start: NextNumber,
+  changed: Int,
+) -> Bool {
+  if @start(sender) == start and @entries(sender) is some(known) {
+    every number in start..changed { identical(known.entry(number), entries.entry(number)) }
+  } else {
+    true
+  }
+}
+
+pub spec fn Offers.keeps_all_but(self, before: Offers<Sender, Payload>, sender: Sender) -> Bool {
+  every other: Sender {
+    other == sender
+      or (@start(other) == before.start(other)
+        and identical(@entries(other), before.entries(other)))
+  }
+}
+
+// Each rank comes from its own run's last item, so no two offers share one.
+pub spec fn Offers.agrees_with(self, history: History<Sender>) -> Bool { agrees(@index, history) }

@@ -1,8 +1,11 @@
 import random
-import ./item { Bid, Entry, Item, ItemSize }
+import ./item { Bid, Entry, Item, ItemSize, Number }
 import ./score { Score }
 
 type TestTree = Tree<Int, ()>
+
+// Only proofs read it.
+fn history() -> ProofOnly<History<Int>> { proof_only(History<Int>()) }
 
 fn insert(edit entries: TestTree, number: Number, size: ItemSize, bid: Bid) {
   item = Item<Int, ()> { sender: 0, number, size, bid, payload: () }
@@ -10,29 +13,29 @@ fn insert(edit entries: TestTree, number: Number, size: ItemSize, bid: Bid) {
 }
 
 test "an item behind a gap lifts nothing" {
-  var entries = TestTree.new(), offers = Offers<Int>.new()
+  var entries = TestTree.new(), offers = Offers<Int, ()>.new()
   insert(edit entries, 0, 1, 1)
   insert(edit entries, 2, 1, 99)
-  offers.update(0, entries, 0, 0)
+  offers.update(0, entries, 0, 0, history())
   expect offers.first(9)?.run.last == 0 and offers.first(9)?.run.rank.score == Score.of(1, 1)
 
   insert(edit entries, 1, 1, 0)
-  offers.update(0, entries, 0, 1)
+  offers.update(0, entries, 0, 1, history())
   expect offers.first(9)?.run.last == 2 and offers.first(9)?.run.rank.score == Score.of(100, 3)
 }
 
 test "a long run is split once for a room, and a short one never" {
-  var entries = TestTree.new(), offers = Offers<Int>.new()
+  var entries = TestTree.new(), offers = Offers<Int, ()>.new()
   for number in 0..100 { insert(edit entries, number, 10, number) }
-  offers.update(0, entries, 0, 0)
+  offers.update(0, entries, 0, 0, history())
   expect offers.first(9) is none
 
   whole = try offers.first(505)
   expect whole.run.last == 99
-  offers.split(whole, entries, 505)
+  offers.split(whole, entries, 505, history())
   expect offers.first(each(500, 509))?.run.last == 49
 
-  offers.update(0, entries, 100 - short_run, 0)
+  offers.update(0, entries, 100 - short_run, 0, history())
   for room in 10..=10 * short_run { expect offers.first(room)?.run.size == room / 10 * 10 }
 
   offers.remove(0)
@@ -40,7 +43,10 @@ test "a long run is split once for a room, and a short one never" {
 }
 
 test "the first offer that fits is the best run, however the entries have changed" {
-  var rng = random.new(each(0..6)), entries = TestTree.new(), offers = Offers<Int>.new(), start = 0
+  var rng = random.new(each(0..6))
+  var entries = TestTree.new()
+  var offers = Offers<Int, ()>.new()
+  var start = 0
   noise = each(3, 100)
   for _ in 0..400 {
     changed = max(start, entries.end - if rng.below(3) == 0 { rng.below(40) } else { 0 })
@@ -48,12 +54,12 @@ test "the first offer that fits is the best run, however the entries have change
     size = 1 + rng.below(3)
     insert(edit entries, changed, size, size * (changed + rng.below(noise)))
     if rng.below(10) == 0 { start += 1 }
-    offers.update(0, entries, start, changed)
+    offers.update(0, entries, start, changed, history())
 
     ready = entries.size_between(start, entries.first_gap(start))
     room = rng.below(ready + 1)
     while offers.first(room) is some(offer) and offer.run.size > room {
-      offers.split(offer, entries, room)
+      offers.split(offer, entries, room, history())
     }
 
     expect offers.first(room)?.run.last == best_run(entries, start, room)?.last

@@ -9,7 +9,7 @@ pub type Queue<Sender: Owned, Payload: Owned> {
   batch: BatchId,                       // What they're reserved for, if there are any.
   pub readonly entries: Tree<Sender, Payload>,
 }
-  claim @entries.is_empty() or @entries.first >= @next
+  claim every number: Int { number >= @next or not @entries.has(number) }
   claim @next <= @unreserved
   claim every number in @next..@unreserved { @entries.has(number) }
 
@@ -32,6 +32,7 @@ pub fn Queue.is_empty(self) -> Bool {
     @count() == 0 and @total_size() == 0 and @reserved_size() == 0
   }
 
+  prove @entries.is_empty() or @get(@entries.first) is not none
   @entries.is_empty()
 }
 
@@ -122,6 +123,7 @@ pub fn Queue.serve(edit self) -> Entry<Sender, Payload>? {
 
   if @get(@next) is none { return none }
   entry = @entries.remove(@next)
+  proof @entries.through_adds(@next)
   @next = entry.item.number + 1
   @unreserved = max(@unreserved, @next)
   entry
@@ -135,6 +137,7 @@ internal fn Queue.reserve(edit self, batch: BatchId) {
   claim @next == old @next and identical(@entries, old @entries)
   claim @reserved_size() == (old self).reserved_size() + (@get(old @unreserved)?.item.size else 0)
 
+  proof @entries.through_adds(@unreserved)
   @unreserved += 1
   @batch = batch
 }
@@ -148,6 +151,7 @@ internal fn Queue.release_last(edit self) {
   claim @reserved_size() == (old self).reserved_size() - (@get(@unreserved)?.item.size else 0)
 
   @unreserved -= 1
+  proof @entries.through_adds(@unreserved)
 }
 
 // Moves on to a later number. No entry may be left before it.
@@ -165,6 +169,8 @@ pub proof fn Queue.reserved_is_part(self) {
   claim 0 <= @reserved_size() <= @total_size()
   claim if @holder() is none { @reserved_size() == 0 }
   claim if @last_unreserved() is none { @reserved_size() == @total_size() }
+
+  prove @entries.is_empty() or @entries.has(@entries.first)
 }
 
 pub spec fn Queue.keeps_all_but(self, before: Queue<Sender, Payload>, number: Int) -> Bool {

@@ -5,7 +5,7 @@
 must only panic explicitly
 
 import ./amount { Amount, Total, pays_at_most, pays_more }
-import ./item { Arrival, Entry, NextNumber, Number }
+import ./item { Arrival, Entry, NextNumber, Number, max_total_size }
 import ./score { Score, scores_keep_order }
 import ./tree { Tree }
 
@@ -24,6 +24,18 @@ pub type Run {
 
 pub spec fn Run.amount(self) -> Amount { Amount { bid: @bid, size: @size } }
 
+// Whether this is the run of these entries from `start` to its last.
+pub spec fn Run.is_from<Sender: Owned, Payload: Owned>(
+  self,
+  entries: Tree<Sender, Payload>,
+  start: NextNumber,
+) -> Bool {
+  @last >= start
+    and entries.entry(@last) is some(entry)
+    and @rank.seniority == -entry.arrival
+    and @amount() == entries.between(start, @last)
+}
+
 // Returns the run that's just this entry.
 pub fn Run.of<Sender: Owned, Payload: Owned>(entry: Entry<Sender, Payload>) -> Run {
   claim result.rank.seniority == -entry.arrival
@@ -38,6 +50,42 @@ fn Run.ending_at(last: Number, arrival: Arrival, total: Total) -> Run {
   Run { rank, last, size: total.size, bid: proof_only(total.bid) }
 }
 
+// Returns the total size of the entries from `start` up to the first gap.
+pub fn ready_size<Sender: Owned, Payload: Owned>(
+  entries: Tree<Sender, Payload>,
+  start: NextNumber,
+) -> Int {
+  claim is_ready_to(entries, start, result)
+  claim every last: Int {
+    if entries.has_all(start, last) { entries.between(start, last).size <= result }
+  }
+
+  gap = entries.first_gap(start)
+  prove every last: Int {
+    if entries.has(last) {
+      (entries.through(last).size <= entries.through(gap - 1).size) == (last < gap)
+    }
+  } by {
+    entries.through_rises(last, gap - 1)
+    entries.through_rises(gap - 1, last)
+  }
+
+  entries.size_between(start, gap)
+}
+
+// Whether the entries from `start` that fit in the room have no gap.
+pub spec fn is_ready_to<Sender: Owned, Payload: Owned>(
+  entries: Tree<Sender, Payload>,
+  start: NextNumber,
+  room: Int,
+) -> Bool {
+  every last: Int {
+    if last >= start and entries.has(last) and entries.between(start, last).size <= room {
+      entries.has_all(start, last)
+    }
+  }
+}
+
 // Returns the best run that starts at `start`, fits in the room and is larger than `over`. If
 // several tie, it's the shortest. The room mustn't reach past a gap.
 internal fn best_run<Sender: Owned, Payload: Owned>(
@@ -46,7 +94,18 @@ internal fn best_run<Sender: Owned, Payload: Owned>(
   room: Int,
   over: Int = 0,
 ) -> Run? {
+  proved require over >= 0 and over <= max_total_size
+
+  claim if result is some(run) { run.is_from(entries, start) and over < run.size <= room }
+  claim every last: Int {
+    if entries.has(last) and over < entries.between(start, last).size <= room {
+      result is some(run) and pays_at_most(entries.between(start, last), run.amount())
+    }
+  }
+
   peak = try entries.peak(entries.total_below(start).negated(), over + 1, room)
+  proof entries.through_rises(peak.number, start - 1)
+  proof entries.through_rises(start - 1, peak.number)
   Run.ending_at(peak.number, (entries.get(peak.number) else never).arrival, peak.total)
 }
 
@@ -56,6 +115,13 @@ internal fn next_size<Sender: Owned, Payload: Owned>(
   start: NextNumber,
   room: Int,
 ) -> Int {
+  proved require 0 <= room < entries.total.size - entries.through(start - 1).size
+
+  claim result > room
+  claim every last: Int {
+    entries.between(start, last).size <= room or entries.between(start, last).size >= result
+  }
+
   below = entries.total_below(start).size
   entries.first_size_over(below + room) - below
 }
@@ -70,6 +136,7 @@ internal fn last_run<Sender: Owned, Payload: Owned>(
 
   claim result.rank.seniority == -last.arrival
 
+  proof entries.through_rises(start - 1, start)
   var worst = entries.total.plus(entries.total_below(start).negated())
   if entries.peak(entries.total.negated(), 1 - worst.size, -1) is some(peak)
       and pays_more(worst, peak.total.negated()) {

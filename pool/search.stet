@@ -71,6 +71,7 @@ fn Tree.block_peak(self, offset: Total) -> Point {
   bridge = fork.bridge else never
   left = bridge.left.plus(offset)
   right = bridge.right.plus(offset)
+  proof @bridge_shows_peak(bridge, offset.amount())
   if looks_higher(right.total, left.total) {
     if right.number == @end - 1 {
       right
@@ -105,14 +106,64 @@ fn bridge_between<Sender: Owned, Payload: Owned>(
   // Each end moves to the peak that's seen from the other, until they rest. As in Newton's method,
   // that takes few rounds.
   var left_end = Point { number: left.end - 1, total: left.total }
+  spec var earlier = right.first
   loop {
     decreases left_end.number
+    invariant left.has_point(left_end) and right.has(earlier)
+    invariant every number: Int {
+      if left.has(number) and number >= left_end.number {
+        is_under(
+          left.through(number),
+          left_end.total.amount(),
+          left.total.amount().plus(right.through(earlier)),
+        )
+      }
+    }
 
-    right_end = right.block_peak(left.total.plus(left_end.total.negated())).plus(left_end.total)
-    behind = left.block_peak(right_end.total.negated()).plus(right_end.total)
-    if behind.number >= left_end.number { return Bridge { left: left_end, right: right_end } }
+    right_end = right.peak_from(left_end.total, start: left.total)
+    behind = left.peak_from(right_end.total, start: Total.zero())
+    if behind.number >= left_end.number {
+      proof left.rests_on(
+        left_end,
+        behind,
+        right_end.total.amount(),
+        left.total.amount().plus(right.through(earlier)),
+      )
+      return Bridge { left: left_end, right: right_end }
+    }
+
     left_end = behind
+    spec earlier = right_end.number
   }
+}
+
+// Returns the peak of one half of a block, as it's seen from a point in the other. They're both
+// measured from the start of the block, and this half begins at `start`.
+fn Tree.peak_from(self, viewpoint: Total, start: Total) -> Point {
+  proved require @is_block() and @can_start_at(start.amount()) and viewpoint.amount().is_in_range()
+  proved require start.size >= 0 and start.bid >= 0 and viewpoint.size >= 0 and viewpoint.bid >= 0
+  proved require viewpoint.size <= start.size or viewpoint.size > start.size + @total.size
+
+  claim @has(result.number)
+    and result.total.amount() == start.amount().plus(@through(result.number))
+  claim every number: Int {
+    if @has(number) {
+      if viewpoint.size <= start.size {
+        is_under(start.amount().plus(@through(number)), viewpoint.amount(), result.total.amount())
+      } else {
+        is_under(start.amount().plus(@through(number)), result.total.amount(), viewpoint.amount())
+      }
+    }
+  }
+
+  peak = @block_peak(start.plus(viewpoint.negated())).plus(viewpoint)
+  prove every number: Int {
+    sees_as_a_line(viewpoint.amount(), start.amount().plus(@through(number)), peak.total.amount())
+  } by {
+    sight_is_a_line(viewpoint.amount(), start.amount().plus(@through(number)), peak.total.amount())
+  }
+
+  peak
 }
 
 // Compares two points that are on the same side of the viewpoint.
@@ -132,6 +183,10 @@ pub spec fn Tree.can_start_at(self, offset: Amount) -> Bool {
   offset.is_in_range() and offset.plus(@total.amount()).is_in_range()
 }
 
+spec fn Tree.has_point(self, point: Point) -> Bool {
+  @has(point.number) and point.total.amount() == @through(point.number)
+}
+
 spec fn Bridge.joins<Sender: Owned, Payload: Owned>(
   self,
   left: Tree<Sender, Payload>,
@@ -140,8 +195,7 @@ spec fn Bridge.joins<Sender: Owned, Payload: Owned>(
   left.is_block()
     and right.is_block()
     and left.end == right.first
-    and left.has(@left.number)
-    and @left.total.amount() == left.through(@left.number)
+    and left.has_point(@left)
     and right.has(@right.number)
     and @right.total.amount() == left.total.amount().plus(right.through(@right.number))
     and (every number: Int {

@@ -3,7 +3,7 @@
 import ./amount { amount_of, pays_at_most }
 import ./deadlines { Deadlines, is_key_of }
 import ./item {
-  BatchId, Entry, Item, Name, NextNumber, Number, are_distinct, are_names_of, has_expired,
+  BatchId, Entry, History, Item, Name, NextNumber, Number, are_distinct, are_names_of, has_expired,
   max_total_size,
 }
 import ./queue { Queue }
@@ -17,7 +17,7 @@ pub type Store<Sender: Key + Copy + Owned, Payload: Owned> {
 
   // The sender and number of every item that has ever arrived, by its arrival. The indexes tell
   // entries apart by their arrivals, and this shows that no two have the same one.
-  pub readonly history: ProofOnly<SpecMap<Int, (Sender, Number)>>,
+  pub readonly history: ProofOnly<History<Sender>>,
 } where arrivals >= 0
   claim @totals.size == @queues.entry_list().sum(each => each.value.total_size())
   claim @totals.count == @queues.entry_list().sum(each => each.value.count())
@@ -52,7 +52,7 @@ pub fn Store.new() -> Store<Sender, Payload> {
     totals: Totals.new(),
     deadlines: Deadlines.new(),
     arrivals: 0,
-    history: proof_only(SpecMap<Int, (Sender, Number)>()),
+    history: proof_only(History<Sender>()),
   }
 }
 
@@ -353,6 +353,10 @@ pub proof fn Store.queue_fits(self, sender: Sender) {
   }
 }
 
+pub proof fn Store.records_entries(self, sender: Sender) {
+  claim if @queue(sender) is some(queue) { queue.entries.is_recorded(sender, @history) }
+}
+
 proof fn Store.reserved_fits(self, sender: Sender) {
   claim if @queue(sender) is some(queue) {
     0 <= @reserved_size() - queue.reserved_size() <= @used() - queue.total_size()
@@ -409,7 +413,7 @@ spec fn unreserved_in<Sender: Key + Copy + Owned, Payload: Owned>(
 
 pub spec fn is_in_history<Sender: Key + Copy + Owned, Payload: Owned>(
   entry: Entry<Sender, Payload>,
-  history: SpecMap<Int, (Sender, Number)>,
+  history: History<Sender>,
 ) -> Bool {
   history.get(entry.arrival) is some((sender, number))
     and sender == entry.item.sender

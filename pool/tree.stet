@@ -1,10 +1,10 @@
 // One sender's entries, in a binary trie of their numbers. Each subtree knows what its entries add
 // up to. A path is never longer than a number has bits, whatever order they come and go in.
 
-part search
+part search, lemmas/tree
 
-import ./amount { Amount, Total, pays_at_most, pays_more }
-import ./item { Entry, NextNumber, Number, max_total_size }
+import ./amount { Amount, Total, order_is_transitive, pays_at_most, pays_more }
+import ./item { Entry, History, NextNumber, Number, max_total_size }
 
 pub type Tree<Sender: Owned, Payload: Owned> {
   pub readonly first: NextNumber,  // The first entry's number.
@@ -21,7 +21,6 @@ pub type Tree<Sender: Owned, Payload: Owned> {
       and fork.left.first < fork.left.end <= fork.right.first < fork.right.end
       and @end == fork.right.end
       and @total.amount() == fork.left.total.amount().plus(fork.right.total.amount())
-      and if fork.bridge is some(bridge) { bridge.joins(fork.left, fork.right) }
   }
 
 type Shape<Sender: Owned, Payload: Owned> =
@@ -34,8 +33,11 @@ type Fork<Sender: Owned, Payload: Owned> {
   right: Tree<Sender, Payload>,
   bridge: Bridge?,
 }
+  claim if @bridge is some(bridge) { bridge.joins(@left, @right) }
 
 pub fn Tree.new() -> Tree<Sender, Payload> {
+  claim result.is_empty() and result.total == Total.zero()
+
   Tree { first: 0, end: 0, total: Total.zero(), shape: :empty }
 }
 
@@ -80,6 +82,7 @@ pub fn Tree.get(self, number: Int) -> read Entry<Sender, Payload>? {
 pub fn Tree.first_gap(self, start: NextNumber) -> NextNumber {
   claim result >= start and not @has(result) and every number in start..result { @has(number) }
 
+  proof @block_has_no_gap()
   if start < @first or start >= @end { return start }
   match @shape {
     :fork(fork) if not @is_block() => fork.right.first_gap(fork.left.first_gap(start))
@@ -133,6 +136,8 @@ internal fn Tree.insert(edit self, take entry: Entry<Sender, Payload>) {
     self = Tree.of(entry)
   } else if edit @shape is :fork(fork) and fork.spans(number) {
     if fork.leads_left(number) { fork.left.insert(entry) } else { fork.right.insert(entry) }
+    prove fork.left.has(fork.left.end - 1) and fork.right.has(fork.right.first)
+    prove fork.left.end <= fork.right.first
     fork.bridge = bridge_between(fork.left, fork.right)
     @first = fork.left.first
     @end = fork.right.end
@@ -180,6 +185,7 @@ internal fn Tree.remove(edit self, number: Int) -> Entry<Sender, Payload> {
     } else if fork.right.is_empty() {
       self = replace(edit fork.left, Tree.new())
     } else {
+      prove fork.left.has(fork.left.end - 1) and fork.right.has(fork.right.first)
       fork.bridge = bridge_between(fork.left, fork.right)
       @first = fork.left.first
       @end = fork.right.end
@@ -224,12 +230,35 @@ pub spec fn Tree.count(self) -> Int {
 // What the entries come to, up to and including the one that has this number.
 pub spec fn Tree.through(self, number: Int) -> Amount {
   claim 0 <= result.size <= @total.size and 0 <= result.bid <= @total.bid
+  claim if @has(number) { result.size > 0 }
   claim if number < @first { result == Amount { bid: 0, size: 0 } }
   claim if number >= @end - 1 { result == @total.amount() }
 
   match @shape {
     :fork(fork) => fork.left.through(number).plus(fork.right.through(number))
     else => if number >= @first { @total.amount() } else { Amount { bid: 0, size: 0 } }
+  }
+}
+
+// What the entries come to, from `start` up to and including `last`.
+pub spec fn Tree.between(self, start: NextNumber, last: Int) -> Amount {
+  @through(last).minus(@through(start - 1))
+}
+
+pub spec fn Tree.has_all(self, start: Int, last: Int) -> Bool {
+  start <= last and @has(last) and every number in start..last { @has(number) }
+}
+
+// Whether the history has each entry's arrival, under this sender.
+pub spec fn Tree.is_recorded<Sender: Key + Owned, Payload: Owned>(
+  self,
+  sender: Sender,
+  history: History<Sender>,
+) -> Bool {
+  every number: Int {
+    if @entry(number) is some(entry) {
+      history.get(entry.arrival) is some(name) and name.0 == sender and name.1 == number
+    }
   }
 }
 

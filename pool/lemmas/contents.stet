@@ -2,6 +2,69 @@
 
 part of contents
 
+proof fn Contents.tail_shows_gap(self, sender: Sender) {
+  claim @ranking.has_gap(sender) == not @store.has_no_gap(sender)
+
+  if @store.last_number(sender) is some(last) { prove @store.get(sender, last) is not none }
+}
+
+// Whether the ranking is the store's, but has moved on past the items of this batch.
+spec fn is_past<Sender: Key + Copy + Owned, Payload: Owned>(
+  ranking: Ranking<Sender, Payload>,
+  store: Store<Sender, Payload>,
+  batch: [Item<Sender, Payload>],
+) -> Bool {
+  every sender: Sender {
+    ranking.knows_past(sender, store.queue(sender), batch.count(item => item.sender == sender))
+  }
+}
+
+// Items that a sender has in a row are all ready from the first, and its tree has their total.
+proof fn has_total_of<Sender: Key + Copy + Owned, Payload: Owned>(
+  store: Store<Sender, Payload>,
+  sender: Sender,
+  start: NextNumber,
+  run: [Item<Sender, Payload>],
+) {
+  require every at, item in run {
+    identical(store.get(sender, item.number)?.item, some(item)) and item.number == start + at
+  }
+
+  spec last = start + run.size - 1
+
+  claim if store.queue(sender) is some(queue) {
+    queue.entries.between(start, last) == amount_of(run)
+      and (run.size == 0 or queue.entries.has_all(start, last))
+  }
+
+  decreases run.size
+
+  if run.size > 0 and store.queue(sender) is some(queue) {
+    has_total_of(store, sender, start, run[..run.size - 1])
+    queue.entries.through_adds(run[run.size - 1].number)
+  }
+}
+
+proof fn bounds_next_runs<Sender: Key + Copy + Owned, Payload: Owned>(
+  ranking: Ranking<Sender, Payload>,
+  store: Store<Sender, Payload>,
+  served: [Item<Sender, Payload>],
+  room: Int,
+  best: Run?,
+) {
+  require is_past(ranking, store, served), ranking.offers_at_most(store, room, best)
+
+  claim every other: List<Item<Sender, Payload>> {
+    if store.is_next_run(served, other) and amount_of(other).size <= room {
+      best is some(run) and pays_at_most(amount_of(other), run.amount())
+    }
+  } by {
+    prove ranking.start(other[0].sender) == other[0].number
+    prove other[other.size - 1].number == other[0].number + other.size - 1
+    has_total_of(store, other[0].sender, other[0].number, other)
+  }
+}
+
 proof fn names_were_reserved<Sender: Key + Copy + Owned, Payload: Owned>(
   after: Store<Sender, Payload>,
   before: Store<Sender, Payload>,

@@ -8,11 +8,13 @@ type Sender = Int where 0 <= it < sender_count
 type Small = Int where 0 <= it <= 12
 
 // An item's number is `ahead` of the one that its sender was last served, so that it's often ready.
+// One that's appended has the first number that's missing, so that a queue can grow long.
 // Settling names the first `served` items that were chosen for an open batch, last first, apart
 // from the one at `missed`. The `extra` name may be a repeat, or not in the batch. Each step takes
 // a second.
 type Step =
   | add(sender: Sender, ahead: Small, size: ItemSize, bid: Bid, lifetime: u8?)
+  | append(sender: Sender, size: ItemSize, bid: Bid)
   | take_batch(limit: Size)
   | reserve_batch(limit: Size)
   | settle(batch: Small, served: Small, missed: Small?, extra: (Sender, Small)?)
@@ -30,6 +32,7 @@ fn made_small(step: Step) -> Step {
     :add(sender, ahead, size, bid, lifetime) => {
       :add(sender, ahead, 1 + (size - 1) % 4, bid % 256, lifetime)
     }
+    :append(sender, size, bid) => :append(sender, 1 + (size - 1) % 4, bid % 256)
     :take_batch(limit) => :take_batch(limit % 13)
     :reserve_batch(limit) => :reserve_batch(limit % 13)
     :give_up_at_once(limit) => :give_up_at_once(limit % 13)
@@ -70,6 +73,11 @@ fn compare(
         number = max(model.next_number(sender) - 1, 0) + ahead
         expires = lifetime.map(seconds => now + Duration.from_seconds(seconds))
         item = ModelItem { sender, number, size, bid, payload: at, expires }
+        expect answer_of(edit pool, item) == model.add(item)
+      }
+      :append(sender, size, bid) => {
+        number = model.next_number(sender) + model.ready(sender).size
+        item = ModelItem { sender, number, size, bid, payload: at }
         expect answer_of(edit pool, item) == model.add(item)
       }
       :take_batch(limit) => {
@@ -219,6 +227,27 @@ test "the pool agrees with the model while its capacity keeps changing" {
   })
 
   compare(rng.below(top_capacity + 1), 10, max_item_size, share, steps)
+}
+
+// Prices mostly rise, so runs grow to dozens of items, and batches have to split them.
+test "the pool agrees with the model when runs are longer than batches" {
+  var rng = random.new(each(0..4))
+  noise = each(2, 30)
+  steps = List.filled_by(400, at => {
+    size = 1 + rng.below(2)
+    bid = size * (at / 4 + rng.below(noise))
+    match rng.below(40) {
+      0 => Step.take_batch(rng.below(45))
+      1 => :give_up_at_once(rng.below(60))
+      2 => :take_batch(rng.below(4))
+      3..=4 => :advance(rng.below(2), 3)
+      5..=6 => :add(rng.below(2), rng.below(13), size, bid, u8(rng.below(20)))
+      7..=9 => worker_step(edit rng)
+      else => :append(rng.below(2), size, bid)
+    }
+  })
+
+  compare(110, 10, none, each(none, some(Size(60))), steps)
 }
 
 fn busy_step(edit rng: random.Rng, top_bid: Int, reserves: Bool) -> Step {

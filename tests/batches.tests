@@ -42,6 +42,22 @@ test "smaller items fill the room that a better one can't use" {
   expect batch(edit pool, 10) == "bob0 bob1"
 }
 
+test "the best run depends on the room that's left" {
+  var pool = pool_of(100, [
+    item("ann", 0, size: 1, bid: 1),
+    item("ann", 1, size: 3, bid: 900),
+    item("bob", 0, size: 1, bid: 2),
+    item("bob", 1, size: 1, bid: 40),
+    item("bob", 2, size: 2, bid: 500),
+    item("cy", 0, size: 1, bid: 20),
+    item("dee", 0, size: 4, bid: 999),
+  ])
+
+  expect batch(edit pool, 3) == "bob0 bob1 cy0"
+  expect batch(edit pool, 1) == "ann0"
+  expect batch(edit pool, 5) == "ann1 bob2"
+}
+
 test "a batch stops at a gap, whatever is bid behind it" {
   var pool = pool_of(99, [item("ann", 0), item("ann", 2, bid: 999)])
   expect batch(edit pool, 99) == "ann0"

@@ -17,8 +17,9 @@ import ./tree { Tree }
 // A run of up to this many items never stands in for another.
 const short_run = 16
 
-// The most offers that outlast a change to their sender's items, which limits what the next costs.
-const max_kept = 16
+// The most offers that outlast a change to their sender's items. Keeping more spares batches from
+// splitting runs, but they all have to be withdrawn when the first item goes.
+const max_kept = 1000
 
 pub type Offers<Sender: Key + Copy + Owned, Payload: Owned> {
   listings: Map<Sender, Listing<Sender, Payload>>,

@@ -42,6 +42,18 @@ test "a long run is split once for a room, and a short one never" {
   expect offers.first(1000) is none
 }
 
+test "items that arrive in order need no splitting, as far as their offers are kept" {
+  var entries = TestTree.new(), offers = Offers<Int, ()>.new()
+  for number in 0..2 * max_kept {
+    insert(edit entries, number, 1, number)
+    offers.update(0, entries, 0, number, history())
+  }
+
+  for room in 1..=max_kept { expect offers.first(room)?.run.size == room }
+  expect offers.first(max_kept + 1)?.run.size == 2 * max_kept
+  expect offers.listings[0].runs.size == max_kept + 1
+}
+
 test "the first offer that fits is the best run, however the entries have changed" {
   var rng = random.new(each(0..6))
   var entries = TestTree.new()

@@ -45,6 +45,12 @@ fn timed(name: Str, work: fn()) {
   Console.print("{name.pad_end(50)} {(Clock.monotonic() - start).ms()} ms")
 }
 
+// Times some work on a copy of the pool.
+fn timed_on(name: Str, pool: LoadPool, work: fn(edit LoadPool)) {
+  var worked = copy pool
+  timed(name, () => work(edit worked))
+}
+
 // Each sender sends about ten items, whose sizes average 100.
 fn many_senders(count: Size) {
   var rng = random.new(1), pool = LoadPool.new(count * 100), numbers = List.filled(count / 5, 0)
@@ -97,29 +103,29 @@ fn one_run(count: Size) -> LoadPool {
 }
 
 fn one_sender(count: Size) {
-  timed("one run: add, and evict an item at a time", () => {
-    var pool = one_run(count)
+  var full = LoadPool.new(0)
+  timed("one run: add", () => { full = one_run(count) })
+  timed_on("one run: evict an item at a time", full, (edit pool) => {
     for sender in 1..=count { _ = offer(edit pool, sender, 0, 1, count) }
     if pool.is_ready(0, 0) { panic("the run wasn't evicted") }
   })
 
-  timed("one run: add, and expire", () => {
-    var pool = one_run(count)
+  timed_on("one run: expire", full, (edit pool) => {
     if pool.expire(Moment.from_seconds(1)).size != count { panic("an item didn't expire") }
   })
 
-  timed("one run: add, and drain", () => {
-    var pool = one_run(count)
-    drain(edit pool, batch_items)
+  timed_on("one run: pass an item at a time", full, (edit pool) => {
+    for number in 1..=count { _ = pool.advance(0, number) }
+    if pool.count() > 0 { panic("an item wasn't passed") }
   })
 
-  timed("one run: add, reserve, read and settle", () => {
-    var pool = one_run(count)
+  timed_on("one run: drain", full, (edit pool) => drain(edit pool, batch_items))
+  timed_on("one run: reserve, read and settle", full, (edit pool) => {
     drain_by_reserving(edit pool, batch_items)
   })
 
-  timed("one run: add, and replace its first item 100 times", () => {
-    var pool = one_run(count), bid = 0
+  timed_on("one run: replace its first item 100 times", full, (edit pool) => {
+    var bid = 0
     for _ in 0..100 {
       bid = Int(pool.least_replacement_bid(bid))
       if not offer(edit pool, 0, 0, 1, bid) { panic("a replacement was refused") }

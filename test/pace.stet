@@ -10,8 +10,8 @@ type PacePool = Pool<Int, ()>
 
 const count = 200_000
 
-// At this count, sound work takes under ten fills, and quadratic work takes over a hundred.
-const max_fills = 20
+// At this count, sound work takes about five fills at most, and quadratic work takes over thirty.
+const max_fills = 10
 
 type TooSlow { name: Text, fills: Int }
 

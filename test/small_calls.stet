@@ -180,7 +180,7 @@ fn long_queues() {
       compare(
         "{call} with {trend} bids",
         () => {
-          for _ in 0..40 { call_on_mal(call, trend, 511) }
+          for _ in 0..32 { call_on_mal(call, trend, 639) }
         },
         () => call_on_mal(call, trend, 20_479),
       )
@@ -271,20 +271,24 @@ fn spare_room() {
   )
 }
 
-// Fills a pool with senders whose bids all have one trend, and empties it by batches of drawn
-// sizes.
-fn drain_crowd(count: Size, items_each: ItemSize, trend: Trend, max_size: ItemSize) {
-  var rng = random.new(1), pool = TestPool.new(count * max_size)
+// Deals 84,000 items out to some pools, sender by sender, and empties them by batches of drawn
+// sizes. The pools take turns, so that many small ones get no more from the CPU's caches than one.
+fn drain_crowd(pool_count: ItemSize, items_each: ItemSize, trend: Trend, max_size: ItemSize) {
+  count = 84_000
+  var rng = random.new(1), pools = List.filled(pool_count, TestPool.new(count * max_size))
   for sender in 0..count / items_each {
     for number in 0..items_each {
       size = max_size - rng.below(max_size.ceil_div(2))
-      add(edit pool, sender, number, size, size * price(trend, number, items_each, edit rng))
+      bid = size * price(trend, number, items_each, edit rng)
+      add(edit pools[sender % pool_count], sender, number, size, bid)
     }
   }
 
-  while pool.count() > 0 {
-    limit = max_size + rng.below(30 * max_size)
-    if taken(edit pool, limit).is_empty() { panic("a ready item was left") }
+  while pools.any(pool => pool.count() > 0) {
+    for edit pool in pools {
+      limit = max_size + rng.below(30 * max_size)
+      if pool.count() > 0 and taken(edit pool, limit).is_empty() { panic("a ready item was left") }
+    }
   }
 }
 
@@ -295,10 +299,8 @@ fn crowds() {
       for max_size in [1, 1000] {
         compare(
           "{items_each} items each, of up to {max_size}, with {trend} bids",
-          () => {
-            for _ in 0..40 { drain_crowd(2100, items_each, trend, max_size) }
-          },
-          () => drain_crowd(84_000, items_each, trend, max_size),
+          () => drain_crowd(40, items_each, trend, max_size),
+          () => drain_crowd(1, items_each, trend, max_size),
         )
       }
     }

@@ -58,7 +58,6 @@ pub fn giving_up_at_once_only_expires(
   expired = expiring.expire(now)
   reservation = reserving.reserve_batch(limit, now)
   prove identical(reservation.expired, expired)
-  prove hold_the_same(reserving, expiring)
   if reservation.id is some(id) {
     // The id is new, so closing it leaves the batches that were open before.
     prove pool.listed(id) is none

@@ -159,7 +159,6 @@ pub fn admit<Sender: Key + Copy + Owned, Payload: Owned>(
     }
 
     shortage = shortage_in(contents.store, sender, capacity, share) else break
-    prove contents.store.has_unreserved(sender)
     loser = match shortage {
       :over_share(_) => sender
       :full => contents.weakest()

@@ -8,7 +8,7 @@
 
 part lemmas/offers
 
-import ./amount { Amount, order_is_transitive, pays_at_most }
+import ./amount { Amount, pays_at_most }
 import ./index { Index, Offer }
 import ./item { History, NextNumber }
 import ./runs { Rank, Run, best_run, is_ready_to, next_size, ready_size, scores_follow_amounts }
@@ -109,7 +109,6 @@ internal fn Offers.update(
   }
 
   proof entries.through_rises(start - 1, max(start, changed) - 1)
-  prove lists(listing.runs, @index, sender)
   prove is_right_to(@index, sender, entries, start, unchanged) by {
     if unchanged > 0 {
       stays_right(@index, sender, listing.entries, entries, start, max(start, changed))
@@ -206,8 +205,6 @@ fn withdraw<Sender: Key + Copy + Owned>(
   var covered = size
   while runs.peek() is some(largest) and (largest.size > covered or runs.size > max_kept) {
     decreases runs.size
-    invariant 0 <= covered <= size and lists(runs, index, sender)
-    invariant is_withdrawn(index, old index, sender, covered)
 
     covered = min(covered, withdraw_largest(edit index, edit runs, sender).least_room - 1)
   }
@@ -274,11 +271,8 @@ fn Listing.cover<Sender: Key + Copy + Owned, Payload: Owned>(
     invariant covers(index, sender, entries, @start, 0, covered)
       and has_hole(index, sender, covered, room)
     invariant covers(index, sender, entries, @start, room, most) and agrees(index, history)
-    invariant is_within(old index, index) and keeps_others(index, old index, sender)
-    invariant index.misfits(most) == (old index).misfits(most)
 
     run = best_run(entries, @start, room) else return
-    proof entries.through_rises(@start - 1, run.last)
     if run.size <= covered {
       proof best_covers_more(index, sender, entries, @start, room, run)
       return
@@ -292,7 +286,6 @@ fn Listing.cover<Sender: Key + Copy + Owned, Payload: Owned>(
     room = if is_short { run.size - 1 } else { covered }
     proof still_covers(index, before, sender, entries, @start, 0, covered)
     proof still_covers(index, before, sender, entries, @start, reach, most)
-    proof offer_covers(index, sender, entries, @start, room, reach, run.rank)
   }
 }
 

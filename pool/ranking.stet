@@ -79,7 +79,6 @@ internal fn Ranking.next_award(
 
   loop {
     decreases @offers.misfits(room)
-    invariant @offers.agrees_with(store.history)
     invariant every sender: Sender {
       @start(sender) == (old self).start(sender)
         and identical(@offers.entries(sender), (old @offers).entries(sender))

@@ -361,10 +361,6 @@ proof fn Store.reserved_fits(self, sender: Sender) {
   claim if @queue(sender) is some(queue) {
     0 <= @reserved_size() - queue.reserved_size() <= @used() - queue.total_size()
   }
-
-  prove every each in @queues.entry_list() {
-    0 <= each.value.reserved_size() <= each.value.total_size()
-  }
 }
 
 // Only a reserved item counts towards the reserved size, and every one does.

@@ -137,7 +137,6 @@ internal fn Tree.insert(edit self, take entry: Entry<Sender, Payload>) {
   } else if edit @shape is :fork(fork) and fork.spans(number) {
     if fork.leads_left(number) { fork.left.insert(entry) } else { fork.right.insert(entry) }
     prove fork.left.has(fork.left.end - 1) and fork.right.has(fork.right.first)
-    prove fork.left.end <= fork.right.first
     fork.bridge = bridge_between(fork.left, fork.right)
     @first = fork.left.first
     @end = fork.right.end

@@ -59,8 +59,6 @@ proof fn bounds_next_runs<Sender: Key + Copy + Owned, Payload: Owned>(
       best is some(run) and pays_at_most(amount_of(other), run.amount())
     }
   } by {
-    prove ranking.start(other[0].sender) == other[0].number
-    prove other[other.size - 1].number == other[0].number + other.size - 1
     has_total_of(store, other[0].sender, other[0].number, other)
   }
 }

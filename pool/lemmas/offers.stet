@@ -216,7 +216,6 @@ proof fn best_beats<Sender: Key + Copy + Owned>(
   } by {
     if index.get(rank) is some(offer) and best is some(first) {
       scores_follow_amounts(offer.run, first.run)
-      order_is_transitive(amount, offer.run.amount(), first.run.amount())
     }
   }
 }
@@ -234,24 +233,6 @@ proof fn still_covers<Sender: Key + Copy + Owned, Payload: Owned>(
   require every rank: Rank {
     if before.get(rank) is some(offer) and offer.sender == sender and offer.least_room <= high {
       identical(index.get(rank), some(offer))
-    }
-  }
-
-  claim covers(index, sender, entries, start, low, high)
-}
-
-proof fn offer_covers<Sender: Key + Copy + Owned, Payload: Owned>(
-  index: Index<Sender>,
-  sender: Sender,
-  entries: Tree<Sender, Payload>,
-  start: NextNumber,
-  low: Int,
-  high: Int,
-  rank: Rank,
-) {
-  require every last: Int {
-    if entries.has_all(start, last) and low < entries.between(start, last).size <= high {
-      stands_for(index.get(rank), sender, entries.between(start, last))
     }
   }
 
@@ -313,13 +294,7 @@ proof fn better_covers<Sender: Key + Copy + Owned, Payload: Owned>(
     if entries.has_all(start, last) and low < entries.between(start, last).size <= high {
       stands_for(index.get(rank), sender, entries.between(start, last))
     }
-  } by {
-    if index.get(rank) is some(offer) {
-      order_is_transitive(entries.between(start, last), best.amount(), offer.run.amount())
-    }
   }
-
-  offer_covers(index, sender, entries, start, low, high, rank)
 }
 
 // The offers are still right as far as the entries are the same.
@@ -368,8 +343,6 @@ proof fn rest_is_right<Sender: Key + Copy + Owned, Payload: Owned>(
 
   claim are_sound(index, sender, entries, start)
     and covers(index, sender, entries, start, 0, covered)
-
-  still_covers(index, before, sender, entries, start, 0, covered)
 }
 
 // `raised` is `offer` with a larger least room, and has taken its place.
@@ -427,10 +400,6 @@ proof fn others_stay_right<Sender: Key + Copy + Owned, Payload: Owned>(
     if other != sender and before.listings.get(other) is some(listing) {
       lists(listing.runs, index, other)
         and is_right_to(index, other, listing.entries, listing.start, Int.max_value())
-    }
-  } by {
-    if before.listings.get(other) is some(held) {
-      still_covers(index, before.index, other, held.entries, held.start, 0, Int.max_value())
     }
   }
 }

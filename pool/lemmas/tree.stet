@@ -112,14 +112,15 @@ proof fn line_bounds(point: Amount, left: Amount, right: Amount) {
     point.size > right.size or looks_no_higher(point, right)
   }
 
-  // How much higher the point looks than either end is how much higher the line looks there, less
-  // the point's depth below the line.
   spec side = if left.size > 0 { 1 } else { -1 }
   spec width = right.size - left.size
   spec turn = side * (right.bid * left.size - left.bid * right.size)
   spec depth = (right.bid - left.bid) * (point.size - left.size) - (point.bid - left.bid) * width
   spec end = if turn <= 0 { left } else { right }
   spec lead = side * (point.bid * end.size - end.bid * point.size)
+
+  // How much higher the point looks than either end is how much higher the line looks there, less
+  // the point's depth below the line.
   prove lead * width == turn * (point.size - end.size) - depth * (side * end.size)
   lead_is_not_positive(lead, width, turn, point.size - end.size, depth, side * end.size)
 }
@@ -155,7 +156,11 @@ proof fn Tree.rests_on(self, end: Point, peak: Point, right: Amount, earlier: Am
   }
 
   @through_rises(end.number, peak.number)
+
+  // The line from `end` has only risen, so `peak` is still under it.
   order_is_transitive(peak.total.amount().minus(left), earlier.minus(left), right.minus(left))
+
+  // So from the right, `end` looks at least as high as `peak` does.
   prove every number: Int {
     if @has(number) { is_under(@through(number), left, right) }
   } by {

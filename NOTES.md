@@ -1,7 +1,7 @@
 # Notes
 
 ## Open questions about the spec
-None.
+- **May one batch pay for many earlier changes to long runs?** Moving a sender on changes the score of each of its runs. Scoring them all then would break rule 22, so a run of more than 16 items is left until a batch needs it split, and that's remembered. If that happens to tens of thousands of senders at once, the next batch is slow, which bends rule 21. README.md says when, and by how much.
 
 ## Rules that must always hold
 1. A batch is never larger than the size I asked for.
@@ -24,6 +24,8 @@ None.
 18. Changing the capacity evicts an item only while the pool holds more than the new capacity.
 19. If a change of capacity evicts nothing and I change it straight back, every later answer is as if I had done neither.
 20. A capacity that the reserved items don't fit in is refused as `:reserved`, with the least that would do.
+21. A batch stays quick however many senders it passes over, and however many items those senders have.
+22. Moving me past one item, or refusing an add of mine that puts no other item at risk, stays quick however many items I have.
 
 ## Other rules
 - Of one sender's runs that have the same score, a batch takes the shortest. Between senders, it takes the run whose last item arrived first.

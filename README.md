@@ -183,7 +183,7 @@ NOTES.md has the rules for ties.
 - They're checked with Int as the sender and the payload. They don't say how long a call takes, or how much memory.
 - They cover values that are in range. One that isn't, such as an item's size of 0 or a negative bid or capacity, panics in your own code before the pool sees it. So check a sender's values with `Number.of`, `Bid.of` and `ItemSize.of`, and a capacity or a batch limit with `Size.of`, which allows 0 to 2⁵⁶.
 - A call still panics if memory runs out, if one of Stet's collections is full (a Map holds 2³² − 1 senders), or after 2⁶³ adds or reserved batches. Stet's own libraries aren't otherwise proved here not to panic.
-- `stet add` reports 1 call of `panic`, 35 unproved guards and 7 loops that may not terminate, because it doesn't use a package's claims for generic code. The panic is a full SortedMap, and two guards are those counts of adds and batches. The other guards are still checked at run time, but they're proved never to fail, and the loops to end. `stet prove deps` checks the package's claims in your project.
+- `stet add` reports 1 call of `panic`, 64 unproved guards and 9 loops that may not terminate, because it doesn't use a package's claims for generic code. The panic is a full SortedMap. Three guards are counts: of adds, of batches and of a tree's levels. Those on the stack's depth aren't proved either, but the package only recurses down its trees, which are tested to stay shallow. The other guards are still checked at run time, but they're proved never to fail, and the loops to end. `stet prove deps` checks the package's claims in your project.
 
 ## What's only tested
 - That eviction takes the lowest score first, and leaves reserved items out of those scores.
@@ -194,10 +194,10 @@ NOTES.md has the rules for ties.
 - That an item keeps its place in ties when its batch is given up, or when others are evicted. So it's also only tested that giving a batch up straight away changes no later answer.
 - The answer of `count`.
 
-These are compared with a plain model over generated histories, with sizes and bids up to the largest (tests/model.tests). test/pace.stet checks that filling and emptying the pool stay quick, whatever order the items arrive, bid and expire in, that a change of capacity stays quick in a full pool, and that 25,000 open batches don't slow other calls. test/as_a_user.sh releases and runs the examples above in a new program.
+These are compared with a plain model over generated histories, with sizes and bids up to the largest (tests/model.tests). test/pace.stet checks that filling and emptying the pool stay quick, whatever order the items arrive, bid and expire in, that a change of capacity stays quick in a full pool, and that 25,000 open batches don't slow other calls. test/small_calls.stet checks that small calls stay quick beside many senders, and beside one that has many items. test/as_a_user.sh releases and runs the examples above in a new program.
 
 ## Speed
-Adding, evicting or expiring an item usually takes time that's logarithmic in the pool's size, whatever order they come in. Replacing an item or filling a gap can take time in proportion to how many ready items that sender has, and so does each batch that serves it. A batch that ends with room to spare also glances at every other sender. An item that's refused as `:over_share` or `:full` costs as much as the evictions that it tried. A share limits how many items one sender has, and so what its replacements and batches cost.
+Adding, replacing, evicting, expiring, passing or serving an item takes a few microseconds. That grows with the logarithm of the pool's size, and with a small power of the logarithm of how many items its sender has. A batch doesn't visit the senders that it passes over, whether or not it ends exactly full, except to split a run as described below.
 
 Reserving a batch costs about as much as taking it. Settling costs up to about half as much if it was all served, and about as much if it's given up. No call looks through the open batches.
 
@@ -209,7 +209,13 @@ These are from test/load.stet, on one core. It takes the number of items as its 
 |-|-|-|
 | Adding an item, with many senders and twice what fits | 2.5 µs | 5 µs |
 | Evicting an item, for an add or a smaller capacity | 1.3 µs | 2.5 µs |
-| A batch of 1,000 items, from many senders | 1 ms | 3 ms |
-| Reserving, reading and settling that batch | 1.3 ms | 4 ms |
-| A batch of 1,000, if one sender has the whole pool | 2 ms | 17 ms |
-| Replacing that sender's first item | 4 ms | 50 ms |
+| A batch of 1,000 items, from many senders | 1.5 ms | 3.5 ms |
+| Reserving, reading and settling that batch | 2 ms | 4 ms |
+| Adding or passing an item, if one sender has the whole pool | 0.9 µs | 0.9 µs |
+| A batch of 1,000 from that sender, as one run | 0.2 ms | 0.2 ms |
+
+### What can still be slow
+- **A refusal costs as much as the evictions that it tried.** A large item may try thousands of small ones before it's refused as `:over_share` or `:full`.
+- **A batch may have to split long runs that don't fit in it.** The pool usually knows each sender's best run for every amount of room. It may not for a run of more than 16 items, unless they were added in order and nothing but adding has happened to that sender since. Nor does it if over 1,000 of a sender's runs each beat all the shorter ones. If such a run comes first and doesn't fit, the batch spends about 3 µs to find the part that does. The pool remembers that for the same room, until the sender's items change or are reserved, or it has an add refused. So after 50,000 senders with 20 rising bids have each been moved on, one batch can take 160 ms. At worst, batches split a run once for each of its items.
+- **One call may have to drop many of those runs,** if it changes or tries to replace an early item of their sender's. That's at most about 1,000, which takes under a millisecond, plus any that batches have split off.
+- **A call takes time for each item that it hands back or releases,** as when many expire at once.

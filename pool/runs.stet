@@ -1,9 +1,6 @@
 // Finds runs among a sender's ready items. A run is a stretch of items that's scored as one, so
 // that a valuable item lifts the ones before it.
 
-// A program that adds the package is told of every guard that isn't under such a line.
-must only panic explicitly
-
 import ./amount { Amount, Total, pays_at_most, pays_more }
 import ./item { Arrival, Entry, NextNumber, Number, max_total_size }
 import ./score { Score, scores_keep_order }

@@ -194,7 +194,7 @@ NOTES.md has the rules for ties.
 - That an item keeps its place in ties when its batch is given up, or when others are evicted. So it's also only tested that giving a batch up straight away changes no later answer.
 - The answer of `count`.
 
-These are compared with a plain model over generated histories, with sizes and bids up to the largest (tests/model.tests). test/pace.stet checks that filling and emptying the pool stay quick, whatever order the items arrive, bid and expire in, that a change of capacity stays quick in a full pool, and that 25,000 open batches don't slow other calls. test/small_calls.stet checks that small calls stay quick beside many senders, and beside one that has many items. test/as_a_user.sh releases and runs the examples above in a new program.
+These are compared with a plain model over generated histories, with sizes and bids up to the largest (tests/model.tests). test/pace.stet checks that filling and emptying the pool stay quick, whatever order the items arrive, bid and expire in, that a change of capacity stays quick in a full pool, and that 25,000 open batches don't slow other calls. test/small_calls.stet checks that small calls stay quick beside many senders, and beside one that has many items. slow/as_a_user.sh releases and runs the examples above in a new program.
 
 ## Speed
 Adding, replacing, evicting, expiring, passing or serving an item takes a few microseconds. That grows with the logarithm of the pool's size, and with a small power of the logarithm of how many items its sender has. A batch doesn't visit the senders that it passes over, whether or not it ends exactly full, except to split a run as described below.

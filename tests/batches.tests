@@ -1,4 +1,4 @@
-import ./helpers { batch, item, pool_of }
+import ./helpers { batch, item, names, pool_of }
 
 test "senders compete by bid per unit of size" {
   var pool = pool_of(99, [item("ann", 0, size: 10, bid: 50), item("bob", 0, size: 2, bid: 12)])
@@ -87,4 +87,13 @@ test "the largest bids are added up and compared exactly" {
   ])
 
   expect batch(edit pool, 99) == "bob0 bob1 ann0 ann1"
+}
+
+test "a long run competes with just the part that fits, after its sender is moved on" {
+  rising = List.filled_by(40, number => item("ann", number, bid: number + 1))
+  var pool = pool_of(100, rising + [item("bob", 0, bid: 11)])
+  _ = pool.advance("ann", 1)
+  var twin = copy pool
+  expect batch(edit pool, 19) == names(rising[1..20])
+  expect batch(edit twin, 18) == "bob0 {names(rising[1..18])}"
 }

@@ -76,6 +76,12 @@ test "an item that's larger than the new capacity waits its turn" {
   expect pool.count() == 0 and pool.used() == 0
 }
 
+test "a run that's larger than the new capacity waits its turn too" {
+  var pool = pool_of(100, [item("ann", 0, 10, 0), item("ann", 1, 20, 900), item("bob", 0, 10, 200)])
+  expect names(pool.set_capacity(25)) == "bob0 ann1"
+  expect pool.count() == 1 and pool.is_ready("ann", 0)
+}
+
 test "the time isn't looked at, and an item that stays keeps its deadline" {
   var pool = pool_of(100, [until(10, item("ann", 0, 10, 90)), item("bob", 0, 10, 20)])
   expect names(pool.set_capacity(10)) == "bob0"

@@ -64,3 +64,9 @@ test "the largest sizes don't overflow" {
   expect evicted_by(edit pool, item("bob", 0, size: most, bid: Int.max_value())) == "ann0"
   expect batch(edit pool, most) == "bob0"
 }
+
+test "a high bid behind a gap protects its sender's items there, but not against a ready one" {
+  var pool = pool_of(30, [item("mal", 1, 29, 0), item("mal", 9, 1, 500)])
+  expect pool.add(item("ann", 1, 10, 1000)) fails :full
+  expect evicted_by(edit pool, item("ann", 0, 10, 0)) == "mal9 mal1"
+}

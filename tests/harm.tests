@@ -1,6 +1,6 @@
 // Losses that the rules still allow. README.md warns of them.
 
-import ./helpers { TestItem, TestPool, batch, evicted_by, item, names, pool_of }
+import ./helpers { TestItem, TestPool, batch, evicted_by, held_by, item, names, pool_of, reserve }
 
 const batch_limit = 30
 const huge = 1_000_000
@@ -79,4 +79,39 @@ test "an item that has expired competes until it's dropped" {
   var pool = pool_of(2, [expired, item("bob", 0, bid: 5)])
   expect pool.add(item("ann", 0, bid: 50)) fails :underbid(110)
   expect names(pool.add(item("cy", 0, bid: 6)).evicted) == "bob0"
+}
+
+test "a valuable item can't lift its predecessor into a full pool" {
+  var pool = pool_of(40, [item("bob", 0, 20, 40), item("cy", 0, 20, 40)])
+  expect pool.add(item("ann", 0, 10, 1)) fails :full
+  expect pool.add(item("ann", 1, 10, huge)) fails :full
+  expect evicted_by(edit pool, item("ann", 0, 10, 21)) == "cy0"
+  expect evicted_by(edit pool, item("ann", 1, 10, huge)) == ""
+}
+
+test "an item is served on the bid of a later one that then fails" {
+  var pool =
+    pool_of(100, [item("ann", 0, 30, 9000), item("mal", 0, 29, 0), item("mal", 1, 1, huge)])
+  id = reserve(edit pool, 30)
+  expect held_by(pool, id) == "mal0 mal1"
+  expect names(pool.settle(id, [("mal", 0)])) == "mal0"
+  expect names(pool.advance("mal", 2)) == "mal1"
+  expect batch(edit pool, 30) == "ann0"
+}
+
+test "a sender that's forgotten can have a number served by two workers" {
+  var pool = pool_of(9, [item("ann", 0)])
+  earlier = reserve(edit pool, 9)
+  expect names(pool.forget("ann")) == "ann0"
+  _ = pool.add(item("ann", 0))
+  later = reserve(edit pool, 9)
+  expect names(pool.settle(earlier, [("ann", 0)])) == ""
+  expect names(pool.settle(later, [("ann", 0)])) == "ann0"
+}
+
+test "an old pool's batch id gives up a new pool's batch" {
+  var earlier = pool_of(9, [item("ann", 0)]), later = pool_of(9, [item("bob", 0)])
+  id = reserve(edit later, 9)
+  _ = later.settle(reserve(edit earlier, 9), [])
+  expect later.settle(id, [("bob", 0)]) fails :not_open
 }

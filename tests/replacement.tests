@@ -1,4 +1,4 @@
-import ./helpers { TestPool, batch, item, pool_of }
+import ./helpers { TestPool, batch, item, names, pool_of, second, until }
 
 test "a replacement has to raise the bid by the margin" {
   var pool = pool_of(10, [item("ann", 0, size: 2, bid: 100)])
@@ -54,4 +54,13 @@ test "a replacement lifts the items before it" {
   var pool = pool_of(10, [item("ann", 0), item("ann", 1), item("ann", 2), item("bob", 0, bid: 10)])
   _ = pool.add(item("ann", 1, bid: 30))
   expect batch(edit pool, 10) == "ann0 ann1 bob0 ann2"
+}
+
+test "a replacement counts as a new arrival in every kind of tie" {
+  offered = [item("ann", 0, 10, 100), item("bob", 0, 10, 110), item("ann", 0, 10, 110)]
+  pool = pool_of(100, offered.map(lasting => until(50, lasting)))
+  var serving = copy pool, shrinking = copy pool, expiring = copy pool
+  expect batch(edit serving, 10) == "bob0"
+  expect names(shrinking.set_capacity(10)) == "ann0"
+  expect names(expiring.expire(second(50))) == "bob0 ann0"
 }

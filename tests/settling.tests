@@ -115,6 +115,19 @@ test "an id that was never given isn't open, and the last number can be settled"
   expect pool.next_number("ann") == Int.max_value()
 }
 
+test "a copy of a pool settles its batches by itself, and gives the same ids" {
+  var pool = pool_of(100, [item("ann", 0, 10, 90), item("bob", 0, 10, 50)])
+  id = reserve(edit pool, 10)
+  var twin = copy pool
+  _ = pool.settle(id, [("ann", 0)])
+  _ = twin.settle(id, [])
+  expect pool.next_number("ann") == 1 and twin.next_number("ann") == 0
+
+  later = reserve(edit pool, 10)
+  expect reserve(edit twin, 10) == later
+  expect held_by(pool, later) == "bob0" and held_by(twin, later) == "ann0"
+}
+
 unique type Voucher { code: Text }
 
 test "a payload that can't be copied can be read while it's reserved" {

@@ -1,9 +1,9 @@
 import random
-import ./item { Arrival, Bid, Entry, Item }
+import ./helpers { entry }
+import ./item { Bid, Number }
 
-fn offer_of(arrival: Arrival, bid: Bid, least_room: Int) -> Offer<Int> {
-  item = Item<Int, ()> { sender: arrival, number: 0, size: 1, bid, payload: () }
-  Offer { sender: arrival, run: Run.of(Entry { item, arrival }), least_room }
+fn offer_of(arrival: Number, bid: Bid, least_room: Int) -> Offer<Int> {
+  Offer { sender: arrival, run: Run.of(entry(arrival, bid: bid)), least_room }
 }
 
 // Returns the height.

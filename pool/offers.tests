@@ -1,32 +1,26 @@
 import random
-import ./item { Bid, Entry, Item, ItemSize, Number }
+import ./helpers { TestTree, entry, tree_of }
+import ./item { Bid }
 import ./score { Score }
-
-type TestTree = Tree<Int, ()>
 
 // Only proofs read it.
 fn history() -> ProofOnly<History<Int>> { proof_only(History<Int>()) }
 
-fn insert(edit entries: TestTree, number: Number, size: ItemSize, bid: Bid) {
-  item = Item<Int, ()> { sender: 0, number, size, bid, payload: () }
-  entries.insert(Entry { item, arrival: number })
-}
-
 test "an item behind a gap lifts nothing" {
   var entries = TestTree.new(), offers = Offers<Int, ()>.new()
-  insert(edit entries, 0, 1, 1)
-  insert(edit entries, 2, 1, 99)
+  entries.insert(entry(0, bid: 1))
+  entries.insert(entry(2, bid: 99))
   offers.update(0, entries, 0, 0, history())
   expect offers.first(9)?.run.last == 0 and offers.first(9)?.run.rank.score == Score.of(1, 1)
 
-  insert(edit entries, 1, 1, 0)
+  entries.insert(entry(1, bid: 0))
   offers.update(0, entries, 0, 1, history())
   expect offers.first(9)?.run.last == 2 and offers.first(9)?.run.rank.score == Score.of(100, 3)
 }
 
 test "a long run is split once for a room, and a short one never" {
-  var entries = TestTree.new(), offers = Offers<Int, ()>.new()
-  for number in 0..100 { insert(edit entries, number, 10, number) }
+  entries = tree_of(List.filled_by(100, number => Bid(number)), size: 10)
+  var offers = Offers<Int, ()>.new()
   offers.update(0, entries, 0, 0, history())
   expect offers.first(9) is none
 
@@ -45,7 +39,7 @@ test "a long run is split once for a room, and a short one never" {
 test "items that arrive in order need no splitting, as far as their offers are kept" {
   var entries = TestTree.new(), offers = Offers<Int, ()>.new()
   for number in 0..2 * max_kept {
-    insert(edit entries, number, 1, number)
+    entries.insert(entry(number, bid: number))
     offers.update(0, entries, 0, number, history())
   }
 
@@ -64,7 +58,7 @@ test "the first offer that fits is the best run, however the entries have change
     changed = max(start, entries.end - if rng.below(3) == 0 { rng.below(40) } else { 0 })
     if entries.get(changed) is not none { _ = entries.remove(changed) }
     size = 1 + rng.below(3)
-    insert(edit entries, changed, size, size * (changed + rng.below(noise)))
+    entries.insert(entry(changed, size, size * (changed + rng.below(noise))))
     if rng.below(10) == 0 { start += 1 }
     offers.update(0, entries, start, changed, history())
 

@@ -1,18 +1,15 @@
-import ./item { Item, Number }
+import ./helpers { entry }
+import ./item { Number }
 
-fn queue_of(numbers: [Number]) -> Queue<Text, ()> {
+fn queue_of(numbers: [Number]) -> Queue<Int, ()> {
   require Set.of(numbers).size == numbers.size
 
-  var queue = Queue<Text, ()>.new()
-  for arrival, number in numbers {
-    item = Item<Text, ()> { sender: "ann", number, size: 1, bid: 0, payload: () }
-    queue.insert(Entry { item, arrival })
-  }
-
+  var queue = Queue<Int, ()>.new()
+  for arrival, number in numbers { queue.insert(Entry { ..entry(number), arrival }) }
   queue
 }
 
-fn numbers_in(take queue: Queue<Text, ()>) -> List<Number> {
+fn numbers_in(take queue: Queue<Int, ()>) -> List<Number> {
   var numbers = List<Number>()
   while queue.first()?.item.number is some(number) {
     numbers.push(number)
@@ -58,8 +55,7 @@ test "removing an entry leaves a gap" {
 
 test "the total size follows the entries that come and go" {
   var queue = queue_of([0, 1])
-  item = Item<Text, ()> { sender: "ann", number: 7, size: 10, bid: 0, payload: () }
-  queue.insert(Entry { item, arrival: 2 })
+  queue.insert(entry(7, size: 10))
   expect queue.total_size() == 12
   expect queue.serve() is not none and queue.total_size() == 11
   expect queue.remove(7) is not none and queue.total_size() == 1

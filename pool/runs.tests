@@ -1,17 +1,5 @@
-import ./item { Bid, Item, Number }
-
-fn entry(number: Number, bid: Bid) -> Entry<Text, ()> {
-  Entry {
-    item: Item<Text, ()> { sender: "ann", number, size: 1, bid, payload: () },
-    arrival: number,
-  }
-}
-
-fn tree_of(bids: [Bid]) -> Tree<Text, ()> {
-  var entries = Tree<Text, ()>.new()
-  for number, bid in bids { entries.insert(entry(number, bid)) }
-  entries
-}
+import ./helpers { entry, tree_of }
+import ./item { Bid }
 
 // Where each run would end, if a batch with this room took them in turn.
 fn ends(bids: [Bid], room: Size = 99) -> List<Int> {

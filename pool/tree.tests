@@ -1,11 +1,5 @@
 import random
-import ./item { Bid, Item, ItemSize, Number }
-
-type TestTree = Tree<Text, ()>
-
-fn entry(number: Number, size: ItemSize = 1, bid: Bid = 1) -> Entry<Text, ()> {
-  Entry { item: Item<Text, ()> { sender: "ann", number, size, bid, payload: () }, arrival: number }
-}
+import ./helpers { TestEntry, TestTree, entry }
 
 fn depth(tree: TestTree) -> Int {
   if tree.shape is :fork(fork) { 1 + max(depth(fork.left), depth(fork.right)) } else { 0 }
@@ -53,7 +47,7 @@ test "a tree is as shallow whatever order its numbers come in" {
 type Trend = drawn | tied | huge | waves | steps
 
 // Falling waves make long, curved hulls, and steps make straight ones, whose points tie.
-fn drawn_entry(trend: Trend, number: Number, edit rng: random.Rng) -> Entry<Text, ()> {
+fn drawn_entry(trend: Trend, number: Number, edit rng: random.Rng) -> TestEntry {
   size = 1 + rng.below(3)
   entry(number, size, match trend {
     :drawn => rng.below(1000)

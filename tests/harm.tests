@@ -7,9 +7,7 @@ const huge = 1_000_000
 
 // A pool that's set up as README.md advises, unless it's given no share.
 fn guarded_pool(capacity: Size, items: [TestItem], share: Size? = batch_limit) -> TestPool {
-  var pool = TestPool.new(capacity, max_item_size: batch_limit, max_sender_size: share)
-  for each_item in items { _ = pool.add(each_item) }
-  pool
+  pool_of(capacity, items, share, max_item_size: batch_limit)
 }
 
 test "a bid evicts others, and is never served because an earlier item expires" {

@@ -13,8 +13,13 @@ pub fn until(seconds: u8, lasting: TestItem) -> TestItem {
   TestItem { ..lasting, expires: second(seconds) }
 }
 
-pub fn pool_of(capacity: Size, items: [TestItem], share: Size? = none) -> TestPool {
-  var pool = TestPool.new(capacity, max_sender_size: share)
+pub fn pool_of(
+  capacity: Size,
+  items: [TestItem],
+  share: Size? = none,
+  max_item_size: Size? = none,
+) -> TestPool {
+  var pool = TestPool.new(capacity, max_item_size: max_item_size, max_sender_size: share)
   for each_item in items { _ = pool.add(each_item) }
   pool
 }

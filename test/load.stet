@@ -1,59 +1,37 @@
 // Times a pool of 100,000 items, or the number it's given, under ordinary loads and awkward ones.
 // It panics if a load doesn't end as it should.
 
-import bidpool { Bid, Item, ItemSize, Number, Pool }
 import random
-
-type LoadPool = Pool<Int, ()>
+import ./support { TestPool, add, offer, resize, settle, time_of }
 
 type Count = Size where it >= 10
 
 const default_count = 100_000
 const batch_items = 1000
+const deadline = Moment.from_seconds(1)
 
-// Returns whether the item was accepted.
-fn offer(edit pool: LoadPool, sender: Int, number: Number, size: ItemSize, bid: Bid) -> Bool {
-  item = Item<Int, ()> { sender, number, size, bid, payload: (), expires: Moment.from_seconds(1) }
-  _ = pool.add(item) catch _ { return false }
-  true
-}
-
-fn drain(edit pool: LoadPool, limit: Size) {
+fn drain(edit pool: TestPool, limit: Size) {
   while pool.count() > 0 {
     if pool.take_batch(limit, Moment.epoch()).items.is_empty() { panic("a ready item was left") }
   }
 }
 
-fn drain_by_reserving(edit pool: LoadPool, limit: Size) {
-  while pool.reserve_batch(limit, Moment.epoch()).id is some(id) {
-    items = pool.batch_items(id) else panic("the batch isn't open")
-    served = items.map(item => (item.sender, item.number))
-    _ = pool.settle(id, served) catch refusal { panic("settling was refused: {refusal}") }
-  }
-
+fn drain_by_reserving(edit pool: TestPool, limit: Size) {
+  while pool.reserve_batch(limit, Moment.epoch()).id is some(id) { _ = settle(edit pool, id) }
   if pool.count() > 0 { panic("a ready item was left") }
 }
 
-fn resize(edit pool: LoadPool, capacity: Size) {
-  _ = pool.set_capacity(capacity) catch refusal { panic("a change was refused: {refusal}") }
-  if pool.used() > capacity { panic("too much was left") }
-}
-
-fn timed(name: Str, work: fn()) {
-  start = Clock.monotonic()
-  work()
-  Console.print("{name.pad_end(50)} {(Clock.monotonic() - start).ms()} ms")
-}
+fn timed(name: Str, work: fn()) { Console.print("{name.pad_end(50)} {time_of(work).ms()} ms") }
 
 // Times some work on a copy of the pool.
-fn timed_on(name: Str, pool: LoadPool, work: fn(edit LoadPool)) {
+fn timed_on(name: Str, pool: TestPool, work: fn(edit TestPool)) {
   var worked = copy pool
   timed(name, () => work(edit worked))
 }
 
 // Each sender sends about ten items, whose sizes average 100.
 fn many_senders(count: Size) {
-  var rng = random.new(1), pool = LoadPool.new(count * 100), numbers = List.filled(count / 5, 0)
+  var rng = random.new(1), pool = TestPool.new(count * 100), numbers = List.filled(count / 5, 0)
   timed("many senders: add twice what fits", () => {
     for _ in 0..count * 2 {
       sender = rng.below(numbers.size)
@@ -63,7 +41,8 @@ fn many_senders(count: Size) {
         numbers[sender] -= 1
       }
 
-      if offer(edit pool, sender, numbers[sender], 50 + rng.below(101), rng.below(1_000_000)) {
+      size = 50 + rng.below(101)
+      if offer(edit pool, sender, numbers[sender], size, rng.below(1_000_000), deadline) is none {
         numbers[sender] += 1
       }
     }
@@ -80,33 +59,33 @@ fn many_senders(count: Size) {
 }
 
 // Evicts every item of a full pool, once for an add and once for a change of capacity.
-fn compare_evictions(full: LoadPool) {
+fn compare_evictions(full: TestPool) {
   var pool = copy full
   timed("many senders: evict all for an add", () => {
-    if not offer(edit pool, -1, 0, full.capacity, Int.max_value()) { panic("the best was refused") }
+    add(edit pool, -1, 0, full.capacity, Int.max_value(), deadline)
   })
 
   pool = copy full
   timed("many senders: change the capacity 1,000,000 times", () => {
-    for spare in 0..1_000_000 { resize(edit pool, full.capacity + spare % 2) }
+    for spare in 0..1_000_000 { _ = resize(edit pool, full.capacity + spare % 2) }
   })
 
-  timed("many senders: evict all for a capacity of 0", () => resize(edit pool, 0))
+  timed("many senders: evict all for a capacity of 0", () => { _ = resize(edit pool, 0) })
 }
 
 // Rising bids make the whole queue one run, which is the most work to score.
-fn one_run(count: Size) -> LoadPool {
-  var pool = LoadPool.new(count)
-  for number in 0..count { _ = offer(edit pool, 0, number, 1, number) }
+fn one_run(count: Size) -> TestPool {
+  var pool = TestPool.new(count)
+  for number in 0..count { add(edit pool, 0, number, 1, number, deadline) }
   if pool.count() != count { panic("an item that fits was refused") }
   pool
 }
 
 fn one_sender(count: Size) {
-  var full = LoadPool.new(0)
+  var full = TestPool.new(0)
   timed("one run: add", () => { full = one_run(count) })
   timed_on("one run: evict an item at a time", full, (edit pool) => {
-    for sender in 1..=count { _ = offer(edit pool, sender, 0, 1, count) }
+    for sender in 1..=count { add(edit pool, sender, 0, 1, count, deadline) }
     if pool.is_ready(0, 0) { panic("the run wasn't evicted") }
   })
 
@@ -128,22 +107,22 @@ fn one_sender(count: Size) {
     var bid = 0
     for _ in 0..100 {
       bid = Int(pool.least_replacement_bid(bid))
-      if not offer(edit pool, 0, 0, 1, bid) { panic("a replacement was refused") }
+      add(edit pool, 0, 0, 1, bid, deadline)
     }
   })
 
   timed("one sender: add last number first", () => {
-    var pool = LoadPool.new(count)
-    for number in reverse 0..count { _ = offer(edit pool, 0, number, 1, number) }
+    var pool = TestPool.new(count)
+    for number in reverse 0..count { add(edit pool, 0, number, 1, number, deadline) }
     if not pool.is_ready(0, count - 1) { panic("a gap was left") }
   })
 
   timed("one sender: add shuffled", () => {
-    var pool = LoadPool.new(count)
+    var pool = TestPool.new(count)
     var numbers = List.filled_by(count, i => i)
     var rng = random.new(1)
     rng.shuffle(edit numbers)
-    for number in numbers { _ = offer(edit pool, 0, number, 1, number) }
+    for number in numbers { add(edit pool, 0, number, 1, number, deadline) }
     if not pool.is_ready(0, numbers.size - 1) { panic("a gap was left") }
   })
 }

@@ -3,65 +3,44 @@
 // Machines differ, so work is measured in fills. A fill is the time that it takes to add as many
 // items in order, which is the plainest load there is.
 
-import bidpool { BatchId, Bid, Item, Number, Pool }
+import bidpool { BatchId, Bid, Number }
 import random
-
-type PacePool = Pool<Int, ()>
+import ./support { TestPool, add, check_ratio, offer, reserve, resize, settle, time_of }
 
 const count = 200_000
 
 // At this count, sound work takes about five fills at most, and quadratic work takes over thirty.
 const max_fills = 10
 
-type TooSlow { name: Text, fills: Int }
-
-TooSlow is Shown {
-  fn text(self) -> Text { "{@name} took {@fills} fills, and the limit is {max_fills}" }
-}
-
-fn add(edit pool: PacePool, sender: Int, number: Number, bid: Bid, expires: Moment?) {
-  item = Item<Int, ()> { sender, number, size: 1, bid, payload: (), expires }
-  _ = pool.add(item) catch refusal { panic("an item was refused: {refusal}") }
-}
-
-// Returns how many items were evicted.
-fn resize(edit pool: PacePool, capacity: Size) -> Size {
-  evicted = pool.set_capacity(capacity) catch refusal { panic("a change was refused: {refusal}") }
-  evicted.size
-}
-
-fn time_of(work: fn()) -> Duration {
-  start = Clock.monotonic()
-  work()
-  Clock.monotonic() - start
-}
-
 fn time_of_fill() -> Duration {
-  var pool = PacePool.new(count)
+  var pool = TestPool.new(count)
   time_of(() => {
-    for number in 0..count { add(edit pool, 0, number, 1, Moment.epoch()) }
+    for number in 0..count { add(edit pool, 0, number, 1, 1, Moment.epoch()) }
   })
 }
 
-// Does some work on a copy of the pool, and returns the copy. The machine may have got busier since
-// the fill was timed, so work that's too slow gets two more tries, each against a new fill.
-fn paced(name: Str, pool: PacePool, fill: Duration, work: fn(edit PacePool)) -> PacePool {
-  var best = Int.max_value()
-  for attempt in 0..3 {
-    unit = if attempt == 0 { fill } else { time_of_fill() }
-    var worked = copy pool
-    best = min(best, time_of(() => work(edit worked)).micros() / max(unit.micros(), 1))
-    if best <= max_fills { return worked }
-  }
+// Does some work on a copy of the pool, and returns the copy. Work that's too slow for this fill is
+// tried again against a new one.
+fn paced(name: Str, pool: TestPool, fill: Duration, work: fn(edit TestPool)) -> TestPool {
+  var worked = TestPool.new(0)
+  check_ratio(
+    name,
+    max_fills,
+    is_first => if is_first { fill } else { time_of_fill() },
+    () => {
+      worked = copy pool
+      time_of(() => work(edit worked))
+    },
+  )
 
-  fail TooSlow { name, fills: best }
+  worked
 }
 
 // One sender's items take turns to last a minute and ten minutes.
 fn two_lifetimes(fill: Duration) {
-  var pool = PacePool.new(count)
+  var pool = TestPool.new(count)
   for number in 0..count {
-    add(edit pool, 0, number, 1, Moment.epoch() + if number % 2 == 0 { 1m } else { 10m })
+    add(edit pool, 0, number, 1, 1, Moment.epoch() + if number % 2 == 0 { 1m } else { 10m })
   }
 
   _ = paced("expiring every other item", pool, fill, (edit worked) => {
@@ -72,10 +51,10 @@ fn two_lifetimes(fill: Duration) {
 // One sender's bids rise, so its items are one run, and too long for the batch. Each item of the
 // other's just beats as much of that run as still fits.
 fn rising_against_falling(fill: Duration) {
-  var pool = PacePool.new(2 * count)
+  var pool = TestPool.new(2 * count)
   for number in 0..count {
-    add(edit pool, 0, number, 4 * number, none)
-    add(edit pool, 1, number, 2 * (count - number) - 1, none)
+    add(edit pool, 0, number, 1, 4 * number)
+    add(edit pool, 1, number, 1, 2 * (count - number) - 1)
   }
 
   _ = paced("a batch of rising and falling bids", pool, fill, (edit worked) => {
@@ -106,10 +85,10 @@ fn fill_and_empty(senders: Int, arrivals: Order, values: Order, fill: Duration) 
   shape = "{senders.with_noun("sender")}, {arrivals} numbers and {values} bids and deadlines"
   places = numbers_in(arrivals)
   value_at = numbers_in(values)
-  full = paced("adding {shape}", PacePool.new(count), fill, (edit pool) => {
+  full = paced("adding {shape}", TestPool.new(count), fill, (edit pool) => {
     for place in places {
       value = value_at[place]
-      add(edit pool, place % senders, place / senders, value, Moment.from_seconds(value + 1))
+      add(edit pool, place % senders, place / senders, 1, value, Moment.from_seconds(value + 1))
     }
   })
 
@@ -128,13 +107,13 @@ fn fill_and_empty(senders: Int, arrivals: Order, values: Order, fill: Duration) 
 }
 
 // Reserves the whole pool, and then ends that in each way that there is.
-fn one_large_batch(shape: Str, full: PacePool, senders: Int, fill: Duration) {
+fn one_large_batch(shape: Str, full: TestPool, senders: Int, fill: Duration) {
   var id = 0
   reserved =
     paced("reserving {shape}", full, fill, (edit pool) => { id = reserve(edit pool, count) })
   for served in [0, count / 2, count] {
     settled = paced("settling {served} of {shape}", reserved, fill, (edit pool) => {
-      settle(edit pool, id, served)
+      _ = settle(edit pool, id, served)
     })
 
     if settled.count() != count - served { panic("the wrong items were left") }
@@ -148,16 +127,16 @@ fn one_large_batch(shape: Str, full: PacePool, senders: Int, fill: Duration) {
 // A batch has most to decide when the lead changes hands at every item. So whatever one sender
 // bids, a rival's items each just beat the best run of its that fits in the room that's left.
 fn close_race(name: Str, bids: [Bid], fill: Duration) {
-  var pool = PacePool.new(2 * count), best_scores = List<Bid>(), total = 0
+  var pool = TestPool.new(2 * count), best_scores = List<Bid>(), total = 0
   for number, bid in bids {
-    add(edit pool, 0, number, bid, none)
+    add(edit pool, 0, number, 1, bid)
     total += bid
     best_scores.push(max(total / (number + 1), best_scores.last() else 0))
   }
 
   limit = count - 1
   for number in 0..limit {
-    add(edit pool, 1, number, best_scores[limit - number - 1] + 1, none)
+    add(edit pool, 1, number, 1, best_scores[limit - number - 1] + 1)
   }
 
   _ = paced("a close race against {name}", pool, fill, (edit worked) => {
@@ -180,30 +159,18 @@ fn close_races(fill: Duration) {
 // A sender's share is full behind a gap. One item that fills the gap evicts all but one of them,
 // and a larger one evicts them all, and is then refused and has to put them back.
 fn own_evictions(values: Order, fill: Duration) {
-  var pool = PacePool.new(count + 1, max_sender_size: count)
+  var pool = TestPool.new(count + 1, max_sender_size: count)
   value_at = numbers_in(values)
-  for number in 1..count { add(edit pool, 0, number, value_at[number], none) }
+  for number in 1..count { add(edit pool, 0, number, 1, value_at[number]) }
   for size in [count - 1, count + 1] {
-    filler = Item<Int, ()> { sender: 0, number: 0, size, bid: 0, payload: () }
     name = "filling a gap with an item of size {size}, before {values} bids"
     _ = paced(name, pool, fill, (edit worked) => {
-      _ = worked.add(filler) catch _ {}
+      _ = offer(edit worked, 0, 0, size, bid: 0)
       if worked.count() != if size > count { count - 1 } else { 2 } {
         panic("the wrong items were left")
       }
     })
   }
-}
-
-fn reserve(edit pool: PacePool, limit: Size) -> BatchId {
-  pool.reserve_batch(limit, Moment.epoch()).id else panic("nothing was reserved")
-}
-
-// Settles a batch with the first `served` of its items.
-fn settle(edit pool: PacePool, id: BatchId, served: Size) {
-  items = pool.batch_items(id) else panic("the batch isn't open")
-  names = items.first_items(served).map(item => (item.sender, item.number))
-  _ = pool.settle(id, names) catch refusal { panic("settling was refused: {refusal}") }
 }
 
 // Each sender has a batch open, whose item is overdue and bids nothing, and a later item that bids
@@ -212,19 +179,19 @@ fn many_open_batches(fill: Duration) {
   senders = count / 8
   late = Moment.epoch() + 1m
   var ids = List<BatchId>()
-  busy = paced("opening many batches", PacePool.new(2 * senders + 1), fill, (edit pool) => {
+  busy = paced("opening many batches", TestPool.new(2 * senders + 1), fill, (edit pool) => {
     ids.clear()
     for sender in 0..senders {
-      add(edit pool, sender, 0, 0, late)
+      add(edit pool, sender, 0, 1, 0, late)
       ids.push(reserve(edit pool, 1))
-      add(edit pool, sender, 1, 9, none)
+      add(edit pool, sender, 1, 1, 9)
     }
   })
 
   _ = paced("working beside many open batches", busy, fill, (edit pool) => {
     for number in 0..senders {
-      add(edit pool, -1, 0, 1, none)
-      add(edit pool, -2, number, 2, none)
+      add(edit pool, -1, 0, 1, 1)
+      add(edit pool, -2, number, 1, 2)
       batch = pool.take_batch(2, late)
       if batch.items.size != 1 or batch.expired.size != 0 { panic("the wrong items left") }
     }
@@ -239,20 +206,19 @@ fn many_open_batches(fill: Duration) {
   })
 
   _ = paced("settling many batches", busy, fill, (edit pool) => {
-    for at, id in ids { settle(edit pool, id, at % 2) }
+    for at, id in ids { _ = settle(edit pool, id, at % 2) }
   })
 }
 
 type WayOut = expiry | batch | eviction | shrinking | forgetting
 
-fn empty(edit pool: PacePool, senders: Int, way: WayOut) {
+fn empty(edit pool: TestPool, senders: Int, way: WayOut) {
   match way {
     :expiry => _ = pool.expire(Moment.from_seconds(count))
     :batch => _ = pool.take_batch(count, Moment.epoch())
     :eviction => {
-      whole = Item<Int, ()> { sender: -1, number: 0, size: count, bid: count * count, payload: () }
-      _ = pool.add(whole) catch refusal { panic("the best item was refused: {refusal}") }
-      _ = pool.forget(whole.sender)
+      add(edit pool, -1, 0, size: count, bid: count * count)
+      _ = pool.forget(-1)
     }
     :shrinking => _ = resize(edit pool, 0)
     :forgetting => for sender in 0..senders { _ = pool.forget(sender) }

@@ -2,11 +2,9 @@
 // plain one of the same size, and checks the answers of both. Give it a check's name to run just
 // that one.
 
-import bidpool { Bid, Item, ItemSize, Number, Pool, Refusal }
+import bidpool { Bid, ItemSize, Number, Refusal }
 import random
-
-type TestPool = Pool<Int, ()>
-type TestItem = Item<Int, ()>
+import ./support { TestItem, TestPool, add, check_ratio, offer, reserve, resize, settle, time_of }
 
 const ann = 0
 const mal = 1
@@ -14,35 +12,8 @@ const mal = 1
 // The times include filling the pool.
 const max_ratio = 5
 
-type TooSlow { name: Text, ratio: Int }
-
-TooSlow is Shown {
-  fn text(self) -> Text {
-    "{@name} took {@ratio} times as long, and the limit is {max_ratio}"
-  }
-}
-
-fn time_of(work: fn()) -> Duration {
-  start = Clock.monotonic()
-  work()
-  Clock.monotonic() - start
-}
-
-// The machine may get busier between the two loads, so one that's too slow gets two more tries.
 fn compare(name: Str, plain: fn(), awkward: fn()) {
-  var best = Int.max_value()
-  for _ in 0..3 {
-    unit = max(time_of(plain).micros(), 1)
-    best = min(best, time_of(awkward).micros().ceil_div(unit))
-    if best <= max_ratio { return }
-  }
-
-  fail TooSlow { name, ratio: best }
-}
-
-fn add(edit pool: TestPool, sender: Int, number: Number, size: ItemSize, bid: Bid) {
-  item = TestItem { sender, number, size, bid, payload: () }
-  _ = pool.add(item) catch refusal { panic("an item was refused: {refusal}") }
+  check_ratio(name, max_ratio, _ => time_of(plain), () => time_of(awkward))
 }
 
 fn names_of(items: [TestItem]) -> List<(Int, Number)> {
@@ -66,11 +37,9 @@ fn refuse(capacity: Size, share: Size?, bid: Bid, reason: Refusal) {
   var pool = TestPool.new(capacity, max_sender_size: share)
   for number in 0..100_000 { add(edit pool, mal, number, 1, 100_000 - number) }
   for _ in 0..10_000 {
-    _ = pool.add(TestItem { sender: mal, number: 100_000, size: 1, bid, payload: () }) catch given {
-      if given == reason { continue }
+    if offer(edit pool, mal, 100_000, 1, bid) != reason {
+      panic("the item wasn't refused for the right reason")
     }
-
-    panic("the item wasn't refused for the right reason")
   }
 
   if pool.count() != 100_000 { panic("a refusal changed the pool") }
@@ -128,13 +97,11 @@ fn call_on_mal(call: SmallCall, trend: Trend, count: Size) {
   for number in 0..count {
     size = 2 + rng.below(3)
     bid = size * price(trend, number, count, edit rng)
-    expires = Moment.from_seconds(number + 1)
-    item = TestItem { sender: mal, number, size, bid, payload: (), expires }
-    _ = pool.add(item) catch refusal { panic("an item was refused: {refusal}") }
+    add(edit pool, mal, number, size, bid, expires: Moment.from_seconds(number + 1))
   }
 
   full = pool.used()
-  resize(edit pool, full + 4)
+  _ = resize(edit pool, full + 4)
   for turn in 0..count / 2 {
     match call {
       :pass_one => if pool.advance(mal, turn + 1).size != 1 { panic("no item was passed") }
@@ -146,8 +113,8 @@ fn call_on_mal(call: SmallCall, trend: Trend, count: Size) {
       :refuse_replacement => offer_in_vain(edit pool, rng.below(count), high_bid)
       :evict_last => {
         add(edit pool, mal, count, 1, high_bid)
-        resize(edit pool, full)
-        resize(edit pool, full + 4)
+        _ = resize(edit pool, full)
+        _ = resize(edit pool, full + 4)
       }
       :pass_over => {}
     }
@@ -161,28 +128,27 @@ fn call_on_mal(call: SmallCall, trend: Trend, count: Size) {
   }
 }
 
-fn resize(edit pool: TestPool, capacity: Size) {
-  _ = pool.set_capacity(capacity) catch refusal { panic("a change was refused: {refusal}") }
-}
-
 fn offer_in_vain(edit pool: TestPool, number: Number, bid: Bid) {
-  _ = pool.add(TestItem { sender: mal, number, size: 9, bid, payload: () }) catch refusal {
-    if refusal == :full { return }
+  if offer(edit pool, mal, number, 9, bid) != :full {
+    panic("the item wasn't refused for want of room")
   }
-
-  panic("the item wasn't refused for want of room")
 }
 
 // No small call may slow down as one sender's items grow, whatever they bid.
 fn long_queues() {
+  // A search has most to do when a queue's tree is made of many blocks, which is when its length
+  // has many ones in binary. These are 5 * 2^7 - 1 and 5 * 2^12 - 1, so both trees have that shape,
+  // and 32 short queues hold about as many items as the long one.
+  short = 639
+  long = 20_479
   for call in SmallCall.all {
     for trend in Trend.all {
       compare(
         "{call} with {trend} bids",
         () => {
-          for _ in 0..32 { call_on_mal(call, trend, 639) }
+          for _ in 0..32 { call_on_mal(call, trend, short) }
         },
-        () => call_on_mal(call, trend, 20_479),
+        () => call_on_mal(call, trend, long),
       )
     }
   }
@@ -193,10 +159,8 @@ fn set_up(capacity: Size, limit: Size) -> TestPool {
 }
 
 fn reserved_and_served(edit pool: TestPool, limit: Size) -> List<(Int, Number)> {
-  id = pool.reserve_batch(limit, Moment.epoch()).id else panic("nothing was reserved")
-  items = pool.batch_items(id) else panic("the batch isn't open")
-  names = items.map(item => (item.sender, item.number))
-  names_of(pool.settle(id, names) catch refusal { panic("settling was refused: {refusal}") })
+  id = reserve(edit pool, limit)
+  names_of(settle(edit pool, id))
 }
 
 // Each sender has a cheap item and then a valuable one.

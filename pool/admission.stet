@@ -229,8 +229,7 @@ fn shortage_in<Sender: Key + Copy + Owned, Payload: Owned>(
   if store.used() > capacity { :full } else { none }
 }
 
-// Returns the contents to what `before` held. The entries go in last first, which is the order of
-// each sender's numbers, so no run has to be scored twice.
+// Returns the contents to what `before` held, by undoing the evictions from the last to the first.
 fn put_back<Sender: Key + Copy + Owned, Payload: Owned>(
   edit contents: Contents<Sender, Payload>,
   take evicted: List<Entry<Sender, Payload>>,

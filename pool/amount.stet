@@ -71,8 +71,6 @@ pub spec fn pays_at_most(a: Amount, b: Amount) -> Bool {
   a.bid * b.size <= b.bid * a.size
 }
 
-pub proof fn order_is_total(a: Amount, b: Amount) { claim pays_at_most(a, b) or pays_at_most(b, a) }
-
 pub proof fn order_is_transitive(a: Amount, b: Amount, c: Amount) {
   require a.size >= 0, b.size > 0, c.size >= 0
   require pays_at_most(a, b), pays_at_most(b, c)

@@ -107,7 +107,7 @@ internal fn Contents.pass_reserved(edit self, sender: Sender) -> Item<Sender, Pa
   prove @store.batch_of(sender, next) is not none
   item = @store.serve(sender) else never
 
-  // The sender's other items were scored without this one, so none has to be scored again.
+  // The ranking leaves reserved items out, so it only changes when the last of them has gone.
   if @store.holder(sender) is none { @ranking.update(@store, sender, Int.max_value()) }
   item
 }

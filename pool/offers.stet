@@ -152,7 +152,7 @@ internal fn Offers.update(
 // Leaves a sender with no offers.
 pub fn Offers.remove(edit self, sender: Sender) {
   claim @start(sender) is none and @keeps_all_but(old self, sender)
-  claim is_within(@index, old @index)
+  claim is_subset(@index, old @index)
 
   var listing = @listings.swap_remove(sender) else return
   _ = withdraw(edit @index, edit listing.runs, 0, proof_only(sender))
@@ -259,7 +259,7 @@ fn Listing.cover<Sender: Key + Copy + Owned, Payload: Owned>(
   claim @start == old @start and identical(@entries, old @entries)
   claim lists(@runs, index, sender) and are_sound(index, sender, entries, @start)
   claim covers(index, sender, entries, @start, 0, most) and agrees(index, history)
-  claim is_within(old index, index) and keeps_others(index, old index, sender)
+  claim is_subset(old index, index) and keeps_others(index, old index, sender)
   claim index.misfits(most) == (old index).misfits(most)
 
   var room = most

@@ -1,4 +1,4 @@
-// Every sender's queue, with the totals and the deadlines of the items in them.
+// Every sender's queue, with the room that their items use and those items' deadlines.
 
 import ./amount { amount_of, pays_at_most }
 import ./deadlines { Deadlines, is_key_of }
@@ -7,11 +7,11 @@ import ./item {
   max_total_size,
 }
 import ./queue { Queue }
-import ./totals { Totals }
+import ./usage { Usage }
 
 pub type Store<Sender: Key + Copy + Owned, Payload: Owned> {
   queues: Map<Sender, Queue<Sender, Payload>>,
-  totals: Totals,
+  usage: Usage,
   deadlines: Deadlines<Sender>,  // Leaves out reserved entries, so expiry needn't pass over them.
   arrivals: Int,
 
@@ -19,9 +19,9 @@ pub type Store<Sender: Key + Copy + Owned, Payload: Owned> {
   // entries apart by their arrivals, and this shows that no two have the same one.
   pub readonly history: ProofOnly<History<Sender>>,
 } where arrivals >= 0
-  claim @totals.size == @queues.entry_list().sum(each => each.value.total_size())
-  claim @totals.count == @queues.entry_list().sum(each => each.value.count())
-  claim @totals.reserved_size == @queues.entry_list().sum(each => each.value.reserved_size())
+  claim @usage.size == @queues.entry_list().sum(each => each.value.total_size())
+  claim @usage.count == @queues.entry_list().sum(each => each.value.count())
+  claim @usage.reserved_size == @queues.entry_list().sum(each => each.value.reserved_size())
   claim every sender, queue in @queues {
     every number: Int { (queue.get(number)?.item.sender else sender) == sender }
   }
@@ -49,19 +49,19 @@ pub fn Store.new() -> Store<Sender, Payload> {
 
   Store {
     queues: Map(),
-    totals: Totals.new(),
+    usage: Usage.new(),
     deadlines: Deadlines.new(),
     arrivals: 0,
     history: proof_only(History<Sender>()),
   }
 }
 
-pub fn Store.count(self) -> Int { @totals.count }
+pub fn Store.count(self) -> Int { @usage.count }
 
-pub fn Store.used(self) -> Int { @totals.size }
+pub fn Store.used(self) -> Int { @usage.size }
 
 // The total size of the items that are reserved.
-pub fn Store.reserved_size(self) -> Int { @totals.reserved_size }
+pub fn Store.reserved_size(self) -> Int { @usage.reserved_size }
 
 // The total size of one sender's items.
 pub fn Store.used_by(self, sender: Sender) -> Int { @queue(sender)?.total_size() else 0 }
@@ -191,7 +191,7 @@ internal fn Store.insert(edit self, take entry: Entry<Sender, Payload>) {
 
   proof sum_le(@queues.entry_list(), each => each.value.count(), each => each.value.total_size())
   proof @queue_fits(entry.item.sender)
-  @totals.add(entry.item.size)
+  @usage.add(entry.item.size)
   @deadlines.add(entry)
   sender = entry.item.sender
   @queues.get_or_insert_by(sender, () => Queue.new()).insert(entry)
@@ -211,7 +211,7 @@ internal fn Store.remove(edit self, sender: Sender, number: Number) -> Entry<Sen
   proof @queue_fits(sender)
   edit queue = try @queues.get(sender)
   entry = try queue.remove(number)
-  @totals.subtract(entry.item.size)
+  @usage.subtract(entry.item.size)
   @deadlines.remove(entry)
 
   // It's the same as a sender that was never seen, and anyone could leave such queues behind.
@@ -233,8 +233,8 @@ pub fn Store.serve(edit self, sender: Sender) -> Item<Sender, Payload>? {
   edit queue = try @queues.get(sender)
   was_reserved = queue.holder() is not none
   entry = try queue.serve()
-  if was_reserved { @totals.release(entry.item.size) }
-  @totals.subtract(entry.item.size)
+  if was_reserved { @usage.release(entry.item.size) }
+  @usage.subtract(entry.item.size)
   @deadlines.remove(entry)
   entry.item
 }
@@ -278,7 +278,7 @@ fn Store.reserve(edit self, sender: Sender, batch: BatchId) {
   @deadlines.remove(entry)
   queue.reserve(batch)
   proof queue.reserved_is_part()
-  @totals.reserve(size)
+  @usage.reserve(size)
 }
 
 // Reserves the items of a batch that has been chosen.
@@ -323,7 +323,7 @@ fn Store.release_last(edit self, sender: Sender) {
   queue.release_last()
   proof queue.reserved_is_part()
   entry = queue.get(queue.unreserved) else never
-  @totals.release(entry.item.size)
+  @usage.release(entry.item.size)
   @deadlines.add(entry)
 }
 

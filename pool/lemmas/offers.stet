@@ -131,7 +131,7 @@ spec fn is_right_to<Sender: Key + Copy + Owned, Payload: Owned>(
     and covers(index, sender, entries, start, 0, size)
 }
 
-spec fn is_within<Sender: Key + Copy + Owned>(part: Index<Sender>, whole: Index<Sender>) -> Bool {
+spec fn is_subset<Sender: Key + Copy + Owned>(part: Index<Sender>, whole: Index<Sender>) -> Bool {
   every rank: Rank {
     part.get(rank) is none or identical(part.get(rank), whole.get(rank))
   }

@@ -134,12 +134,14 @@ internal fn last_run<Sender: Owned, Payload: Owned>(
   claim result.rank.seniority == -last.arrival
 
   proof entries.through_rises(start - 1, start)
-  var worst = entries.total.plus(entries.total_below(start).negated())
-  if entries.peak(entries.total.negated(), 1 - worst.size, -1) is some(peak)
-      and pays_more(worst, peak.total.negated()) {
-    worst = peak.total.negated()
-  }
+  whole = entries.total.plus(entries.total_below(start).negated())
 
+  // Look back from the last entry, as pool/search describes. Each earlier entry's point is then the
+  // negated total of the run that follows it, and the peak is the point before the worst run. The
+  // search leaves out size 0, which is the last entry itself, and size -whole.size, since there may
+  // be no entry before `start` to have that point. So the whole run is compared separately.
+  shorter = entries.peak(entries.total.negated(), 1 - whole.size, -1)?.total.negated()
+  worst = if shorter is some(total) and pays_more(whole, total) { total } else { whole }
   Run.ending_at(last.item.number, last.arrival, worst)
 }
 

@@ -53,13 +53,32 @@ fn Tree.joining(
   proved require left.first < left.end <= right.first < right.end
   proved require left.total.size + right.total.size <= max_total_size
 
-  bridge = bridge_between(left, right)
+  Tree.of_fork(Box.of(Fork { left, right, bridge: none }))
+}
+
+// Works out everything that depends on a fork's two halves.
+inline fn Tree.of_fork(take fork: Box<Fork<Sender, Payload>>) -> Tree<Sender, Payload> {
+  proved require fork.left.first < fork.left.end <= fork.right.first < fork.right.end
+  proved require fork.left.total.size + fork.right.total.size <= max_total_size
+
+  fork.bridge = bridge_between(fork.left, fork.right)
   Tree {
-    first: left.first,
-    end: right.end,
-    total: left.total.plus(right.total),
-    shape: :fork(Box.of(Fork { left, right, bridge })),
+    first: fork.left.first,
+    end: fork.right.end,
+    total: fork.left.total.plus(fork.right.total),
+    shape: :fork(fork),
   }
+}
+
+// Takes a tree's fork out, without its bridge, so that a half can be changed.
+inline fn Tree.take_fork(edit self) -> Box<Fork<Sender, Payload>> {
+  proved require @shape is :fork(_)
+
+  whole = replace(edit self, Tree.new())
+  :fork(taken) = take whole.shape else never
+  var fork = taken
+  fork.bridge = none
+  fork
 }
 
 pub fn Tree.is_empty(self) -> Bool { @first == @end }
@@ -134,13 +153,11 @@ internal fn Tree.insert(edit self, take entry: Entry<Sender, Payload>) {
   number = entry.item.number
   if @is_empty() {
     self = Tree.of(entry)
-  } else if edit @shape is :fork(fork) and fork.spans(number) {
+  } else if @shape is :fork(top) and top.spans(number) {
+    var fork = @take_fork()
     if fork.leads_left(number) { fork.left.insert(entry) } else { fork.right.insert(entry) }
     prove fork.left.has(fork.left.end - 1) and fork.right.has(fork.right.first)
-    fork.bridge = bridge_between(fork.left, fork.right)
-    @first = fork.left.first
-    @end = fork.right.end
-    @total = fork.left.total.plus(fork.right.total)
+    self = Tree.of_fork(fork)
   } else {
     rest = replace(edit self, Tree.new())
     self = if number < rest.first {
@@ -172,7 +189,8 @@ internal fn Tree.remove(edit self, number: Int) -> Entry<Sender, Payload> {
 
   claim result.item.number == number and (old self).is_with(self, result)
 
-  if edit @shape is :fork(fork) {
+  if @shape is :fork(_) {
+    var fork = @take_fork()
     entry = if number < fork.left.end {
       fork.left.remove(number)
     } else {
@@ -185,10 +203,7 @@ internal fn Tree.remove(edit self, number: Int) -> Entry<Sender, Payload> {
       self = replace(edit fork.left, Tree.new())
     } else {
       prove fork.left.has(fork.left.end - 1) and fork.right.has(fork.right.first)
-      fork.bridge = bridge_between(fork.left, fork.right)
-      @first = fork.left.first
-      @end = fork.right.end
-      @total = fork.left.total.plus(fork.right.total)
+      self = Tree.of_fork(fork)
     }
 
     return entry

@@ -5,7 +5,7 @@ part lemmas/admission
 
 import ./contents { Contents }
 import ./item { Entry, Item, are_distinct }
-import ./store { Store, is_in_history }
+import ./store { Store }
 
 pub data Displaced<Sender: Owned, Payload: Owned> {
   replaced: Item<Sender, Payload>?,
@@ -236,14 +236,14 @@ fn put_back<Sender: Key + Copy + Owned, Payload: Owned>(
   before: ProofOnly<Store<Sender, Payload>>,
 ) {
   proved require lacks_just(contents.store, before, evicted)
-  proved require every entry in evicted { is_in_history(entry, contents.store.history) }
+  proved require every entry in evicted { entry.agrees_with(contents.store.history) }
 
   claim contents.store.keeps_entries(before) and contents.store.keeps_progress(before)
   claim every sender: Sender { contents.store.used_by(sender) == before.used_by(sender) }
 
   while not evicted.is_empty() {
     invariant lacks_just(contents.store, before, evicted)
-    invariant every entry in evicted { is_in_history(entry, contents.store.history) }
+    invariant every entry in evicted { entry.agrees_with(contents.store.history) }
 
     contents.insert(evicted.pop() else never)
   }

@@ -11,7 +11,7 @@ import ./item {
 }
 import ./ranking { Ranking }
 import ./runs { Run }
-import ./store { Store, is_in_history }
+import ./store { Store }
 
 pub type Contents<Sender: Key + Copy + Owned, Payload: Owned> {
   pub readonly store: Store<Sender, Payload>,
@@ -50,7 +50,7 @@ pub fn Contents.is_ready(self, sender: Sender, number: Int) -> Bool {
 
 // Gives an item its place in the order of arrival. It isn't added yet.
 pub fn Contents.stamp(edit self, take item: Item<Sender, Payload>) -> Entry<Sender, Payload> {
-  claim identical(result.item, old item) and is_in_history(result, @store.history)
+  claim identical(result.item, old item) and result.agrees_with(@store.history)
   claim @store.keeps_entries(old @store) and @store.keeps_progress(old @store)
   claim every sender: Sender { @store.used_by(sender) == (old @store).used_by(sender) }
 
@@ -61,7 +61,7 @@ pub fn Contents.stamp(edit self, take item: Item<Sender, Payload>) -> Entry<Send
 internal fn Contents.insert(edit self, take entry: Entry<Sender, Payload>) {
   proved require entry.item.number >= @store.next_number(entry.item.sender)
   proved require @store.get(entry.item.sender, entry.item.number) is none
-  proved require is_in_history(entry, @store.history)
+  proved require entry.agrees_with(@store.history)
   proved require @store.used() + entry.item.size <= max_total_size
 
   spec item = (old entry).item

@@ -1,6 +1,7 @@
 // The offers of all senders, in an AVL tree by rank. Each subtree knows the least room that any of
 // its offers needs, so a search passes over those that need too much without visiting them.
 
+import ./item { History, is_arrival_of }
 import ./runs { Rank, Run }
 
 // A run competes for any batch that has at least `least_room` left.
@@ -161,6 +162,15 @@ pub spec fn Index.get(self, rank: Rank) -> Offer<Sender>? {
   node = try @root
   if rank == node.offer.run.rank { return node.offer }
   if rank < node.offer.run.rank { node.worse.get(rank) } else { node.better.get(rank) }
+}
+
+// Each rank comes from its own run's last item, so no two offers share one.
+pub spec fn Index.agrees_with<Sender: Key + Copy + Owned>(self, history: History<Sender>) -> Bool {
+  every rank: Rank {
+    if @get(rank) is some(offer) {
+      is_arrival_of(rank.arrival(), offer.sender, offer.run.last, history)
+    }
+  }
 }
 
 // How many offers compete for this room, though their runs don't fit in it.

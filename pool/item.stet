@@ -33,6 +33,24 @@ pub type Name<Sender: Owned> = (Sender, Number)
 // The name of every item that has ever arrived, by its arrival.
 pub type History<Sender: Key + Owned> = SpecMap<Int, Name<Sender>>
 
+// Whether this arrival belongs to the item that has this sender and number. Whatever holds arrivals
+// has an `agrees_with`, which says this of each of them.
+pub spec fn is_arrival_of<Sender: Key + Owned>(
+  arrival: Arrival,
+  sender: Sender,
+  number: Int,
+  history: History<Sender>,
+) -> Bool {
+  history.get(arrival) is some(name) and name.0 == sender and name.1 == number
+}
+
+pub spec fn Entry.agrees_with<Sender: Key + Owned, Payload: Owned>(
+  self,
+  history: History<Sender>,
+) -> Bool {
+  is_arrival_of(@arrival, @item.sender, @item.number, history)
+}
+
 pub spec fn are_names_of<Sender: Key + Owned, Payload: Owned>(
   names: [Name<Sender>],
   items: [Item<Sender, Payload>],

@@ -93,7 +93,7 @@ internal fn Offers.update(
   changed: NextNumber,
   history: ProofOnly<History<Sender>>,
 ) {
-  proved require @agrees_with(history) and entries.is_recorded(sender, history)
+  proved require @agrees_with(history) and entries.agrees_with(history, sender)
   proved require @knows_below(sender, entries, start, changed)
 
   claim @start(sender) == start and identical(@entries(sender), some(entries))
@@ -169,7 +169,7 @@ internal fn Offers.split(
 ) {
   proved require @has(offer) and offer.least_room <= room < offer.run.size
   proved require identical(@entries(offer.sender), some(entries))
-  proved require @agrees_with(history) and entries.is_recorded(offer.sender, history)
+  proved require @agrees_with(history) and entries.agrees_with(history, offer.sender)
 
   claim @agrees_with(history) and @misfits(room) < (old self).misfits(room)
   claim every sender: Sender {
@@ -254,11 +254,11 @@ fn Listing.cover<Sender: Key + Copy + Owned, Payload: Owned>(
   proved require lists(@runs, index, sender) and are_sound(index, sender, entries, @start)
   proved require covered >= 0 and covers(index, sender, entries, @start, 0, covered)
   proved require has_hole(index, sender, covered, most) and is_ready_to(entries, @start, most)
-  proved require agrees(index, history) and entries.is_recorded(sender, history)
+  proved require index.agrees_with(history) and entries.agrees_with(history, sender)
 
   claim @start == old @start and identical(@entries, old @entries)
   claim lists(@runs, index, sender) and are_sound(index, sender, entries, @start)
-  claim covers(index, sender, entries, @start, 0, most) and agrees(index, history)
+  claim covers(index, sender, entries, @start, 0, most) and index.agrees_with(history)
   claim is_subset(old index, index) and keeps_others(index, old index, sender)
   claim index.misfits(most) == (old index).misfits(most)
 
@@ -270,7 +270,7 @@ fn Listing.cover<Sender: Key + Copy + Owned, Payload: Owned>(
       and are_sound(index, sender, entries, @start)
     invariant covers(index, sender, entries, @start, 0, covered)
       and has_hole(index, sender, covered, room)
-    invariant covers(index, sender, entries, @start, room, most) and agrees(index, history)
+    invariant covers(index, sender, entries, @start, room, most) and index.agrees_with(history)
 
     run = best_run(entries, @start, room) else return
     if run.size <= covered {
@@ -324,5 +324,6 @@ pub spec fn Offers.keeps_all_but(self, before: Offers<Sender, Payload>, sender: 
   }
 }
 
-// Each rank comes from its own run's last item, so no two offers share one.
-pub spec fn Offers.agrees_with(self, history: History<Sender>) -> Bool { agrees(@index, history) }
+pub spec fn Offers.agrees_with(self, history: History<Sender>) -> Bool {
+  @index.agrees_with(history)
+}

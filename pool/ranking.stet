@@ -3,7 +3,7 @@
 
 import sorted { SortedMap }
 import ./amount { pays_at_most }
-import ./item { History, NextNumber }
+import ./item { History, NextNumber, is_arrival_of }
 import ./offers { Offers }
 import ./queue { Queue }
 import ./runs { Rank, Run, last_run }
@@ -126,7 +126,7 @@ internal fn Ranking.update(
     is_ready = last.item.number < gap
     run = if is_ready { last_run(queue.entries, queue.unreserved, last) } else { Run.of(last) }
     prove is_ready == queue.entries.has_all(queue.next, last.item.number)
-    prove is_senders(run.rank, sender, store.history)
+    prove is_arrival_of(run.rank.arrival(), sender, last.item.number, store.history)
     @set_tail(sender, Tail { is_ready, rank: run.rank })
   } else {
     @offers.remove(sender)
@@ -244,16 +244,8 @@ pub spec fn Ranking.offers_at_most(
 // Each rank comes from an item of its own sender's, so no two senders share one.
 pub spec fn Ranking.agrees_with(self, history: History<Sender>) -> Bool {
   @offers.agrees_with(history) and every sender: Sender {
-    if @tails.get(sender) is some(tail) { is_senders(tail.rank, sender, history) }
+    if @tails.get(sender) is some(tail) {
+      any number: Int { is_arrival_of(tail.rank.arrival(), sender, number, history) }
+    }
   }
-}
-
-spec fn is_senders<Sender: Key + Copy + Owned>(
-  rank: Rank,
-  sender: Sender,
-  history: History<Sender>,
-) -> Bool {
-  rank.seniority > Int.min_value()
-    and history.get(-rank.seniority) is some((owner, _))
-    and owner == sender
 }

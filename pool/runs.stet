@@ -7,9 +7,15 @@ import ./score { Score, scores_keep_order }
 import ./tree { Tree }
 
 // Higher is better. Of two equal scores, the one whose last item arrived first is better.
-pub type Rank { pub readonly score: Score, pub readonly seniority: Int }
+pub type Rank { pub readonly score: Score, seniority: Seniority }
 
 Rank is Ordered
+
+// An arrival, negated so that an earlier one is higher.
+type Seniority = Int where Int.min_value() < it <= 0
+
+// The arrival of the run's last item.
+pub spec fn Rank.arrival(self) -> Arrival { -@seniority }
 
 pub type Run {
   pub readonly rank: Rank,
@@ -29,13 +35,13 @@ pub spec fn Run.is_from<Sender: Owned, Payload: Owned>(
 ) -> Bool {
   @last >= start
     and entries.entry(@last) is some(entry)
-    and @rank.seniority == -entry.arrival
+    and @rank.arrival() == entry.arrival
     and @amount() == entries.between(start, @last)
 }
 
 // Returns the run that's just this entry.
 pub fn Run.of<Sender: Owned, Payload: Owned>(entry: Entry<Sender, Payload>) -> Run {
-  claim result.rank.seniority == -entry.arrival
+  claim result.rank.arrival() == entry.arrival
 
   Run.ending_at(entry.item.number, entry.arrival, Total.of(entry.item))
 }
@@ -131,7 +137,7 @@ internal fn last_run<Sender: Owned, Payload: Owned>(
 ) -> Run {
   proved require entries.has(start)
 
-  claim result.rank.seniority == -last.arrival
+  claim result.rank.arrival() == last.arrival
 
   proof entries.through_rises(start - 1, start)
   whole = entries.total.plus(entries.total_below(start).negated())

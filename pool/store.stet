@@ -29,7 +29,7 @@ pub type Store<Sender: Key + Copy + Owned, Payload: Owned> {
   claim every sender: Sender {
     every number: Int {
       if entry_in(@queues, sender, number) is some(entry) {
-        is_in_history(entry, @history)
+        entry.agrees_with(@history)
           and if entry.item.expires is some(time) and number >= unreserved_in(@queues, sender) {
             identical(@deadlines.get((time, entry.arrival)), some((sender, entry.item.number)))
           }
@@ -91,7 +91,7 @@ pub fn Store.get(self, sender: Sender, number: Int) -> read Entry<Sender, Payloa
     entry.item.sender == sender
       and entry.item.number == number
       and number >= @next_number(sender)
-      and is_in_history(entry, @history)
+      and entry.agrees_with(@history)
   }
 
   (try @queue(sender)).get(number)
@@ -158,7 +158,7 @@ internal fn Store.name_run(
 
 // Gives an item its place in the order of arrival. It isn't added yet.
 pub fn Store.stamp(edit self, take item: Item<Sender, Payload>) -> Entry<Sender, Payload> {
-  claim identical(result.item, old item) and is_in_history(result, @history)
+  claim identical(result.item, old item) and result.agrees_with(@history)
   claim every arrival: Int {
     if (old @history).has(arrival) {
       identical(@history.get(arrival), (old @history).get(arrival))
@@ -178,7 +178,7 @@ pub fn Store.stamp(edit self, take item: Item<Sender, Payload>) -> Entry<Sender,
 internal fn Store.insert(edit self, take entry: Entry<Sender, Payload>) {
   proved require entry.item.number >= @next_number(entry.item.sender)
   proved require @get(entry.item.sender, entry.item.number) is none
-  proved require is_in_history(entry, @history)
+  proved require entry.agrees_with(@history)
   proved require @used() + entry.item.size <= max_total_size
 
   spec item = (old entry).item
@@ -354,7 +354,7 @@ pub proof fn Store.queue_fits(self, sender: Sender) {
 }
 
 pub proof fn Store.records_entries(self, sender: Sender) {
-  claim if @queue(sender) is some(queue) { queue.entries.is_recorded(sender, @history) }
+  claim if @queue(sender) is some(queue) { queue.entries.agrees_with(@history, sender) }
 }
 
 proof fn Store.reserved_fits(self, sender: Sender) {
@@ -405,15 +405,6 @@ spec fn unreserved_in<Sender: Key + Copy + Owned, Payload: Owned>(
   sender: Sender,
 ) -> Int {
   queues.get(sender)?.unreserved else 0
-}
-
-pub spec fn is_in_history<Sender: Key + Copy + Owned, Payload: Owned>(
-  entry: Entry<Sender, Payload>,
-  history: History<Sender>,
-) -> Bool {
-  history.get(entry.arrival) is some((sender, number))
-    and sender == entry.item.sender
-    and number == entry.item.number
 }
 
 pub spec fn Store.holds_all_to(self, sender: Sender, number: Int) -> Bool {

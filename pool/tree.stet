@@ -4,7 +4,7 @@
 part search, lemmas/tree
 
 import ./amount { Amount, Total, order_is_transitive, pays_at_most, pays_more }
-import ./item { Entry, History, NextNumber, Number, max_total_size }
+import ./item { Entry, History, NextNumber, Number, is_arrival_of, max_total_size }
 
 pub type Tree<Sender: Owned, Payload: Owned> {
   pub readonly first: NextNumber,  // The first entry's number.
@@ -263,16 +263,14 @@ pub spec fn Tree.has_all(self, start: Int, last: Int) -> Bool {
   start <= last and @has(last) and every number in start..last { @has(number) }
 }
 
-// Whether the history has each entry's arrival, under this sender.
-pub spec fn Tree.is_recorded<Sender: Key + Owned, Payload: Owned>(
+// Whether each entry's arrival belongs to this sender's item of that number.
+pub spec fn Tree.agrees_with<Sender: Key + Owned, Payload: Owned>(
   self,
-  sender: Sender,
   history: History<Sender>,
+  sender: Sender,
 ) -> Bool {
   every number: Int {
-    if @entry(number) is some(entry) {
-      history.get(entry.arrival) is some(name) and name.0 == sender and name.1 == number
-    }
+    if @entry(number) is some(entry) { is_arrival_of(entry.arrival, sender, number, history) }
   }
 }
 

@@ -165,17 +165,6 @@ spec fn is_withdrawn<Sender: Key + Copy + Owned>(
   }
 }
 
-spec fn agrees<Sender: Key + Copy + Owned>(index: Index<Sender>, history: History<Sender>) -> Bool {
-  every rank: Rank {
-    if index.get(rank) is some(offer) {
-      rank.seniority > Int.min_value()
-        and history.get(-rank.seniority) is some((sender, number))
-        and sender == offer.sender
-        and number == offer.run.last
-    }
-  }
-}
-
 proof fn largest_is_first<Sender: Key + Copy + Owned>(
   runs: Heap<Run>,
   index: Index<Sender>,

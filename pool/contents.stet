@@ -9,6 +9,7 @@ import ./item {
   BatchId, Entry, Item, Name, NextNumber, Number, are_in_order, are_names_of, are_soonest_first,
   has_expired, max_total_size,
 }
+import ./offers { all_changed, none_changed }
 import ./ranking { Ranking }
 import ./runs { Run }
 import ./store { Store }
@@ -108,7 +109,7 @@ internal fn Contents.pass_reserved(edit self, sender: Sender) -> Item<Sender, Pa
   item = @store.serve(sender) else never
 
   // The ranking leaves reserved items out, so it only changes when the last of them has gone.
-  if @store.holder(sender) is none { @ranking.update(@store, sender, Int.max_value()) }
+  if @store.holder(sender) is none { @ranking.update(@store, sender, none_changed) }
   item
 }
 
@@ -120,7 +121,7 @@ internal fn Contents.release(edit self, sender: Sender) {
   claim @store.keeps_other_queues(old @store, sender)
 
   @store.release(sender)
-  @ranking.update(@store, sender, 0)
+  @ranking.update(@store, sender, all_changed)
 }
 
 // Returns the sender whose last entry should be evicted first.
@@ -203,7 +204,7 @@ pub fn Contents.advance(edit self, sender: Sender, next: Int) -> List<Item<Sende
   }
 
   @store.skip_to(sender, next)
-  @ranking.update(@store, sender, 0)
+  @ranking.update(@store, sender, all_changed)
   passed
 }
 

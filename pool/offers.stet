@@ -10,16 +10,25 @@ part lemmas/offers
 
 import ./amount { Amount, pays_at_most }
 import ./index { Index, Offer }
-import ./item { History, NextNumber }
-import ./runs { Rank, Run, best_run, is_ready_to, next_size, ready_size, scores_follow_amounts }
+import ./item { History, NextNumber, TotalSize }
+import ./runs {
+  Rank, Run, best_run, is_ready_size, is_ready_to, next_size, ready_size, scores_follow_amounts,
+}
 import ./tree { Tree }
 
-// A run of up to this many items never stands in for another.
+// A run of up to this many items never stands in for another, so no batch has to split it. In
+// return, each change to a sender's items may have to make this many offers again. No answer
+// depends on the number: 16 spares ordinary queues from splitting, and keeps a change to some
+// microseconds.
 const short_run = 16
 
 // The most offers that outlast a change to their sender's items. Keeping more spares batches from
 // splitting runs, but they all have to be withdrawn when the first item goes.
 const max_kept = 1000
+
+// What to pass as the first number that changed, if every item may have, or if none did.
+pub const all_changed: NextNumber = 0
+pub const none_changed: NextNumber = Int.max_value()
 
 pub type Offers<Sender: Key + Copy + Owned, Payload: Owned> {
   listings: Map<Sender, Listing<Sender, Payload>>,
@@ -83,69 +92,32 @@ pub fn Offers.first(self, room: Size) -> Offer<Sender>? {
   try @index.best(room)
 }
 
-// Offers the runs that start at `start`. If that hasn't moved, the entries from there up to the
-// number `changed` have to be as they were at the last call.
+// Offers the runs that start at `start`. If that hasn't moved, the entries from there that are
+// before the number `first_changed` have to be as they were at the last call.
 internal fn Offers.update(
   edit self,
   sender: Sender,
   entries: Tree<Sender, Payload>,
   start: NextNumber,
-  changed: NextNumber,
+  first_changed: NextNumber,
   history: ProofOnly<History<Sender>>,
 ) {
   proved require @agrees_with(history) and entries.agrees_with(history, sender)
-  proved require @knows_below(sender, entries, start, changed)
+  proved require @knows_below(sender, entries, start, first_changed)
 
   claim @start(sender) == start and identical(@entries(sender), some(entries))
   claim @agrees_with(history) and @keeps_all_but(old self, sender)
 
   edit listing =
     @listings.get_or_insert(sender, Listing { start, runs: Heap(), entries: proof_only(entries) })
-  count = listing.runs.size
-  unchanged = if count > 0 and listing.start == start {
-    entries.size_between(start, max(start, changed))
-  } else {
-    0
-  }
-
-  proof entries.through_rises(start - 1, max(start, changed) - 1)
-  prove is_right_to(@index, sender, entries, start, unchanged) by {
-    if unchanged > 0 {
-      stays_right(@index, sender, listing.entries, entries, start, max(start, changed))
-    }
-  }
-
-  listing.start = start
-  listing.entries = proof_only(entries)
-
-  // Most new items don't lift the whole queue, and it's much quicker to search just those.
+  unchanged_size =
+    listing.catch_up(entries, start, first_changed, proof_only(@index), proof_only(sender))
   ready = ready_size(entries, start)
-  if listing.runs.peek() is some(largest)
-      and largest.size <= unchanged
-      and best_run(entries, start, ready, over: unchanged) is some(newer)
-      and newer.rank.score <= largest.rank.score {
-    proof largest_is_first(listing.runs, @index, sender)
-    proof scores_follow_amounts(newer, largest)
-    proof better_covers(
-      @index,
-      sender,
-      entries,
-      start,
-      unchanged,
-      Int.max_value(),
-      largest.rank,
-      newer,
-    )
-    prove are_sound(@index, sender, entries, start)
+  if listing.is_enough(entries, unchanged_size, ready, proof_only(@index), proof_only(sender)) {
     return
   }
 
-  spec before = @index
-  covered = withdraw(edit @index, edit listing.runs, unchanged, proof_only(sender))
-  proof rest_is_right(@index, before, sender, entries, start, covered, unchanged)
-  listing.cover(edit @index, sender, entries, covered, ready, history)
-  prove covers(@index, sender, entries, start, 0, Int.max_value())
-  if listing.runs.size * 4 < count { listing.runs.shrink_to_fit() }
+  listing.offer_again(edit @index, sender, entries, unchanged_size, ready, history)
   proof others_stay_right(old self, @index, sender)
 }
 
@@ -187,6 +159,97 @@ internal fn Offers.split(
   proof still_covers(@index, holed, offer.sender, entries, listing.start, room, Int.max_value())
   prove covers(@index, offer.sender, entries, listing.start, 0, Int.max_value())
   proof others_stay_right(old self, @index, offer.sender)
+}
+
+// Takes note of a sender's new start and entries. Returns the total size of the entries before the
+// first change, since the offers that are no larger than that are still right.
+fn Listing.catch_up<Sender: Key + Copy + Owned, Payload: Owned>(
+  edit self,
+  entries: Tree<Sender, Payload>,
+  start: NextNumber,
+  first_changed: NextNumber,
+  index: ProofOnly<Index<Sender>>,
+  sender: ProofOnly<Sender>,
+) -> TotalSize {
+  proved require if @runs.size > 0 and @start == start {
+    is_right_to(index, sender, @entries, start, Int.max_value())
+      and every number in start..first_changed {
+        identical(@entries.entry(number), entries.entry(number))
+      }
+  }
+
+  claim @start == start and identical(@entries, entries) and identical(@runs, old @runs)
+  claim is_right_to(index, sender, entries, start, result)
+
+  end = max(start, first_changed)
+  size = if @runs.size > 0 and @start == start { entries.size_between(start, end) } else { 0 }
+  proof entries.through_rises(start - 1, end - 1)
+  prove is_right_to(index, sender, entries, start, size) by {
+    if size > 0 { stays_right(index, sender, @entries, entries, start, end) }
+  }
+
+  @start = start
+  @entries = proof_only(entries)
+  size
+}
+
+// Whether the offers can stay as they are, because none has changed and no longer run beats them.
+// Most new items don't lift the whole queue, and it's much quicker to search just those.
+fn Listing.is_enough<Sender: Key + Copy + Owned, Payload: Owned>(
+  self,
+  entries: Tree<Sender, Payload>,
+  unchanged_size: TotalSize,
+  ready: Int,
+  index: ProofOnly<Index<Sender>>,
+  sender: ProofOnly<Sender>,
+) -> Bool {
+  proved require lists(@runs, index, sender) and is_ready_size(entries, @start, ready)
+  proved require is_right_to(index, sender, entries, @start, unchanged_size)
+
+  claim if result { is_right_to(index, sender, entries, @start, Int.max_value()) }
+
+  largest = @runs.peek() else return false
+  if largest.size > unchanged_size { return false }
+  newer = best_run(entries, @start, ready, over: unchanged_size) else return false
+  if newer.rank.score > largest.rank.score { return false }
+
+  proof largest_is_first(@runs, index, sender)
+  proof scores_follow_amounts(newer, largest)
+  proof better_covers(index, sender, entries, @start, unchanged_size, ready, largest.rank, newer)
+  prove are_sound(index, sender, entries, @start)
+  true
+}
+
+// Withdraws the offers that may have changed, and makes new ones for all that's ready.
+fn Listing.offer_again<Sender: Key + Copy + Owned, Payload: Owned>(
+  edit self,
+  edit index: Index<Sender>,
+  sender: Sender,
+  entries: Tree<Sender, Payload>,
+  unchanged_size: TotalSize,
+  ready: Int,
+  history: ProofOnly<History<Sender>>,
+) {
+  proved require lists(@runs, index, sender) and is_ready_size(entries, @start, ready)
+  proved require is_right_to(index, sender, entries, @start, unchanged_size)
+  proved require index.agrees_with(history) and entries.agrees_with(history, sender)
+
+  claim @start == old @start and identical(@entries, old @entries)
+  claim lists(@runs, index, sender) and is_right_to(index, sender, entries, @start, Int.max_value())
+  claim index.agrees_with(history) and keeps_others(index, old index, sender)
+
+  earlier_count = @runs.size
+  covered = withdraw(edit index, edit @runs, unchanged_size, proof_only(sender))
+  proof rest_is_right(index, old index, sender, entries, @start, covered, unchanged_size)
+  @cover(edit index, sender, entries, covered, ready, history)
+  prove covers(index, sender, entries, @start, 0, Int.max_value())
+  free_spare_memory(edit @runs, earlier_count)
+}
+
+// Shrinking copies the runs that are left. So it's only done if over three quarters have just gone,
+// when that costs little beside withdrawing them, and not each time that the count wavers.
+fn free_spare_memory(edit runs: Heap<Run>, earlier_count: Size) {
+  if runs.size * 4 < earlier_count { runs.shrink_to_fit() }
 }
 
 // Withdraws the runs that are larger than `size`, and any more than are kept. Returns the largest
@@ -307,10 +370,10 @@ pub spec fn Offers.knows_below(
   sender: Sender,
   entries: Tree<Sender, Payload>,
   start: NextNumber,
-  changed: Int,
+  first_changed: Int,
 ) -> Bool {
   if @start(sender) == start and @entries(sender) is some(known) {
-    every number in start..changed { identical(known.entry(number), entries.entry(number)) }
+    every number in start..first_changed { identical(known.entry(number), entries.entry(number)) }
   } else {
     true
   }

@@ -10,7 +10,7 @@ test "an item behind a gap lifts nothing" {
   var entries = TestTree.new(), offers = Offers<Int, ()>.new()
   entries.insert(entry(0, bid: 1))
   entries.insert(entry(2, bid: 99))
-  offers.update(0, entries, 0, 0, history())
+  offers.update(0, entries, 0, all_changed, history())
   expect offers.first(9)?.run.last == 0 and offers.first(9)?.run.rank.score == Score.of(1, 1)
 
   entries.insert(entry(1, bid: 0))
@@ -21,7 +21,7 @@ test "an item behind a gap lifts nothing" {
 test "a long run is split once for a room, and a short one never" {
   entries = tree_of(List.filled_by(100, number => Bid(number)), size: 10)
   var offers = Offers<Int, ()>.new()
-  offers.update(0, entries, 0, 0, history())
+  offers.update(0, entries, 0, all_changed, history())
   expect offers.first(9) is none
 
   whole = try offers.first(505)
@@ -29,7 +29,7 @@ test "a long run is split once for a room, and a short one never" {
   offers.split(whole, entries, 505, history())
   expect offers.first(each(500, 509))?.run.last == 49
 
-  offers.update(0, entries, 100 - short_run, 0, history())
+  offers.update(0, entries, 100 - short_run, all_changed, history())
   for room in 10..=10 * short_run { expect offers.first(room)?.run.size == room / 10 * 10 }
 
   offers.remove(0)

@@ -4,7 +4,7 @@
 import sorted { SortedMap }
 import ./amount { pays_at_most }
 import ./item { History, NextNumber, is_arrival_of }
-import ./offers { Offers }
+import ./offers { Offers, all_changed, none_changed }
 import ./queue { Queue }
 import ./runs { Rank, Run, last_run }
 import ./store { Store }
@@ -90,7 +90,7 @@ internal fn Ranking.next_award(
     if offer.run.size <= room {
       prove (old self).offers_at_most(store, room, offer.run)
       start = @offers.start(offer.sender) else never
-      @offers.update(offer.sender, entries, offer.run.last + 1, 0, store.history)
+      @offers.update(offer.sender, entries, offer.run.last + 1, all_changed, store.history)
       return Award { sender: offer.sender, start, run: offer.run }
     }
 
@@ -98,15 +98,16 @@ internal fn Ranking.next_award(
   }
 }
 
-// Catches up with a sender's queue, whose unreserved entries below the number `changed` are as they
-// were at the last call.
+// Catches up with a sender's queue, whose unreserved entries below the number `first_changed` are
+// as they were at the last call.
 internal fn Ranking.update(
   edit self,
   store: Store<Sender, Payload>,
   sender: Sender,
-  changed: NextNumber,
+  first_changed: NextNumber,
 ) {
-  proved require @agrees_with(store.history) and @knows_below(sender, store.queue(sender), changed)
+  proved require @agrees_with(store.history)
+    and @knows_below(sender, store.queue(sender), first_changed)
 
   claim @agrees_with(store.history) and @knows(sender, store.queue(sender))
   claim @offers.keeps_all_but(old @offers, sender)
@@ -118,7 +119,7 @@ internal fn Ranking.update(
   if store.queue(sender) is some(queue) and queue.last_unreserved() is some(last) {
     gap = queue.first_gap()
     if queue.holder() is none and gap > queue.next {
-      @offers.update(sender, queue.entries, queue.next, changed, store.history)
+      @offers.update(sender, queue.entries, queue.next, first_changed, store.history)
     } else {
       @offers.remove(sender)
     }
@@ -151,19 +152,19 @@ fn Ranking.set_tail(edit self, sender: Sender, tail: Tail) {
 // Catches up with the senders of a batch that has been served or reserved.
 internal fn Ranking.update_all(edit self, store: Store<Sender, Payload>, senders: [Sender]) {
   proved require @agrees_with(store.history)
-  proved require every sender: Sender { @knows_below(sender, store.queue(sender), Int.max_value()) }
+  proved require every sender: Sender { @knows_below(sender, store.queue(sender), none_changed) }
   proved require every sender: Sender { senders.has(sender) or @knows(sender, store.queue(sender)) }
 
   claim @agrees_with(store.history) and every sender: Sender { @knows(sender, store.queue(sender)) }
 
   for at, sender in senders {
     invariant @agrees_with(store.history)
-    invariant every other: Sender { @knows_below(other, store.queue(other), Int.max_value()) }
+    invariant every other: Sender { @knows_below(other, store.queue(other), none_changed) }
     invariant every other: Sender {
       senders[at..].has(other) or @knows(other, store.queue(other))
     }
 
-    @update(store, sender, Int.max_value())
+    @update(store, sender, none_changed)
   }
 }
 
@@ -210,10 +211,10 @@ pub spec fn Ranking.knows_below(
   self,
   sender: Sender,
   queue: Queue<Sender, Payload>?,
-  changed: Int,
+  first_changed: Int,
 ) -> Bool {
   held = queue else return true
-  @offers.knows_below(sender, held.entries, held.next, changed)
+  @offers.knows_below(sender, held.entries, held.next, first_changed)
 }
 
 pub spec fn Ranking.has_entries_of(self, store: Store<Sender, Payload>) -> Bool {

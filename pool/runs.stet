@@ -58,10 +58,7 @@ pub fn ready_size<Sender: Owned, Payload: Owned>(
   entries: Tree<Sender, Payload>,
   start: NextNumber,
 ) -> Int {
-  claim is_ready_to(entries, start, result)
-  claim every last: Int {
-    if entries.has_all(start, last) { entries.between(start, last).size <= result }
-  }
+  claim is_ready_size(entries, start, result)
 
   gap = entries.first_gap(start)
   prove every last: Int {
@@ -74,6 +71,17 @@ pub fn ready_size<Sender: Owned, Payload: Owned>(
   }
 
   entries.size_between(start, gap)
+}
+
+// Whether the entries from `start` that fit in this size are just those before the first gap.
+pub spec fn is_ready_size<Sender: Owned, Payload: Owned>(
+  entries: Tree<Sender, Payload>,
+  start: NextNumber,
+  size: Int,
+) -> Bool {
+  is_ready_to(entries, start, size) and every last: Int {
+    if entries.has_all(start, last) { entries.between(start, last).size <= size }
+  }
 }
 
 // Whether the entries from `start` that fit in the room have no gap.

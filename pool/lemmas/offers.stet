@@ -293,27 +293,29 @@ proof fn stays_right<Sender: Key + Copy + Owned, Payload: Owned>(
   before: Tree<Sender, Payload>,
   entries: Tree<Sender, Payload>,
   start: NextNumber,
-  changed: NextNumber,
+  first_changed: NextNumber,
 ) {
-  require is_right_to(index, sender, before, start, Int.max_value()), start <= changed
-  require every number in start..changed { identical(before.entry(number), entries.entry(number)) }
+  require is_right_to(index, sender, before, start, Int.max_value()), start <= first_changed
+  require every number in start..first_changed {
+    identical(before.entry(number), entries.entry(number))
+  }
 
-  spec size = entries.between(start, changed - 1).size
+  spec size = entries.between(start, first_changed - 1).size
 
   claim is_right_to(index, sender, entries, start, size)
 
-  entries.adds_up_as(before, start, changed - 1)
+  entries.adds_up_as(before, start, first_changed - 1)
   prove every last: Int {
     if (entries.has_all(start, last) and entries.between(start, last).size <= size)
         or (before.has_all(start, last) and before.between(start, last).size <= size) {
-      last < changed
+      last < first_changed
         and entries.between(start, last) == before.between(start, last)
         and entries.has_all(start, last)
         and before.has_all(start, last)
     }
   } by {
-    entries.through_rises(changed - 1, last)
-    before.through_rises(changed - 1, last)
+    entries.through_rises(first_changed - 1, last)
+    before.through_rises(first_changed - 1, last)
     entries.adds_up_as(before, start, last)
   }
 }

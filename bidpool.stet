@@ -5,7 +5,7 @@ pub module
 
 part lemmas/bidpool
 
-import ./pool/admission { admit, evict_down_to, is_within, size_from }
+import ./pool/admission { Limits, admit, evict_down_to, is_within, size_from }
 import ./pool/batches { Batches }
 import ./pool/contents { Contents }
 import ./pool/item as items {
@@ -326,7 +326,8 @@ pub fn Pool.add(edit self, take item: Item<Sender, Payload>) -> Displaced<Sender
 
   if @refusal(item) is some(reason) { fail reason }
 
-  admit(edit @contents, item, @capacity, @max_sender_size) catch shortage {
+  limits = Limits { capacity: @capacity, share: @max_sender_size }
+  admit(edit @contents, item, limits) catch shortage {
     match shortage {
       :over_share(share) => fail :over_share(share)
       :full => fail :full
@@ -391,6 +392,10 @@ pub fn Pool.set_capacity(edit self, capacity: Size) -> List<Item<Sender, Payload
   if reserved_size > capacity { fail :reserved(reserved_size) }
 
   evicted = evict_down_to(edit @contents, capacity)
+  prove if any gone in evicted { before.holds_all_to(gone.sender, gone.number) } {
+    every sender: Sender { @contents.store.has_no_gap(sender) }
+  }
+
   @capacity = capacity
   @max_item_size = largest_item(capacity, @given_item_size)
   evicted

@@ -12,6 +12,9 @@ pub data Displaced<Sender: Owned, Payload: Owned> {
   evicted: List<Item<Sender, Payload>>,
 }
 
+// The most that the whole pool may hold, and that one sender may.
+pub data Limits { capacity: Size, share: Size? }
+
 // The limit that there was no way to keep within.
 pub type Shortage = over_share(Size) | full
 
@@ -20,85 +23,53 @@ pub type Shortage = over_share(Size) | full
 pub fn admit<Sender: Key + Copy + Owned, Payload: Owned>(
   edit contents: Contents<Sender, Payload>,
   take offered: Item<Sender, Payload>,
-  capacity: Size,
-  share: Size?,
+  limits: Limits,
 ) -> Displaced<Sender, Payload> fails Shortage {
   require offered.number >= contents.store.unreserved(offered.sender)
-  require contents.store.used() <= capacity
+  require contents.store.used() <= limits.capacity
 
   spec item = old offered
   spec before = old contents.store
   spec held = before.get(item.sender, item.number)?.item
   spec needed = before.used() - (held?.size else 0) + item.size
   spec sender_needs = before.used_by(item.sender) - (held?.size else 0) + item.size
-  spec is_over_share = not is_within(sender_needs, share)
+  spec is_over_share = not is_within(sender_needs, limits.share)
 
   claim contents.store.keeps_progress(before)
-  claim if succeeds {
-    contents.store.used() <= capacity
-      and is_within(contents.store.used_by(item.sender), share)
-      and identical(contents.store.get(item.sender, item.number)?.item, some(item))
-      and identical(result.replaced, held)
-      and (needed > capacity or is_over_share or result.evicted.is_empty())
-  } else {
-    contents.store.used() == before.used()
-      and ((fails :full and needed > capacity)
-        or (fails :over_share(most) and most == share and is_over_share))
-  }
-
-  claim if is_over_share and before.has_no_gap(item.sender) { fails :over_share(_) }
-
   claim every sender: Sender {
     (succeeds and sender == item.sender) or contents.store.used_by(sender) <= before.used_by(sender)
   }
 
+  // It's only refused for a limit that it would break, and then nothing changes.
+  claim if is_over_share and before.has_no_gap(item.sender) { fails :over_share(_) }
   claim if fails {
-    every sender: Sender {
-      every number: Int {
-        identical(contents.store.get(sender, number), before.get(sender, number))
-      }
-    }
+    contents.store.keeps_entries(before)
+      and ((fails :full and needed > limits.capacity)
+        or (fails :over_share(most) and most == limits.share and is_over_share))
   }
 
+  // Otherwise it goes in, and everything fits.
   claim if succeeds {
-    every gone in result.evicted { has_none_from(contents.store, gone.sender, gone.number) }
-  }
-
-  claim if succeeds {
-    every gone in result.evicted { gone.number >= before.unreserved(gone.sender) }
-  }
-
-  claim if succeeds {
-    every gone in result.evicted {
-      gone.sender != item.sender or not before.holds_all_to(gone.sender, gone.number)
-    }
-  }
-
-  claim if succeeds {
-    are_distinct(result.evicted) and every gone in result.evicted {
-      identical(some(gone), before.get(gone.sender, gone.number)?.item)
-    }
-  }
-
-  claim if succeeds
-      and any gone in result.evicted { before.holds_all_to(gone.sender, gone.number) } {
-    every sender: Sender { contents.store.has_no_gap(sender) }
+    identical(contents.store.get(item.sender, item.number)?.item, some(item))
+      and identical(result.replaced, held)
   }
 
   claim if succeeds {
     contents.store.used() == needed - result.evicted.sum(gone => gone.size)
+      and contents.store.used() <= limits.capacity
       and contents.store.used_by(item.sender)
         == sender_needs - size_from(item.sender, result.evicted)
+      and is_within(contents.store.used_by(item.sender), limits.share)
   }
 
+  // Only what had to go was evicted, and every other item stays.
   claim if succeeds {
-    every at, gone in result.evicted {
-      if is_within(sender_needs - size_from(item.sender, result.evicted[..at]), share) {
-        needed - result.evicted[..at].sum(earlier => earlier.size) > capacity
-      } else {
-        gone.sender == item.sender
+    has_evicted(contents.store, before, result.evicted)
+      and had_to_go(result.evicted, needed, item.sender, sender_needs, limits)
+      and (needed > limits.capacity or is_over_share or result.evicted.is_empty())
+      and every gone in result.evicted {
+        gone.sender != item.sender or not before.holds_all_to(gone.sender, gone.number)
       }
-    }
   }
 
   claim if succeeds {
@@ -106,11 +77,7 @@ pub fn admit<Sender: Key + Copy + Owned, Payload: Owned>(
       every number: Int {
         (sender == item.sender and number == item.number)
           or identical(contents.store.get(sender, number), before.get(sender, number))
-          or any gone in result.evicted {
-            gone.sender == sender
-              and gone.number == number
-              and identical(some(gone), before.get(sender, number)?.item)
-          }
+          or any gone in result.evicted { gone.sender == sender and gone.number == number }
       }
     }
   }
@@ -124,64 +91,84 @@ pub fn admit<Sender: Key + Copy + Owned, Payload: Owned>(
   replaced = contents.remove(sender, number)
   contents.insert(newcomer)
 
-  spec crowded = contents.store
-  spec var lost = List<Item<Sender, Payload>>()
+  prove contents.store.used() == needed and contents.store.used_by(sender) == sender_needs
+  prove last_kept >= contents.store.unreserved(sender)
+  prove last_kept == number or before.holds_all_to(sender, last_kept)
   var evicted = List<Entry<Sender, Payload>>()
-  loop {
+  earlier: ProofOnly<Store<Sender, Payload>> = proof_only(before)
+  make_room(edit contents, edit evicted, sender, last_kept, limits, earlier) catch shortage {
+    _ = contents.remove(sender, number)
+    if take replaced is some(original) { contents.insert(original) }
+    put_back(edit contents, evicted, earlier)
+    fail shortage
+  }
+
+  prove identical(contents.store.get(sender, number)?.item, some(item))
+  var displaced = Displaced<Sender, Payload> { replaced: none, evicted: into_items(evicted) }
+  if take replaced is some(original) { displaced.replaced = original.item }
+  displaced
+}
+
+// Moves last entries to `evicted` until the sender is within its share, and the pool within its
+// capacity. Fails if that reaches the sender's entry `last_kept`, and puts nothing back. `before`
+// is the store as it was before the sender's newcomer went in.
+fn make_room<Sender: Key + Copy + Owned, Payload: Owned>(
+  edit contents: Contents<Sender, Payload>,
+  edit evicted: List<Entry<Sender, Payload>>,
+  sender: Sender,
+  last_kept: Int,
+  limits: Limits,
+  before: ProofOnly<Store<Sender, Payload>>,
+) fails Shortage {
+  proved require evicted.is_empty() and last_kept >= contents.store.unreserved(sender)
+  proved require contents.store.get(sender, last_kept) is not none
+  proved require has_newcomer(contents.store, before, sender, last_kept)
+  proved require not before.holds_all_to(sender, last_kept + 1)
+
+  spec crowded = old contents.store
+  spec needed = crowded.used()
+  spec sender_needs = crowded.used_by(sender)
+  spec is_over_share = not is_within(sender_needs, limits.share)
+  spec has_spare = not has_none_from(crowded, sender, last_kept + 1)
+  spec may_evict = if is_over_share { has_spare } else { needed > limits.capacity }
+
+  claim lacks_just(contents.store, crowded, evicted)
+    and spares(items_in(evicted), sender, last_kept)
+  claim has_evicted(contents.store, before, items_in(evicted))
+  claim had_to_go(items_in(evicted), needed, sender, sender_needs, limits)
+  claim may_evict or evicted.is_empty()
+  claim if is_over_share and not has_spare { fails :over_share(_) }
+  claim if succeeds {
+    contents.store.used() <= limits.capacity
+      and is_within(contents.store.used_by(sender), limits.share)
+  } else {
+    (fails :full and needed > limits.capacity)
+      or (fails :over_share(most) and most == limits.share and is_over_share)
+  }
+
+  while shortage_in(contents.store, sender, limits) is some(shortage) {
     decreases contents.store.used()
     invariant lacks_just(contents.store, crowded, evicted)
-    invariant identical(contents.store.get(sender, number)?.item, some(item))
-    invariant lost.size == evicted.size
-      and every at, entry in evicted { identical(lost[at], entry.item) }
-    invariant contents.store.used() == needed - lost.sum(gone => gone.size)
-    invariant contents.store.used_by(sender) == sender_needs - size_from(sender, lost)
-    invariant evicted.is_empty()
-      or if is_over_share { not before.has_no_gap(sender) } else { needed > capacity }
-    invariant every at, gone in lost {
-      if is_within(sender_needs - size_from(sender, lost[..at]), share) {
-        needed - lost[..at].sum(earlier => earlier.size) > capacity
-      } else {
-        gone.sender == sender
-      }
-    }
+      and spares(items_in(evicted), sender, last_kept)
+    invariant has_evicted(contents.store, before, items_in(evicted))
+    invariant had_to_go(items_in(evicted), needed, sender, sender_needs, limits)
+    invariant may_evict or evicted.is_empty()
+    invariant contents.store.used() <= needed and contents.store.used_by(sender) <= sender_needs
 
-    invariant every entry in evicted {
-      has_none_from(contents.store, entry.item.sender, entry.item.number)
-    }
-
-    invariant every entry in evicted {
-      entry.item.sender != sender or entry.item.number > last_kept
-    }
-
-    invariant every gone in lost { gone.number >= before.unreserved(gone.sender) }
-    invariant if any gone in evicted { before.holds_all_to(gone.item.sender, gone.item.number) } {
-      every other: Sender { contents.store.has_no_gap(other) }
-    }
-
-    shortage = shortage_in(contents.store, sender, capacity, share) else break
     loser = match shortage {
       :over_share(_) => sender
       :full => contents.weakest()
     }
 
     last = contents.store.last_number(loser) else never
-    proof stays_ready(contents.store, before, crowded, evicted, loser, last)
-    if loser == sender and last <= last_kept {
-      _ = contents.remove(sender, number)
-      if take replaced is some(original) { contents.insert(original) }
-      put_back(edit contents, evicted, proof_only(before))
-      fail shortage
-    }
-
+    if loser == sender and last <= last_kept { fail shortage }
+    proof stays_ready(contents.store, before, crowded, items_in(evicted), loser, last)
+    spec earlier = contents.store
     entry = contents.remove(loser, last) else never
-    spec lost = lost + [entry.item]
+    proof evicts_one_more(contents.store, earlier, before, items_in(evicted), entry.item)
+    proof items_in_grows(evicted, entry)
     evicted.push(entry)
   }
-
-  var displaced = Displaced<Sender, Payload> { replaced: none, evicted: items_of(evicted) }
-  prove identical(displaced.evicted, lost)
-  if take replaced is some(original) { displaced.replaced = original.item }
-  displaced
 }
 
 // Evicts the weakest last items until the rest fit, and returns them in the order that they went.
@@ -195,7 +182,7 @@ pub fn evict_down_to<Sender: Key + Copy + Owned, Payload: Owned>(
 
   claim contents.store.used() <= capacity and contents.store.gains_nothing(before)
   claim contents.store.keeps_progress(before)
-    and has_evicted(contents.store, before, result, capacity)
+    and has_shrunk(contents.store, before, result, capacity)
   claim if before.used() <= capacity { result.is_empty() and identical(contents, old contents) }
 
   var evicted = List<Item<Sender, Payload>>()
@@ -203,7 +190,7 @@ pub fn evict_down_to<Sender: Key + Copy + Owned, Payload: Owned>(
     decreases contents.store.used()
     invariant contents.store.reserved_size() <= capacity and contents.store.gains_nothing(before)
     invariant contents.store.keeps_progress(before)
-      and has_evicted(contents.store, before, evicted, capacity)
+      and has_shrunk(contents.store, before, evicted, capacity)
     invariant if before.used() <= capacity {
       evicted.is_empty() and identical(contents, old contents)
     }
@@ -222,11 +209,10 @@ pub fn evict_down_to<Sender: Key + Copy + Owned, Payload: Owned>(
 fn shortage_in<Sender: Key + Copy + Owned, Payload: Owned>(
   store: Store<Sender, Payload>,
   sender: Sender,
-  capacity: Size,
-  share: Size?,
+  limits: Limits,
 ) -> Shortage? {
-  if share is some(most) and store.used_by(sender) > most { return :over_share(most) }
-  if store.used() > capacity { :full } else { none }
+  if limits.share is some(most) and store.used_by(sender) > most { return :over_share(most) }
+  if store.used() > limits.capacity { :full } else { none }
 }
 
 // Returns the contents to what `before` held, by undoing the evictions from the last to the first.
@@ -245,19 +231,27 @@ fn put_back<Sender: Key + Copy + Owned, Payload: Owned>(
     invariant lacks_just(contents.store, before, evicted)
     invariant every entry in evicted { entry.agrees_with(contents.store.history) }
 
-    contents.insert(evicted.pop() else never)
+    spec items = items_in(evicted)
+    entry = evicted.pop() else never
+    prove identical(items_in(evicted), items[..evicted.size])
+    contents.insert(entry)
   }
 }
 
-fn items_of<Sender: Owned, Payload: Owned>(
+fn into_items<Sender: Owned, Payload: Owned>(
   take entries: List<Entry<Sender, Payload>>,
 ) -> List<Item<Sender, Payload>> {
-  claim result.size == (old entries).size
-  claim every at, entry in old entries { identical(result[at], entry.item) }
+  claim identical(result, items_in(old entries))
 
   var items = List<Item<Sender, Payload>>()
   for entry in take entries { items.push(entry.item) }
   items
+}
+
+spec fn items_in<Sender: Owned, Payload: Owned>(
+  entries: [Entry<Sender, Payload>],
+) -> List<Item<Sender, Payload>> {
+  entries.map(entry => entry.item)
 }
 
 pub spec fn is_within(size: Int, share: Size?) -> Bool { size <= (share else size) }
@@ -278,22 +272,79 @@ spec fn has_none_from<Sender: Key + Copy + Owned, Payload: Owned>(
   every later: Int { later < number or store.get(sender, later) is none }
 }
 
-// Whether `after` is `before` without these last items, which each went while it was too full.
+// Whether these were unreserved last items of `before`'s, and a ready one only went if nothing was
+// left behind a gap. Every eviction leaves this true.
 spec fn has_evicted<Sender: Key + Copy + Owned, Payload: Owned>(
+  after: Store<Sender, Payload>,
+  before: Store<Sender, Payload>,
+  evicted: [Item<Sender, Payload>],
+) -> Bool {
+  are_distinct(evicted)
+    and (every gone in evicted {
+      identical(some(gone), before.get(gone.sender, gone.number)?.item)
+        and gone.number >= before.unreserved(gone.sender)
+        and has_none_from(after, gone.sender, gone.number)
+    })
+    and if any gone in evicted { before.holds_all_to(gone.sender, gone.number) } {
+      every sender: Sender { after.has_no_gap(sender) }
+    }
+}
+
+// Whether `after` is `before` with just these items evicted, which each went while it was too full.
+spec fn has_shrunk<Sender: Key + Copy + Owned, Payload: Owned>(
   after: Store<Sender, Payload>,
   before: Store<Sender, Payload>,
   evicted: [Item<Sender, Payload>],
   capacity: Int,
 ) -> Bool {
-  after.has_handed_back(before, evicted)
+  has_evicted(after, before, evicted)
+    and after.has_handed_back(before, evicted)
     and after.used() == before.used() - evicted.sum(gone => gone.size)
-    and (every at in 0..evicted.size {
+    and every at in 0..evicted.size {
       before.used() - evicted[..at].sum(gone => gone.size) > capacity
-    })
-    and (every gone in evicted { has_none_from(after, gone.sender, gone.number) })
-    and if any gone in evicted { before.holds_all_to(gone.sender, gone.number) } {
-      every sender: Sender { after.has_no_gap(sender) }
     }
+}
+
+// Whether each item was the sender's own while that was over its share, and otherwise went while
+// the pool was over its capacity. The two needs are the sizes that they had before any item went.
+spec fn had_to_go<Sender: Key + Copy + Owned, Payload: Owned>(
+  evicted: [Item<Sender, Payload>],
+  needed: Int,
+  sender: Sender,
+  sender_needs: Int,
+  limits: Limits,
+) -> Bool {
+  every at, gone in evicted {
+    if is_within(sender_needs - size_from(sender, evicted[..at]), limits.share) {
+      needed - evicted[..at].sum(earlier => earlier.size) > limits.capacity
+    } else {
+      gone.sender == sender
+    }
+  }
+}
+
+// Whether the only change is that some of the sender's entries, up to `last`, are new.
+spec fn has_newcomer<Sender: Key + Copy + Owned, Payload: Owned>(
+  after: Store<Sender, Payload>,
+  before: Store<Sender, Payload>,
+  sender: Sender,
+  last: Int,
+) -> Bool {
+  after.keeps_progress(before) and every other: Sender {
+    every number: Int {
+      identical(after.get(other, number), before.get(other, number))
+        or (other == sender and number <= last and after.get(other, number) is not none)
+    }
+  }
+}
+
+// Whether none of these is one of the sender's items up to `last_kept`.
+spec fn spares<Sender: Key + Copy + Owned, Payload: Owned>(
+  evicted: [Item<Sender, Payload>],
+  sender: Sender,
+  last_kept: Int,
+) -> Bool {
+  every gone in evicted { gone.sender != sender or gone.number > last_kept }
 }
 
 // Whether `after` is `before` with these entries taken out.
@@ -302,26 +353,14 @@ spec fn lacks_just<Sender: Key + Copy + Owned, Payload: Owned>(
   before: Store<Sender, Payload>,
   gone: [Entry<Sender, Payload>],
 ) -> Bool {
+  items = items_in(gone)
   after.keeps_progress(before)
-    and after.used() == before.used() - gone.sum(entry => entry.item.size)
+    and after.has_handed_back(before, items)
+    and after.used() == before.used() - items.sum(item => item.size)
     and (every sender: Sender {
-      after.used_by(sender)
-        == before.used_by(sender)
-          - gone.sum(entry => if entry.item.sender == sender { entry.item.size } else { 0 })
+      after.used_by(sender) == before.used_by(sender) - size_from(sender, items)
     })
-    and (every entry in gone {
+    and every entry in gone {
       identical(some(entry), before.get(entry.item.sender, entry.item.number))
-        and after.get(entry.item.sender, entry.item.number) is none
-    })
-    and (every j in 0..gone.size {
-      every i in 0..j {
-        gone[i].item.sender != gone[j].item.sender or gone[i].item.number != gone[j].item.number
-      }
-    })
-    and every sender: Sender {
-      every number: Int {
-        identical(after.get(sender, number), before.get(sender, number))
-          or any entry in gone { entry.item.sender == sender and entry.item.number == number }
-      }
     }
 }

@@ -110,13 +110,9 @@ internal fn Offers.update(
 
   edit listing =
     @listings.get_or_insert(sender, Listing { start, runs: Heap(), entries: proof_only(entries) })
-  unchanged_size =
-    listing.catch_up(entries, start, first_changed, proof_only(@index), proof_only(sender))
+  unchanged_size = listing.catch_up(entries, start, first_changed, @index, sender)
   ready = ready_size(entries, start)
-  if listing.is_enough(entries, unchanged_size, ready, proof_only(@index), proof_only(sender)) {
-    return
-  }
-
+  if listing.is_enough(entries, unchanged_size, ready, @index, sender) { return }
   listing.offer_again(edit @index, sender, entries, unchanged_size, ready, history)
   proof others_stay_right(old self, @index, sender)
 }
@@ -162,14 +158,15 @@ internal fn Offers.split(
 }
 
 // Takes note of a sender's new start and entries. Returns the total size of the entries before the
-// first change, since the offers that are no larger than that are still right.
+// first change, since the offers that are no larger than that are still right. Only the proof reads
+// `index` and `sender`, here and in `is_enough`.
 fn Listing.catch_up<Sender: Key + Copy + Owned, Payload: Owned>(
   edit self,
   entries: Tree<Sender, Payload>,
   start: NextNumber,
   first_changed: NextNumber,
-  index: ProofOnly<Index<Sender>>,
-  sender: ProofOnly<Sender>,
+  index: Index<Sender>,
+  sender: Sender,
 ) -> TotalSize {
   proved require if @runs.size > 0 and @start == start {
     is_right_to(index, sender, @entries, start, Int.max_value())
@@ -200,8 +197,8 @@ fn Listing.is_enough<Sender: Key + Copy + Owned, Payload: Owned>(
   entries: Tree<Sender, Payload>,
   unchanged_size: TotalSize,
   ready: Int,
-  index: ProofOnly<Index<Sender>>,
-  sender: ProofOnly<Sender>,
+  index: Index<Sender>,
+  sender: Sender,
 ) -> Bool {
   proved require lists(@runs, index, sender) and is_ready_size(entries, @start, ready)
   proved require is_right_to(index, sender, entries, @start, unchanged_size)

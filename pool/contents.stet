@@ -235,7 +235,8 @@ pub fn Contents.take_batch(edit self, limit: Size) -> List<Item<Sender, Payload>
   claim result.sum(item => item.size) <= limit
   claim (old @store).can_serve(result) and @store.keeps_later_reserved(old @store)
   claim (old @store).is_greedy(result, limit)
-  claim are_names_of((old self).chosen(limit), result)
+  claim (old self).chosen(limit) returns _
+  claim if (old self).chosen(limit) returns names { are_names_of(names, result) }
   claim (old @store).has_nothing_after(result, limit)
 
   choice = choose(edit @ranking, @store, limit)
@@ -248,7 +249,9 @@ pub fn Contents.take_batch(edit self, limit: Size) -> List<Item<Sender, Payload>
 pub fn Contents.reserve_batch(edit self, limit: Size, batch: BatchId) -> List<Name<Sender>> {
   spec before = old @store
 
-  claim identical(result, (old self).chosen(limit)) and rise_by_sender(result)
+  claim (old self).chosen(limit) returns _
+  claim if (old self).chosen(limit) returns names { identical(result, names) }
+  claim rise_by_sender(result)
   claim @store.keeps_items(before) and every name in result { before.holder(name.0) is none }
   claim @store.reserves_just(before, result, batch)
   claim every name in result { @store.batch_of(name.0, name.1) == batch }
@@ -260,8 +263,9 @@ pub fn Contents.reserve_batch(edit self, limit: Size, batch: BatchId) -> List<Na
   choice.names
 }
 
-// Lets a claim name the items that a batch would have.
-spec fn Contents.chosen(self, limit: Size) -> List<Name<Sender>> {
+// Lets a claim name the items that a batch would have. No code calls it, but it isn't a spec
+// function, since a claim could then only assume that `choose` returns, and not prove it.
+fn Contents.chosen(self, limit: Size) -> List<Name<Sender>> {
   var ranking = copy @ranking
   choice = choose(edit ranking, @store, limit)
   choice.names

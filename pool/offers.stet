@@ -10,7 +10,7 @@ part lemmas/offers
 
 import ./amount { Amount, pays_at_most }
 import ./index { Index, Offer }
-import ./item { History, NextNumber, TotalSize }
+import ./item { History, NextNumber, max_total_size }
 import ./runs {
   Rank, Run, best_run, is_ready_size, is_ready_to, next_size, ready_size, scores_follow_amounts,
 }
@@ -167,7 +167,7 @@ fn Listing.catch_up<Sender: Key + Copy + Owned, Payload: Owned>(
   first_changed: NextNumber,
   index: Index<Sender>,
   sender: Sender,
-) -> TotalSize {
+) -> Int {
   proved require if @runs.size > 0 and @start == start {
     is_right_to(index, sender, @entries, start, Int.max_value())
       and every number in start..first_changed {
@@ -176,7 +176,7 @@ fn Listing.catch_up<Sender: Key + Copy + Owned, Payload: Owned>(
   }
 
   claim @start == start and identical(@entries, entries) and identical(@runs, old @runs)
-  claim is_right_to(index, sender, entries, start, result)
+  claim 0 <= result <= max_total_size and is_right_to(index, sender, entries, start, result)
 
   end = max(start, first_changed)
   size = if @runs.size > 0 and @start == start { entries.size_between(start, end) } else { 0 }
@@ -195,12 +195,13 @@ fn Listing.catch_up<Sender: Key + Copy + Owned, Payload: Owned>(
 fn Listing.is_enough<Sender: Key + Copy + Owned, Payload: Owned>(
   self,
   entries: Tree<Sender, Payload>,
-  unchanged_size: TotalSize,
+  unchanged_size: Int,
   ready: Int,
   index: Index<Sender>,
   sender: Sender,
 ) -> Bool {
   proved require lists(@runs, index, sender) and is_ready_size(entries, @start, ready)
+  proved require 0 <= unchanged_size <= max_total_size
   proved require is_right_to(index, sender, entries, @start, unchanged_size)
 
   claim if result { is_right_to(index, sender, entries, @start, Int.max_value()) }
@@ -223,11 +224,12 @@ fn Listing.offer_again<Sender: Key + Copy + Owned, Payload: Owned>(
   edit index: Index<Sender>,
   sender: Sender,
   entries: Tree<Sender, Payload>,
-  unchanged_size: TotalSize,
+  unchanged_size: Int,
   ready: Int,
   history: ProofOnly<History<Sender>>,
 ) {
   proved require lists(@runs, index, sender) and is_ready_size(entries, @start, ready)
+  proved require 0 <= unchanged_size <= max_total_size
   proved require is_right_to(index, sender, entries, @start, unchanged_size)
   proved require index.agrees_with(history) and entries.agrees_with(history, sender)
 

@@ -107,6 +107,9 @@ internal fn Contents.pass_reserved(edit self, sender: Sender) -> Item<Sender, Pa
 
   prove @store.batch_of(sender, next) is not none
   item = @store.serve(sender) else never
+  proof if before.queue(sender) is some(earlier) and @store.queue(sender) is some(queue) {
+    @ranking.passing_keeps_tail(sender, earlier, queue)
+  }
 
   // The ranking leaves reserved items out, so it only changes when the last of them has gone.
   if @store.holder(sender) is none { @ranking.update(@store, sender, none_changed) }

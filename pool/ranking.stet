@@ -168,6 +168,27 @@ internal fn Ranking.update_all(edit self, store: Store<Sender, Payload>, senders
   }
 }
 
+// A sender's last item is just as ready once its first reserved one has been passed.
+pub proof fn Ranking.passing_keeps_tail(
+  self,
+  sender: Sender,
+  before: Queue<Sender, Payload>,
+  after: Queue<Sender, Payload>,
+) {
+  require @knows_tail(sender, before), after.keeps_all_but(before, before.next)
+  require after.next == before.next + 1, after.unreserved == before.unreserved
+
+  claim @knows_tail(sender, after)
+
+  prove every number: Int {
+    number == before.next or after.entries.has(number) == before.entries.has(number)
+  } by {
+    prove number == before.next or identical(after.get(number), before.get(number))
+  }
+
+  prove identical(after.last_unreserved(), before.last_unreserved())
+}
+
 // The number that a sender's offers start at, if it competes for a batch.
 pub spec fn Ranking.start(self, sender: Sender) -> NextNumber? { @offers.start(sender) }
 

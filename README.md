@@ -183,7 +183,7 @@ NOTES.md has the rules for ties.
 - They're checked with Int as the sender and the payload. They don't say how long a call takes, or how much memory.
 - They cover values that are in range. One that isn't, such as an item's size of 0 or a negative bid or capacity, panics in your own code before the pool sees it. So check a sender's values with `Number.of`, `Bid.of` and `ItemSize.of`, and a capacity or a batch limit with `Size.of`, which allows 0 to 2⁵⁶.
 - A call still panics if memory runs out, if one of Stet's collections is full (a Map holds 2³² − 1 senders), or after 2⁶³ adds or reserved batches. Stet's own libraries aren't otherwise proved here not to panic.
-- `stet add` reports 1 call of `panic`, 70 unproved guards and 9 loops that may not terminate, because it doesn't use a package's claims for generic code. The panic is a full SortedMap. Three guards are counts: of adds, of batches and of a tree's levels. Those on the stack's depth aren't proved either, but the package only recurses down its trees, which are tested to stay shallow. The other guards are still checked at run time, but they're proved never to fail, and the loops to end. `stet prove deps` checks the package's claims in your project.
+- `stet add` reports 1 call of `panic`, 76 unproved guards and 9 loops that may not terminate, because it doesn't use a package's claims for generic code. The panic is a full SortedMap. Three guards are counts: of adds, of batches and of a tree's levels. Those on the stack's depth aren't proved either, but the package only recurses down its trees, which are tested to stay shallow. The other guards are still checked at run time, but they're proved never to fail, and the loops to end. `stet prove deps` checks the package's claims in your project.
 
 ## What's only tested
 - That eviction takes the lowest score first, and leaves reserved items out of those scores.

@@ -1,7 +1,7 @@
 // Items come from senders that nobody trusts, so every guard and loop in the package is proved.
 //
 // These lines can't go in bidpool.stet. A user's release would then have to prove the guards in our
-// generic code without the help of our claims, and would fail. slow/as_a_user.sh checks for that.
+// generic code without the help of our claims, and would fail. test/releases.sh checks for that.
 //
 // The functions here state the rules that aren't about any one call.
 

@@ -1,7 +1,5 @@
 // How many items a pool holds, and how large they are all together.
 
-must only panic explicitly
-
 import ./item { ItemSize, TotalSize, max_total_size }
 
 pub type Usage {

@@ -23,3 +23,6 @@ run_example() {
 run_example 1 "cover report flyer "
 run_example 2 "cover flyer "
 run_example 3 "note poster "
+
+# Only this part takes minutes, so test/releases.sh runs the rest.
+if [ "${1:-}" != --no-proofs ]; then stet prove deps; fi

@@ -24,7 +24,10 @@
 - Of two last items that are equally weak, the newer is evicted. So a newcomer that's its sender's last item has to beat a score, and not just match it.
 - Items that have the same deadline are dropped in the order that they arrived.
 - A replacement counts as a new arrival, and has its own deadline.
+- A refusal gives the first reason that applies. For an add, the order is `:too_large`, `:stale`, `:reserved`, `:underbid`, `:over_share` and `:full`. For settling, it's `:not_open`, `:not_in_batch` and `:skips`.
+- `:underbid` gives the least bid that would do at the size offered, and `least_replacement_bid` the least for a replacement that's no larger.
 - The margin is rounded up, and a replacement has to bid at least 1 more even if the bid or the margin is 0.
+- A run's whole score protects it from eviction, even if only a part of it could fit in a batch.
 - Behind a gap, only a sender's last item is scored. So a high bid there protects all of that sender's items against others that are behind a gap.
 - A share may be larger than the capacity. With a share of 0, every item is refused.
 - An item has expired from the very moment in its `expires`.

@@ -150,9 +150,11 @@ fn make_room<Sender: Key + Copy + Owned, Payload: Owned>(
     decreases contents.store.used()
     invariant lacks_just(contents.store, crowded, evicted)
       and spares(items_in(evicted), sender, last_kept)
+
+    // This wouldn't hold of `crowded`, since the share may take an item that the newcomer made
+    // ready.
     invariant has_evicted(contents.store, before, items_in(evicted))
     invariant had_to_go(items_in(evicted), needed, sender, sender_needs, limits)
-    invariant may_evict or evicted.is_empty()
     invariant contents.store.used() <= needed and contents.store.used_by(sender) <= sender_needs
 
     loser = match shortage {

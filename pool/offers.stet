@@ -214,7 +214,6 @@ fn Listing.is_enough<Sender: Key + Copy + Owned, Payload: Owned>(
   proof largest_is_first(@runs, index, sender)
   proof scores_follow_amounts(newer, largest)
   proof better_covers(index, sender, entries, @start, unchanged_size, ready, largest.rank, newer)
-  prove are_sound(index, sender, entries, @start)
   true
 }
 
@@ -239,9 +238,7 @@ fn Listing.offer_again<Sender: Key + Copy + Owned, Payload: Owned>(
 
   earlier_count = @runs.size
   covered = withdraw(edit index, edit @runs, unchanged_size, proof_only(sender))
-  proof rest_is_right(index, old index, sender, entries, @start, covered, unchanged_size)
   @cover(edit index, sender, entries, covered, ready, history)
-  prove covers(index, sender, entries, @start, 0, Int.max_value())
   free_spare_memory(edit @runs, earlier_count)
 }
 

@@ -179,14 +179,6 @@ pub proof fn Ranking.passing_keeps_tail(
   require after.next == before.next + 1, after.unreserved == before.unreserved
 
   claim @knows_tail(sender, after)
-
-  prove every number: Int {
-    number == before.next or after.entries.has(number) == before.entries.has(number)
-  } by {
-    prove number == before.next or identical(after.get(number), before.get(number))
-  }
-
-  prove identical(after.last_unreserved(), before.last_unreserved())
 }
 
 // The number that a sender's offers start at, if it competes for a batch.

@@ -320,22 +320,6 @@ proof fn stays_right<Sender: Key + Copy + Owned, Payload: Owned>(
   }
 }
 
-proof fn rest_is_right<Sender: Key + Copy + Owned, Payload: Owned>(
-  index: Index<Sender>,
-  before: Index<Sender>,
-  sender: Sender,
-  entries: Tree<Sender, Payload>,
-  start: NextNumber,
-  covered: Int,
-  size: Int,
-) {
-  require is_right_to(before, sender, entries, start, size), covered <= size
-  require is_withdrawn(index, before, sender, covered), has_none_over(index, sender, covered)
-
-  claim are_sound(index, sender, entries, start)
-    and covers(index, sender, entries, start, 0, covered)
-}
-
 // `raised` is `offer` with a larger least room, and has taken its place.
 proof fn raising_leaves_a_hole<Sender: Key + Copy + Owned, Payload: Owned>(
   index: Index<Sender>,

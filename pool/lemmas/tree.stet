@@ -164,6 +164,7 @@ proof fn Tree.rests_on(self, end: Point, peak: Point, right: Amount, earlier: Am
   prove every number: Int {
     if @has(number) { is_under(@through(number), left, right) }
   } by {
+    // And `peak` looks at least as high as any other point.
     order_is_transitive(
       right.minus(left),
       right.minus(peak.total.amount()),
